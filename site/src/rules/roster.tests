@@ -1,0 +1,32 @@
+import ./fixtures { shift_on }
+
+test "two doctors can't share a name, and none can be blank" {
+  var roster = Roster()
+  expect roster.add_doctor("  Zoë Adler ") == "Zoë Adler"
+  expect roster.add_doctor("ZOË ADLER") fails :name_taken("Zoë Adler")
+  expect roster.add_doctor(" ") fails :blank_name
+  _ = roster.add_doctor("Bo")
+  expect roster.rename_doctor("Bo", "zoë adler") fails :name_taken("Zoë Adler")
+}
+
+test "a doctor who is renamed keeps their shifts" {
+  var roster = Roster()
+  _ = roster.add_doctor("ann")
+  later = roster.add_shift(shift_on("ann", 3))
+  earlier = roster.add_shift(shift_on("ann", 1))
+  roster.rename_doctor("ann", "Ann")
+  expect roster.doctors == ["Ann"]
+  expect roster.shifts_of("Ann") == [earlier, later]
+}
+
+test "no shift is left without a doctor" {
+  var roster = Roster()
+  expect roster.add_shift(shift_on("Ann", 0)) fails :unknown_doctor
+  _ = roster.add_doctor("Ann")
+  id = roster.add_shift(shift_on("Ann", 0))
+  expect roster.replace_shift(id, shift_on("Bo", 0)) fails :unknown_doctor
+  expect roster.remove_doctor("Ann") fails :still_has_shifts(1)
+  roster.remove_shift(id)
+  roster.remove_doctor("Ann")
+  expect roster.doctors.is_empty()
+}
