@@ -1,5 +1,8 @@
 // Short ways to build what the rules' tests need.
-import ./shift { Shift, Time }
+import ./ring { Ring }
+import ./roster { Roster, ShiftId }
+import ./shift { RestHours, Shift, Time }
+import ./wishes { Arrow, Wishes }
 
 // A shift on a day counted from 0, between two hours of that day. An hour past 24 is in the next.
 pub fn shift_on(doctor: Str, day: Int, from: Int = 8, to: Int = 20) -> Shift {
@@ -9,4 +12,31 @@ pub fn shift_on(doctor: Str, day: Int, from: Int = 8, to: Int = 20) -> Shift {
     start: Time { wall: (day * 24 + from) * 60 },
     end: Time { wall: (day * 24 + to) * 60 },
   }
+}
+
+// The shifts get the ids 1, 2, 3 and so on.
+pub fn roster_of(shifts: [Shift], rest_hours: RestHours = 11) -> Roster {
+  var roster = Roster()
+  roster.set_rest_hours(rest_hours)
+  for shift in shifts {
+    if not roster.doctors.has(shift.doctor) { _ = roster.add_doctor(shift.doctor) }
+    _ = roster.add_shift(shift)
+  }
+
+  roster
+}
+
+pub fn ring_of(ids: [Int]) -> Ring { Ring { shifts: ids.map(id => ShiftId(id)) } }
+
+pub fn arrow(from: Int, to: Int) -> Arrow { Arrow { from: ShiftId(from), to: ShiftId(to) } }
+
+// The offers and arrows that these rings need, and no others.
+pub fn wishes_for(rings: [Ring]) -> Wishes {
+  var wishes = Wishes()
+  for ring in rings {
+    for id in ring.shifts { wishes.offer(id) }
+    for trade in ring.arrows() { wishes.draw(trade) }
+  }
+
+  wishes
 }

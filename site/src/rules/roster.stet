@@ -33,6 +33,8 @@ pub fn Roster.find_doctor(self, name: Str) -> Text? {
   @doctors.first_where(doctor => unicode.name_key(doctor) == key)
 }
 
+pub fn Roster.owner(self, id: ShiftId) -> Str? { (try @shifts.get(id)).doctor }
+
 // The doctor's shifts, earliest first.
 pub fn Roster.shifts_of(self, doctor: Str) -> List<ShiftId> {
   @in_order(@shifts.keys().filter(id => @shifts[id].doctor == doctor))

@@ -1,0 +1,119 @@
+// The checks that a set of rings has to pass. Each spec function states a rule, and the code that
+// follows it is proved to give exactly that answer.
+import ./ring { Ring, doctor_after }
+import ./roster { Roster, ShiftId }
+import ./shift { are_rested }
+import ./wishes { Wishes }
+
+// Each doctor is in the ring once, and has drawn an arrow to the shift that they'd receive.
+pub spec fn is_agreed(roster: Roster, wishes: Wishes, ring: Ring) -> Bool {
+  every at in 0..ring.shifts.size {
+    roster.shifts.has(ring.shifts[at])
+      and wishes.arrows.has(ring.arrow(at))
+      and every earlier in 0..at {
+        roster.owner(ring.shifts[earlier]) != roster.owner(ring.shifts[at])
+      }
+  }
+}
+
+pub fn check_agreed(roster: Roster, wishes: Wishes, ring: Ring) -> Bool {
+  claim result == is_agreed(roster, wishes, ring)
+
+  for at, id in ring.shifts {
+    if not roster.shifts.has(id) or not wishes.arrows.has(ring.arrow(at)) { return false }
+    for earlier in 0..at {
+      if roster.owner(ring.shifts[earlier]) == roster.owner(id) { return false }
+    }
+  }
+
+  true
+}
+
+// No shift is in two of the rings.
+pub spec fn are_apart(rings: [Ring]) -> Bool {
+  every later in 0..rings.size {
+    every earlier in 0..later {
+      every id in rings[later].shifts { not rings[earlier].shifts.has(id) }
+    }
+  }
+}
+
+fn check_apart(rings: [Ring]) -> Bool {
+  claim result == are_apart(rings)
+
+  for later in 0..rings.size {
+    for earlier in 0..later {
+      if rings[later].shares_a_shift(rings[earlier]) { return false }
+    }
+  }
+
+  true
+}
+
+// With all of the rings applied together, each shift that changes hands leaves its new doctor
+// enough rest. Two shifts that were already too close, and that no ring moves, aren't held against
+// them.
+pub spec fn keeps_rest(roster: Roster, rings: [Ring]) -> Bool {
+  every ring in rings {
+    every received in ring.shifts { is_rested_for(roster, rings, received) }
+  }
+}
+
+pub spec fn is_rested_for(roster: Roster, rings: [Ring], received: ShiftId) -> Bool {
+  taken = roster.shifts.get(received) else return true
+  every other, shift in roster.shifts {
+    other == received
+      or doctor_after(roster, rings, other) != doctor_after(roster, rings, received)
+      or are_rested(taken, shift, roster.rest_hours)
+  }
+}
+
+// A shift that a doctor would receive, and another of theirs that's too close to it.
+pub data Clash { received: ShiftId, other: ShiftId }
+
+fn too_close_to(roster: Roster, rings: [Ring], received: ShiftId) -> ShiftId? {
+  claim (result is none) == is_rested_for(roster, rings, received)
+
+  taken = try roster.shifts.get(received)
+  doctor = doctor_after(roster, rings, received)
+  for other, shift in roster.shifts {
+    if other == received or are_rested(taken, shift, roster.rest_hours) { continue }
+
+    if doctor_after(roster, rings, other) == doctor { return other }
+  }
+
+  none
+}
+
+// The last ring is looked at first, since that's the one that someone is trying to add.
+pub fn find_clash(roster: Roster, rings: [Ring]) -> Clash? {
+  claim (result is none) == keeps_rest(roster, rings)
+
+  for ring in reverse rings {
+    for received in ring.shifts {
+      if too_close_to(roster, rings, received) is some(other) { return Clash { received, other } }
+    }
+  }
+
+  none
+}
+
+pub spec fn are_sound(roster: Roster, wishes: Wishes, rings: [Ring]) -> Bool {
+  (every ring in rings { is_agreed(roster, wishes, ring) })
+    and are_apart(rings)
+    and keeps_rest(roster, rings)
+}
+
+// Why some rings can't be accepted together.
+pub type Obstacle = not_agreed | shift_used_twice | too_little_rest(Clash)
+
+pub fn obstacle_to(roster: Roster, wishes: Wishes, rings: [Ring]) -> Obstacle? {
+  claim (result is none) == are_sound(roster, wishes, rings)
+
+  for ring in rings {
+    if not check_agreed(roster, wishes, ring) { return :not_agreed }
+  }
+
+  if not check_apart(rings) { return :shift_used_twice }
+  :too_little_rest(try find_clash(roster, rings))
+}
