@@ -1,4 +1,5 @@
 // Short ways to build what the rules' tests need.
+import ./board { Board }
 import ./ring { Ring }
 import ./roster { Roster, ShiftId }
 import ./shift { RestHours, Shift, Time }
@@ -39,4 +40,16 @@ pub fn wishes_for(rings: [Ring]) -> Wishes {
   }
 
   wishes
+}
+
+// A board on which these arrows are drawn, and the shifts at their ends are on offer.
+pub fn board_of(shifts: [Shift], arrows: [(Int, Int)], rest_hours: RestHours = 11) -> Board {
+  var board = Board(roster_of(shifts, rest_hours: rest_hours))
+  for (from, to) in arrows {
+    board.revise(:offer(ShiftId(from)))
+    board.revise(:offer(ShiftId(to)))
+    board.revise(:draw(arrow(from, to)))
+  }
+
+  board
 }

@@ -1,0 +1,136 @@
+// The roster, the wishes and the accepted rings, as one value that can't break the page's rules.
+import json { Json }
+import ./checks {
+  are_apart, are_sound, check_agreed, find_clash, is_agreed, keeps_rest, obstacle_to,
+}
+import ./ring { Ring }
+import ./roster { Roster, ShiftId }
+import ./shift { RestHours, Shift }
+import ./wishes { Arrow, Wishes }
+
+pub type Board {
+  pub readonly roster: Roster,
+  pub readonly wishes: Wishes,
+  pub readonly accepted: List<Ring>,
+}
+  // Everyone in a ring gives exactly one shift, and receives one that they agreed to.
+  claim every ring in @accepted { is_agreed(@roster, @wishes, ring) }
+  // No shift appears in two accepted rings.
+  claim are_apart(@accepted)
+  // Rest is checked with all accepted rings applied together.
+  claim keeps_rest(@roster, @accepted)
+  claim every id in @wishes.offers { @roster.shifts.has(id) }
+
+pub fn Board.new(roster: Roster) -> Board { Board { roster, wishes: Wishes(), accepted: [] } }
+
+// Accepts all of the rings or none, since some only work together.
+pub fn Board.accept(edit self, rings: [Ring]) {
+  claim succeeds == are_sound(@roster, @wishes, old @accepted + rings)
+  claim @accepted == if succeeds { old @accepted + rings } else { old @accepted }
+  claim identical(self, Board { ..old self, accepted: @accepted })
+
+  together = @accepted + rings
+  if obstacle_to(@roster, @wishes, together) is some(obstacle) { fail obstacle }
+  @accepted = together
+}
+
+// A ring that relied on this one for someone's rest is withdrawn with it.
+pub fn Board.withdraw(edit self, ring: Ring) {
+  claim every kept in @accepted { kept != ring and (old @accepted).has(kept) }
+
+  @accepted = still_sound(@roster, @wishes, @accepted.filter(other => other != ring))
+}
+
+pub type Change =
+  | set_rest(RestHours)
+  | add_doctor(Text)
+  | rename_doctor(from: Text, to: Text)
+  | remove_doctor(Text)
+  | add_shift(Shift)
+  | replace_shift(ShiftId, Shift)
+  | remove_shift(ShiftId)
+  | offer(ShiftId)
+  | take_back(ShiftId)
+  | draw(Arrow)
+  | erase(Arrow)
+
+// Makes the change, and withdraws any accepted ring that it spoils.
+pub fn Board.revise(edit self, change: Change) {
+  claim if fails { identical(self, old self) }
+  claim every ring in @accepted { (old @accepted).has(ring) }
+  claim if are_sound(@roster, @wishes, old @accepted) { @accepted == old @accepted }
+
+  // Nobody's agreement carries over to a shift that isn't the one they agreed to.
+  claim if succeeds
+      and change is :replace_shift(id, shift)
+      and (old @roster).shifts.get(id) != shift {
+    every arrow in @wishes.arrows { arrow.from != id and arrow.to != id }
+  }
+
+  var roster = @roster, wishes = @wishes
+  apply(change, edit roster, edit wishes)
+  self = Board { accepted: still_sound(roster, wishes, @accepted), roster, wishes }
+}
+
+fn apply(change: Change, edit roster: Roster, edit wishes: Wishes) {
+  match change {
+    :set_rest(hours) => roster.set_rest_hours(hours)
+    :add_doctor(name) => _ = roster.add_doctor(name)
+    :rename_doctor(from, to) => roster.rename_doctor(from, to)
+    :remove_doctor(name) => roster.remove_doctor(name)
+    :add_shift(shift) => _ = roster.add_shift(shift)
+    :replace_shift(id, shift) => {
+      if roster.shifts.get(id) != shift { wishes.erase_around(id) }
+      roster.replace_shift(id, shift)
+    }
+    :remove_shift(id) => {
+      wishes.take_back(id)
+      roster.remove_shift(id)
+    }
+    :offer(id) => if roster.shifts.has(id) { wishes.offer(id) }
+    :take_back(id) => wishes.take_back(id)
+    :draw(arrow) => if roster.owner(arrow.from) != roster.owner(arrow.to) { wishes.draw(arrow) }
+    :erase(arrow) => wishes.erase(arrow)
+  }
+}
+
+// Drops rings until the rest pass every check. Dropping one gives its doctors their old shifts
+// back, which may spoil another.
+fn still_sound(roster: Roster, wishes: Wishes, rings: [Ring]) -> List<Ring> {
+  claim are_sound(roster, wishes, result)
+  claim every ring in result { rings.has(ring) }
+  claim if are_sound(roster, wishes, rings) { result == rings }
+
+  var kept: List<Ring> = copy rings
+  while obstacle_to(roster, wishes, kept) is some(obstacle) {
+    invariant every ring in kept { rings.has(ring) }
+    invariant if are_sound(roster, wishes, rings) { kept == rings }
+
+    spoiled = match obstacle {
+      :not_agreed => kept.find_where(ring => not check_agreed(roster, wishes, ring))
+      :too_little_rest(clash) => kept.find_where(ring => ring.shifts.has(clash.received))
+      :shift_used_twice => some(kept.size - 1)
+    }
+
+    _ = kept.remove(spoiled else panic("an obstacle comes from one of the rings"))
+  }
+
+  kept
+}
+
+data SavedBoard is Json { roster: Roster, wishes: Wishes, accepted: List<Ring> }
+
+// A saved board is checked again as it's read, so one that was edited by hand can't break the
+// rules.
+pub Board is StandIn {
+  fn stand_in(self) -> SavedBoard {
+    SavedBoard { roster: @roster, wishes: @wishes, accepted: @accepted }
+  }
+
+  fn from_stand_in(take saved: SavedBoard) -> Board? {
+    SavedBoard { roster, wishes, accepted } = take saved
+    if not wishes.offers.all(id => roster.shifts.has(id)) { return none }
+    if obstacle_to(roster, wishes, accepted) is not none { return none }
+    Board { roster, wishes, accepted }
+  }
+}
