@@ -11,10 +11,16 @@ pub data Ring is Json { shifts: List<ShiftId> } where 2 <= shifts.size <= larges
 
 pub fn Ring.size(self) -> Size { @shifts.size }
 
-// The trade of the doctor at this place in the ring.
-pub fn Ring.arrow(self, at: Int) -> Arrow {
-  Arrow { from: @shifts[at], to: @shifts[if at + 1 == @shifts.size { 0 } else { at + 1 }] }
+pub fn Ring.after(self, at: Int) -> Int {
+  if at + 1 == @shifts.size { 0 } else { at + 1 }
 }
+
+pub fn Ring.before(self, at: Int) -> Int {
+  if at == 0 { @shifts.size - 1 } else { at - 1 }
+}
+
+// The trade of the doctor at this place in the ring.
+pub fn Ring.arrow(self, at: Int) -> Arrow { Arrow { from: @shifts[at], to: @shifts[@after(at)] } }
 
 pub fn Ring.arrows(self) -> List<Arrow> { List.filled_by(@shifts.size, at => @arrow(at)) }
 
@@ -24,10 +30,16 @@ pub fn is_traded(rings: [Ring], id: ShiftId) -> Bool { rings.any(ring => ring.sh
 
 // The shift that's given up in return for this one, or the shift itself if it isn't traded.
 pub fn given_for(rings: [Ring], id: ShiftId) -> ShiftId {
-  for ring in rings {
-    if ring.shifts.find(id) is some(at) {
-      return ring.shifts[if at == 0 { ring.shifts.size - 1 } else { at - 1 }]
+  claim if is_traded(rings, id) {
+    any ring in rings {
+      any at in 0..ring.shifts.size { ring.arrow(at) == Arrow { from: result, to: id } }
     }
+  } else {
+    result == id
+  }
+
+  for ring in rings {
+    if ring.shifts.find(id) is some(at) { return ring.arrow(ring.before(at)).from }
   }
 
   id

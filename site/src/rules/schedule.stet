@@ -1,0 +1,77 @@
+// The roster as it stands once the accepted rings are applied. Its claims say, from the doctors'
+// side, what trading must never do to them.
+import ./board { Board }
+import ./checks { is_rested_for }
+import ./ring { Ring, doctor_after, given_for, is_traded }
+import ./roster { ShiftId }
+import ./shift { Shift, are_rested }
+import ./wishes { Arrow }
+
+part schedule_lemmas
+
+pub fn schedule(board: Board) -> Map<ShiftId, Shift> {
+  spec before = board.roster.shifts
+
+  // Every shift stays covered, at the same time and post, by one of the department's doctors.
+  claim every id, shift in before {
+    result.get(id) is some(after)
+      and after == Shift { ..shift, doctor: after.doctor }
+      and board.roster.doctors.has(after.doctor)
+  }
+
+  claim every id, _ in result { before.has(id) }
+
+  // Each doctor in a ring is rid of the shift that they gave, and has the one that they asked for.
+  claim every ring in board.accepted {
+    every at in 0..ring.shifts.size { is_carried_out(board, result, ring.arrow(at)) }
+  }
+
+  // Nobody loses a shift that's in no accepted ring.
+  claim every id, shift in before { is_traded(board.accepted, id) or result.get(id) == shift }
+
+  // If someone ends up short of rest, they had both of those shifts before any trade.
+  claim every a, first in result {
+    every b, second in result {
+      if a != b
+          and first.doctor == second.doctor
+          and not are_rested(first, second, board.roster.rest_hours) {
+        before.get(a) == first and before.get(b) == second
+      }
+    }
+  }
+
+  var shifts = Map<ShiftId, Shift>()
+  for id, shift in board.roster.shifts {
+    invariant every done, after in shifts { is_after_trades(board, done, after) }
+    invariant every other, _ in before { _rest.has(other) or shifts.has(other) }
+
+    doctor = doctor_after(board.roster, board.accepted, id) else panic("rings hold rostered shifts")
+    shifts[id] = Shift { ..shift, doctor }
+  }
+
+  prove every ring in board.accepted {
+    every at in 0..ring.shifts.size { is_carried_out(board, shifts, ring.arrow(at)) }
+  } by {
+    ring_is_carried_out(board, shifts, ring)
+  }
+
+  proof traded_shifts_are_rested(board, shifts)
+  shifts
+}
+
+spec fn is_carried_out(board: Board, shifts: Map<ShiftId, Shift>, trade: Arrow) -> Bool {
+  doctor = board.roster.owner(trade.from)
+  shifts.get(trade.to)?.doctor == doctor and shifts.get(trade.from)?.doctor != doctor
+}
+
+// Writes the accepted trades into the roster, ready for another round. Other offers stay.
+pub fn settled(board: Board) -> Board {
+  var next = copy board
+  for id, shift in schedule(board) {
+    if not is_traded(board.accepted, id) { continue }
+    next.revise(:replace_shift(id, shift))
+    next.revise(:take_back(id))
+  }
+
+  next
+}

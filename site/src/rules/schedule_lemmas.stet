@@ -1,0 +1,58 @@
+// The steps from the board's own claims to those of `schedule`.
+part of schedule
+
+spec fn is_after_trades(board: Board, id: ShiftId, after: Shift) -> Bool {
+  board.roster.shifts.get(id) is some(shift)
+    and after == Shift { ..shift, doctor: after.doctor }
+    and doctor_after(board.roster, board.accepted, id) == after.doctor
+}
+
+spec fn is_schedule(board: Board, shifts: Map<ShiftId, Shift>) -> Bool {
+  (every id, after in shifts { is_after_trades(board, id, after) })
+    and every id, _ in board.roster.shifts { shifts.has(id) }
+}
+
+// A shift is in just one place in one ring, so the lookup finds that place.
+proof fn taken_by_previous(board: Board, ring: Ring, at: Int) {
+  require board.accepted.has(ring) and 0 <= at < ring.shifts.size
+  claim given_for(board.accepted, ring.shifts[at]) == ring.shifts[ring.before(at)]
+
+  prove every other in board.accepted { other == ring or not other.shifts.has(ring.shifts[at]) }
+  prove every other in 0..ring.shifts.size { other == at or ring.shifts[other] != ring.shifts[at] }
+}
+
+proof fn trade_is_carried_out(board: Board, shifts: Map<ShiftId, Shift>, ring: Ring, at: Int) {
+  require is_schedule(board, shifts) and board.accepted.has(ring) and 0 <= at < ring.shifts.size
+  claim is_carried_out(board, shifts, ring.arrow(at))
+
+  taken_by_previous(board, ring, at)
+  taken_by_previous(board, ring, ring.after(at))
+  prove board.roster.shifts.has(ring.shifts[at])
+    and board.roster.shifts.has(ring.shifts[ring.after(at)])
+  prove board.roster.owner(ring.shifts[ring.before(at)]) != board.roster.owner(ring.shifts[at])
+}
+
+proof fn ring_is_carried_out(board: Board, shifts: Map<ShiftId, Shift>, ring: Ring) {
+  require is_schedule(board, shifts) and board.accepted.has(ring)
+  claim every at in 0..ring.shifts.size { is_carried_out(board, shifts, ring.arrow(at)) }
+
+  prove every at in 0..ring.shifts.size { is_carried_out(board, shifts, ring.arrow(at)) } by {
+    trade_is_carried_out(board, shifts, ring, at)
+  }
+}
+
+proof fn traded_shifts_are_rested(board: Board, shifts: Map<ShiftId, Shift>) {
+  require is_schedule(board, shifts)
+  claim every a, first in shifts {
+    every b, second in shifts {
+      if a != b and first.doctor == second.doctor and is_traded(board.accepted, a) {
+        are_rested(first, second, board.roster.rest_hours)
+          and are_rested(second, first, board.roster.rest_hours)
+      }
+    }
+  }
+
+  prove every a, _ in shifts {
+    not is_traded(board.accepted, a) or is_rested_for(board.roster, board.accepted, a)
+  }
+}
