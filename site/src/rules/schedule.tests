@@ -1,4 +1,5 @@
 import ./fixtures { arrow, board_of, ring_of, shift_on }
+import ./small_world { model_rings, model_schedule, small_board }
 
 fn traded_board() -> Board {
   var board = board_of(
@@ -25,4 +26,41 @@ test "settling makes the trades the roster, and keeps the wishes that are still 
   expect next.accepted.is_empty()
   expect next.wishes.offers == Set.of([ShiftId(4), ShiftId(5)])
   expect next.wishes.arrows == Set.of([arrow(4, 5)])
+}
+
+type Step = accept(u8) | withdraw(u8) | erase(u8) | take_back(u8) | add_shift(u8) | set_rest(u8)
+
+fn take_step(edit board: Board, step: Step) {
+  rings = model_rings(board)
+  if rings.is_empty() { return }
+  match step {
+    :accept(pick) => {
+      ring = rings[pick % rings.size]
+      is_allowed = model_schedule(board, board.accepted + [ring]) is not none
+      board.accept([ring]) catch _ { expect not is_allowed }
+    }
+    :withdraw(pick) => board.withdraw(rings[pick % rings.size])
+    :erase(pick) => board.revise(:erase(rings[pick % rings.size].arrow(0)))
+    :take_back(pick) => board.revise(:take_back(rings[pick % rings.size].shifts[1]))
+    :add_shift(pick) => board.revise(:add_shift(shift_on("Doctor {pick % 3}", pick / 3 % 6)))
+    :set_rest(hours) => board.revise(:set_rest(hours % 30))
+  }
+}
+
+test "after any steps, the schedule matches the model and nobody has more shifts" (
+  seed: Int,
+  steps: List<Step>,
+) {
+  var board = small_board(seed)
+  for step in steps {
+    take_step(edit board, step)
+    after = schedule(board)
+    expect model_schedule(board, board.accepted) == after
+    for doctor in board.roster.doctors {
+      expect after.count((_, shift) => shift.doctor == doctor)
+        == board.roster.shifts_of(doctor).size
+    }
+
+    expect settled(board).roster.shifts == after
+  }
 }
