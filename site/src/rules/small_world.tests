@@ -11,12 +11,13 @@ import ./wishes { Arrow }
 pub fn small_board(seed: Int) -> Board {
   var rng = random.new(seed)
   doctor_count = 3 + rng.below(4)
+  day_count = 5 + rng.below(12)
   shifts = List.filled_by(11, at => {
     from = 8 + 12 * rng.below(2)
-    shift_on("Doctor {at % doctor_count}", rng.below(6), from: from, to: from + 12)
+    shift_on("Doctor {at % doctor_count}", rng.below(day_count), from: from, to: from + 12)
   })
 
-  arrows = List.filled_by(8 + rng.below(14), _ => (1 + rng.below(8), 1 + rng.below(8)))
+  arrows = List.filled_by(16 + rng.below(24), _ => (1 + rng.below(9), 1 + rng.below(9)))
   board_of(shifts, arrows, rest_hours: if rng.below(4) == 0 { 13 } else { 11 })
 }
 

@@ -1,0 +1,80 @@
+import ./fixtures { board_of, ring_of, shift_on }
+import ./small_world { model_rings, model_schedule, small_board }
+
+// Ann and Bo can swap, but each is also the only way to close a ring of three.
+fn greedy_trap() -> Board {
+  board_of(List.filled_by(6, at => shift_on("Doctor {at}", at * 2)), [
+    (1, 2), (2, 1), (1, 3), (3, 4), (4, 1), (2, 5), (5, 6), (6, 2),
+  ])
+}
+
+test "a direct swap is passed over if that lets more shifts be traded" {
+  expect propose(greedy_trap())
+    == Proposal { rings: [ring_of([1, 3, 4]), ring_of([2, 5, 6])], is_best: true }
+}
+
+test "two direct swaps are preferred to a ring of the same four shifts" {
+  board = board_of(List.filled_by(4, at => shift_on("Doctor {at}", at * 2)), [
+    (1, 2), (2, 3), (3, 4), (4, 1), (2, 1), (4, 3),
+  ])
+
+  expect propose(board).rings == [ring_of([1, 2]), ring_of([3, 4])]
+}
+
+test "a search that runs out of time keeps its best so far, and says so" {
+  expect propose(greedy_trap(), work_limit: 1)
+    == Proposal { rings: [ring_of([1, 3, 4])], is_best: false }
+}
+
+test "rings that each break the rest rule alone are proposed if they work together" {
+  // Ann's day 0 runs into the night that she'd get for day 5, and her day 5 into the other.
+  board = board_of(
+    [
+      shift_on("Ann", 0), shift_on("Bo", 5, from: 20, to: 32),
+      shift_on("Ann", 5), shift_on("Cy", 0, from: 20, to: 32),
+    ],
+    [(1, 2), (2, 1), (3, 4), (4, 3)],
+  )
+
+  rings = propose(board).rings
+  expect rings == [ring_of([1, 2]), ring_of([3, 4])]
+  expect supports_of(board, rings, rings[0]) == [rings[1]]
+}
+
+// The most shifts that any choice from `rings` can trade, along with those that are chosen.
+fn model_most(board: Board, chosen: [Ring], rings: [Ring]) -> Int {
+  ring = rings.first() else {
+    return if model_schedule(board, chosen) is none {
+      -1
+    } else {
+      chosen.sum(ring => ring.shifts.size)
+    }
+  }
+
+  without = model_most(board, chosen, rings[1..])
+  if chosen.any(other => other.shifts.any(id => ring.shifts.has(id))) { return without }
+  max(without, model_most(board, chosen + [ring], rings[1..]))
+}
+
+test "no choice of rings trades more shifts than the proposal" (seed: Int, accepted: u8?) {
+  var board = small_board(seed)
+  rings = model_rings(board)
+  if accepted is some(pick) and not rings.is_empty() {
+    board.accept([rings[pick % rings.size]]) catch _ {}
+  }
+
+  proposal = propose(board)
+  together = board.accepted + proposal.rings
+  expect proposal.is_best and model_schedule(board, together) is not none
+  expect shift_count(together) == model_most(board, board.accepted, rings)
+  for ring in proposal.rings {
+    with_supports = board.accepted + supports_of(board, proposal.rings, ring) + [ring]
+    expect model_schedule(board, with_supports) is not none
+  }
+}
+
+test "a crowded canvas still gets a proposal that trades every shift" {
+  shifts = List.filled_by(40, at => shift_on("Doctor {at % 20}", at))
+  arrows = List.filled_by(40 * 12, at => (at / 12 + 1, (at / 12 + at % 12 * 3 + 1) % 40 + 1))
+  expect shift_count(propose(board_of(shifts, arrows)).rings) == 40
+}
