@@ -118,7 +118,7 @@ fn still_sound(roster: Roster, wishes: Wishes, rings: [Ring]) -> List<Ring> {
   kept
 }
 
-data SavedBoard is Json { roster: Roster, wishes: Wishes, accepted: List<Ring> }
+pub data SavedBoard is Json { roster: Roster, wishes: Wishes, accepted: List<Ring> }
 
 // A saved board is checked again as it's read, so one that was edited by hand can't break the
 // rules.

@@ -1,0 +1,19 @@
+import ./fixtures { board_of, ring_of, shift_on }
+
+test "a traded shift is marked in both doctors' rows" {
+  var board = board_of(
+    [shift_on("Ann", 0), shift_on("Bo", 2), shift_on("Bo", 0, from: 0, to: 1)],
+    [(1, 2), (2, 1)],
+    rest_hours: 0,
+  )
+  board.accept([ring_of([1, 2])])
+  (cells, first_day) = (marks_by_cell(board), time.Date.from_day_number(0))
+  expect cells[("Ann", first_day)].map(mark => mark.standing) == [:given]
+  expect cells[("Bo", first_day)].map(mark => mark.standing) == [:kept, :received]
+}
+
+test "short rests are found even behind a long shift, and only within one doctor's" {
+  (long, inside, after) = (shift_on("Ann", 0, to: 72), shift_on("Ann", 1), shift_on("Ann", 3))
+  board = board_of([after, shift_on("Bo", 0), inside, long], [])
+  expect short_rests(board) == [(long, inside), (long, after)]
+}

@@ -1,0 +1,76 @@
+// How shifts, rests and rings are put into words, on the page and in messages.
+import time
+import zone
+import ./checks { Clash }
+import ./ring { Ring, doctor_after }
+import ./roster { Refusal, Roster }
+import ./shift { Shift, Time, rest_between }
+
+pub fn day_text(date: time.Date) -> Text { zone.format("%a %-d %b", date.start_of_day()) }
+
+pub fn clock_text(at: Time) -> Text {
+  "{at.of_day().hour.zero_pad(2)}:{at.of_day().minute.zero_pad(2)}"
+}
+
+// As in "20:00–08:00". A shift of more than a day says how many days later it ends.
+pub fn hours_text(shift: Shift) -> Text {
+  days_later = time.days_between(shift.start.date(), shift.end.date())
+  later = if shift.end.wall - shift.start.wall > 24 * 60 { " +{days_later}d" } else { "" }
+  "{clock_text(shift.start)}–{clock_text(shift.end)}{later}"
+}
+
+// As in "Sat 16 Jan Night".
+pub fn short_text(shift: Shift) -> Text { "{day_text(shift.start.date())} {shift.post}" }
+
+// As in "Sat 16 Jan 20:00 to Sun 17 Jan 08:00", with the second day only if it differs.
+pub fn span_text(shift: Shift) -> Text {
+  (first, last) = (shift.start.date(), shift.end.date())
+  end_day = if last == first { "" } else { "{day_text(last)} " }
+  "{day_text(first)} {clock_text(shift.start)} to {end_day}{clock_text(shift.end)}"
+}
+
+pub fn duration_text(minutes: Int) -> Text {
+  if minutes % 60 == 0 { "{minutes / 60} h" } else { "{minutes / 60} h {minutes % 60} min" }
+}
+
+pub fn list_text(items: [Text]) -> Text {
+  last = items.last() else return ""
+  if items.size == 1 { last } else { "{items[..items.size - 1].join(", ")} and {last}" }
+}
+
+pub fn ring_kind(ring: Ring) -> Text {
+  if ring.size() == 2 { "Direct swap" } else { "Ring of {ring.size()}" }
+}
+
+pub fn ring_members(roster: Roster, ring: Ring) -> Text {
+  list_text(ring.shifts.map(id => roster.shifts[id].doctor))
+}
+
+// What's wrong with working both shifts, as in "only 4 h of rest between this and that".
+pub fn shortfall_text(a: Shift, b: Shift) -> Text {
+  (first, second) = if a.start.instant() <= b.start.instant() { (a, b) } else { (b, a) }
+  both = "{short_text(first)} and {short_text(second)}"
+  rest = rest_between(a, b)
+  if rest < 0 { return "{both} at the same time" }
+  if rest == 0 {
+    "no rest between {both}"
+  } else {
+    "only {duration_text(rest)} of rest between {both}"
+  }
+}
+
+pub fn clash_text(roster: Roster, rings: [Ring], clash: Clash) -> Text {
+  doctor =
+    doctor_after(roster, rings, clash.received) else panic("a clash is between rostered shifts")
+  "{doctor} would have {shortfall_text(roster.shifts[clash.received], roster.shifts[clash.other])}."
+}
+
+pub fn refusal_text(refusal: Refusal) -> Text {
+  match refusal {
+    :blank_name => "Enter a name."
+    :name_taken(name) => "{name} is already on the roster."
+    :unknown_doctor => "That doctor is no longer on the roster."
+    :unknown_shift => "That shift is no longer on the roster."
+    :still_has_shifts(count) => "That would leave {count.with_noun("shift", "shifts")} uncovered. Reassign or delete them first."
+  }
+}

@@ -1,0 +1,108 @@
+// The roster, two weeks at a time, with the accepted trades marked on it.
+import icons { Icon }
+import time
+import zone
+import ../desk
+import ../rules/chart { Mark, marks_by_cell, short_rests }
+import ../rules/wording { day_text, hours_text, short_text, shortfall_text }
+import ./doctor { DoctorName, hue_of }
+
+const days_shown = 14
+
+var today = desk.today()
+
+// Until someone turns the page, the chart begins with the first shift that's still to come.
+var chosen_monday: time.Date? = none
+
+live dates = desk.roster.shifts.values().map(shift => shift.start.date())
+
+live first_monday = @chosen_monday
+  else (@dates.filter(date => date >= @today).min() else @dates.max() else @today).monday()
+
+live days = List.filled_by(days_shown, at => @first_monday.plus_days(at)).filter_map(day => day)
+live cells = marks_by_cell(desk.board)
+
+fn turn_page(days: Int) { @chosen_monday = @first_monday.plus_days(days) }
+
+pub view RosterPage() {
+  <div class="page">
+    <header class="row">
+      <h2>
+        "{day_text(@first_monday)} to {day_text(@days[@days.size - 1])} {@days[@days.size - 1].year}"
+      </h2>
+      <button class="icon ghost" aria-label="Earlier week" on.click={turn_page(-7)}>
+        <Icon name={icons.chevron_left}/>
+      </button>
+      <button class="icon ghost" aria-label="Later week" on.click={turn_page(7)}>
+        <Icon name={icons.chevron_right}/>
+      </button>
+    </header>
+    <ShortRests/>
+    <Chart/>
+    <ul class="key">
+      <li><span class="mark offered"></span>"On offer"</li>
+      <li><span class="mark given"></span>"Given away in an accepted ring"</li>
+      <li><span class="mark received"></span>"Received"</li>
+    </ul>
+  </div>
+}
+
+view ShortRests() {
+  live pairs = short_rests(desk.board)
+
+  if not @pairs.is_empty() {
+    <details class="alert warning short-rests">
+      <summary>
+        "The roster as entered breaks the {desk.roster.rest_hours} h rest rule in {@pairs.size.with_noun("place", "places")}"
+      </summary>
+      <ul>
+        for at, (first, second) in @pairs key at {
+          <li>"{first.doctor} has {shortfall_text(first, second)}."</li>
+        }
+      </ul>
+    </details>
+  }
+}
+
+view Chart() {
+  <div class="chart">
+    <table aria-label="Roster">
+      <thead>
+        <tr>
+          <th scope="col">"Doctor"</th>
+          for day in @days key day {
+            <th scope="col" class.weekend={day.weekday() > 5}>
+              {zone.format("%a %-d", day.start_of_day())}
+            </th>
+          }
+        </tr>
+      </thead>
+      <tbody>
+        for doctor in desk.roster.doctors { <DoctorRow doctor={doctor}/> }
+      </tbody>
+    </table>
+  </div>
+}
+
+view DoctorRow(doctor: Str) {
+  <tr style.--hue={hue_of(desk.roster.doctors, doctor)}>
+    <th scope="row"><DoctorName name={doctor}/></th>
+    for day in @days key day {
+      <td class.weekend={day.weekday() > 5}>
+        for mark in @cells.get((doctor, day)) else [] { <ShiftMark mark={mark}/> }
+      </td>
+    }
+  </tr>
+}
+
+view ShiftMark(mark: Mark) {
+  live note = if mark.standing is :kept { "" } else { ", {mark.standing.name}" }
+
+  <button
+    class="plain mark {mark.standing.name}"
+    aria-label="{mark.shift.doctor}, {short_text(mark.shift)}{@note}"
+  >
+    <b>{mark.shift.post}</b>
+    <small>{hours_text(mark.shift)}</small>
+  </button>
+}
