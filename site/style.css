@@ -34,28 +34,7 @@
   background: var(--paper);
 }
 
-.app > main { overflow: auto; }
-
-.top-bar {
-  display: flex;
-  align-items: center;
-  gap: 0.25rem;
-  padding: 0 1rem;
-  min-height: 3.5rem;
-  border-bottom: 1px solid var(--border);
-  background: var(--card);
-}
-
-.top-bar h1 {
-  display: flex;
-  align-items: center;
-  gap: 0.6rem;
-  margin: 0;
-  font-size: 1.05rem;
-  white-space: nowrap;
-}
-
-.top-bar h1 img { width: 1.75rem; }
+.screen { height: 100%; margin: 0; padding: 0; overflow: auto; }
 
 .page {
   display: grid;
@@ -67,3 +46,6 @@
 }
 
 .page h2 { margin: 0; }
+
+.fields { display: grid; grid-template-columns: 1fr 1fr; gap: 0.9rem; }
+footer .away { margin-inline-end: auto; }

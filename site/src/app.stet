@@ -1,11 +1,26 @@
 // Call Shift Swap Rings finds trades among three, four or five doctors when no direct swap exists.
+import widgets/dialog
+import widgets/tabs
+import widgets/toasts
+import widgets/tooltips
 import ./views/roster_page { RosterPage }
+import ./screen
+import ./views/swap_page { SwapPage }
+import ./views/top_bar { TopBar }
 
 view Page() {
   <div class="app">
-    <header class="top-bar">
-      <h1><img src="/logo.svg" alt=""/>"Call Shift Swap Rings"</h1>
-    </header>
-    <main><RosterPage/></main>
+    <TopBar/>
+    <main>
+      <tabs.Panel id="screens" class="screen">
+        match screen.current {
+          :roster => <RosterPage/>
+          :swaps => <SwapPage/>
+        }
+      </tabs.Panel>
+    </main>
+    <dialog.ConfirmDialog/>
+    <toasts.ToastList/>
+    <tooltips.Tooltips/>
   </div>
 }

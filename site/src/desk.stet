@@ -1,17 +1,84 @@
-// The open document, which is saved in the browser at every change.
+// The open document, which is saved in the browser at every change, and the ways to change it.
 import locale
 import storage
 import time
+import extra/undo
+import widgets/dialog
+import widgets/toasts
+import ./document { Document }
 import ./example { example }
+import ./rules/board { Board, Change }
+import ./rules/ring { Ring }
+import ./rules/wording { refusal_text, ring_members }
 
 var first_document = example(today(), local_zone())
+var history = undo.History<Document>.new(max_steps: 200)
 
-live store = storage.slot("call-shift-swap-rings", @first_document)
+// Undo would erase another tab's work, so its steps are forgotten when that tab saves.
+live store =
+  storage.slot("call-shift-swap-rings", @first_document, on.outside_change: @history.clear())
 
 pub live document = @store.value
 pub live board = @document.board
 pub live roster = @board.roster
+pub live can_undo = @history.can_undo()
+pub live can_redo = @history.can_redo()
 
 pub fn today() -> time.Date { locale.local_date(Clock.now()) else time.date(Clock.now()) }
 
 fn local_zone() -> Text { locale.zone_name() else "UTC" }
+
+fn save(next: Document) {
+  if next == @document { return }
+  @history.record(@document)
+  @store.set(next)
+}
+
+pub fn step_back() {
+  var earlier = copy @document
+  if @history.undo(edit earlier) { @store.set(earlier) }
+}
+
+pub fn step_forward() {
+  var later = copy @document
+  if @history.redo(edit later) { @store.set(later) }
+}
+
+// Makes the changes as one step, and fails if the roster refuses one. It returns false if they'd
+// spoil an accepted ring and the person would rather keep that.
+pub fn revise(changes: [Change]) -> Bool {
+  var next = @board
+  for change in changes { next.revise(change) }
+  await adopt(next, lost: @board.accepted.filter(ring => not next.accepted.has(ring)))
+}
+
+// For a change that has no form in which to show a refusal.
+pub action make(change: Change) {
+  queue if running
+
+  _ = await revise([change]) catch refusal { toasts.show(refusal_text(refusal), kind: :error) }
+}
+
+// The doctors in an accepted ring may have been told already, so none is dropped without asking.
+fn adopt(take next: Board, take lost: List<Ring> = []) -> Bool {
+  if not lost.is_empty() {
+    asked_about = copy @board
+    names = lost.map(ring => ring_members(@roster, ring)).join("; ")
+    is_agreed = await dialog.confirm(
+      "Withdraw {lost.size.with_noun("accepted ring", "accepted rings")}?",
+      detail: "After this change, these trades would no longer be agreed or keep the rest rule: {names}.",
+      accept: "Change and withdraw",
+      decline: "Keep things as they are",
+      is_destructive: true,
+    )
+
+    if not is_agreed { return false }
+    if @board != asked_about {
+      toasts.show("Another tab changed the board meanwhile, so nothing was done.", kind: :warning)
+      return false
+    }
+  }
+
+  save(@document.with_board(next))
+  true
+}

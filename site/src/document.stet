@@ -1,10 +1,8 @@
 // Everything that's saved, and that Undo brings back.
 import json { Json }
+import ./layout { Place, free_place }
 import ./rules/board { Board }
 import ./rules/roster { Roster, ShiftId }
-
-// The middle of a card on the canvas.
-pub data Place is Json { x: Int, y: Int }
 
 pub data Document is Json {
   board: Board,
@@ -15,3 +13,15 @@ pub data Document is Json {
 }
 
 pub fn Document.empty(zone: Str) -> Document { Document { board: Board(Roster()), zone } }
+
+// Gives each offer a place on the canvas, and forgets the places of those that have gone.
+pub fn Document.with_board(self, board: Board) -> Document {
+  var places = @places.filter((id, _) => board.wishes.offers.has(id))
+  for id in board.wishes.offers {
+    if not places.has(id) { places[id] = free_place(places.values()) }
+  }
+
+  Document { ..self, board, places }
+}
+
+pub fn Document.place_of(self, id: ShiftId) -> Place { @places.get(id) else Place { x: 0, y: 0 } }

@@ -1,8 +1,9 @@
 // The department that a first visit shows. No two of its doctors can swap directly, but there are
 // rings of three, four and five, and one that the rest rule forbids.
 import time
-import ./document { Document, Place }
+import ./document { Document }
 import ./entry { Entry, on_the_hour }
+import ./layout { Place }
 import ./rules/board { Board }
 import ./rules/roster { Roster, ShiftId }
 import ./rules/wishes { Arrow }
@@ -23,16 +24,16 @@ fn night(number: Int) -> ShiftId { ShiftId(number * 2 + 2) }
 data Offer { shift: ShiftId, x: Int, y: Int, wants: List<ShiftId> }
 
 const offers: List<Offer> = [
-  Offer { shift: day(5), x: 230, y: 0, wants: [day(2)] },
-  Offer { shift: day(2), x: 380, y: 190, wants: [day(8), night(12)] },
-  Offer { shift: day(8), x: 530, y: 0, wants: [day(5), night(5)] },
-  Offer { shift: night(5), x: 820, y: 0, wants: [night(9)] },
-  Offer { shift: night(9), x: 960, y: 165, wants: [day(12)] },
-  Offer { shift: day(12), x: 820, y: 330, wants: [day(7), day(2)] },
-  Offer { shift: day(7), x: 680, y: 165, wants: [night(5)] },
-  Offer { shift: night(12), x: 90, y: 190, wants: [day(5), night(2)] },
-  Offer { shift: night(2), x: 90, y: 360, wants: [] },
-  Offer { shift: night(10), x: 400, y: 360, wants: [night(12)] },
+  Offer { shift: day(5), x: 310, y: 190, wants: [day(2)] },
+  Offer { shift: day(2), x: 330, y: 0, wants: [day(8), night(12)] },
+  Offer { shift: day(8), x: 540, y: 340, wants: [day(5), night(5)] },
+  Offer { shift: night(5), x: 840, y: 340, wants: [night(9)] },
+  Offer { shift: night(9), x: 650, y: 170, wants: [day(12)] },
+  Offer { shift: day(12), x: 760, y: 0, wants: [day(7), day(2)] },
+  Offer { shift: day(7), x: 930, y: 170, wants: [night(5)] },
+  Offer { shift: night(12), x: 40, y: 110, wants: [day(5), night(2)] },
+  Offer { shift: night(2), x: 280, y: 370, wants: [] },
+  Offer { shift: night(10), x: 10, y: 330, wants: [night(12)] },
 ]
 
 // Its roster begins on the Monday after `today`.

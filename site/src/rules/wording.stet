@@ -5,6 +5,7 @@ import ./checks { Clash }
 import ./ring { Ring, doctor_after }
 import ./roster { Refusal, Roster }
 import ./shift { Shift, Time, rest_between }
+import ./wishes { Arrow }
 
 pub fn day_text(date: time.Date) -> Text { zone.format("%a %-d %b", date.start_of_day()) }
 
@@ -27,6 +28,13 @@ pub fn span_text(shift: Shift) -> Text {
   (first, last) = (shift.start.date(), shift.end.date())
   end_day = if last == first { "" } else { "{day_text(last)} " }
   "{day_text(first)} {clock_text(shift.start)} to {end_day}{clock_text(shift.end)}"
+}
+
+pub fn offer_text(shift: Shift) -> Text { "{shift.doctor}, {short_text(shift)}" }
+
+pub fn arrow_text(roster: Roster, arrow: Arrow) -> Text {
+  (given, wanted) = (roster.shifts[arrow.from], roster.shifts[arrow.to])
+  "{given.doctor} would give {short_text(given)} for {wanted.doctor}'s {short_text(wanted)}"
 }
 
 pub fn duration_text(minutes: Int) -> Text {

@@ -71,3 +71,35 @@ tbody th { color: var(--foreground); font-size: inherit; white-space: normal; }
 .key li { display: flex; align-items: center; gap: 0.4rem; margin: 0; }
 .key .mark { width: 1.5rem; height: 1rem; }
 .short-rests { display: block; }
+
+td { position: relative; }
+
+.add {
+  display: grid;
+  place-items: center;
+  width: 100%;
+  height: 2.6rem;
+  border-radius: 6px;
+  color: var(--doctor-text);
+  opacity: 0;
+}
+
+.add:hover, .add:focus-visible { background: var(--doctor-tint); opacity: 1; }
+
+.mark + .add {
+  position: absolute;
+  right: -2px;
+  bottom: -2px;
+  width: 1.2rem;
+  height: 1.2rem;
+  border: 1px solid var(--doctor-color);
+  border-radius: 50%;
+  background: var(--card);
+}
+
+td:hover .add { opacity: 1; }
+.key .end { margin-inline-start: auto; }
+
+@media (hover: none) {
+  .add:only-child { opacity: 0.25; }
+}

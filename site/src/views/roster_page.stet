@@ -4,8 +4,10 @@ import time
 import zone
 import ../desk
 import ../rules/chart { Mark, marks_by_cell, short_rests }
-import ../rules/wording { day_text, hours_text, short_text, shortfall_text }
+import ../rules/wording { day_text, hours_text, offer_text, shortfall_text }
 import ./doctor { DoctorName, hue_of }
+import ./doctor_dialog { DoctorDialog, DoctorForm }
+import ./shift_dialog { ShiftDialog, ShiftForm }
 
 const days_shown = 14
 
@@ -22,6 +24,15 @@ live first_monday = @chosen_monday
 live days = List.filled_by(days_shown, at => @first_monday.plus_days(at)).filter_map(day => day)
 live cells = marks_by_cell(desk.board)
 
+var shift_form: ShiftForm? = none
+var doctor_form: DoctorForm? = none
+
+// The chart stays where it is, even if the change would have it begin in another week.
+fn open_shift(form: ShiftForm) {
+  @chosen_monday = @first_monday
+  @shift_form = form
+}
+
 fn turn_page(days: Int) { @chosen_monday = @first_monday.plus_days(days) }
 
 pub view RosterPage() {
@@ -36,13 +47,27 @@ pub view RosterPage() {
       <button class="icon ghost" aria-label="Later week" on.click={turn_page(7)}>
         <Icon name={icons.chevron_right}/>
       </button>
+      <button class="end" on.click={@doctor_form = :adding}>
+        <Icon name={icons.user_plus}/>"Add doctors"
+      </button>
     </header>
     <ShortRests/>
-    <Chart/>
+    if desk.roster.doctors.is_empty() {
+      <p class="empty">
+        "Nobody is on the roster yet. Add your doctors, then click a day to give one a shift."
+      </p>
+    } else {
+      <Chart/>
+    }
+    if @shift_form is some(form) { <ShiftDialog form={form} on.close={@shift_form = none}/> }
+    if @doctor_form is some(form) {
+      <DoctorDialog form={form} on.close={@doctor_form = none}/>
+    }
     <ul class="key">
       <li><span class="mark offered"></span>"On offer"</li>
       <li><span class="mark given"></span>"Given away in an accepted ring"</li>
       <li><span class="mark received"></span>"Received"</li>
+      <li class="end">"Click a shift to offer or change it, or an empty day to add one."</li>
     </ul>
   </div>
 }
@@ -86,10 +111,21 @@ view Chart() {
 
 view DoctorRow(doctor: Str) {
   <tr style.--hue={hue_of(desk.roster.doctors, doctor)}>
-    <th scope="row"><DoctorName name={doctor}/></th>
+    <th scope="row">
+      <button class="plain" aria-label="Edit {doctor}" on.click={@doctor_form = :editing(doctor)}>
+        <DoctorName name={doctor}/>
+      </button>
+    </th>
     for day in @days key day {
       <td class.weekend={day.weekday() > 5}>
         for mark in @cells.get((doctor, day)) else [] { <ShiftMark mark={mark}/> }
+        <button
+          class="plain add"
+          aria-label="Add a shift for {doctor} on {day_text(day)}"
+          on.click={open_shift(:adding(doctor, day))}
+        >
+          <Icon name={icons.plus}/>
+        </button>
       </td>
     }
   </tr>
@@ -100,7 +136,8 @@ view ShiftMark(mark: Mark) {
 
   <button
     class="plain mark {mark.standing.name}"
-    aria-label="{mark.shift.doctor}, {short_text(mark.shift)}{@note}"
+    aria-label="{offer_text(mark.shift)}{@note}"
+    on.click={open_shift(:editing(mark.id))}
   >
     <b>{mark.shift.post}</b>
     <small>{hours_text(mark.shift)}</small>

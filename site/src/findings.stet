@@ -1,0 +1,24 @@
+// What the page has worked out from the board. It's all derived, so none of it can go stale.
+import ./desk
+import ./rules/proposal { propose }
+import ./rules/ring { is_traded }
+import ./rules/roster { ShiftId }
+import ./rules/wishes { Arrow }
+
+pub live proposal = propose(desk.board)
+pub live offers = desk.roster.in_order(desk.board.wishes.offers.keys())
+
+live accepted_arrows = Set.of(desk.board.accepted.flat_map(ring => ring.arrows()))
+live proposed_arrows = Set.of(@proposal.rings.flat_map(ring => ring.arrows()))
+
+pub type Tone = accepted | proposed | open
+
+pub fn tone_of_offer(id: ShiftId) -> Tone {
+  if is_traded(desk.board.accepted, id) { return :accepted }
+  if is_traded(@proposal.rings, id) { :proposed } else { :open }
+}
+
+pub fn tone_of_arrow(arrow: Arrow) -> Tone {
+  if @accepted_arrows.has(arrow) { return :accepted }
+  if @proposed_arrows.has(arrow) { :proposed } else { :open }
+}

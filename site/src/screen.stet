@@ -1,0 +1,10 @@
+// Which of the page's screens is showing.
+
+pub table Screen | label: Str {
+  roster         | "Roster"
+  swaps          | "Swaps"
+}
+
+pub var current = Screen.swaps
+
+pub fn show(screen: Screen) { @current = screen }

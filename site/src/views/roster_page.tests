@@ -1,0 +1,103 @@
+import test_tabs { BrowserTab, css, open_blank_tab, open_tab, role }
+
+with test_tabs
+
+fn open_roster() -> BrowserTab {
+  tab = open_tab("/")
+  tab.click("Roster")
+  tab
+}
+
+test "the example's roster begins next Monday, and can be paged through" {
+  tab = open_roster()
+  expect tab.texts(css("main h2")) == ["Mon 8 Mar to Sun 21 Mar 2027"]
+  expect tab.count(css(".chart .mark")) == 28 and tab.count(css(".chart .mark.offered")) == 10
+  expect tab.texts(css("tbody tr:first-child td:nth-child(7) b")) == ["Day"]
+  expect tab.is_visible("Amara Okafor, Sat 13 Mar Day, offered")
+  tab.click("Later week")
+  expect tab.count(css(".chart .mark")) == 14
+}
+
+test "doctors are added a line at a time, and a repeated name adds none" {
+  tab = open_roster()
+  tab.click("Add doctors")
+  tab.type("Names, one on each line", "Ines Costa\n\nchloe tran")
+  tab.click("Save")
+  expect tab.texts(role(:alert)) == ["Chloe Tran is already on the roster."]
+  expect tab.count(css("tbody tr")) == 8
+  tab.type("Names, one on each line", "Ines Costa\n\n Jo Park ")
+  tab.click("Save")
+  expect tab.texts(css("tbody th"))[7..] == ["Hugo Moreau", "Ines Costa", "Jo Park"]
+}
+
+test "a doctor can be renamed, but not removed while they have shifts" {
+  tab = open_roster()
+  tab.click("Edit Dev Patel")
+  tab.click("Remove")
+  expect tab.texts(role(:alert))
+    == ["That would leave 3 shifts uncovered. Reassign or delete them first."]
+  tab.type("Name", "Devi Patel")
+  tab.click("Save")
+  expect tab.is_visible("Devi Patel, Sat 13 Mar Night, offered")
+}
+
+test "a shift is added, survives a reload, and is flagged if it breaks the rest rule" {
+  tab = open_roster()
+  expect tab.count(css(".short-rests")) == 0
+  tab.click("Add a shift for Ben Lindqvist on Wed 10 Mar")
+  tab.type("Shift name", "Early")
+  tab.type("Starts", "06:30")
+  tab.type("Ends", "14:00")
+  expect tab.is_visible("Wed 10 Mar 06:30 to 14:00, 7 h 30 min.")
+  tab.click("Save")
+  tab.reload()
+  tab.click("Roster")
+  tab.click("The roster as entered breaks the 11 h rest rule in 1 place")
+  expect tab.texts(css(".short-rests li"))
+    == ["Ben Lindqvist has only 10 h 30 min of rest between Tue 9 Mar Day and Wed 10 Mar Early."]
+  tab.type("Hours of rest between shifts", "10")
+  tab.press("enter")
+  expect tab.count(css(".short-rests")) == 0
+}
+
+test "a shift that ends before it starts, or has no date, can't be saved" {
+  tab = open_roster()
+  tab.click("Ben Lindqvist, Tue 9 Mar Day")
+  tab.type("End date, if over 24 h", "2027-03-08")
+  expect tab.is_disabled("Save")
+  tab.type("End date, if over 24 h", "2027-03-11")
+  expect tab.is_visible("Tue 9 Mar 08:00 to Thu 11 Mar 20:00, 60 h.") and tab.is_enabled("Save")
+  tab.type("Date", "")
+  expect tab.is_disabled("Save")
+  tab.click("Cancel")
+  expect tab.is_disabled("Undo")
+}
+
+test "a deleted shift comes back with Undo, and goes again with Redo" {
+  tab = open_roster()
+  tab.click("Amara Okafor, Sat 13 Mar Day, offered")
+  tab.click("Delete")
+  expect tab.count(css(".chart .mark")) == 27
+  tab.click("Undo")
+  expect tab.is_visible("Amara Okafor, Sat 13 Mar Day, offered")
+  tab.click("Redo")
+  expect tab.count(css(".chart .mark")) == 27
+}
+
+test "Undo never erases what another tab did" {
+  (tab, other) = (open_roster(), open_roster())
+  tab.click("Ben Lindqvist, Tue 9 Mar Day")
+  tab.click("Delete")
+  other.click("Chloe Tran, Thu 18 Mar Day")
+  other.click("Delete")
+  expect tab.count(css(".chart .mark")) == 26 and tab.is_disabled("Undo")
+}
+
+test "the night when the clocks go forward is an hour shorter" {
+  tab = open_blank_tab()
+  tab.set_time_zone("America/New_York")
+  tab.visit("/")
+  tab.click("Roster")
+  tab.click("Dev Patel, Sat 13 Mar Night, offered")
+  expect tab.is_visible("Sat 13 Mar 20:00 to Sun 14 Mar 08:00, 11 h.")
+}

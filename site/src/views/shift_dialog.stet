@@ -1,0 +1,140 @@
+// The dialog that adds a shift, or changes, offers or deletes one.
+import time
+import widgets/dialog
+import ../desk
+import ../entry { Entry, on_the_hour }
+import ../rules/board { Change }
+import ../rules/roster { ShiftId }
+import ../rules/shift { Shift }
+import ../rules/wording { duration_text, refusal_text, span_text }
+
+pub type ShiftForm = adding(doctor: Text, date: time.Date) | editing(ShiftId)
+
+// A new shift starts out like the newest on the roster, since most are entered in runs.
+fn first_entry(form: ShiftForm) -> Entry? {
+  match form {
+    :editing(id) => Entry.of(try desk.roster.shifts.get(id))
+    :adding(doctor, date) => {
+      newest = desk.roster.shifts.keys().max_by(id => Int(id)) else return Entry {
+        doctor,
+        post: "On call",
+        date,
+        from: on_the_hour(8),
+        to: on_the_hour(20),
+      }
+
+      Entry { ..Entry.of(desk.roster.shifts[newest]), doctor, date, end_date: none }
+    }
+  }
+}
+
+pub view ShiftDialog(form: ShiftForm, on.close) {
+  var first = first_entry(form)
+
+  entry = @first else return
+
+  <dialog.Dialog aria-labelledby="shift-title" on.close={on.close()}>
+    <ShiftFields
+      id={if form is :editing(id) { some(id) } else { none }}
+      first={entry}
+      on.close={on.close()}
+    />
+  </dialog.Dialog>
+}
+
+view ShiftFields(id: ShiftId?, first: Entry, on.close) {
+  var doctor = first.doctor
+  var post = first.post
+  var date: time.Date? = first.date
+  var from: time.TimeOfDay? = first.from
+  var to: time.TimeOfDay? = first.to
+  var end_date = first.end_date
+  var is_offered = id is some(known) and desk.board.wishes.offers.has(known)
+  var problem = ""
+
+  fn entered() -> Shift? {
+    entry = Entry {
+      doctor: @doctor,
+      post: @post,
+      date: try @date,
+      from: try @from,
+      to: try @to,
+      end_date: @end_date,
+    }
+
+    entry.to_shift(desk.document.zone) catch _ { return none }
+  }
+
+  live shift = entered()
+
+  fn submit(changes: [Change]) {
+    is_done = await desk.revise(changes) catch refusal {
+      @problem = refusal_text(refusal)
+      return
+    }
+
+    if is_done { await on.close() }
+  }
+
+  <form on.submit={if @shift is some(shift) { await submit(changes_for(id, shift, @is_offered)) }}>
+    <h2 id="shift-title">
+      if id is none { "Add a shift" } else { "Edit shift" }
+    </h2>
+    <div class="fields">
+      <label>
+        "Doctor"
+        <select value={edit @doctor}>
+          for name in desk.roster.doctors { <option value={name}>{name}</option> }
+        </select>
+      </label>
+      <label>"Shift name" <input autofocus value={edit @post}/></label>
+      <label>"Date" <input type="date" value={edit @date}/></label>
+      <label>"Starts" <input type="time" value={edit @from}/></label>
+      <label>"End date, if over 24 h" <input type="date" value={edit @end_date}/></label>
+      <label>"Ends" <input type="time" value={edit @to}/></label>
+    </div>
+    <Summary id={id} entered={@shift}/>
+    if id is not none {
+      <label>
+        <input type="checkbox" role="switch" checked={edit @is_offered}/>
+        "Offer this shift on the canvas"
+      </label>
+    }
+    if not @problem.is_empty() { <p class="alert danger" role="alert">{@problem}</p> }
+    <footer>
+      if id is some(known) {
+        <button
+          type="button"
+          class="ghost danger away"
+          on.click={await submit([:remove_shift(known)])}
+        >
+          "Delete"
+        </button>
+      }
+      <button type="button" on.click={on.close()}>"Cancel"</button>
+      <button class="primary" disabled={@shift is none}>"Save"</button>
+    </footer>
+  </form>
+}
+
+view Summary(id: ShiftId?, entered: Shift?) {
+  <p class="muted" role="status">
+    if entered is some(shift) {
+      "{span_text(shift)}, {duration_text(shift.end.instant() - shift.start.instant())}."
+      if id is some(known) and desk.roster.shifts.get(known) != shift and has_arrows(known) {
+        " Its arrows will be erased, since they were agreed for the shift as it was."
+      }
+    } else {
+      "A shift needs a date and two times, and has to end after it starts."
+    }
+  </p>
+}
+
+fn has_arrows(id: ShiftId) -> Bool {
+  desk.board.wishes.arrows.any(arrow => arrow.from == id or arrow.to == id)
+}
+
+fn changes_for(id: ShiftId?, shift: Shift, is_offered: Bool) -> List<Change> {
+  known = id else return [:add_shift(shift)]
+  [:replace_shift(known, shift), if is_offered { :offer(known) } else { :take_back(known) }]
+}

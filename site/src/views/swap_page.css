@@ -1,0 +1,39 @@
+.swap-page {
+  display: grid;
+  grid-template: minmax(0, 1fr) auto / minmax(0, 1fr) 23rem;
+  height: 100%;
+}
+
+.stage {
+  display: grid;
+  grid-template: auto minmax(0, 1fr) auto / minmax(0, 1fr);
+  background: radial-gradient(light-dark(#d5d8e6, #2a2d3b) 1px, transparent 1.2px) 0 0 / 22px 22px;
+}
+
+.toolbar { display: flex; align-items: center; gap: 0.25rem; padding: 0.75rem 1rem 0; }
+.toolbar .end { margin-inline-start: auto; }
+
+.legend {
+  display: flex;
+  flex-wrap: wrap;
+  gap: 0 1.1rem;
+  margin: 0;
+  padding: 0 1rem 0.6rem;
+  color: var(--muted-foreground);
+  font-size: 0.8rem;
+  list-style: none;
+}
+
+.legend li { margin: 0; }
+
+.legend li[class]::before {
+  content: "";
+  display: inline-block;
+  width: 1.3rem;
+  margin-inline-end: 0.4rem;
+  border-top: 2px solid #8c92a8;
+  vertical-align: middle;
+}
+
+.legend li.proposed::before { border-top: 3px solid var(--proposed); }
+.legend li.accepted::before { border-top: 3px solid var(--accepted); }

@@ -1,0 +1,46 @@
+// The main screen, where offers and arrows go in and rings come out.
+import icons { Icon }
+import ../camera
+import ./canvas { Canvas }
+
+pub view SwapPage() {
+  <div class="swap-page">
+    <section class="stage" aria-label="Offers">
+      <Toolbar/>
+      <Canvas/>
+      <Legend/>
+    </section>
+  </div>
+}
+
+view Toolbar() {
+  <div class="toolbar">
+    <button
+      class="icon ghost end"
+      aria-label="Zoom out"
+      data-tip="Zoom out"
+      on.click={camera.zoom(0.8)}
+    >
+      <Icon name={icons.zoom_out}/>
+    </button>
+    <button class="icon ghost" aria-label="Zoom in" data-tip="Zoom in" on.click={camera.zoom(1.25)}>
+      <Icon name={icons.zoom_in}/>
+    </button>
+    <button
+      class="icon ghost"
+      aria-label="Show all"
+      data-tip="Show all"
+      on.click={camera.show_all()}
+    >
+      <Icon name={icons.maximize}/>
+    </button>
+  </div>
+}
+
+view Legend() {
+  <ul class="legend">
+    <li class="open">"Would take instead"</li>
+    <li class="proposed">"Proposed"</li>
+    <li class="accepted">"Accepted"</li>
+  </ul>
+}

@@ -1,0 +1,24 @@
+.top-bar {
+  display: flex;
+  align-items: center;
+  gap: 0.25rem;
+  min-height: 3.5rem;
+  padding: 0 1rem;
+  border-bottom: 1px solid var(--border);
+  background: var(--card);
+}
+
+h1 {
+  display: flex;
+  align-items: center;
+  gap: 0.6rem;
+  margin: 0;
+  font-size: 1.05rem;
+  white-space: nowrap;
+}
+
+h1 img { width: 1.75rem; max-width: none; }
+.rest-rule { display: flex; align-items: center; gap: 0.4rem; margin-inline: auto 0.75rem; }
+.rest-rule input { width: 4.2rem; }
+
+.screens { align-self: stretch; margin: 0 0 0 1.5rem; border: 0; box-shadow: none; }

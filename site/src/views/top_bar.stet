@@ -1,0 +1,62 @@
+// The bar along the top, with the rest rule and Undo.
+import icons { Icon }
+import widgets/tabs
+import ../desk
+import ../screen { Screen }
+import ../rules/shift { RestHours }
+
+pub view TopBar() {
+  <header class="top-bar">
+    <h1><img src="/logo.svg" alt=""/><span>"Call Shift Swap Rings"</span></h1>
+    <tabs.Tabs
+      id="screens"
+      class="screens"
+      aria-label="Screens"
+      items={Screen.all}
+      selected={screen.current}
+      on.select={screen.show(value)}
+    >
+      view label(item) { {item.label} }
+    </tabs.Tabs>
+    <RestRule/>
+    <button
+      class="icon ghost"
+      aria-label="Undo"
+      data-tip="Undo"
+      disabled={not desk.can_undo}
+      on.click={desk.step_back()}
+    >
+      <Icon name={icons.undo_2}/>
+    </button>
+    <button
+      class="icon ghost"
+      aria-label="Redo"
+      data-tip="Redo"
+      disabled={not desk.can_redo}
+      on.click={desk.step_forward()}
+    >
+      <Icon name={icons.redo_2}/>
+    </button>
+  </header>
+}
+
+view RestRule() {
+  live hours: RestHours = desk.roster.rest_hours
+
+  <label
+    class="rest-rule"
+    data-tip="The department's rest rule: the least time between one doctor's shifts"
+  >
+    <Icon name={icons.bed}/>
+    "Rest"
+    <input
+      type="number"
+      min="0"
+      max="168"
+      aria-label="Hours of rest between shifts"
+      value={@hours}
+      on.change={desk.make(:set_rest(value))}
+    />
+    "h"
+  </label>
+}
