@@ -59,6 +59,27 @@ pub action make(change: Change) {
   _ = await revise([change]) catch refusal { toasts.show(refusal_text(refusal), kind: :error) }
 }
 
+pub fn accept(rings: [Ring]) {
+  var next = copy @board
+  next.accept(rings) catch _ {
+    toasts.show("The board has changed, and those rings no longer work.", kind: :error)
+    return
+  }
+
+  save(@document.with_board(next))
+}
+
+pub action withdraw(ring: Ring) {
+  skip if running
+
+  var next = copy @board
+  next.withdraw(ring)
+  _ = await adopt(
+    next,
+    lost: @board.accepted.filter(other => other != ring and not next.accepted.has(other)),
+  )
+}
+
 // The doctors in an accepted ring may have been told already, so none is dropped without asking.
 fn adopt(take next: Board, take lost: List<Ring> = []) -> Bool {
   if not lost.is_empty() {

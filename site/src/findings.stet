@@ -3,15 +3,18 @@ import ./desk
 import ./rules/proposal { propose }
 import ./rules/ring { is_traded }
 import ./rules/roster { ShiftId }
+import ./rules/survey { survey_of }
 import ./rules/wishes { Arrow }
 
 pub live proposal = propose(desk.board)
+pub live survey = survey_of(desk.board, @proposal.rings)
+pub live listed = desk.board.accepted + @proposal.rings + @survey.others.map(other => other.ring)
 pub live offers = desk.roster.in_order(desk.board.wishes.offers.keys())
 
 live accepted_arrows = Set.of(desk.board.accepted.flat_map(ring => ring.arrows()))
 live proposed_arrows = Set.of(@proposal.rings.flat_map(ring => ring.arrows()))
 
-pub type Tone = accepted | proposed | open
+pub type Tone = accepted | proposed | open | blocked
 
 pub fn tone_of_offer(id: ShiftId) -> Tone {
   if is_traded(desk.board.accepted, id) { return :accepted }

@@ -11,6 +11,9 @@ pub data Ring is Json { shifts: List<ShiftId> } where 2 <= shifts.size <= larges
 
 pub fn Ring.size(self) -> Size { @shifts.size }
 
+// Tells one ring from another in a list.
+pub fn Ring.label(self) -> Text { @shifts.map(id => "{Int(id)}").join("-") }
+
 pub fn Ring.after(self, at: Int) -> Int {
   if at + 1 == @shifts.size { 0 } else { at + 1 }
 }

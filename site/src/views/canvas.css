@@ -76,3 +76,15 @@
 .line { fill: none; stroke: currentColor; stroke-width: 1.6; stroke-linecap: round; }
 .head { fill: currentColor; }
 .arrow:is(.proposed, .accepted) .line { stroke-width: 3.5; }
+
+.dimmed { opacity: 0.25; }
+.arrow.lit .line { stroke-width: 3.5; }
+.arrow.lit.open { color: var(--foreground); }
+
+@media (prefers-reduced-motion: no-preference) {
+  .arrow.lit .line { stroke-dasharray: 9 7; animation: flow 0.7s linear infinite; }
+}
+
+@keyframes flow {
+  to { stroke-dashoffset: -16; }
+}

@@ -10,6 +10,7 @@ import ../layout { card_height, card_width }
 import ../rules/roster { ShiftId }
 import ../rules/wishes { Arrow }
 import ../rules/wording { arrow_text, day_text, hours_text, offer_text }
+import ../selection
 import ./doctor { hue_of }
 
 var pointers = gestures.Pointers.new()
@@ -32,7 +33,7 @@ pub view Canvas() {
     tabindex="0"
     on.pointerdown={if event.button == 0 { @pointers.press(event) }}
     on.pointermove={if @pointers.move(event) is some(motion) { camera.follow(motion) }}
-    on.pointerup={@pointers.lift(event)}
+    on.pointerup={if @pointers.lift(event) { selection.clear() }}
     on.pointercancel={@pointers.cancel(event)}
     on.wheel.prevent={camera.follow(gestures.wheel(event))}
     on.keydown={
@@ -76,6 +77,7 @@ view Card(id: ShiftId) {
 
   <div
     class="offer {@tone.name}"
+    class.dimmed={selection.lit_ring is some(ring) and not ring.shifts.has(id)}
     style.--hue={hue_of(desk.roster.doctors, shift.doctor)}
     style.left="{@middle.x}px"
     style.top="{@middle.y}px"
@@ -93,9 +95,12 @@ view Card(id: ShiftId) {
 
 view WishArrow(arrow: Arrow) {
   live curve = between_cards(place_of(arrow.from), place_of(arrow.to))
+  live is_lit = selection.lit_ring is some(ring) and ring.arrows().has(arrow)
 
   <g
     class="arrow {findings.tone_of_arrow(arrow).name}"
+    class.lit={@is_lit}
+    class.dimmed={selection.lit_ring is not none and not @is_lit}
     role="img"
     aria-label={arrow_text(desk.roster, arrow)}
   >

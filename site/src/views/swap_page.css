@@ -37,3 +37,16 @@
 
 .legend li.proposed::before { border-top: 3px solid var(--proposed); }
 .legend li.accepted::before { border-top: 3px solid var(--accepted); }
+
+aside {
+  display: grid;
+  grid-area: 1 / 2 / 3;
+  grid-template-columns: minmax(0, 1fr);
+  align-content: start;
+  gap: 1.1rem;
+  padding: 1rem;
+  overflow: auto;
+  border-inline-start: 1px solid var(--border);
+  outline: 0;
+  background: var(--card);
+}

@@ -2,6 +2,7 @@
 import icons { Icon }
 import ../camera
 import ./canvas { Canvas }
+import ./ring_panel { RingPanel }
 
 pub view SwapPage() {
   <div class="swap-page">
@@ -10,6 +11,7 @@ pub view SwapPage() {
       <Canvas/>
       <Legend/>
     </section>
+    <aside aria-label="Rings" tabindex="-1"><RingPanel/></aside>
   </div>
 }
 

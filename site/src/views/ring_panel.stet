@@ -1,0 +1,153 @@
+// The rings that the page has found: proposed, accepted and the rest.
+import icons { Icon }
+import ../desk
+import ../findings
+import ../rules/proposal { shift_count, supports_of }
+import ../rules/ring { Ring }
+import ../rules/survey { Other }
+import ../rules/wording { clash_text, list_text, ring_members }
+import ./ring_card { RingCard }
+
+const others_at_first = 5
+
+pub view RingPanel() {
+  <Headline/>
+  <Proposed/>
+  <Accepted/>
+  <Others/>
+}
+
+view Headline() {
+  live offer_count = findings.offers.size
+  live accepted = shift_count(desk.board.accepted)
+  live proposed = shift_count(findings.proposal.rings)
+
+  <hgroup role="status">
+    if @offer_count == 0 {
+      <h2>"Nothing to trade yet"</h2>
+      <p>
+        "Offer some shifts, then draw an arrow from each to the ones that its owner would take."
+      </p>
+    } else if @proposed > 0 {
+      <h2>"{@accepted + @proposed} of {@offer_count} offers can be traded"</h2>
+      <p>
+        "Every trade keeps {desk.roster.rest_hours} h of rest, with all of these rings applied together."
+        if not findings.proposal.is_best {
+          " There were too many combinations to try them all, so a better one may exist."
+        }
+      </p>
+    } else if @accepted > 0 {
+      <h2>"{@accepted} of {@offer_count} offers are traded"</h2>
+      <p>
+        if @accepted == @offer_count {
+          "Every offer has found a taker."
+        } else {
+          "No further ring was found."
+        }
+      </p>
+    } else {
+      <h2>"No ring works yet"</h2>
+      <p>
+        "Arrows have to lead back to where they began, through two to five doctors who all stay rested."
+      </p>
+    }
+  </hgroup>
+}
+
+view Proposed() {
+  live rings = findings.proposal.rings
+
+  if @rings.is_empty() { return }
+  <section aria-label="Proposed rings">
+    <header>
+      <h3>"Proposed"</h3>
+      if @rings.size > 1 {
+        <button class="primary small" on.click={desk.accept(@rings)}>
+          "Accept all {@rings.size}"
+        </button>
+      }
+    </header>
+    for ring in @rings key ring.label() { <ProposedRing ring={ring}/> }
+  </section>
+}
+
+view ProposedRing(ring: Ring) {
+  live supports = supports_of(desk.board, findings.proposal.rings, ring)
+
+  <RingCard ring={ring} tone={:proposed}>
+    view button() { <AcceptButton rings={[ring] + @supports}/> }
+    if not @supports.is_empty() {
+      <p class="note">
+        "It only keeps the rest rule together with the trade of {list_text(@supports.map(other => ring_members(desk.roster, other)))}, so they're accepted as one."
+      </p>
+    }
+  </RingCard>
+}
+
+view AcceptButton(rings: List<Ring>) {
+  <button
+    class="small"
+    aria-label="Accept {ring_members(desk.roster, rings[0])}"
+    on.click={desk.accept(rings)}
+  >
+    <Icon name={icons.check}/>"Accept"
+  </button>
+}
+
+view Accepted() {
+  if desk.board.accepted.is_empty() { return }
+  <section aria-label="Accepted rings">
+    <header><h3>"Accepted"</h3></header>
+    for ring in desk.board.accepted key ring.label() {
+      <RingCard ring={ring} tone={:accepted}>
+        view button() {
+          <button
+            class="small ghost"
+            aria-label="Withdraw {ring_members(desk.roster, ring)}"
+            on.click={desk.withdraw(ring)}
+          >
+            "Withdraw"
+          </button>
+        }
+      </RingCard>
+    }
+  </section>
+}
+
+view Others() {
+  var shows_all = false
+  live others = findings.survey.others
+  live shown_count = if @shows_all { @others.size } else { min(@others.size, others_at_first) }
+
+  if @others.is_empty() { return }
+  <section aria-label="Other rings">
+    <header><h3>"Other rings"</h3></header>
+    for other in @others[..@shown_count] key other.ring.label() { <OtherRing other={other}/> }
+    if @shown_count < @others.size {
+      <button class="ghost small" on.click={@shows_all = true}>
+        "Show {@others.size - @shown_count} more"
+      </button>
+    } else if not findings.survey.is_complete {
+      <p class="note">"There are too many rings to list them all, so these are the smallest."</p>
+    }
+  </section>
+}
+
+view OtherRing(other: Other) {
+  live is_blocked = other.obstacle is some(:too_little_rest(_))
+
+  <RingCard ring={other.ring} tone={if @is_blocked { :blocked } else { :open }} is_folded>
+    view button() {
+      if other.obstacle is none { <AcceptButton rings={[other.ring]}/> }
+    }
+    <p class="note" class.blocked={@is_blocked}>
+      match other.obstacle {
+        none => "It works, but not alongside the whole proposal."
+        some(
+          :too_little_rest(clash)
+        ) => "{clash_text(desk.roster, desk.board.accepted + [other.ring], clash)}"
+        else => "One of its shifts is in an accepted ring."
+      }
+    </p>
+  </RingCard>
+}

@@ -1,0 +1,75 @@
+import test_tabs { css, open_tab, role }
+
+with test_tabs
+
+const three = "Chloe Tran, Ben Lindqvist and Amara Okafor"
+const five = "Chloe Tran, Ben Lindqvist, Dev Patel, Farid Haddad and Elena Rossi"
+
+test "the example's proposal is a ring of three and a ring of four" {
+  tab = open_tab("/")
+  expect tab.texts(css("aside h2")) == ["7 of 10 offers can be traded"]
+  expect tab.texts(css(".ring.proposed li")).sorted() == [
+    "Amara Okafor gives Sat 13 Mar Day and gets Wed 10 Mar Day",
+    "Ben Lindqvist gives Tue 16 Mar Day and gets Sat 13 Mar Day",
+    "Chloe Tran gives Wed 10 Mar Day and gets Tue 16 Mar Day",
+    "Dev Patel gives Sat 13 Mar Night and gets Wed 17 Mar Night",
+    "Elena Rossi gives Sat 20 Mar Day and gets Mon 15 Mar Day",
+    "Farid Haddad gives Wed 17 Mar Night and gets Sat 20 Mar Day",
+    "Grace Kim gives Mon 15 Mar Day and gets Sat 13 Mar Night",
+  ]
+
+  expect tab.texts(css(".ring .note")) == [
+    "It works, but not alongside the whole proposal.",
+    "Hugo Moreau would have no rest between Fri 12 Mar Night and Sat 13 Mar Day.",
+  ]
+}
+
+test "accepting the ring of five rules out the others, until it's withdrawn" {
+  tab = open_tab("/")
+  tab.click("Accept {five}")
+  expect tab.texts(css("aside h2")) == ["5 of 10 offers are traded"]
+  expect tab.count(css(".ring"), showing: "One of its shifts is in an accepted ring.") == 3
+  expect tab.count(css(".arrow.accepted")) == 5 and tab.count(css(".arrow.proposed")) == 0
+  tab.click("Withdraw {five}")
+  expect tab.texts(css("aside h2")) == ["7 of 10 offers can be traded"]
+}
+
+test "accepted trades show on the roster" {
+  tab = open_tab("/")
+  tab.click("Accept all 2")
+  tab.click("Roster")
+  expect tab.is_visible("Amara Okafor, Sat 13 Mar Day, given")
+  expect tab.is_visible("Ben Lindqvist, Sat 13 Mar Day, received")
+  expect tab.count(css(".chart .received")) == 7
+}
+
+test "a stricter rest rule asks before it withdraws a ring" {
+  tab = open_tab("/")
+  tab.click("Accept all 2")
+
+  // Each ring leaves someone just 24 hours, such as Chloe from Monday morning to Tuesday's day.
+  tab.type("Hours of rest between shifts", "25")
+  tab.press("enter")
+  expect tab.has_text(role(:dialog), "Dev Patel, Farid Haddad, Elena Rossi and Grace Kim")
+  tab.click("Keep things as they are")
+  expect tab.value("Hours of rest between shifts") == "11"
+  expect tab.count(css(".ring.accepted")) == 2
+
+  tab.type("Hours of rest between shifts", "25")
+  tab.press("enter")
+  tab.click("Change and withdraw")
+  expect tab.count(css(".ring.accepted")) == 0
+  expect tab.texts(css("aside h2")) == ["No ring works yet"]
+  tab.click("Undo")
+  expect tab.count(css(".ring.accepted")) == 2
+}
+
+test "pointing at a ring lights up just its cards and arrows" {
+  tab = open_tab("/")
+  tab.hover("Ring of 3: {three}")
+  expect tab.texts(css(".offer:not(.dimmed) .owner"))
+    == ["Chloe Tran", "Amara Okafor", "Ben Lindqvist"]
+  expect tab.count(css(".arrow.lit")) == 3
+  tab.hover("Undo")
+  expect tab.count(css(".dimmed")) == 0
+}
