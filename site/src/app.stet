@@ -4,12 +4,13 @@ import widgets/tabs
 import widgets/toasts
 import widgets/tooltips
 import ./views/roster_page { RosterPage }
+import ./commands
 import ./screen
 import ./views/swap_page { SwapPage }
 import ./views/top_bar { TopBar }
 
 view Page() {
-  <div class="app">
+  <div class="app" on.keydown={commands.press(event)}>
     <TopBar/>
     <main>
       <tabs.Panel id="screens" class="screen">

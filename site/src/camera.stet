@@ -16,6 +16,15 @@ pub fn resize(new_width: F64, new_height: F64) { (@width, @height) = (new_width,
 
 pub fn show_all() { @chosen = none }
 
+// Without this, the view would be fitted again as soon as a card was put down.
+pub fn hold_still() { @chosen = @placement }
+
+pub fn follow_key(event: KeyEvent) {
+  motion = gestures.key(event, @width, @height) else return
+  event.prevent_default()
+  if event.key == "0" { show_all() } else { follow(motion) }
+}
+
 pub fn follow(motion: Motion) {
   var moved = @placement
   moved.follow(motion, min_scale: least_scale, max_scale: most_scale)

@@ -7,6 +7,8 @@ import widgets/dialog
 import widgets/toasts
 import ./document { Document }
 import ./example { example }
+import ./layout { Place }
+import ./rules/roster { ShiftId }
 import ./rules/board { Board, Change }
 import ./rules/ring { Ring }
 import ./rules/wording { refusal_text, ring_members }
@@ -57,6 +59,13 @@ pub action make(change: Change) {
   queue if running
 
   _ = await revise([change]) catch refusal { toasts.show(refusal_text(refusal), kind: :error) }
+}
+
+pub fn move_card(id: ShiftId, place: Place) {
+  if not @board.wishes.offers.has(id) { return }
+  var next = copy @document
+  next.places[id] = place
+  save(next)
 }
 
 pub fn accept(rings: [Ring]) {

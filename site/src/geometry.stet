@@ -2,9 +2,18 @@
 import extra/gestures { Placement }
 import ./layout { Place, card_height, card_width }
 
+const farthest = 1_000_000
+
 pub data Point { x: F64, y: F64 }
 
 pub fn Point.of(place: Place) -> Point { Point { x: F64(place.x), y: F64(place.y) } }
+
+pub fn Point.to_place(self) -> Place {
+  Place {
+    x: @x.round().to_int_clamped(-farthest, farthest),
+    y: @y.round().to_int_clamped(-farthest, farthest),
+  }
+}
 
 fn Point.toward(self, other: Point, share: F64) -> Point {
   Point { x: @x + (other.x - @x) * share, y: @y + (other.y - @y) * share }
@@ -43,10 +52,21 @@ pub fn Curve.heading(self) -> F64 {
 // Runs from the edge of one card to just short of the other, to leave room for the arrow's head.
 pub fn between_cards(from: Point, to: Point) -> Curve {
   curve = Curve.bowed(from, to)
-  var first = 0.0, last = 1.0
-  while first < 0.49 and is_on_card(curve.at(first), from, margin: 2.0) { first += 0.002 }
+  var last = 1.0
   while last > 0.51 and is_on_card(curve.at(last), to, margin: 11.0) { last -= 0.002 }
-  curve.part(first, last)
+  curve.part(curve.leaves_card(), last)
+}
+
+pub fn from_card(from: Point, tip: Point) -> Curve {
+  curve = Curve.bowed(from, tip)
+  curve.part(curve.leaves_card(), 1.0)
+}
+
+// How far along it the curve comes out from under the card that it starts in.
+fn Curve.leaves_card(self) -> F64 {
+  var share = 0.0
+  while share < 0.49 and is_on_card(@at(share), @start, margin: 2.0) { share += 0.002 }
+  share
 }
 
 // Centers the cards in a frame, and shrinks them if they don't fit.

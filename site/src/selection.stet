@@ -1,23 +1,49 @@
 // What's picked out on the swaps screen.
+import ./desk
 import ./findings
 import ./rules/ring { Ring }
+import ./rules/roster { ShiftId }
+import ./rules/wishes { Arrow }
 
-var chosen: Ring? = none
-var hovered: Ring? = none
+pub type Selection = nothing | offer(ShiftId) | arrow(Arrow) | ring(Ring)
 
-// A change to the board, or Undo, can take away whatever was picked.
-pub live ring = if_listed(@chosen)
+var chosen = Selection.nothing
+var hovered = Selection.nothing
+
+pub live current = if_present(@chosen)
 
 // The ring that the canvas lights up.
-pub live lit_ring = if_listed(@hovered) else @ring
+pub live lit_ring = ring_in(if_present(@hovered)) else ring_in(@current)
 
-fn if_listed(ring: Ring?) -> Ring? {
-  if findings.listed.has(try ring) { ring } else { none }
+// A change to the board, or Undo, can take away whatever was picked.
+fn if_present(selection: Selection) -> Selection {
+  is_present = match selection {
+    :nothing => true
+    :offer(id) => desk.board.wishes.offers.has(id)
+    :arrow(arrow) => desk.board.wishes.arrows.has(arrow)
+    :ring(ring) => findings.listed.has(ring)
+  }
+
+  if is_present { selection } else { :nothing }
 }
 
-pub fn toggle_ring(ring: Ring) {
-  @chosen = if @chosen == ring { none } else { ring }
+fn ring_in(selection: Selection) -> Ring? {
+  if selection is :ring(ring) { ring } else { none }
 }
 
-pub fn hover(ring: Ring?) { @hovered = ring }
-pub fn clear() { (@chosen, @hovered) = (none, none) }
+pub fn select(selection: Selection) { (@chosen, @hovered) = (selection, :nothing) }
+
+pub fn toggle(selection: Selection) {
+  select(if @chosen == selection { :nothing } else { selection })
+}
+
+pub fn hover(selection: Selection) { @hovered = selection }
+
+// Takes the selected arrow or card off the canvas. The card's shift stays on the roster.
+pub fn remove() {
+  match @current {
+    :offer(id) => desk.make(:take_back(id))
+    :arrow(arrow) => desk.make(:erase(arrow))
+    else => {}
+  }
+}

@@ -1,4 +1,4 @@
-import test_tabs { BoundingBox, css, open_tab }
+import test_tabs { BoundingBox, BrowserTab, css, open_tab, role }
 
 with test_tabs
 
@@ -39,4 +39,87 @@ test "Show all brings back the cards after they're scrolled away" {
   expect not tab.bounding_boxes(css(".offer")).all(card => is_inside(card, frame))
   tab.click("Show all")
   expect tab.bounding_boxes(css(".offer")).all(card => is_inside(card, frame))
+}
+
+const farids = "Farid Haddad, Wed 10 Mar Night"
+const amaras = "Amara Okafor, Thu 18 Mar Night"
+
+fn handle_of(card: Str) -> Text { css("[aria-label='{card}'] + .handle") }
+
+fn start_drag(tab: BrowserTab, target: Str, to: Str) {
+  tab.hover(target)
+  tab.pointer_down()
+  tab.point_at(to, 40.0, 20.0)
+}
+
+test "dragging from a handle draws an arrow, which closes a ring" {
+  tab = open_tab("/")
+  tab.drag(handle_of(farids), amaras)
+  expect tab.is_visible(
+    role(:img, "Farid Haddad would give Wed 10 Mar Night for Amara Okafor's Thu 18 Mar Night")
+  )
+  expect tab.texts(css("aside h2")) == ["10 of 10 offers can be traded"]
+
+  // Drawing it again changes nothing, so one Undo takes it away.
+  tab.drag(handle_of(farids), amaras)
+  tab.press("ctrl+z")
+  expect tab.count(css(".arrow")) == 13
+}
+
+test "an arrow to one's own shift, or to nowhere, isn't drawn" {
+  tab = open_tab("/")
+  tab.drag(handle_of(amaras), "Amara Okafor, Sat 13 Mar Day")
+  expect tab.has_text(css(".toast"), "Both of those shifts are Amara Okafor's.")
+  start_drag(tab, handle_of(amaras), "Canvas")
+  tab.pointer_up()
+  expect tab.count(css(".arrow")) == 13 and tab.is_disabled("Undo")
+}
+
+test "Escape abandons an arrow or a move" {
+  tab = open_tab("/")
+  before = tab.bounding_box(farids)
+  for target in [handle_of(farids), farids] {
+    start_drag(tab, target, amaras)
+    tab.press("escape")
+    tab.pointer_up()
+  }
+
+  expect tab.bounding_box(farids) == before and tab.is_disabled("Undo")
+}
+
+test "a card stays where it's dropped, and an interrupted touch puts it back" {
+  tab = open_tab("/")
+  before = tab.bounding_box(farids)
+  tab.finger_down(farids, 30.0, 20.0)
+  tab.finger_move("Canvas", 100.0, 50.0)
+  expect tab.bounding_box(farids) != before
+  tab.cancel_touch()
+  expect tab.bounding_box(farids) == before
+
+  tab.point_at(farids, 30.0, 20.0)
+  tab.pointer_down()
+  tab.point_at("Canvas", 100.0, 50.0)
+  tab.pointer_up()
+  (after, frame) = (tab.bounding_box(farids), tab.bounding_box("Canvas"))
+  expect (after.x - frame.x - 70.0).abs() < 2.0 and (after.y - frame.y - 30.0).abs() < 2.0
+}
+
+test "erasing an accepted ring's arrow asks first" {
+  tab = open_tab("/")
+  tab.click("Accept all 2")
+  tab.click(css(`[aria-label^="Grace Kim would give"]`))
+  tab.click("Erase this arrow")
+  expect tab.has_text(role(:dialog), "Withdraw 1 accepted ring?")
+  tab.click("Change and withdraw")
+  expect tab.count(css(".arrow")) == 12 and tab.count(css(".arrow.accepted")) == 3
+}
+
+test "the keyboard moves a card, and takes it off the canvas with its arrows" {
+  tab = open_tab("/")
+  before = tab.bounding_box(farids)
+  tab.press_in(farids, "right")
+  expect tab.bounding_box(farids).x > before.x + 10.0
+  tab.press("enter")
+  tab.press("delete")
+  expect tab.count(css(".offer")) == 9 and tab.count(css(".arrow")) == 12
 }

@@ -16,21 +16,21 @@ pub view RingCard(
   button: view(),
   children: view(),
 ) {
-  live is_selected = selection.ring == ring
+  live is_selected = selection.current == :ring(ring)
 
   if not ring.shifts.all(id => desk.roster.shifts.has(id)) { return }
   <article
     class="ring {tone.name}"
     class.selected={@is_selected}
-    on.pointerenter={if not event.touch { selection.hover(ring) }}
-    on.pointerleave={selection.hover(none)}
+    on.pointerenter={if not event.touch { selection.hover(:ring(ring)) }}
+    on.pointerleave={selection.hover(:nothing)}
   >
     <header>
       <button
         class="plain title"
         aria-label="{ring_kind(ring)}: {ring_members(desk.roster, ring)}"
         aria-pressed={@is_selected}
-        on.click={selection.toggle_ring(ring)}
+        on.click={selection.toggle(:ring(ring))}
       >
         <Glyph ring={ring}/>
         {ring_kind(ring)}

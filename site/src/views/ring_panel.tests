@@ -73,3 +73,9 @@ test "pointing at a ring lights up just its cards and arrows" {
   tab.hover("Undo")
   expect tab.count(css(".dimmed")) == 0
 }
+
+test "a double click accepts one ring, and not the next as well" {
+  tab = open_tab("/")
+  tab.double_click("Accept {three}")
+  expect tab.count(css(".ring.accepted")) == 1
+}

@@ -1,0 +1,70 @@
+.offer { position: absolute; translate: -50% -50%; transition: opacity 0.15s; }
+
+.face {
+  display: grid;
+  grid-template-columns: minmax(0, 1fr);
+  align-content: center;
+  gap: 1px;
+  width: 100%;
+  height: 100%;
+  padding: 0 14px;
+  border: 1.5px solid color-mix(in oklab, var(--doctor-color) 55%, transparent);
+  border-radius: 14px;
+  background: var(--doctor-tint);
+  box-shadow: 0 2px 8px #10143214;
+  color: var(--foreground);
+  line-height: 1.2;
+  text-align: center;
+  cursor: grab;
+}
+
+.face > * { overflow: hidden; text-overflow: ellipsis; white-space: nowrap; }
+.face .owner { color: var(--doctor-text); font-size: 13px; font-weight: 600; }
+.face b { font-size: 17px; }
+.face small { color: var(--doctor-text); font-size: 12px; }
+
+.offer.open .face {
+  border-style: dashed;
+  border-color: var(--doctor-color);
+  background: var(--card);
+  box-shadow: none;
+}
+
+.tick {
+  position: absolute;
+  top: -8px;
+  left: -8px;
+  display: grid;
+  place-items: center;
+  width: 24px;
+  height: 24px;
+  border-radius: 50%;
+  background: var(--accepted);
+  color: var(--card);
+}
+
+.dimmed { opacity: 0.25; }
+
+.face[aria-pressed="true"], .target .face {
+  outline: 3px solid var(--doctor-color);
+  outline-offset: 2px;
+}
+
+.handle {
+  position: absolute;
+  right: -9px;
+  bottom: -9px;
+  display: grid;
+  place-items: center;
+  width: 26px;
+  height: 26px;
+  border: 1.5px solid var(--doctor-color);
+  border-radius: 50%;
+  background: var(--card);
+  color: var(--doctor-text);
+  cursor: crosshair;
+  transition: scale 0.1s;
+}
+
+.handle::after { content: ""; position: absolute; inset: -8px; }
+.handle:hover { background: var(--doctor-text); color: var(--card); scale: 1.15; }
