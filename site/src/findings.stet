@@ -1,5 +1,8 @@
 // What the page has worked out from the board. It's all derived, so none of it can go stale.
 import ./desk
+import ./rules/advice { in_the_way }
+import ./rules/schedule { schedule }
+import ./rules/shift { Shift }
 import ./rules/proposal { propose }
 import ./rules/ring { is_traded }
 import ./rules/roster { ShiftId }
@@ -11,6 +14,7 @@ pub live survey = survey_of(desk.board, @proposal.rings)
 pub live listed = desk.board.accepted + @proposal.rings + @survey.others.map(other => other.ring)
 pub live offers = desk.roster.in_order(desk.board.wishes.offers.keys())
 
+live shifts_now = schedule(desk.board)
 live accepted_arrows = Set.of(desk.board.accepted.flat_map(ring => ring.arrows()))
 live proposed_arrows = Set.of(@proposal.rings.flat_map(ring => ring.arrows()))
 
@@ -23,5 +27,10 @@ pub fn tone_of_offer(id: ShiftId) -> Tone {
 
 pub fn tone_of_arrow(arrow: Arrow) -> Tone {
   if @accepted_arrows.has(arrow) { return :accepted }
-  if @proposed_arrows.has(arrow) { :proposed } else { :open }
+  if @proposed_arrows.has(arrow) { return :proposed }
+  if in_the_way_of(arrow) is none { :open } else { :blocked }
+}
+
+pub fn in_the_way_of(arrow: Arrow) -> Shift? {
+  in_the_way(@shifts_now, try desk.roster.owner(arrow.from), arrow, desk.roster.rest_hours)
 }

@@ -2,6 +2,8 @@
 
 .arrow { color: light-dark(#8c92a8, #767c94); transition: opacity 0.15s; }
 .arrow.proposed { color: var(--proposed); }
+.arrow.blocked { color: var(--blocked); }
+.arrow.blocked .line { stroke-width: 2; stroke-dasharray: 1 5; }
 .arrow.accepted { color: var(--accepted); }
 .line { fill: none; stroke: currentColor; stroke-width: 1.6; stroke-linecap: round; }
 .head { fill: currentColor; }

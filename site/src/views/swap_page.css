@@ -50,3 +50,8 @@ aside {
   outline: 0;
   background: var(--card);
 }
+
+.legend li.blocked::before { border-top: 2px dotted var(--blocked); }
+.legend li.how { margin-inline-start: auto; }
+.legend li.how::before { content: none; }
+.toolbar :global(.offer-picker) { width: 20rem; min-width: 0; background-color: var(--card); }

@@ -2,6 +2,9 @@
 import icons { Icon }
 import ../camera
 import ./canvas { Canvas }
+import ../selection
+import ./offer_panel { OfferPanel }
+import ./offer_picker { OfferPicker }
 import ./ring_panel { RingPanel }
 
 pub view SwapPage() {
@@ -11,12 +14,15 @@ pub view SwapPage() {
       <Canvas/>
       <Legend/>
     </section>
-    <aside aria-label="Rings" tabindex="-1"><RingPanel/></aside>
+    <aside aria-label="Rings" tabindex="-1">
+      if selection.current is :offer(id) { <OfferPanel id={id}/> } else { <RingPanel/> }
+    </aside>
   </div>
 }
 
 view Toolbar() {
   <div class="toolbar">
+    <OfferPicker/>
     <button
       class="icon ghost end"
       aria-label="Zoom out"
@@ -42,7 +48,9 @@ view Toolbar() {
 view Legend() {
   <ul class="legend">
     <li class="open">"Would take instead"</li>
+    <li class="blocked">"Too little rest"</li>
     <li class="proposed">"Proposed"</li>
     <li class="accepted">"Accepted"</li>
+    <li class="how">"To draw an arrow, click a card or drag from its corner."</li>
   </ul>
 }
