@@ -4,19 +4,25 @@ import ./rules/advice { in_the_way }
 import ./rules/schedule { schedule }
 import ./rules/shift { Shift }
 import ./rules/proposal { propose }
-import ./rules/ring { is_traded }
+import ./rules/ring { Ring, is_traded }
 import ./rules/roster { ShiftId }
 import ./rules/survey { survey_of }
 import ./rules/wishes { Arrow }
 
 pub live proposal = propose(desk.board)
 pub live survey = survey_of(desk.board, @proposal.rings)
-pub live listed = desk.board.accepted + @proposal.rings + @survey.others.map(other => other.ring)
+pub live listed = @proposal.rings + desk.board.accepted + @survey.others.map(other => other.ring)
 pub live offers = desk.roster.in_order(desk.board.wishes.offers.keys())
 
 live shifts_now = schedule(desk.board)
 live accepted_arrows = Set.of(desk.board.accepted.flat_map(ring => ring.arrows()))
 live proposed_arrows = Set.of(@proposal.rings.flat_map(ring => ring.arrows()))
+
+// The rings that this one is checked with, itself included.
+pub fn applied_with(ring: Ring) -> List<Ring> {
+  if @proposal.rings.has(ring) { return desk.board.accepted + @proposal.rings }
+  desk.board.accepted.filter(other => not other.shares_a_shift(ring)) + [ring]
+}
 
 pub type Tone = accepted | proposed | open | blocked
 

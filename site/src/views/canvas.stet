@@ -11,6 +11,7 @@ import ./card { Card }
 pub view Canvas() {
   task measure {
     hand.start_over()
+    camera.show_all()
     await page.watch_rect("#canvas", box => if box is some(rect) {
       camera.resize(rect.width, rect.height)
     })

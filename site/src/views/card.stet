@@ -45,7 +45,7 @@ pub view Card(id: ShiftId) {
       <small>"{shift.post} {hours_text(shift)}"</small>
     </button>
     <span class="handle" on.pointerdown={hand.grab(event, :new_arrow(id, @middle))}>
-      <Icon name={icons.arrow_right}/>
+      <Icon name={icons.plus}/>
     </span>
     if @tone is :accepted { <span class="tick"><Icon name={icons.check}/></span> }
   </div>

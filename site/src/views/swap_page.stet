@@ -5,6 +5,8 @@ import ./canvas { Canvas }
 import ../selection
 import ./offer_panel { OfferPanel }
 import ./offer_picker { OfferPicker }
+import ../findings
+import ./rest_check { RestCheck }
 import ./ring_panel { RingPanel }
 
 pub view SwapPage() {
@@ -14,6 +16,7 @@ pub view SwapPage() {
       <Canvas/>
       <Legend/>
     </section>
+    if (selection.lit_ring else findings.listed.first()) is some(ring) { <RestCheck ring={ring}/> }
     <aside aria-label="Rings" tabindex="-1">
       if selection.current is :offer(id) { <OfferPanel id={id}/> } else { <RingPanel/> }
     </aside>
@@ -51,6 +54,6 @@ view Legend() {
     <li class="blocked">"Too little rest"</li>
     <li class="proposed">"Proposed"</li>
     <li class="accepted">"Accepted"</li>
-    <li class="how">"To draw an arrow, click a card or drag from its corner."</li>
+    <li class="how">"To draw an arrow, click a card or drag from its +."</li>
   </ul>
 }

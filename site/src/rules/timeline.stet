@@ -1,0 +1,55 @@
+// What a ring does to the schedule of each doctor in it.
+import ./ring { Ring, doctor_after, is_traded }
+import ./roster { Roster, ShiftId }
+import ./shift { Shift, are_rested, minutes_a_day, rest_between }
+import ./wishes { Arrow }
+
+pub type BarKind = kept | given | received | too_close
+
+pub data Bar { key id: ShiftId, shift: Shift, kind: BarKind }
+
+// `shortest_rest` is the gap in minutes between the shift that's received and the doctor's nearest
+// other, and is none if they have no other.
+pub data Lane { key doctor: Text, received: Shift, bars: List<Bar>, shortest_rest: Int? }
+
+// It runs from the day before the ring's first shift to the day after its last. Days count from
+// 1970.
+pub data Timeline { first_day: Int, day_count: Int, lanes: List<Lane> }
+
+// `applied` has the ring, and any others that are to be taken together with it.
+pub fn timeline_of(roster: Roster, applied: [Ring], ring: Ring) -> Timeline {
+  shifts = ring.shifts.map(id => roster.shifts[id])
+  first_day = (shifts.map(shift => shift.start.wall).min() else 0).floor_div(minutes_a_day) - 1
+  last_day = (shifts.map(shift => shift.end.wall).max() else 0).floor_div(minutes_a_day) + 1
+  lanes = ring.arrows().map(trade => lane_of(roster, applied, trade))
+  Timeline { first_day, day_count: last_day - first_day + 1, lanes }
+}
+
+pub fn lane_of(roster: Roster, applied: [Ring], trade: Arrow) -> Lane {
+  (given, received) = (roster.shifts[trade.from], roster.shifts[trade.to])
+  others = roster.shifts.keys()
+    .filter(id => id != trade.to and doctor_after(roster, applied, id) == given.doctor)
+
+  var bars: List<Bar> = [Bar { id: trade.from, shift: given, kind: :given }]
+  for id in roster.in_order(others) {
+    is_rested = are_rested(roster.shifts[id], received, roster.rest_hours)
+    bars.push(Bar {
+      id,
+      shift: roster.shifts[id],
+      kind: if is_rested { :kept } else { :too_close },
+    })
+  }
+
+  bars.push(Bar { id: trade.to, shift: received, kind: :received })
+  shortest_rest = others.map(id => rest_between(roster.shifts[id], received)).min()
+  Lane { doctor: given.doctor, received, bars, shortest_rest }
+}
+
+// How far across the timeline a time on the ward's clock is, from 0 to 100.
+pub fn Timeline.percent_at(self, wall: Int) -> F64 {
+  F64(wall - @first_day * minutes_a_day) * 100.0 / F64(@day_count * minutes_a_day)
+}
+
+pub fn Timeline.shows(self, shift: Shift) -> Bool {
+  @percent_at(shift.end.wall) > 0.0 and @percent_at(shift.start.wall) < 100.0
+}

@@ -1,0 +1,27 @@
+import test_tabs { css, open_tab }
+
+with test_tabs
+
+test "the rest check gives each doctor's shortest rest round their new shift" {
+  tab = open_tab("/")
+  expect tab.texts(css(".lane:not(.days)"))
+    == ["Chloe Tran 24 h", "Ben Lindqvist 84 h", "Amara Okafor 36 h"]
+  expect tab.texts(css(".rest-check p")) == ["Ring of 3, applied together with 1 other"]
+
+  tab.click("Ring of 3: Chloe Tran, Hugo Moreau and Amara Okafor")
+  expect tab.texts(css(".lane.short")) == ["Hugo Moreau 0 h"]
+  expect tab.attribute(css(".track .too_close"), "data-tip")
+    == "Night, Fri 12 Mar 20:00 to Sat 13 Mar 08:00"
+}
+
+test "a bar is drawn at its shift's time" {
+  tab = open_tab("/")
+
+  // The nine days from Tuesday 9 have Amara's new Wednesday from 32 to 44 hours in.
+  expect tab.count(css(".days .track span")) == 9
+    and tab.texts(css(".days .track span"))[0] == "Tue 9"
+  track = tab.bounding_box(css(".lane:last-child .track"))
+  bar = tab.bounding_box(css(".lane:last-child .received"))
+  hour = track.width / (9.0 * 24.0)
+  expect (bar.x - track.x - 32.0 * hour).abs() < 1.0 and (bar.width - 12.0 * hour).abs() < 1.0
+}
