@@ -6,6 +6,7 @@ import widgets/tooltips
 import ./views/roster_page { RosterPage }
 import ./commands
 import ./screen
+import ./views/messages_page { MessagesPage }
 import ./views/swap_page { SwapPage }
 import ./views/top_bar { TopBar }
 
@@ -17,6 +18,7 @@ view Page() {
         match screen.current {
           :roster => <RosterPage/>
           :swaps => <SwapPage/>
+          :messages => <MessagesPage/>
         }
       </tabs.Panel>
     </main>

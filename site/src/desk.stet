@@ -11,6 +11,8 @@ import ./layout { Place }
 import ./rules/roster { ShiftId }
 import ./rules/board { Board, Change }
 import ./rules/ring { Ring }
+import ./screen
+import ./rules/schedule { settled }
 import ./rules/wording { refusal_text, ring_members }
 
 var first_document = example(today(), local_zone())
@@ -87,6 +89,21 @@ pub action withdraw(ring: Ring) {
     next,
     lost: @board.accepted.filter(other => other != ring and not next.accepted.has(other)),
   )
+}
+
+// Ends a round of trading.
+pub action settle() {
+  skip if running
+
+  is_sure = await dialog.confirm(
+    "Write these trades into the roster?",
+    detail: "The shifts change hands and leave the canvas. Their messages go too, so send those first.",
+    accept: "Write them in",
+  )
+
+  if not is_sure { return }
+  save(@document.with_board(settled(@board)))
+  screen.show(:roster)
 }
 
 // The doctors in an accepted ring may have been told already, so none is dropped without asking.

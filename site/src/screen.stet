@@ -3,6 +3,7 @@
 pub table Screen | label: Str {
   roster         | "Roster"
   swaps          | "Swaps"
+  messages       | "Messages"
 }
 
 pub var current = Screen.swaps

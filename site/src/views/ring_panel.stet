@@ -6,6 +6,7 @@ import ../rules/proposal { shift_count, supports_of }
 import ../rules/ring { Ring }
 import ../rules/survey { Other }
 import ../rules/wording { clash_text, list_text, ring_members }
+import ../screen
 import ./ring_card { RingCard }
 
 const others_at_first = 5
@@ -97,7 +98,16 @@ view AcceptButton(rings: List<Ring>) {
 view Accepted() {
   if desk.board.accepted.is_empty() { return }
   <section aria-label="Accepted rings">
-    <header><h3>"Accepted"</h3></header>
+    <header>
+      <h3>"Accepted"</h3>
+      <button
+        class="small"
+        class.primary={findings.proposal.rings.is_empty()}
+        on.click={screen.show(:messages)}
+      >
+        <Icon name={icons.mail}/>"See the messages"
+      </button>
+    </header>
     for ring in desk.board.accepted key ring.label() {
       <RingCard ring={ring} tone={:accepted}>
         view button() {
