@@ -49,3 +49,13 @@
 
 .fields { display: grid; grid-template-columns: 1fr 1fr; gap: 0.9rem; }
 footer .away { margin-inline-end: auto; }
+
+dialog.roomy { width: min(38rem, 100vw - 2rem); }
+
+textarea.cells {
+  field-sizing: fixed;
+  height: 10rem;
+  font-family: ui-monospace, monospace;
+  font-size: 0.85rem;
+  white-space: pre;
+}

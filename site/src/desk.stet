@@ -12,6 +12,8 @@ import ./rules/roster { ShiftId }
 import ./rules/board { Board, Change }
 import ./rules/ring { Ring }
 import ./screen
+import ./sheet { changes_to_add }
+import ./rules/shift { Shift }
 import ./rules/schedule { settled }
 import ./rules/wording { refusal_text, ring_members }
 
@@ -61,6 +63,15 @@ pub action make(change: Change) {
   queue if running
 
   _ = await revise([change]) catch refusal { toasts.show(refusal_text(refusal), kind: :error) }
+}
+
+pub fn import_shifts(shifts: [Shift], replaces: Bool) -> Bool {
+  if not replaces { return await revise(changes_to_add(@roster, shifts)) }
+  var next = Document.empty(@document.zone)
+  next.board.revise(:set_rest(@roster.rest_hours))
+  for change in changes_to_add(next.board.roster, shifts) { next.board.revise(change) }
+  save(next)
+  true
 }
 
 pub fn move_card(id: ShiftId, place: Place) {

@@ -1,4 +1,5 @@
 // The roster, two weeks at a time, with the accepted trades marked on it.
+import browser
 import icons { Icon }
 import time
 import zone
@@ -7,6 +8,8 @@ import ../rules/chart { Mark, marks_by_cell, short_rests }
 import ../rules/wording { day_text, hours_text, offer_text, shortfall_text }
 import ./doctor { DoctorName, hue_of }
 import ./doctor_dialog { DoctorDialog, DoctorForm }
+import ../sheet { write_sheet }
+import ./import_dialog { ImportDialog }
 import ./shift_dialog { ShiftDialog, ShiftForm }
 
 const days_shown = 14
@@ -25,6 +28,7 @@ live days = List.filled_by(days_shown, at => @first_monday.plus_days(at)).filter
 live cells = marks_by_cell(desk.board)
 
 var shift_form: ShiftForm? = none
+var is_importing = false
 var doctor_form: DoctorForm? = none
 
 // The chart stays where it is, even if the change would have it begin in another week.
@@ -32,6 +36,8 @@ fn open_shift(form: ShiftForm) {
   @chosen_monday = @first_monday
   @shift_form = form
 }
+
+fn start_import() { (@is_importing, @chosen_monday) = (true, none) }
 
 fn turn_page(days: Int) { @chosen_monday = @first_monday.plus_days(days) }
 
@@ -47,18 +53,29 @@ pub view RosterPage() {
       <button class="icon ghost" aria-label="Later week" on.click={turn_page(7)}>
         <Icon name={icons.chevron_right}/>
       </button>
-      <button class="end" on.click={@doctor_form = :adding}>
+      <button class="end ghost" on.click={start_import()}>
+        <Icon name={icons.clipboard_paste}/>"Import"
+      </button>
+      <button
+        class="ghost"
+        disabled={desk.roster.shifts.is_empty()}
+        on.click={Files.download(File([write_sheet(desk.board)], "roster.csv"))}
+      >
+        <Icon name={icons.download}/>"Export"
+      </button>
+      <button class="primary" on.click={@doctor_form = :adding}>
         <Icon name={icons.user_plus}/>"Add doctors"
       </button>
     </header>
     <ShortRests/>
     if desk.roster.doctors.is_empty() {
       <p class="empty">
-        "Nobody is on the roster yet. Add your doctors, then click a day to give one a shift."
+        "Nobody is on the roster yet. Import it from a spreadsheet, or add your doctors and click a day to give one a shift."
       </p>
     } else {
       <Chart/>
     }
+    if @is_importing { <ImportDialog on.close={@is_importing = false}/> }
     if @shift_form is some(form) { <ShiftDialog form={form} on.close={@shift_form = none}/> }
     if @doctor_form is some(form) {
       <DoctorDialog form={form} on.close={@doctor_form = none}/>

@@ -101,3 +101,27 @@ test "the night when the clocks go forward is an hour shorter" {
   tab.click("Dev Patel, Sat 13 Mar Night, offered")
   expect tab.is_visible("Sat 13 Mar 20:00 to Sun 14 Mar 08:00, 11 h.")
 }
+
+test "a pasted roster replaces the example, once its mistake is mended" {
+  tab = open_roster()
+  tab.click("Import")
+  tab.type("Rows", "date,start,end,doctor\n13/4/2027,8:00,8:00,Ann")
+  expect tab.texts(role(:alert)) == ["Row 2: “13/4/2027” isn't a date such as 2027-03-13."]
+  expect tab.is_disabled("Import shifts")
+  tab.type("Order of dates", "3/4/2027 is 3 April")
+  expect tab.is_visible("Found 1 shift, from Tue 13 Apr 2027 to Tue 13 Apr 2027.")
+  tab.click("Import shifts")
+  expect tab.count(css(".chart .mark")) == 1 and tab.is_visible("Ann, Tue 13 Apr On call")
+}
+
+test "an exported file can be imported again without doubling anything" {
+  tab = open_roster()
+  tab.click("Export")
+  tab.add_file("roster.csv", "text/csv", tab.downloads()[0].body)
+  tab.click("Import")
+  tab.type(css("input[type=file]"), "roster.csv")
+  expect tab.is_visible("Found 28 shifts, from Mon 8 Mar 2027 to Sun 21 Mar 2027.")
+  tab.click("Replace the current roster, offers and rings")
+  tab.click("Import shifts")
+  expect tab.count(css(".chart .mark")) == 28 and tab.is_disabled("Undo")
+}

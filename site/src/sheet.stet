@@ -1,0 +1,136 @@
+// A roster as a spreadsheet has it, with a row for each shift.
+import csv
+import time
+import unicode
+import ./entry { Entry }
+import ./rules/board { Board, Change }
+import ./rules/roster { Roster }
+import ./rules/schedule { schedule }
+import ./rules/shift { Shift }
+import ./rules/wording { clock_text }
+
+const needed_columns: List<Text> = ["date", "start", "end", "doctor"]
+
+// How to read a date such as 3/4/2027.
+pub type DateOrder = day_first | month_first
+
+pub data Unreadable { reason: Text }
+
+// Reads CSV, or cells that were copied from a spreadsheet. One bad row refuses it all, since a
+// shift that was left out would go unseen by the rest check.
+pub fn read_sheet(text: Str, order: DateOrder, zone: Str) -> List<Shift> {
+  rows = csv.rows(text, csv.guess_separator(text)) catch e { fail Unreadable { reason: "{e}" } }
+  header = (rows.first() else return []).map(name => name.trim().lower_ascii())
+  if needed_columns.first_where(name => not header.has(name)) is some(name) {
+    fail Unreadable { reason: "The first row needs a column named “{name}”." }
+  }
+
+  var shifts = List<Shift>()
+  for at, row in rows {
+    if at == 0 or row.all(cell => cell.is_blank()) { continue }
+    cells =
+      Map.of_pairs(List.filled_by(header.size, column => (header[column], cell_text(row, column))))
+    shift = read_row(cells, order, zone) catch e {
+      fail Unreadable { reason: "Row {at + 1}: {e.reason}" }
+    }
+
+    shifts.push(shift)
+  }
+
+  shifts
+}
+
+fn cell_text(row: [Text], column: Int) -> Text {
+  csv.unescape_formula(unicode.trim(row.get(column) else ""))
+}
+
+fn read_row(cells: Map<Text, Text>, order: DateOrder, zone: Str) -> Shift fails Unreadable {
+  if cells["doctor"].is_empty() { fail Unreadable { reason: "nobody covers this shift." } }
+  end_date = cells.get("end date") else ""
+  entry = Entry {
+    doctor: cells["doctor"],
+    post: cells.get("shift") else "",
+    date: read_date(cells["date"], order),
+    from: read_time(cells["start"]),
+    to: read_time(cells["end"]),
+    end_date: if end_date.is_empty() { none } else { read_date(end_date, order) },
+  }
+
+  if cells["start"].starts_with("24") {
+    fail Unreadable { reason: "write a start at 24:00 as 00:00 on the next day." }
+  }
+
+  entry.to_shift(zone) catch _ {
+    fail Unreadable { reason: "the shift ends before it starts." }
+  }
+}
+
+fn read_date(text: Str, order: DateOrder) -> time.Date {
+  time.Date.parse(text)
+    else local_date(text, order)
+    else fail Unreadable { reason: "“{text}” isn't a date such as 2027-03-13." }
+}
+
+fn local_date(text: Str, order: DateOrder) -> time.Date? {
+  parts = text.replace(".", "/").split('/').list().map(part => part.parse_digits(10))
+  [some(first), some(second), some(written_year)] = parts else return none
+  year = if written_year < 100 { 2000 + written_year } else { written_year }
+  if order is :day_first {
+    time.Date.of(year, second, first)
+  } else {
+    time.Date.of(year, first, second)
+  }
+}
+
+fn read_time(text: Str) -> time.TimeOfDay {
+  clock_time(text.lower_ascii())
+    else fail Unreadable { reason: "“{text}” isn't a time such as 20:00." }
+}
+
+// Reads 8:00, 20:00:00, 8 pm and the like.
+fn clock_time(text: Str) -> time.TimeOfDay? {
+  digits = text.strip_suffix("am") else text.strip_suffix("pm") else text
+  parts = digits.trim().split(':').list()
+  hour = try parts[0].parse_digits(10)
+  minute = try (parts.get(1) else "0").parse_digits(10)
+  if digits.size == text.size {
+    return time.TimeOfDay.of(if (hour, minute) == (24, 0) { 0 } else { hour }, minute, 0)
+  }
+
+  if not (1 <= hour <= 12) { return none }
+  time.TimeOfDay.of(hour % 12 + if text.ends_with("pm") { 12 } else { 0 }, minute, 0)
+}
+
+// Adds each doctor who's new, and each shift that the roster doesn't have yet.
+pub fn changes_to_add(roster: Roster, shifts: [Shift]) -> List<Change> {
+  var spellings = Map.of(roster.doctors, name => (unicode.name_key(name), name))
+  var known = Set.of(roster.shifts.values())
+  var changes = List<Change>()
+  for shift in shifts {
+    name_key = unicode.name_key(shift.doctor)
+    if not spellings.has(name_key) { changes.push(:add_doctor(shift.doctor)) }
+    spelled = Shift { ..shift, doctor: spellings.get_or_insert(name_key, shift.doctor) }
+    if known.add(spelled) { changes.push(:add_shift(spelled)) }
+  }
+
+  changes
+}
+
+// The roster with the accepted rings applied.
+pub fn write_sheet(board: Board) -> Text {
+  var out = csv.Writer.for_people(',')
+  out.write_row(["Date", "Start", "End", "Shift", "Doctor", "End date"])
+  for shift in schedule(board).values().sorted_by(shift => shift.start.instant()) {
+    (start, end) = (shift.start, shift.end)
+    out.write_row([
+      "{start.date()}",
+      clock_text(start),
+      clock_text(end),
+      shift.post,
+      shift.doctor,
+      "{end.date()}",
+    ])
+  }
+
+  out.take_text()
+}

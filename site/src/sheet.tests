@@ -1,0 +1,61 @@
+import messages
+import ./rules/fixtures { board_of, ring_of, roster_of, shift_on }
+
+with Intl = messages.English {}
+
+fn read_rows(rows: Str, order: DateOrder = :day_first) -> List<Shift> {
+  read_sheet("date,start,end,shift,doctor\n{rows}", order, "UTC")
+}
+
+test "columns are found by name, in cells that were pasted from a spreadsheet" {
+  pasted = "Doctor\tShift\t DATE \tStart\tEnd\nAnn\tWard\t1970-01-03\t8 PM\t8:00 am\n\t\t\t\t\n"
+  expect read_sheet(pasted, :day_first, "UTC") == [shift_on("Ann", 2, from: 20, to: 32)]
+}
+
+test "a date with slashes is read in the chosen order" {
+  expect read_rows("2/1/1970,8:00,20:00:00,Ward,Ann") == [shift_on("Ann", 1)]
+  expect read_rows("2/1/1970,12 am,12 pm,Ward,Ann", order: :month_first)
+    == [shift_on("Ann", 31, from: 0, to: 12)]
+}
+
+test "a shift may last until midnight, or a whole day" {
+  expect read_rows("1970-01-01,16:00,24:00,Ward,Ann") == [shift_on("Ann", 0, from: 16, to: 24)]
+  expect read_rows("1970-01-01,08:00,08:00,Ward,Ann") == [shift_on("Ann", 0, to: 32)]
+}
+
+fn reason_against(rows: Str) -> Text {
+  _ = read_rows(rows) catch e { return e.reason }
+  "none"
+}
+
+test "a bad row is named" {
+  expect reason_against("1970-01-01,8:00,9:00,Ward,Ann\n31/2/2027,8:00,9:00,Ward,Ann")
+    == "Row 3: “31/2/2027” isn't a date such as 2027-03-13."
+  expect reason_against("1970-01-01,8:00,25:00,Ward,Ann")
+    == "Row 2: “25:00” isn't a time such as 20:00."
+  expect reason_against("1970-01-01,8:00,9:00,Ward,") == "Row 2: nobody covers this shift."
+  expect read_sheet("date,start,end\n", :day_first, "UTC") fails Unreadable {
+    reason: "The first row needs a column named “doctor”.",
+  }
+}
+
+test "importing adds no shift twice, and knows a doctor however they're capitalized" {
+  shifts = [shift_on("ANN", 0), shift_on("ann", 2), shift_on("Bo", 4), shift_on("bo", 4)]
+  expect changes_to_add(roster_of([shift_on("Ann", 0)]), shifts)
+    == [:add_shift(shift_on("Ann", 2)), :add_doctor("Bo"), :add_shift(shift_on("Bo", 4))]
+}
+
+test "an exported roster has the trades, and reads back the same" {
+  var board = board_of(
+    [shift_on("=Ann, MD", 0, to: 80), shift_on("Bo", 5, from: 20, to: 32)],
+    [(1, 2), (2, 1)],
+  )
+  board.accept([ring_of([1, 2])])
+  expect read_sheet(write_sheet(board), :day_first, "UTC")
+    == [shift_on("Bo", 0, to: 80), shift_on("=Ann, MD", 5, from: 20, to: 32)]
+}
+
+test "no text makes the reader panic" (text: Text, date: Text, start: Text) {
+  _ = reason_against(text)
+  _ = reason_against("{date},{start},9:00,Ward,Ann")
+}
