@@ -3,6 +3,7 @@ import ./desk
 import ./rules/advice { in_the_way }
 import ./rules/schedule { schedule }
 import ./rules/shift { Shift }
+import ./rules/near_misses { near_misses }
 import ./rules/proposal { propose }
 import ./rules/ring { Ring, is_traded }
 import ./rules/roster { ShiftId }
@@ -11,7 +12,13 @@ import ./rules/wishes { Arrow }
 
 pub live proposal = propose(desk.board)
 pub live survey = survey_of(desk.board, @proposal.rings)
-pub live listed = @proposal.rings + desk.board.accepted + @survey.others.map(other => other.ring)
+pub live suggestions = near_misses(desk.board, @proposal.rings)
+
+pub live listed = @proposal.rings
+  + desk.board.accepted
+  + @suggestions.map(miss => miss.ring)
+  + @survey.others.map(other => other.ring)
+
 pub live offers = desk.roster.in_order(desk.board.wishes.offers.keys())
 
 live shifts_now = schedule(desk.board)
@@ -20,7 +27,9 @@ live proposed_arrows = Set.of(@proposal.rings.flat_map(ring => ring.arrows()))
 
 // The rings that this one is checked with, itself included.
 pub fn applied_with(ring: Ring) -> List<Ring> {
-  if @proposal.rings.has(ring) { return desk.board.accepted + @proposal.rings }
+  planned = desk.board.accepted + @proposal.rings
+  if @proposal.rings.has(ring) { return planned }
+  if @suggestions.any(miss => miss.ring == ring) { return planned + [ring] }
   desk.board.accepted.filter(other => not other.shares_a_shift(ring)) + [ring]
 }
 

@@ -9,6 +9,12 @@ pub const largest_ring = 5
 // ring of two is a direct swap.
 pub data Ring is Json { shifts: List<ShiftId> } where 2 <= shifts.size <= largest_ring
 
+// Begins the ring at its lowest id, as the search does, so that the same trades compare equal.
+pub fn Ring.of(shifts: [ShiftId]) -> Ring {
+  first = List.filled_by(shifts.size, at => at).min_by(at => Int(shifts[at])) else 0
+  Ring { shifts: shifts[first..] + shifts[..first] }
+}
+
 pub fn Ring.size(self) -> Size { @shifts.size }
 
 // Tells one ring from another in a list.

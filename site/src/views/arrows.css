@@ -37,3 +37,6 @@
 @keyframes flow {
   to { stroke-dashoffset: -16; }
 }
+
+.missing { color: light-dark(#b87400, #f2b84b); pointer-events: none; }
+.missing .line { stroke-width: 3.5; stroke-dasharray: 1 8; }

@@ -13,6 +13,9 @@ pub view Arrows() {
     for arrow in desk.board.wishes.arrows key (Int(arrow.from), Int(arrow.to)) {
       <WishArrow arrow={arrow}/>
     }
+    for miss in findings.suggestions if miss.ring == selection.lit_ring key miss.ring.label() {
+      <g class="missing"><Stroke curve={curve_of(miss.missing)}/></g>
+    }
     if hand.grip is :new_arrow(from, tip) {
       start = hand.place_of(from)
       curve = if hand.target is some(to) {

@@ -19,10 +19,12 @@ pub view RingCard(
   live is_selected = selection.current == :ring(ring)
 
   if not ring.shifts.all(id => desk.roster.shifts.has(id)) { return }
+
+  // A card that merely slides under a resting pointer shouldn't light up, so this waits for a move.
   <article
     class="ring {tone.name}"
     class.selected={@is_selected}
-    on.pointerenter={if not event.touch { selection.hover(:ring(ring)) }}
+    on.pointermove={if not event.touch { selection.hover(:ring(ring)) }}
     on.pointerleave={selection.hover(:nothing)}
   >
     <header>

@@ -2,10 +2,11 @@
 import icons { Icon }
 import ../desk
 import ../findings
+import ../rules/near_misses { NearMiss }
 import ../rules/proposal { shift_count, supports_of }
 import ../rules/ring { Ring }
 import ../rules/survey { Other }
-import ../rules/wording { clash_text, list_text, ring_members }
+import ../rules/wording { clash_text, list_text, ring_members, short_text }
 import ../screen
 import ./ring_card { RingCard }
 
@@ -15,6 +16,7 @@ pub view RingPanel() {
   <Headline/>
   <Proposed/>
   <Accepted/>
+  <Suggestions/>
   <Others/>
 }
 
@@ -122,6 +124,34 @@ view Accepted() {
       </RingCard>
     }
   </section>
+}
+
+view Suggestions() {
+  if findings.suggestions.is_empty() { return }
+  <section aria-label="One arrow away">
+    <header><h3>"One arrow away"</h3></header>
+    for miss in findings.suggestions key miss.ring.label() { <Suggestion miss={miss}/> }
+  </section>
+}
+
+view Suggestion(miss: NearMiss) {
+  given = desk.roster.shifts.get(miss.missing.from) else return
+  wanted = desk.roster.shifts.get(miss.missing.to) else return
+
+  <RingCard ring={miss.ring} tone={:open} is_folded>
+    view button() {
+      <button
+        class="small"
+        aria-label="{given.doctor} agrees"
+        on.click={desk.make(:draw(miss.missing))}
+      >
+        "They agree"
+      </button>
+    }
+    <p class="note">
+      "Ask " <b>{given.doctor}</b> " to take {short_text(wanted)} for {short_text(given)}."
+    </p>
+  </RingCard>
 }
 
 view Others() {

@@ -19,6 +19,7 @@ test "the example's proposal is a ring of three and a ring of four" {
   ]
 
   expect tab.texts(css(".ring .note")) == [
+    "Ask Farid Haddad to take Thu 18 Mar Night for Wed 10 Mar Night.",
     "It works, but not alongside the whole proposal.",
     "Hugo Moreau would have no rest between Fri 12 Mar Night and Sat 13 Mar Day.",
   ]
@@ -78,4 +79,15 @@ test "a double click accepts one ring, and not the next as well" {
   tab = open_tab("/")
   tab.double_click("Accept {three}")
   expect tab.count(css(".ring.accepted")) == 1
+}
+
+test "a suggested ring is only proposed once its last doctor agrees" {
+  tab = open_tab("/")
+  tab.click("Ring of 3: Farid Haddad, Amara Okafor and Hugo Moreau")
+  expect tab.count(css(".arrow.lit")) == 2 and tab.count(css(".missing")) == 1
+  tab.click("Farid Haddad agrees")
+  expect tab.count(css(".arrow.lit")) == 3 and tab.count(css(".missing")) == 0
+  tab.click("Accept all 3")
+  expect tab.texts(css("aside hgroup"))
+    == ["10 of 10 offers are traded Every offer has found a taker."]
 }

@@ -17,7 +17,7 @@ pub view SwapPage() {
       <Legend/>
     </section>
     if (selection.lit_ring else findings.listed.first()) is some(ring) { <RestCheck ring={ring}/> }
-    <aside aria-label="Rings" tabindex="-1">
+    <aside aria-label="Rings" tabindex="-1" on.pointerleave={selection.hover(:nothing)}>
       if selection.current is :offer(id) { <OfferPanel id={id}/> } else { <RingPanel/> }
     </aside>
   </div>

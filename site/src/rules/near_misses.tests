@@ -1,0 +1,19 @@
+import ./fixtures { arrow, board_of, ring_of, shift_on }
+import ./proposal { propose }
+import ./small_world { small_board }
+
+test "the longest open chain is suggested, with the arrow that would close it" {
+  board = board_of([shift_on("Ann", 0), shift_on("Bo", 2), shift_on("Cy", 4)], [(2, 3), (3, 1)])
+  expect near_misses(board, []) == [NearMiss { ring: ring_of([1, 2, 3]), missing: arrow(1, 2) }]
+}
+
+test "drawing a suggested arrow makes a ring that can be accepted with the proposal" (seed: Int) {
+  board = small_board(seed)
+  proposed = propose(board).rings
+  for miss in near_misses(board, proposed) {
+    var agreed = copy board
+    expect agreed.accept(proposed + [miss.ring]) fails :not_agreed
+    agreed.revise(:draw(miss.missing))
+    agreed.accept(proposed + [miss.ring])
+  }
+}
