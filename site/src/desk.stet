@@ -81,6 +81,8 @@ pub fn move_card(id: ShiftId, place: Place) {
   save(next)
 }
 
+pub fn arrange(proposed: [Ring]) { save(@document.arranged(@board.accepted + proposed)) }
+
 pub fn accept(rings: [Ring]) {
   var next = copy @board
   next.accept(rings) catch _ {

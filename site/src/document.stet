@@ -1,6 +1,7 @@
 // Everything that's saved, and that Undo brings back.
 import json { Json }
-import ./layout { Place, free_place }
+import ./layout { Place, free_place, in_ovals }
+import ./rules/ring { Ring, is_traded, largest_ring }
 import ./rules/board { Board }
 import ./rules/roster { Roster, ShiftId }
 
@@ -22,6 +23,19 @@ pub fn Document.with_board(self, board: Board) -> Document {
   }
 
   Document { ..self, board, places }
+}
+
+// Draws each of these rings as a ring, and gathers the other offers in small groups.
+pub fn Document.arranged(self, rings: [Ring]) -> Document {
+  left_over =
+    @board.roster.in_order(@board.wishes.offers.keys().filter(id => not is_traded(rings, id)))
+  var groups = rings.map(ring => ring.shifts)
+  for group in left_over.chunks(largest_ring) { groups.push(copy group) }
+
+  places = in_ovals(groups.map(group => group.size))
+  var next = copy self
+  for at, id in groups.flat_map(group => group) { next.places[id] = places[at] }
+  next
 }
 
 pub fn Document.place_of(self, id: ShiftId) -> Place { @places.get(id) else Place { x: 0, y: 0 } }

@@ -1,19 +1,12 @@
 // The shapes on the canvas: an arrow's curve, and the view that shows every card.
 import extra/gestures { Placement }
-import ./layout { Place, card_height, card_width }
-
-const farthest = 1_000_000
+import ./layout { Place, card_height, card_width, whole }
 
 pub data Point { x: F64, y: F64 }
 
 pub fn Point.of(place: Place) -> Point { Point { x: F64(place.x), y: F64(place.y) } }
 
-pub fn Point.to_place(self) -> Place {
-  Place {
-    x: @x.round().to_int_clamped(-farthest, farthest),
-    y: @y.round().to_int_clamped(-farthest, farthest),
-  }
-}
+pub fn Point.to_place(self) -> Place { Place { x: whole(@x), y: whole(@y) } }
 
 fn Point.toward(self, other: Point, share: F64) -> Point {
   Point { x: @x + (other.x - @x) * share, y: @y + (other.y - @y) * share }

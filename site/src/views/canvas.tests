@@ -123,3 +123,17 @@ test "the keyboard moves a card, and takes it off the canvas with its arrows" {
   tab.press("delete")
   expect tab.count(css(".offer")) == 9 and tab.count(css(".arrow")) == 12
 }
+
+test "Tidy leaves every card in view and uncovered, and can be undone" {
+  tab = open_tab("/")
+  before = tab.bounding_boxes(css(".offer"))
+  tab.click("Tidy")
+  (cards, frame) = (tab.bounding_boxes(css(".offer")), tab.bounding_box("Canvas"))
+  expect cards != before
+  for at, card in cards {
+    expect is_inside(card, frame) and cards[..at].all(other => not other.overlaps(card))
+  }
+
+  tab.click("Undo")
+  expect tab.bounding_boxes(css(".offer")) == before
+}

@@ -1,6 +1,7 @@
 // The main screen, where offers and arrows go in and rings come out.
 import icons { Icon }
 import ../camera
+import ../desk
 import ./canvas { Canvas }
 import ../selection
 import ./offer_panel { OfferPanel }
@@ -23,11 +24,19 @@ pub view SwapPage() {
   </div>
 }
 
+fn tidy() {
+  desk.arrange(findings.proposal.rings)
+  camera.show_all()
+}
+
 view Toolbar() {
   <div class="toolbar">
     <OfferPicker/>
+    <button class="ghost end" disabled={findings.offers.is_empty()} on.click={tidy()}>
+      <Icon name={icons.orbit}/>"Tidy"
+    </button>
     <button
-      class="icon ghost end"
+      class="icon ghost"
       aria-label="Zoom out"
       data-tip="Zoom out"
       on.click={camera.zoom(0.8)}
