@@ -6,13 +6,17 @@ import widgets/tooltips
 import ./views/roster_page { RosterPage }
 import ./commands
 import ./screen
+import ./views/help { Notice }
 import ./views/messages_page { MessagesPage }
 import ./views/swap_page { SwapPage }
 import ./views/top_bar { TopBar }
 
 view Page() {
   <div class="app" on.keydown={commands.press(event)}>
-    <TopBar/>
+    <div>
+      <TopBar/>
+      <Notice/>
+    </div>
     <main>
       <tabs.Panel id="screens" class="screen">
         match screen.current {

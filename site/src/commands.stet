@@ -5,7 +5,7 @@ import ./hand
 import ./screen
 import ./selection
 
-type Action = undo | redo | remove | deselect
+pub type Action = undo | redo | remove | deselect
 
 var listener = Listener()
 
@@ -13,6 +13,9 @@ live commands: List<Command<Action>> = [
   Command { id: Action.undo, label: "Undo", keys: "mod+z" },
   Command { id: Action.redo, label: "Redo", keys: "mod+shift+z" },
 ] + if screen.current is :swaps { on_canvas() } else { [] }
+
+// For the help, which needn't show Backspace as well as Delete.
+pub live listed = @commands.filter(command => command.keys != "backspace")
 
 fn on_canvas() -> List<Command<Action>> {
   [

@@ -11,7 +11,7 @@ import ./layout { Place }
 import ./rules/roster { ShiftId }
 import ./rules/board { Board, Change }
 import ./rules/ring { Ring }
-import ./screen
+import ./screen { Screen }
 import ./sheet { changes_to_add }
 import ./rules/shift { Shift }
 import ./rules/schedule { settled }
@@ -27,6 +27,7 @@ live store =
 pub live document = @store.value
 pub live board = @document.board
 pub live roster = @board.roster
+pub live is_unreadable = @store.is_unreadable
 pub live can_undo = @history.can_undo()
 pub live can_redo = @history.can_redo()
 
@@ -63,6 +64,29 @@ pub action make(change: Change) {
   queue if running
 
   _ = await revise([change]) catch refusal { toasts.show(refusal_text(refusal), kind: :error) }
+}
+
+pub fn start_empty() { replace_with(Document.empty(local_zone()), :roster) }
+
+pub fn load_example() { replace_with(example(today(), local_zone()), :swaps) }
+
+action replace_with(next: Document, first_screen: Screen) {
+  skip if running
+
+  has_work = not @document.is_example and not @roster.doctors.is_empty()
+  if has_work {
+    is_sure = await dialog.confirm(
+      "Replace your roster?",
+      detail: "Its offers, arrows and accepted rings go too. Undo brings them back until you leave the page.",
+      accept: "Replace it",
+      is_destructive: true,
+    )
+
+    if not is_sure { return }
+  }
+
+  save(next)
+  screen.show(first_screen)
 }
 
 pub fn import_shifts(shifts: [Shift], replaces: Bool) -> Bool {

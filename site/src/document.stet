@@ -22,7 +22,9 @@ pub fn Document.with_board(self, board: Board) -> Document {
     if not places.has(id) { places[id] = free_place(places.values()) }
   }
 
-  Document { ..self, board, places }
+  // Once someone has changed who's in the department, it's their own roster.
+  is_example = @is_example and board.roster.doctors == @board.roster.doctors
+  Document { ..self, board, places, is_example }
 }
 
 // Draws each of these rings as a ring, and gathers the other offers in small groups.

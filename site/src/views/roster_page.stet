@@ -42,6 +42,12 @@ fn start_import() { (@is_importing, @chosen_monday) = (true, none) }
 fn turn_page(days: Int) { @chosen_monday = @first_monday.plus_days(days) }
 
 pub view RosterPage() {
+  task forget_week_of_another_roster {
+    restart on desk.document.is_example
+
+    @chosen_monday = none
+  }
+
   <div class="page">
     <header class="row">
       <h2>

@@ -1,9 +1,11 @@
 // The bar along the top, with the rest rule and Undo.
 import icons { Icon }
+import widgets/menus
 import widgets/tabs
 import ../desk
 import ../screen { Screen }
 import ../rules/shift { RestHours }
+import ./help { HelpDialog }
 
 pub view TopBar() {
   <header class="top-bar">
@@ -37,7 +39,20 @@ pub view TopBar() {
     >
       <Icon name={icons.redo_2}/>
     </button>
+    <MoreMenu/>
   </header>
+}
+
+view MoreMenu() {
+  var shows_help = false
+
+  <menus.Menu class="icon ghost" aria-label="More">
+    view label() { <Icon name={icons.ellipsis_vertical}/> }
+    <menus.MenuItem on.click={@shows_help = true}>"How it works"</menus.MenuItem>
+    <menus.MenuItem on.click={desk.start_empty()}>"Start an empty roster"</menus.MenuItem>
+    <menus.MenuItem on.click={desk.load_example()}>"Load the example"</menus.MenuItem>
+  </menus.Menu>
+  if @shows_help { <HelpDialog on.close={@shows_help = false}/> }
 }
 
 view RestRule() {

@@ -1,0 +1,87 @@
+import test_tabs { BrowserTab, css, open_blank_tab, open_tab, role }
+
+with test_tabs
+
+fn add_shift(tab: BrowserTab, doctor: Str, day: Str) {
+  tab.click("Add a shift for {doctor} on {day}")
+  tab.click("Save")
+}
+
+fn offer(tab: BrowserTab, words: Str) {
+  tab.type("Offer a shift", words)
+  tab.press("enter")
+}
+
+test "a chief resident goes from an empty roster to three messages" {
+  set_time_limit(2m)
+  tab = open_tab("/")
+  tab.click("Start your own roster")
+  tab.click("Add doctors")
+  tab.type("Names, one on each line", "Ann\nBo\nCy")
+  tab.click("Save")
+  add_shift(tab, "Ann", "Sat 6 Mar")
+  add_shift(tab, "Bo", "Tue 9 Mar")
+  add_shift(tab, "Cy", "Thu 11 Mar")
+
+  tab.click("Swaps")
+  expect tab.texts(css("aside h2")) == ["Nothing to trade yet"]
+  offer(tab, "ann")
+  offer(tab, "bo")
+  tab.click("Would take Ann, Sat 6 Mar On call")
+  offer(tab, "cy")
+  tab.click("Would take Bo, Tue 9 Mar On call")
+  tab.click("Done")
+  expect tab.texts(css("aside h2")) == ["No ring works yet"]
+  tab.click("Ann agrees")
+  tab.click("Accept Ann, Cy and Bo")
+
+  tab.reload()
+  tab.click("See the messages")
+  expect tab.texts(css("article h3")) == ["Ann", "Bo", "Cy"]
+  expect tab.has_text(
+    css("article:first-child"),
+    "You now work: On call, Thu 11 Mar 08:00 to 20:00, in place of Cy.",
+  )
+}
+
+test "the example doesn't replace someone's own roster without asking" {
+  tab = open_tab("/")
+  tab.click("Roster")
+  tab.click("Add doctors")
+  tab.type("Names, one on each line", "Ann")
+  tab.click("Save")
+  expect tab.count(css(".notice")) == 0
+  tab.click("More")
+  tab.click("Load the example")
+  tab.click("Cancel")
+  expect tab.count(css("tbody tr")) == 9
+  tab.click("More")
+  tab.click("Load the example")
+  tab.click("Replace it")
+  expect tab.count(css(".offer")) == 10 and tab.count(css(".notice")) == 1
+}
+
+test "a save that can't be read is reported" {
+  tab = open_blank_tab()
+  tab.store(:local, "call-shift-swap-rings", "\{ not a roster")
+  tab.visit("/")
+  expect tab.has_text(role(:alert), "couldn't be read")
+}
+
+test "a change isn't made if another tab changes the board while it's being confirmed" {
+  (tab, other) = (open_tab("/"), open_tab("/"))
+  tab.click("Accept all 2")
+  tab.type("Hours of rest between shifts", "25")
+  tab.press("enter")
+  other.click("Farid Haddad agrees")
+  tab.click("Change and withdraw")
+  expect tab.has_text(css(".toast"), "Another tab changed the board meanwhile")
+  expect other.count(css(".arrow")) == 14 and other.count(css(".ring.accepted")) == 2
+}
+
+test "the help explains the page" {
+  tab = open_tab("/")
+  tab.click("More")
+  tab.click("How it works")
+  expect tab.has_text(role(:dialog), "Times are in UTC")
+}
