@@ -33,7 +33,7 @@ pub fn applied_with(ring: Ring) -> List<Ring> {
   desk.board.accepted.filter(other => not other.shares_a_shift(ring)) + [ring]
 }
 
-pub type Tone = accepted | proposed | open | blocked
+pub type Tone = accepted | proposed | open | blocked | spent
 
 pub fn tone_of_offer(id: ShiftId) -> Tone {
   if is_traded(desk.board.accepted, id) { return :accepted }
@@ -43,9 +43,16 @@ pub fn tone_of_offer(id: ShiftId) -> Tone {
 pub fn tone_of_arrow(arrow: Arrow) -> Tone {
   if @accepted_arrows.has(arrow) { return :accepted }
   if @proposed_arrows.has(arrow) { return :proposed }
+  if is_spent(arrow) { return :spent }
   if in_the_way_of(arrow) is none { :open } else { :blocked }
 }
 
+// No new ring can use an arrow that has an accepted shift at either end.
+fn is_spent(arrow: Arrow) -> Bool {
+  is_traded(desk.board.accepted, arrow.from) or is_traded(desk.board.accepted, arrow.to)
+}
+
 pub fn in_the_way_of(arrow: Arrow) -> Shift? {
+  if is_spent(arrow) { return none }
   in_the_way(@shifts_now, try desk.roster.owner(arrow.from), arrow, desk.roster.rest_hours)
 }

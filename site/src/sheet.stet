@@ -46,14 +46,13 @@ fn cell_text(row: [Text], column: Int) -> Text {
 
 fn read_row(cells: Map<Text, Text>, order: DateOrder, zone: Str) -> Shift fails Unreadable {
   if cells["doctor"].is_empty() { fail Unreadable { reason: "nobody covers this shift." } }
-  end_date = cells.get("end date") else ""
   entry = Entry {
     doctor: cells["doctor"],
     post: cells.get("shift") else "",
     date: read_date(cells["date"], order),
     from: read_time(cells["start"]),
     to: read_time(cells["end"]),
-    end_date: if end_date.is_empty() { none } else { read_date(end_date, order) },
+    end_date: read_end_date(cells, order),
   }
 
   if cells["start"].starts_with("24") {
@@ -63,6 +62,14 @@ fn read_row(cells: Map<Text, Text>, order: DateOrder, zone: Str) -> Shift fails 
   entry.to_shift(zone) catch _ {
     fail Unreadable { reason: "the shift ends before it starts." }
   }
+}
+
+fn read_end_date(cells: Map<Text, Text>, order: DateOrder) -> time.Date? {
+  text = try cells.get("end date")
+  if text.is_empty() { return none }
+
+  // 24:00 is read as midnight, which belongs to the next day.
+  read_date(text, order).plus_days(if cells["end"].starts_with("24") { 1 } else { 0 })
 }
 
 fn read_date(text: Str, order: DateOrder) -> time.Date {

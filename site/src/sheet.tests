@@ -59,3 +59,8 @@ test "no text makes the reader panic" (text: Text, date: Text, start: Text) {
   _ = reason_against(text)
   _ = reason_against("{date},{start},9:00,Ward,Ann")
 }
+
+test "24:00 on an end date is the end of that day" {
+  text = "date,start,end,shift,doctor,end date\n1970-01-01,8:00,24:00,Ward,Ann,1970-01-02"
+  expect read_sheet(text, :day_first, "UTC") == [shift_on("Ann", 0, to: 48)]
+}

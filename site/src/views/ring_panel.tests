@@ -38,6 +38,9 @@ test "accepting the ring of five rules out the others, until it's withdrawn" {
 test "accepted trades show on the roster" {
   tab = open_tab("/")
   tab.click("Accept all 2")
+
+  // Ben's other arrow is out of play, and isn't judged against the Saturday that he now has.
+  expect tab.count(css(".arrow.spent")) == 4 and tab.count(css(".arrow.blocked")) == 0
   tab.click("Roster")
   expect tab.is_visible("Amara Okafor, Sat 13 Mar Day, given")
   expect tab.is_visible("Ben Lindqvist, Sat 13 Mar Day, received")
