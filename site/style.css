@@ -59,3 +59,12 @@ textarea.cells {
   font-size: 0.85rem;
   white-space: pre;
 }
+
+dialog form > p { margin: 0; }
+
+.changes {
+  padding-inline: 1rem;
+  border: 1px solid var(--border);
+  border-radius: var(--radius);
+  background: var(--card);
+}

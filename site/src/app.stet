@@ -3,11 +3,11 @@ import widgets/dialog
 import widgets/tabs
 import widgets/toasts
 import widgets/tooltips
-import ./views/roster_page { RosterPage }
 import ./commands
 import ./screen
 import ./views/help { Notice }
 import ./views/messages_page { MessagesPage }
+import ./views/roster_page { RosterPage }
 import ./views/swap_page { SwapPage }
 import ./views/top_bar { TopBar }
 
@@ -18,7 +18,7 @@ view Page() {
       <Notice/>
     </div>
     <main>
-      <tabs.Panel id="screens" class="screen">
+      <tabs.Panel id="screens" class="screen" key={screen.current}>
         match screen.current {
           :roster => <RosterPage/>
           :swaps => <SwapPage/>

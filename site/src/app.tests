@@ -85,3 +85,13 @@ test "the help explains the page" {
   tab.click("How it works")
   expect tab.has_text(role(:dialog), "Times are in UTC")
 }
+
+test "every screen fits a phone" {
+  tab = open_tab("/")
+  tab.resize(360, 740)
+  tab.click("Accept all 2")
+  for screen in ["Swaps", "Roster", "Messages"] {
+    tab.click(role(:tab, screen))
+    expect not tab.overflows_horizontally(css("html, .screen"))
+  }
+}

@@ -12,6 +12,9 @@ var chosen: Placement? = none
 
 pub live placement = @chosen else fit(desk.document.places.values(), @width, @height)
 
+// From this far out, a card has to say less to be legible.
+pub live is_distant = @placement.scale < 0.55
+
 pub fn resize(new_width: F64, new_height: F64) { (@width, @height) = (new_width, new_height) }
 
 pub fn show_all() { @chosen = none }

@@ -8,14 +8,14 @@ import widgets/toasts
 import ./document { Document }
 import ./example { example }
 import ./layout { Place }
-import ./rules/roster { ShiftId }
 import ./rules/board { Board, Change }
 import ./rules/ring { Ring }
+import ./rules/roster { ShiftId }
+import ./rules/schedule { settled }
+import ./rules/shift { Shift }
+import ./rules/wording { refusal_text, ring_members }
 import ./screen { Screen }
 import ./sheet { changes_to_add }
-import ./rules/shift { Shift }
-import ./rules/schedule { settled }
-import ./rules/wording { refusal_text, ring_members }
 
 var first_document = example(today(), local_zone())
 var history = undo.History<Document>.new(max_steps: 200)
@@ -105,7 +105,7 @@ pub fn move_card(id: ShiftId, place: Place) {
   save(next)
 }
 
-pub fn arrange(proposed: [Ring]) { save(@document.arranged(@board.accepted + proposed)) }
+pub fn arrange(proposed: [Ring]) { save(@document.arranged(@board.accepted + copy proposed)) }
 
 pub fn accept(rings: [Ring]) {
   var next = copy @board

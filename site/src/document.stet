@@ -1,8 +1,8 @@
 // Everything that's saved, and that Undo brings back.
 import json { Json }
 import ./layout { Place, free_place, in_ovals }
-import ./rules/ring { Ring, is_traded, largest_ring }
 import ./rules/board { Board }
+import ./rules/ring { Ring, is_traded, largest_ring }
 import ./rules/roster { Roster, ShiftId }
 
 pub data Document is Json {

@@ -1,12 +1,12 @@
 // What the page has worked out from the board. It's all derived, so none of it can go stale.
 import ./desk
 import ./rules/advice { in_the_way }
-import ./rules/schedule { schedule }
-import ./rules/shift { Shift }
 import ./rules/near_misses { near_misses }
 import ./rules/proposal { propose }
 import ./rules/ring { Ring, is_traded }
 import ./rules/roster { ShiftId }
+import ./rules/schedule { schedule }
+import ./rules/shift { Shift }
 import ./rules/survey { survey_of }
 import ./rules/wishes { Arrow }
 

@@ -26,7 +26,7 @@ pub fn near_misses(board: Board, proposed: [Ring]) -> List<NearMiss> {
       continue
     }
 
-    if find_clash(board.roster, planned + [copy ring]) is none {
+    if find_clash(board.roster, copy planned + [copy ring]) is none {
       found.push(NearMiss { ring, missing })
     }
   }

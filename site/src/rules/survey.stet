@@ -22,7 +22,7 @@ pub fn survey_of(board: Board, proposed: [Ring]) -> Survey {
     .filter(ring => not proposed.has(ring) and not board.accepted.has(ring))
     .map(ring => Other {
       ring,
-      obstacle: obstacle_to(board.roster, board.wishes, board.accepted + [ring]),
+      obstacle: obstacle_to(board.roster, board.wishes, copy board.accepted + [copy ring]),
     })
 
   Survey { others: others.sorted_by(other => rank(other.obstacle)), is_complete: all.is_complete }

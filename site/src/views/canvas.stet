@@ -9,8 +9,9 @@ import ./arrows { Arrows, EraseButton }
 import ./card { Card }
 
 pub view Canvas() {
-  task measure {
+  task set_up {
     hand.start_over()
+    selection.select(:nothing)
     camera.show_all()
     await page.watch_rect("#canvas", box => if box is some(rect) {
       camera.resize(rect.width, rect.height)

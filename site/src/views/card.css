@@ -20,7 +20,7 @@
 
 .face > * { overflow: hidden; text-overflow: ellipsis; white-space: nowrap; }
 .face .owner { color: var(--doctor-text); font-size: 13px; font-weight: 600; }
-.face b { font-size: 17px; }
+.face b { font-size: 16.5px; }
 .face small { color: var(--doctor-text); font-size: 12px; }
 
 .offer.open .face {
@@ -32,12 +32,13 @@
 
 .tick {
   position: absolute;
-  top: -8px;
-  left: -8px;
+  top: calc(50% - 11px);
+  left: 6px;
   display: grid;
   place-items: center;
-  width: 24px;
-  height: 24px;
+  width: 22px;
+  height: 22px;
+  pointer-events: none;
   border-radius: 50%;
   background: var(--accepted);
   color: var(--card);
@@ -52,12 +53,12 @@
 
 .handle {
   position: absolute;
-  right: -9px;
-  bottom: -9px;
+  top: calc(50% - 11px);
+  right: 6px;
   display: grid;
   place-items: center;
-  width: 26px;
-  height: 26px;
+  width: 22px;
+  height: 22px;
   border: 1.5px solid var(--doctor-color);
   border-radius: 50%;
   background: var(--card);
@@ -68,3 +69,8 @@
 
 .handle::after { content: ""; position: absolute; inset: -8px; }
 .handle:hover { background: var(--doctor-text); color: var(--card); scale: 1.15; }
+
+.distant .face { padding: 0 6px; border-width: 3px; line-height: 1.1; }
+.distant .face .owner { font-size: 23px; }
+.distant .face b { font-size: 26px; }
+.distant small, .distant .tick, .distant:not(:hover) .handle { display: none; }

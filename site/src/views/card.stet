@@ -1,5 +1,6 @@
 // An offered shift on the canvas, with a handle from which to draw an arrow.
 import icons { Icon }
+import ../camera
 import ../desk
 import ../findings
 import ../hand
@@ -19,13 +20,14 @@ pub view Card(id: ShiftId) {
 
   <div
     class="offer {@tone.name}"
+    class.distant={camera.is_distant}
     class.dimmed={selection.lit_ring is some(ring) and not ring.shifts.has(id)}
     class.target={
       hand.target == id
         and hand.grip is :new_arrow(from, _)
         and desk.roster.owner(from) != shift.doctor
     }
-    style.--hue={hue_of(desk.roster.doctors, shift.doctor)}
+    style.--hue={hue_of(shift.doctor)}
     style.left="{@middle.x}px"
     style.top="{@middle.y}px"
     style.width="{card_width}px"

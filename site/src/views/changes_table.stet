@@ -5,17 +5,18 @@ import ../desk
 import ../rules/ring { is_traded }
 import ../rules/roster { ShiftId }
 import ../rules/schedule { schedule }
-import ../rules/wording { span_text }
+import ../rules/wording { clock_text, span_text }
 import ./doctor { DoctorName }
 
-pub data Handover { id: Int, start: Int, post: Text, was: Text, now: Text }
+// `start` is only for sorting.
+pub data Handover { id: Int, start: Text, post: Text, was: Text, now: Text }
 pub Handover is fields.Fields
 
 live handovers = schedule(desk.board)
   .filter((id, _) => is_traded(desk.board.accepted, id))
   .map((id, shift) => Handover {
     id: Int(id),
-    start: shift.start.instant(),
+    start: "{shift.start.date()} {clock_text(shift.start)}",
     post: shift.post,
     was: desk.roster.shifts[id].doctor,
     now: shift.doctor,

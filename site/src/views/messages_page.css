@@ -23,12 +23,13 @@ article header {
 article header button { background: var(--card); }
 h3 { margin: 0 auto 0 0; color: var(--doctor-text); }
 
-article p {
-  margin: 0;
-  padding: 0.8rem 1rem 1rem;
-  font-size: 0.85rem;
-  overflow-wrap: anywhere;
-  white-space: pre-wrap;
+.text { padding: 0.8rem 1rem 1rem; font-size: 0.85rem; overflow-wrap: anywhere; }
+.text p { min-height: 0.3rem; margin: 0 0 0.25rem; }
+
+.text .key {
+  padding-inline-start: 0.6rem;
+  border-inline-start: 3px solid var(--doctor-color);
+  font-weight: 600;
 }
 
 .empty { margin-top: 15vh; }

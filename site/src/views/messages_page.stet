@@ -43,7 +43,7 @@ pub view MessagesPage() {
 view Message(message: Confirmation) {
   live is_copied = @copied.has(message.text)
 
-  <article style.--hue={hue_of(desk.roster.doctors, message.doctor)}>
+  <article style.--hue={hue_of(message.doctor)}>
     <header>
       <h3><DoctorName name={message.doctor}/></h3>
       <a
@@ -65,7 +65,13 @@ view Message(message: Confirmation) {
         }
       </button>
     </header>
-    <p>{message.text}</p>
+    <div class="text">
+      for at, line in message.text.lines() key at {
+        <p class.key={line.starts_with("You give up") or line.starts_with("You now work")}>
+          {line}
+        </p>
+      }
+    </div>
   </article>
 }
 

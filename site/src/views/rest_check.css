@@ -49,6 +49,7 @@ i { border-radius: 4px; }
 .bar.given { border: 1.5px dashed var(--doctor-color); }
 .bar.received { background: var(--doctor-color); }
 .bar.too_close { background: var(--blocked); }
+.waiting { place-content: center; grid-template: none; min-height: 12.7rem; text-align: center; }
 
 .rest {
   background: repeating-linear-gradient(135deg, color-mix(in oklab, var(--doctor-color) 40%, transparent) 0 2px, transparent 2px 5px);
@@ -64,3 +65,13 @@ i { border-radius: 4px; }
 
 .lane:not(.days) .verdict { color: var(--accepted); font-weight: 600; }
 .lane.short .verdict { color: var(--blocked); }
+
+@media (width < 72rem) {
+  .days .minor { visibility: hidden; }
+}
+
+@media (width < 56rem) {
+  .rest-check { order: 1; }
+  .lane { grid-template-columns: 5rem minmax(0, 1fr) 4.8rem; font-size: 0.75rem; }
+  ul { margin: 0; }
+}

@@ -10,7 +10,7 @@ import ../rules/wording { duration_text, ring_kind, short_text, span_text }
 import ./doctor { DoctorName, hue_of }
 
 // With more days than this, only some of them are labeled.
-const most_labels = 16
+const most_labels = 14
 
 pub view RestCheck(ring: Ring) {
   if not findings.listed.has(ring) { return }
@@ -41,6 +41,13 @@ pub view RestCheck(ring: Ring) {
   </section>
 }
 
+pub view NoRestCheck() {
+  <section class="rest-check waiting wide-only" aria-label="Rest check">
+    <h2>"Rest check"</h2>
+    <p>"Once a ring closes, its doctors' new schedules are drawn here."</p>
+  </section>
+}
+
 view Days(timeline: Timeline) {
   step = timeline.day_count.ceil_div(most_labels)
 
@@ -50,7 +57,10 @@ view Days(timeline: Timeline) {
       for at in 0..timeline.day_count by step {
         day = timeline.first_day + at
         midnight = Moment.checked_from_ms(day * 86_400_000) else continue
-        <span style.left="{timeline.percent_at(day * minutes_a_day)}%">
+        <span
+          class.minor={at / step % 3 != 0}
+          style.left="{timeline.percent_at(day * minutes_a_day)}%"
+        >
           {zone.format(if step == 1 { "%a %-d" } else { "%-d %b" }, midnight)}
         </span>
       }
@@ -63,7 +73,7 @@ view DoctorLane(timeline: Timeline, lane: Lane) {
   rest = desk.roster.rest_hours * 60
   is_short = lane.bars.any(bar => bar.kind is :too_close)
 
-  <div class="lane" class.short={is_short} style.--hue={hue_of(desk.roster.doctors, lane.doctor)}>
+  <div class="lane" class.short={is_short} style.--hue={hue_of(lane.doctor)}>
     <span class="name"><DoctorName name={lane.doctor}/></span>
     <div class="track">
       <Span

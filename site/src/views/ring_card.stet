@@ -75,7 +75,7 @@ view Glyph(ring: Ring) {
         cy="-10"
         r="3.8"
         transform="rotate({360 * at / ring.size()})"
-        style.--hue={hue_of(desk.roster.doctors, desk.roster.shifts[id].doctor)}
+        style.--hue={hue_of(desk.roster.shifts[id].doctor)}
       />
     }
   </svg>

@@ -6,7 +6,7 @@ import ../rules/near_misses { NearMiss }
 import ../rules/proposal { shift_count, supports_of }
 import ../rules/ring { Ring }
 import ../rules/survey { Other }
-import ../rules/wording { clash_text, list_text, ring_members, short_text }
+import ../rules/wording { clash_text, ring_members, short_text }
 import ../screen
 import ./ring_card { RingCard }
 
@@ -76,12 +76,14 @@ view Proposed() {
 
 view ProposedRing(ring: Ring) {
   live supports = supports_of(desk.board, findings.proposal.rings, ring)
+  live together = [ring] + @supports
+  live partners = @supports.map(other => ring_members(desk.roster, other)).join("; ")
 
   <RingCard ring={ring} tone={:proposed}>
-    view button() { <AcceptButton rings={[ring] + @supports}/> }
+    view button() { <AcceptButton rings={@together}/> }
     if not @supports.is_empty() {
       <p class="note">
-        "It only keeps the rest rule together with the trade of {list_text(@supports.map(other => ring_members(desk.roster, other)))}, so they're accepted as one."
+        "To keep the rest rule, it's accepted together with the trade between {@partners}."
       </p>
     }
   </RingCard>
@@ -168,7 +170,7 @@ view Others() {
         "Show {@others.size - @shown_count} more"
       </button>
     } else if not findings.survey.is_complete {
-      <p class="note">"There are too many rings to list them all, so these are the smallest."</p>
+      <p class="note">"There are too many rings to list them all."</p>
     }
   </section>
 }
@@ -180,14 +182,12 @@ view OtherRing(other: Other) {
     view button() {
       if other.obstacle is none { <AcceptButton rings={[other.ring]}/> }
     }
-    <p class="note" class.blocked={@is_blocked}>
-      match other.obstacle {
-        none => "It works, but not alongside the whole proposal."
-        some(
-          :too_little_rest(clash)
-        ) => "{clash_text(desk.roster, desk.board.accepted + [other.ring], clash)}"
-        else => "One of its shifts is in an accepted ring."
-      }
-    </p>
+    <p class="note" class.blocked={@is_blocked}>{verdict_on(other)}</p>
   </RingCard>
+}
+
+fn verdict_on(other: Other) -> Text {
+  obstacle = other.obstacle else return "It works too, in place of some of the proposal."
+  :too_little_rest(clash) = obstacle else return "One of its shifts is in an accepted ring."
+  clash_text(desk.roster, desk.board.accepted + [other.ring], clash)
 }

@@ -20,7 +20,7 @@ test "the example's proposal is a ring of three and a ring of four" {
 
   expect tab.texts(css(".ring .note")) == [
     "Ask Farid Haddad to take Thu 18 Mar Night for Wed 10 Mar Night.",
-    "It works, but not alongside the whole proposal.",
+    "It works too, in place of some of the proposal.",
     "Hugo Moreau would have no rest between Fri 12 Mar Night and Sat 13 Mar Day.",
   ]
 }

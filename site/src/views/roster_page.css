@@ -103,3 +103,7 @@ td:hover .add { opacity: 1; }
 @media (hover: none) {
   .add:only-child { opacity: 0.25; }
 }
+
+@media (width < 56rem) {
+  tr > :first-child { width: 6.5rem; padding-inline: 0.5rem; font-size: 0.8rem; }
+}

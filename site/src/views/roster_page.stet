@@ -6,9 +6,9 @@ import zone
 import ../desk
 import ../rules/chart { Mark, marks_by_cell, short_rests }
 import ../rules/wording { day_text, hours_text, offer_text, shortfall_text }
+import ../sheet { write_sheet }
 import ./doctor { DoctorName, hue_of }
 import ./doctor_dialog { DoctorDialog, DoctorForm }
-import ../sheet { write_sheet }
 import ./import_dialog { ImportDialog }
 import ./shift_dialog { ShiftDialog, ShiftForm }
 
@@ -133,7 +133,7 @@ view Chart() {
 }
 
 view DoctorRow(doctor: Str) {
-  <tr style.--hue={hue_of(desk.roster.doctors, doctor)}>
+  <tr style.--hue={hue_of(doctor)}>
     <th scope="row">
       <button class="plain" aria-label="Edit {doctor}" on.click={@doctor_form = :editing(doctor)}>
         <DoctorName name={doctor}/>

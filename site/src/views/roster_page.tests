@@ -125,3 +125,29 @@ test "an exported file can be imported again without doubling anything" {
   tab.click("Import shifts")
   expect tab.count(css(".chart .mark")) == 28 and tab.is_disabled("Undo")
 }
+
+test "moving a traded shift warns that its arrows and its ring will go" {
+  tab = open_tab("/")
+  tab.click("Accept all 2")
+  tab.click("Roster")
+  tab.click("Ben Lindqvist, Sat 13 Mar Day, received")
+  expect tab.has_text(role(:dialog), "An accepted ring hands it to Ben Lindqvist.")
+  tab.type("Ends", "21:00")
+  expect tab.has_text(role(:dialog), "Its arrows will be erased")
+  tab.click("Save")
+  tab.click("Keep things as they are")
+  expect tab.value("Ends") == "21:00"
+  tab.click("Save")
+  tab.click("Change and withdraw")
+  expect tab.is_visible("Amara Okafor, Sat 13 Mar Day, offered")
+    and tab.count(css(".chart .received")) == 4
+}
+
+test "a shift is offered from the roster" {
+  tab = open_roster()
+  tab.click("Ben Lindqvist, Tue 9 Mar Day")
+  tab.click("Offer this shift on the canvas")
+  tab.click("Save")
+  tab.click("Swaps")
+  expect tab.count(css(".offer")) == 11 and tab.is_visible("Ben Lindqvist, Tue 9 Mar Day")
+}

@@ -4,6 +4,7 @@ import widgets/dialog
 import ../desk
 import ../entry { Entry, on_the_hour }
 import ../rules/board { Change }
+import ../rules/ring { doctor_after, is_traded }
 import ../rules/roster { ShiftId }
 import ../rules/shift { Shift }
 import ../rules/wording { duration_text, refusal_text, span_text }
@@ -123,11 +124,18 @@ view Summary(id: ShiftId?, entered: Shift?) {
       "{span_text(shift)}, {duration_text(shift.end.instant() - shift.start.instant())}."
       if id is some(known) and desk.roster.shifts.get(known) != shift and has_arrows(known) {
         " Its arrows will be erased, since they were agreed for the shift as it was."
+      } else if id is some(known) and new_doctor(known) is some(doctor) {
+        " An accepted ring hands it to {doctor}."
       }
     } else {
       "A shift needs a date and two times, and has to end after it starts."
     }
   </p>
+}
+
+fn new_doctor(id: ShiftId) -> Text? {
+  if not is_traded(desk.board.accepted, id) { return none }
+  Text(try doctor_after(desk.roster, desk.board.accepted, id))
 }
 
 fn has_arrows(id: ShiftId) -> Bool {

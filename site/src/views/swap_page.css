@@ -55,3 +55,13 @@ aside {
 .legend li.how { margin-inline-start: auto; }
 .legend li.how::before { content: none; }
 .toolbar :global(.offer-picker) { width: 20rem; min-width: 0; background-color: var(--card); }
+
+@media (width < 56rem) {
+  .swap-page { display: flex; flex-direction: column; height: auto; }
+  .stage { height: min(56dvh, 85vw); min-height: 18rem; }
+  .toolbar { gap: 0; padding-inline: 0.5rem; }
+  .toolbar .zoom, .legend li.how { display: none; }
+  .legend { gap: 0 0.7rem; padding-inline: 0.5rem; font-size: 0.7rem; }
+  .legend li[class]::before { width: 0.8rem; }
+  aside { overflow: visible; border-inline-start: 0; border-top: 1px solid var(--border); }
+}

@@ -2,12 +2,12 @@
 import icons { Icon }
 import ../camera
 import ../desk
-import ./canvas { Canvas }
+import ../findings
 import ../selection
+import ./canvas { Canvas }
 import ./offer_panel { OfferPanel }
 import ./offer_picker { OfferPicker }
-import ../findings
-import ./rest_check { RestCheck }
+import ./rest_check { NoRestCheck, RestCheck }
 import ./ring_panel { RingPanel }
 
 pub view SwapPage() {
@@ -17,7 +17,11 @@ pub view SwapPage() {
       <Canvas/>
       <Legend/>
     </section>
-    if (selection.lit_ring else findings.listed.first()) is some(ring) { <RestCheck ring={ring}/> }
+    if (selection.lit_ring else findings.listed.first()) is some(ring) {
+      <RestCheck ring={ring}/>
+    } else {
+      <NoRestCheck/>
+    }
     <aside aria-label="Rings" tabindex="-1" on.pointerleave={selection.hover(:nothing)}>
       if selection.current is :offer(id) { <OfferPanel id={id}/> } else { <RingPanel/> }
     </aside>
@@ -36,14 +40,19 @@ view Toolbar() {
       <Icon name={icons.orbit}/>"Tidy"
     </button>
     <button
-      class="icon ghost"
+      class="icon ghost zoom"
       aria-label="Zoom out"
       data-tip="Zoom out"
       on.click={camera.zoom(0.8)}
     >
       <Icon name={icons.zoom_out}/>
     </button>
-    <button class="icon ghost" aria-label="Zoom in" data-tip="Zoom in" on.click={camera.zoom(1.25)}>
+    <button
+      class="icon ghost zoom"
+      aria-label="Zoom in"
+      data-tip="Zoom in"
+      on.click={camera.zoom(1.25)}
+    >
       <Icon name={icons.zoom_in}/>
     </button>
     <button

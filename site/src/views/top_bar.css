@@ -22,3 +22,14 @@ h1 img { width: 1.75rem; max-width: none; }
 .rest-rule input { width: 4.2rem; }
 
 .screens { align-self: stretch; margin: 0 0 0 1.5rem; border: 0; box-shadow: none; }
+
+@media (width < 56rem) {
+  .top-bar { flex-wrap: wrap; gap: 0; padding: 0.4rem 0.5rem 0; }
+  h1 { font-size: 0.95rem; }
+  .screens { order: 1; width: 100%; min-height: 2.5rem; margin: 0 0.5rem; }
+  .rest-rule { margin-inline-end: 0.25rem; }
+}
+
+@media (width < 36rem) {
+  h1 span { position: absolute; clip-path: inset(50%); }
+}

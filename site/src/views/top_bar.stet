@@ -3,8 +3,8 @@ import icons { Icon }
 import widgets/menus
 import widgets/tabs
 import ../desk
-import ../screen { Screen }
 import ../rules/shift { RestHours }
+import ../screen { Screen }
 import ./help { HelpDialog }
 
 pub view TopBar() {
