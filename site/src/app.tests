@@ -1,4 +1,7 @@
+import random
 import test_tabs { BrowserTab, css, open_blank_tab, open_tab, role }
+import ./rules/fixtures { board_of, shift_on }
+import ./saved_boards { open_board }
 
 with test_tabs
 
@@ -94,4 +97,25 @@ test "every screen fits a phone" {
     tab.click(role(:tab, screen))
     expect not tab.overflows_horizontally(css("html, .screen"))
   }
+}
+
+test "half a year of a large department, with sixty offers, still works" {
+  set_time_limit(3m)
+  var rng = random.new(1)
+  shifts = List.filled_by(720, at => shift_on("Doctor {at * 7 % 30}", 20_880 + at / 4))
+  arrows = List.filled_by(360, at => (1 + at / 6, 1 + rng.below(60)))
+  tab = open_board(board_of(shifts, arrows))
+  expect tab.count(css(".offer")) == 60
+  proposed = tab.count(css(".offer.proposed"))
+  expect proposed >= 55
+  tab.click(css("button", showing: "Accept all"))
+  expect tab.count(css(".offer.accepted")) == proposed
+  tab.click("Messages")
+  expect tab.count(css("article")) == 30
+}
+
+test "nothing panics under random use" {
+  set_time_limit(3m)
+  tab = open_tab("/")
+  tab.run_random_steps(80)
 }

@@ -189,5 +189,5 @@ view OtherRing(other: Other) {
 fn verdict_on(other: Other) -> Text {
   obstacle = other.obstacle else return "It works too, in place of some of the proposal."
   :too_little_rest(clash) = obstacle else return "One of its shifts is in an accepted ring."
-  clash_text(desk.roster, desk.board.accepted + [other.ring], clash)
+  clash_text(desk.roster, desk.board.accepted + [copy other.ring], clash)
 }

@@ -1,4 +1,6 @@
 import test_tabs { css, open_tab, role }
+import ../rules/fixtures { board_of, shift_on }
+import ../saved_boards { open_board }
 
 with test_tabs
 
@@ -93,4 +95,39 @@ test "a suggested ring is only proposed once its last doctor agrees" {
   tab.click("Accept all 3")
   expect tab.texts(css("aside hgroup"))
     == ["10 of 10 offers are traded Every offer has found a taker."]
+}
+
+test "a ring that leans on another is accepted with it, and withdrawn with it" {
+  night = shift_on("Ann", 5, from: 20, to: 32)
+  tab = open_board(
+    board_of(
+      [shift_on("Ann", 0), shift_on("Bo", 5), night, shift_on("Cy", 9)],
+      [(1, 2), (2, 1), (3, 4), (4, 3)],
+    )
+  )
+
+  expect tab.texts(css(".ring .note"))
+    == ["To keep the rest rule, it's accepted together with the trade between Ann and Cy."]
+  tab.click("Accept Ann and Bo")
+  expect tab.count(css(".ring.accepted")) == 2
+  tab.click("Withdraw Ann and Cy")
+  expect tab.has_text(role(:dialog), "Ann and Bo")
+  tab.click("Change and withdraw")
+  expect tab.count(css(".ring.accepted")) == 0
+}
+
+test "two rings that would tire one doctor can't both be accepted" {
+  night = shift_on("Cy", 5, from: 20, to: 32)
+  tab = open_board(
+    board_of(
+      [shift_on("Ann", 0), shift_on("Bo", 5), shift_on("Ann", 2), night],
+      [(1, 2), (2, 1), (3, 4), (4, 3)],
+    )
+  )
+
+  expect tab.texts(css("aside h2")) == ["2 of 4 offers can be traded"]
+  tab.click("Accept Ann and Cy")
+  expect tab.texts(css(".ring.blocked .note"))
+    == ["Ann would have no rest between Tue 6 Jan Ward and Tue 6 Jan Ward."]
+  expect tab.count(css(".ring button"), showing: "Accept") == 0
 }
