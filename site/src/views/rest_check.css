@@ -75,3 +75,6 @@ i { border-radius: 4px; }
   .lane { grid-template-columns: 5rem minmax(0, 1fr) 4.8rem; font-size: 0.75rem; }
   ul { margin: 0; }
 }
+
+/* It stands out above and below the new shift, which may lie right on top of it. */
+.track .too_close { top: calc(50% - 0.75rem); height: 1.5rem; }

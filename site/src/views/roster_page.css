@@ -107,3 +107,5 @@ td:hover .add { opacity: 1; }
 @media (width < 56rem) {
   tr > :first-child { width: 6.5rem; padding-inline: 0.5rem; font-size: 0.8rem; }
 }
+
+.empty { margin-top: 15vh; }

@@ -49,50 +49,66 @@ pub view RosterPage() {
   }
 
   <div class="page">
-    <header class="row">
-      <h2>
-        "{day_text(@first_monday)} to {day_text(@days[@days.size - 1])} {@days[@days.size - 1].year}"
-      </h2>
-      <button class="icon ghost" aria-label="Earlier week" on.click={turn_page(-7)}>
-        <Icon name={icons.chevron_left}/>
-      </button>
-      <button class="icon ghost" aria-label="Later week" on.click={turn_page(7)}>
-        <Icon name={icons.chevron_right}/>
-      </button>
-      <button class="end ghost" on.click={start_import()}>
-        <Icon name={icons.clipboard_paste}/>"Import"
-      </button>
-      <button
-        class="ghost"
-        disabled={desk.roster.shifts.is_empty()}
-        on.click={Files.download(File([write_sheet(desk.board)], "roster.csv"))}
-      >
-        <Icon name={icons.download}/>"Export"
-      </button>
-      <button class="primary" on.click={@doctor_form = :adding}>
-        <Icon name={icons.user_plus}/>"Add doctors"
-      </button>
-    </header>
-    <ShortRests/>
     if desk.roster.doctors.is_empty() {
-      <p class="empty">
-        "Nobody is on the roster yet. Import it from a spreadsheet, or add your doctors and click a day to give one a shift."
-      </p>
+      <NobodyYet/>
     } else {
+      <Toolbar/>
+      <ShortRests/>
       <Chart/>
+      <Key/>
     }
     if @is_importing { <ImportDialog on.close={@is_importing = false}/> }
     if @shift_form is some(form) { <ShiftDialog form={form} on.close={@shift_form = none}/> }
     if @doctor_form is some(form) {
       <DoctorDialog form={form} on.close={@doctor_form = none}/>
     }
-    <ul class="key">
-      <li><span class="mark offered"></span>"On offer"</li>
-      <li><span class="mark given"></span>"Given away in an accepted ring"</li>
-      <li><span class="mark received"></span>"Received"</li>
-      <li class="end">"Click a shift to offer or change it, or an empty day to add one."</li>
-    </ul>
   </div>
+}
+
+view NobodyYet() {
+  <div class="empty">
+    <Icon name={icons.calendar_days}/>
+    <h2>"Begin with the roster"</h2>
+    <p>"Import it from a spreadsheet, or add your doctors and click a day to give one a shift."</p>
+    <div class="row">
+      <button on.click={start_import()}>"Import"</button>
+      <button class="primary" on.click={@doctor_form = :adding}>"Add doctors"</button>
+    </div>
+  </div>
+}
+
+view Toolbar() {
+  last_day = @days.last() else return
+
+  <header class="row">
+    <h2>"{day_text(@first_monday)} to {day_text(last_day)} {last_day.year}"</h2>
+    <button class="icon ghost" aria-label="Earlier week" on.click={turn_page(-7)}>
+      <Icon name={icons.chevron_left}/>
+    </button>
+    <button class="icon ghost" aria-label="Later week" on.click={turn_page(7)}>
+      <Icon name={icons.chevron_right}/>
+    </button>
+    <button class="end ghost" on.click={start_import()}>
+      <Icon name={icons.clipboard_paste}/>"Import"
+    </button>
+    <button class="ghost" on.click={download_sheet()}><Icon name={icons.download}/>"Export"</button>
+    <button class="primary" on.click={@doctor_form = :adding}>
+      <Icon name={icons.user_plus}/>"Add doctors"
+    </button>
+  </header>
+}
+
+fn download_sheet() {
+  Files.download(File([write_sheet(desk.board)], "roster.csv"))
+}
+
+view Key() {
+  <ul class="key">
+    <li><span class="mark offered"></span>"On offer"</li>
+    <li><span class="mark given"></span>"Given away in an accepted ring"</li>
+    <li><span class="mark received"></span>"Received"</li>
+    <li class="end">"Click a shift to offer or change it, or an empty day to add one."</li>
+  </ul>
 }
 
 view ShortRests() {
