@@ -8,6 +8,11 @@ test "the rest check gives each doctor's shortest rest round their new shift" {
     == ["Chloe Tran 24 h", "Ben Lindqvist 84 h", "Amara Okafor 36 h"]
   expect tab.texts(css(".rest-check p")) == ["Ring of 3, applied together with 1 other"]
 
+  // Farid's Wednesday night would be 12 hours before this one, but the ring of four takes it away.
+  tab.click("Ring of 3: Farid Haddad, Amara Okafor and Hugo Moreau")
+  expect tab.texts(css(".lane:not(.days)"))
+    == ["Farid Haddad 24 h", "Amara Okafor 108 h", "Hugo Moreau 12 h"]
+
   tab.click("Ring of 3: Chloe Tran, Hugo Moreau and Amara Okafor")
   expect tab.texts(css(".lane.short")) == ["Hugo Moreau 0 h"]
   expect tab.attribute(css(".track .too_close"), "data-tip")
@@ -24,4 +29,7 @@ test "a bar is drawn at its shift's time" {
   bar = tab.bounding_box(css(".lane:last-child .received"))
   hour = track.width / (9.0 * 24.0)
   expect (bar.x - track.x - 32.0 * hour).abs() < 1.0 and (bar.width - 12.0 * hour).abs() < 1.0
+
+  rest = tab.bounding_box(css(".lane:last-child .rest"))
+  expect (rest.x - track.x - 21.0 * hour).abs() < 1.0 and (rest.width - 34.0 * hour).abs() < 1.0
 }
