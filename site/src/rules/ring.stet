@@ -29,7 +29,13 @@ pub fn Ring.before(self, at: Int) -> Int {
 }
 
 // The trade of the doctor at this place in the ring.
-pub fn Ring.arrow(self, at: Int) -> Arrow { Arrow { from: @shifts[at], to: @shifts[@after(at)] } }
+pub fn Ring.arrow(self, at: Int) -> Arrow {
+  require 0 <= at < @shifts.size
+  claim never panics
+  claim result == Arrow { from: @shifts[at], to: @shifts[(at + 1) % @shifts.size] }
+
+  Arrow { from: @shifts[at], to: @shifts[@after(at)] }
+}
 
 pub fn Ring.arrows(self) -> List<Arrow> { List.filled_by(@shifts.size, at => @arrow(at)) }
 

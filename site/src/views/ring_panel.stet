@@ -180,7 +180,7 @@ view OtherRing(other: Other) {
 
   <RingCard ring={other.ring} tone={if @is_blocked { :blocked } else { :open }} is_folded>
     view button() {
-      if other.obstacle is none { <AcceptButton rings={[other.ring]}/> }
+      if other.obstacle is none { <AcceptButton rings={[copy other.ring]}/> }
     }
     <p class="note" class.blocked={@is_blocked}>{verdict_on(other)}</p>
   </RingCard>
