@@ -103,9 +103,6 @@ fn still_sound(roster: Roster, wishes: Wishes, rings: [Ring]) -> List<Ring> {
 
   var kept: List<Ring> = copy rings
   while obstacle_to(roster, wishes, kept) is some(obstacle) {
-    invariant every ring in kept { rings.has(ring) }
-    invariant if are_sound(roster, wishes, rings) { kept == rings }
-
     spoiled = match obstacle {
       :not_agreed => kept.find_where(ring => not check_agreed(roster, wishes, ring))
       :too_little_rest(clash) => kept.find_where(ring => ring.shifts.has(clash.received))

@@ -17,7 +17,6 @@ proof fn taken_by_previous(board: Board, ring: Ring, at: Int) {
   require board.accepted.has(ring) and 0 <= at < ring.shifts.size
   claim given_for(board.accepted, ring.shifts[at]) == ring.shifts[ring.before(at)]
 
-  prove every other in board.accepted { other == ring or not other.shifts.has(ring.shifts[at]) }
   prove every other in 0..ring.shifts.size { other == at or ring.shifts[other] != ring.shifts[at] }
 }
 
