@@ -51,6 +51,7 @@ test "after any steps, the schedule matches the model and nobody has more shifts
   seed: Int,
   steps: List<Step>,
 ) {
+  set_time_limit(2m)
   var board = small_board(seed)
   for step in steps {
     take_step(edit board, step)
