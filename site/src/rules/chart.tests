@@ -1,4 +1,5 @@
 import ./fixtures { board_of, ring_of, shift_on }
+import ./small_world { model_rest, small_board }
 
 test "a traded shift is marked in both doctors' rows" {
   var board = board_of(
@@ -16,4 +17,15 @@ test "short rests are found even behind a long shift, and only within one doctor
   (long, inside, after) = (shift_on("Ann", 0, to: 72), shift_on("Ann", 1), shift_on("Ann", 3))
   board = board_of([after, shift_on("Bo", 0), inside, long], [])
   expect short_rests(board) == [(long, inside), (long, after)]
+}
+
+test "every short rest is listed once, and nothing else is" (seed: Int) {
+  board = small_board(seed)
+  (shifts, listed) = (board.roster.shifts.values(), short_rests(board))
+  for at, a in shifts {
+    for b in shifts[at + 1..] {
+      is_short = a.doctor == b.doctor and model_rest(a, b) < board.roster.rest_hours * 60
+      expect listed.count(pair => pair == (a, b) or pair == (b, a)) == Int(is_short)
+    }
+  }
 }

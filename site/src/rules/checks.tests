@@ -1,4 +1,5 @@
 import ./fixtures { arrow, ring_of, roster_of, shift_on, wishes_for }
+import ./small_world { model_rings, model_schedule, small_board }
 
 fn check_together(roster: Roster, rings: [Ring]) -> Obstacle? {
   obstacle_to(roster, wishes_for(rings), rings)
@@ -48,4 +49,15 @@ test "a short rest that the roster already had doesn't stop a ring that leaves i
   night = shift_on("Ann", 9, from: 20, to: 32)
   roster = roster_of([shift_on("Ann", 0), shift_on("Bo", 2), shift_on("Ann", 9), night])
   expect check_together(roster, [ring_of([1, 2])]) is none
+}
+
+// These are the departments that small_world.tests finds the edges of the rest rule in.
+test "a ring passes just when the model says that everyone is rested" {
+  for seed in 0..200 {
+    board = small_board(seed)
+    for ring in model_rings(board) {
+      expect (obstacle_to(board.roster, board.wishes, [copy ring]) is none)
+        == (model_schedule(board, [copy ring]) is not none)
+    }
+  }
 }

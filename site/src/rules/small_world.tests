@@ -2,23 +2,68 @@
 // brief alone. Shifts are crowded into a few days, so that rest is often at stake.
 import random
 import ./board { Board }
-import ./fixtures { board_of, shift_on }
+import ./fixtures { board_of }
 import ./ring { Ring }
 import ./roster { ShiftId }
-import ./shift { Shift }
+import ./shift { RestHours, Shift, Time }
 import ./wishes { Arrow }
 
+const hour = 60
+const day = 24 * hour
+const rest_rules: List<RestHours> = [0, 8, 11, 11, 12, 13, 24]
+
+// Minutes on the ward's clock.
+data Span { from: Int, to: Int }
+
+// A third of the departments work only days and nights. Two thirds have a clock change, which comes
+// just after one of the shifts.
 pub fn small_board(seed: Int) -> Board {
   var rng = random.new(seed)
   doctor_count = 3 + rng.below(4)
   day_count = 5 + rng.below(12)
-  shifts = List.filled_by(11, at => {
-    from = 8 + 12 * rng.below(2)
-    shift_on("Doctor {at % doctor_count}", rng.below(day_count), from: from, to: from + 12)
+  rest_hours = rest_rules[rng.below(rest_rules.size)]
+  spans = if rng.below(3) == 0 {
+    days_and_nights(edit rng, day_count)
+  } else {
+    uneven_spans(edit rng, day_count, rest_hours)
+  }
+
+  (change_after, change) = (spans[rng.below(spans.size)].to, (rng.below(3) - 1) * hour)
+  shifts = List.filled_by(spans.size, at => {
+    Span { from, to } = spans[at]
+    Shift {
+      doctor: "Doctor {at % doctor_count}",
+      post: "Ward {at + 1}",
+      start: Time { wall: from, utc_offset: if from > change_after { change } else { 0 } },
+      end: Time { wall: to, utc_offset: if to > change_after { change } else { 0 } },
+    }
   })
 
   arrows = List.filled_by(16 + rng.below(24), _ => (1 + rng.below(9), 1 + rng.below(9)))
-  board_of(shifts, arrows, rest_hours: if rng.below(4) == 0 { 13 } else { 11 })
+  board_of(shifts, arrows, rest_hours: rest_hours)
+}
+
+fn days_and_nights(edit rng: random.Rng, day_count: Int) -> List<Span> {
+  List.filled_by(11, _ => {
+    from = rng.below(day_count) * day + (8 + 12 * rng.below(2)) * hour
+    Span { from, to: from + 12 * hour }
+  })
+}
+
+// Shifts of 4 to 32 hours. Some follow another after exactly the rule, or a minute more or less.
+fn uneven_spans(edit rng: random.Rng, day_count: Int, rest_hours: Int) -> List<Span> {
+  var spans = List<Span>()
+  for at in 0..11 {
+    from = if at > 0 and rng.below(3) == 0 {
+      spans[rng.below(at)].to + rest_hours * hour + rng.below(3) - 1
+    } else {
+      rng.below(day_count * 24) * hour
+    }
+
+    spans.push(Span { from, to: from + (4 + rng.below(29)) * hour })
+  }
+
+  spans
 }
 
 // Tries every sequence of up to five offers that begins with its lowest id.
@@ -63,15 +108,40 @@ pub fn model_schedule(board: Board, rings: [Ring]) -> Map<ShiftId, Shift>? {
   for a in moved {
     for b, other in shifts {
       if a == b or shifts[a].doctor != other.doctor { continue }
-      (first, second) = if shifts[a].start.wall <= other.start.wall {
-        (shifts[a], other)
-      } else {
-        (other, shifts[a])
-      }
-
-      if second.start.wall - first.end.wall < board.roster.rest_hours * 60 { return none }
+      if model_rest(shifts[a], other) < board.roster.rest_hours * 60 { return none }
     }
   }
 
   shifts
+}
+
+// The real minutes from the end of the shift that starts first to the start of the other.
+pub fn model_rest(a: Shift, b: Shift) -> Int {
+  (first, second) = if in_utc(a.start) <= in_utc(b.start) { (a, b) } else { (b, a) }
+  in_utc(second.start) - in_utc(first.end)
+}
+
+fn in_utc(at: Time) -> Int { at.wall - at.utc_offset }
+
+// The other tests would still pass if these cases stopped coming up.
+test "generated rings meet the edges of the rest rule" {
+  var exact = 0, minute_short = 0, decided_by_clocks = 0, overlaps = 0
+  for seed in 0..200 {
+    board = small_board(seed)
+    rule = board.roster.rest_hours * 60
+    for trade in Set.of(model_rings(board).flat_map(ring => ring.arrows())) {
+      received = board.roster.shifts[trade.to]
+      for id, own in board.roster.shifts {
+        if id == trade.from or own.doctor != board.roster.shifts[trade.from].doctor { continue }
+        rest = model_rest(own, received)
+        by_the_clock = max(own.start.wall - received.end.wall, received.start.wall - own.end.wall)
+        if rest == rule { exact += 1 }
+        if rest == rule - 1 { minute_short += 1 }
+        if (rest < rule) != (by_the_clock < rule) { decided_by_clocks += 1 }
+        if rest < 0 and own.end.wall < received.end.wall { overlaps += 1 }
+      }
+    }
+  }
+
+  expect exact >= 20 and minute_short >= 20 and decided_by_clocks >= 5 and overlaps >= 20
 }
