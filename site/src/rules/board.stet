@@ -1,8 +1,7 @@
 // The roster, the wishes and the accepted rings, as one value that can't break the page's rules.
 import json { Json }
-import ./checks {
-  are_apart, are_sound, check_agreed, find_clash, is_agreed, keeps_rest, obstacle_to,
-}
+import ./checks { are_apart, are_sound, is_agreed, keeps_rest, obstacle_to }
+import ./keeping { filter_keeps_apart, is_all_that_works, still_sound }
 import ./ring { Ring }
 import ./roster { Roster, ShiftId }
 import ./shift { RestHours, Shift }
@@ -36,8 +35,13 @@ pub fn Board.accept(edit self, rings: [Ring]) {
 
 // A ring that relied on this one for someone's rest is withdrawn with it.
 pub fn Board.withdraw(edit self, ring: Ring) {
+  spec others = (old @accepted).filter(other => other != ring)
   claim every kept in @accepted { kept != ring and (old @accepted).has(kept) }
+  claim if are_sound(@roster, @wishes, others) { @accepted == others }
+  claim is_all_that_works(@roster, @wishes, @accepted, others)
+  claim identical(self, Board { ..old self, accepted: @accepted })
 
+  proof filter_keeps_apart(@accepted, other => other != ring)
   @accepted = still_sound(@roster, @wishes, @accepted.filter(other => other != ring))
 }
 
@@ -59,6 +63,7 @@ pub fn Board.revise(edit self, change: Change) {
   claim if fails { identical(self, old self) }
   claim every ring in @accepted { (old @accepted).has(ring) }
   claim if are_sound(@roster, @wishes, old @accepted) { @accepted == old @accepted }
+  claim is_all_that_works(@roster, @wishes, @accepted, old @accepted)
 
   // Nobody's agreement carries over to a shift that isn't the one they agreed to.
   claim if succeeds
@@ -92,27 +97,6 @@ fn apply(change: Change, edit roster: Roster, edit wishes: Wishes) {
     :draw(arrow) => if roster.owner(arrow.from) != roster.owner(arrow.to) { wishes.draw(arrow) }
     :erase(arrow) => wishes.erase(arrow)
   }
-}
-
-// Drops rings until the rest pass every check. Dropping one gives its doctors their old shifts
-// back, which may spoil another.
-fn still_sound(roster: Roster, wishes: Wishes, rings: [Ring]) -> List<Ring> {
-  claim are_sound(roster, wishes, result)
-  claim every ring in result { rings.has(ring) }
-  claim if are_sound(roster, wishes, rings) { result == rings }
-
-  var kept: List<Ring> = copy rings
-  while obstacle_to(roster, wishes, kept) is some(obstacle) {
-    spoiled = match obstacle {
-      :not_agreed => kept.find_where(ring => not check_agreed(roster, wishes, ring))
-      :too_little_rest(clash) => kept.find_where(ring => ring.shifts.has(clash.received))
-      :shift_used_twice => some(kept.size - 1)
-    }
-
-    _ = kept.remove(spoiled else panic("an obstacle comes from one of the rings"))
-  }
-
-  kept
 }
 
 pub data SavedBoard is Json { roster: Roster, wishes: Wishes, accepted: List<Ring> }

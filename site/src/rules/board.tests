@@ -54,7 +54,7 @@ test "a change withdraws just the rings that it spoils" {
   expect left_after(:take_back(ShiftId(4))) == [separate]
   expect left_after(:remove_shift(ShiftId(1))) == [support, separate]
   expect left_after(:add_shift(shift_on("Di", 2, from: 22, to: 30))) == [leaning, support]
-  expect left_after(:set_rest(85)) == [separate]
+  expect left_after(:set_rest(85)) == [support, separate]
   expect left_after(:set_rest(84)) == [leaning, support, separate]
   expect left_after(:rename_doctor("Ann", "Anna")) == [leaning, support, separate]
 }

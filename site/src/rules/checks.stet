@@ -1,6 +1,6 @@
 // The checks that a set of rings has to pass. Each spec function states a rule, and the code that
 // follows it is proved to give exactly that answer.
-import ./ring { Ring, doctor_after }
+import ./ring { Ring, doctor_after, is_traded }
 import ./roster { Roster, ShiftId }
 import ./shift { are_rested }
 import ./wishes { Wishes }
@@ -71,8 +71,21 @@ pub spec fn is_rested_for(roster: Roster, rings: [Ring], received: ShiftId) -> B
 // A shift that a doctor would receive, and another of theirs that's too close to it.
 pub data Clash { received: ShiftId, other: ShiftId }
 
+pub spec fn is_clash(roster: Roster, rings: [Ring], clash: Clash) -> Bool {
+  is_traded(rings, clash.received) and is_too_close(roster, rings, clash.received, clash.other)
+}
+
+spec fn is_too_close(roster: Roster, rings: [Ring], received: ShiftId, other: ShiftId) -> Bool {
+  other != received
+    and doctor_after(roster, rings, other) == doctor_after(roster, rings, received)
+    and roster.shifts.get(received) is some(taken)
+    and roster.shifts.get(other) is some(shift)
+    and not are_rested(taken, shift, roster.rest_hours)
+}
+
 fn too_close_to(roster: Roster, rings: [Ring], received: ShiftId) -> ShiftId? {
   claim (result is none) == is_rested_for(roster, rings, received)
+  claim if result is some(other) { is_too_close(roster, rings, received, other) }
 
   taken = try roster.shifts.get(received)
   doctor = doctor_after(roster, rings, received)
@@ -88,6 +101,7 @@ fn too_close_to(roster: Roster, rings: [Ring], received: ShiftId) -> ShiftId? {
 // The last ring is looked at first, since that's the one that someone is trying to add.
 pub fn find_clash(roster: Roster, rings: [Ring]) -> Clash? {
   claim (result is none) == keeps_rest(roster, rings)
+  claim if result is some(clash) { is_clash(roster, rings, clash) }
 
   for ring in reverse rings {
     for received in ring.shifts {
@@ -109,6 +123,14 @@ pub type Obstacle = not_agreed | shift_used_twice | too_little_rest(Clash)
 
 pub fn obstacle_to(roster: Roster, wishes: Wishes, rings: [Ring]) -> Obstacle? {
   claim (result is none) == are_sound(roster, wishes, rings)
+
+  // The reason that's given is a true one.
+  claim match result {
+    some(:not_agreed) => any ring in rings { not is_agreed(roster, wishes, ring) }
+    some(:shift_used_twice) => not are_apart(rings)
+    some(:too_little_rest(clash)) => is_clash(roster, rings, clash)
+    none => true
+  }
 
   for ring in rings {
     if not check_agreed(roster, wishes, ring) { return :not_agreed }
