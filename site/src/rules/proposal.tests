@@ -73,6 +73,18 @@ test "no choice of rings trades more shifts than the proposal" (seed: Int, accep
   }
 }
 
+test "a proposal that falls short never passes for the best, wherever the search stops" (
+  seed: Int,
+) {
+  board = small_board(seed)
+  most = model_most(board, [], model_rings(board))
+  for work_limit in [0, 1, 2, 3, 5, 8, 13, 21, 34, 55] {
+    proposal = propose(board, work_limit: work_limit)
+    expect model_schedule(board, proposal.rings) is not none
+    expect shift_count(proposal.rings) == most or not proposal.is_best
+  }
+}
+
 test "a crowded canvas still gets a proposal that trades every shift" {
   shifts = List.filled_by(40, at => shift_on("Doctor {at % 20}", at))
   arrows = List.filled_by(40 * 12, at => (at / 12 + 1, (at / 12 + at % 12 * 3 + 1) % 40 + 1))

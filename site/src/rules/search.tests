@@ -1,5 +1,5 @@
 import ./board { Board }
-import ./fixtures { board_of, ring_of, shift_on }
+import ./fixtures { arrow, board_of, ring_of, roster_of, shift_on }
 import ./small_world { model_rings, small_board }
 
 fn rings_on(board: Board) -> Found { find_rings(board.roster, board.wishes.arrows.keys()) }
@@ -33,4 +33,21 @@ test "it says when it has stopped early" {
 
   found = find_rings(board.roster, board.wishes.arrows.keys(), ring_limit: 1)
   expect found == Found { rings: [ring_of([2, 3])], is_complete: false }
+}
+
+test "a list that lacks a ring never passes for complete" (seed: Int) {
+  board = small_board(seed)
+  count = model_rings(board).size
+  for limit in 0..=count + 1 {
+    found = find_rings(board.roster, board.wishes.arrows.keys(), ring_limit: limit)
+    expect found.rings.size == min(limit, count)
+    expect found.rings.size == count or not found.is_complete
+  }
+}
+
+// Each of five groups of 30 shifts points at the next, but the first and last are one doctor's.
+test "it says when it has run out of steps before finding any ring" {
+  shifts = List.filled_by(150, at => shift_on("Doctor {at / 30 % 4}", at))
+  arrows = List.filled_by(150 * 30, at => arrow(1 + at / 30, 1 + (at / 900 + 1) % 5 * 30 + at % 30))
+  expect find_rings(roster_of(shifts), arrows) == Found { rings: [], is_complete: false }
 }

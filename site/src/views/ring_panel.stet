@@ -35,9 +35,6 @@ view Headline() {
       <h2>"{@accepted + @proposed} of {@offer_count} offers can be traded"</h2>
       <p>
         "Every trade keeps {desk.roster.rest_hours} h of rest, with all of these rings applied together."
-        if not findings.proposal.is_best {
-          " There were too many combinations to try them all, so a better one may exist."
-        }
       </p>
     } else if @accepted > 0 {
       <h2>"{@accepted} of {@offer_count} offers are traded"</h2>
@@ -49,9 +46,16 @@ view Headline() {
         }
       </p>
     } else {
-      <h2>"No ring works yet"</h2>
+      <h2>
+        if findings.proposal.is_best { "No ring works yet" } else { "No ring found yet" }
+      </h2>
       <p>
         "Arrows have to lead back to where they began, through two to five doctors who all stay rested."
+      </p>
+    }
+    if not findings.proposal.is_best {
+      <p>
+        "There were too many combinations to try them all, so the search stopped early and may have missed some trades."
       </p>
     }
   </hgroup>
@@ -161,7 +165,7 @@ view Others() {
   live others = findings.survey.others
   live shown_count = if @shows_all { @others.size } else { min(@others.size, others_at_first) }
 
-  if @others.is_empty() { return }
+  if @others.is_empty() and findings.survey.is_complete { return }
   <section aria-label="Other rings">
     <header><h3>"Other rings"</h3></header>
     for other in @others[..@shown_count] key other.ring.label() { <OtherRing other={other}/> }
