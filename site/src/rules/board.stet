@@ -2,6 +2,9 @@
 import json { Json }
 import ./checks { are_apart, are_sound, is_agreed, keeps_rest, obstacle_to }
 import ./keeping { filter_keeps_apart, is_all_that_works, still_sound }
+import ./revision {
+  doctors_after, is_allowed, is_drawn_after, is_offered_after, rest_hours_after, shift_after,
+}
 import ./ring { Ring }
 import ./roster { Roster, ShiftId }
 import ./shift { RestHours, Shift }
@@ -60,7 +63,44 @@ pub type Change =
 
 // Makes the change, and withdraws any accepted ring that it spoils.
 pub fn Board.revise(edit self, change: Change) {
+  spec before = old self
+  claim succeeds == is_allowed(change, before.roster)
   claim if fails { identical(self, old self) }
+
+  // It makes the change that was asked for, and no other.
+  claim if succeeds {
+    @roster.rest_hours == rest_hours_after(change, before.roster)
+  }
+
+  claim if succeeds { @roster.doctors == doctors_after(change, before.roster) }
+  claim if succeeds {
+    every id: ShiftId {
+      @roster.shifts.get(id) == shift_after(change, before.roster, id)
+    }
+  }
+
+  claim if succeeds {
+    every id: ShiftId {
+      @wishes.offers.has(id) == is_offered_after(change, before, id)
+    }
+  }
+
+  claim if succeeds {
+    every arrow: Arrow {
+      @wishes.arrows.has(arrow) == is_drawn_after(change, before, arrow)
+    }
+  }
+
+  // A new name never makes one person of two, or two of one.
+  claim if change is :rename_doctor(_, _) {
+    every a, first in before.roster.shifts {
+      every b, second in before.roster.shifts {
+        (@roster.owner(a) == @roster.owner(b)) == (first.doctor == second.doctor)
+      }
+    }
+  }
+
+  // Only the rings that it spoils are withdrawn.
   claim every ring in @accepted { (old @accepted).has(ring) }
   claim if are_sound(@roster, @wishes, old @accepted) { @accepted == old @accepted }
   claim is_all_that_works(@roster, @wishes, @accepted, old @accepted)

@@ -28,9 +28,9 @@ pub Roster is Json
 pub fn Roster.new() -> Roster { Roster {} }
 
 // The doctor who has this name, however it's capitalized.
-pub fn Roster.find_doctor(self, name: Str) -> Text? {
+fn find_name(doctors: [Text], name: Str) -> Text? {
   key = unicode.name_key(name)
-  @doctors.first_where(doctor => unicode.name_key(doctor) == key)
+  doctors.first_where(doctor => unicode.name_key(doctor) == key)
 }
 
 pub fn Roster.owner(self, id: ShiftId) -> Str? { (try @shifts.get(id)).doctor }
@@ -50,7 +50,7 @@ pub fn Roster.set_rest_hours(edit self, hours: RestHours) { @rest_hours = hours 
 pub fn Roster.add_doctor(edit self, typed: Str) -> Text {
   name = Text(unicode.trim(typed))
   if name.is_empty() { fail Refusal.blank_name }
-  if @find_doctor(name) is some(other) { fail Refusal.name_taken(other) }
+  if find_name(@doctors, name) is some(other) { fail Refusal.name_taken(other) }
   @doctors.push(name)
   name
 }
@@ -59,7 +59,8 @@ pub fn Roster.rename_doctor(edit self, doctor: Str, typed: Str) {
   name = Text(unicode.trim(typed))
   if name.is_empty() { fail Refusal.blank_name }
   if not @doctors.has(doctor) { fail Refusal.unknown_doctor }
-  if @find_doctor(name) is some(other) and other != doctor { fail Refusal.name_taken(other) }
+  colleagues = @doctors.filter(other => other != doctor)
+  if find_name(colleagues, name) is some(other) { fail Refusal.name_taken(other) }
   for edit other in @doctors {
     if other == doctor { other = name }
   }
@@ -75,6 +76,8 @@ pub fn Roster.remove_doctor(edit self, doctor: Str) {
   if count > 0 { fail Refusal.still_has_shifts(count) }
   @doctors.retain(other => other != doctor)
 }
+
+pub spec fn Roster.is_next_id(self, id: ShiftId) -> Bool { Int(id) == @next_id }
 
 pub fn Roster.add_shift(edit self, shift: Shift) -> ShiftId {
   claim if succeeds { @shifts.get(result) == shift }

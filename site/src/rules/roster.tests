@@ -1,4 +1,5 @@
-import ./fixtures { shift_on }
+import json
+import ./fixtures { roster_of, shift_on }
 
 test "two doctors can't share a name, and none can be blank" {
   var roster = Roster()
@@ -29,4 +30,10 @@ test "no shift is left without a doctor" {
   roster.remove_shift(id)
   roster.remove_doctor("Ann")
   expect roster.doctors.is_empty()
+}
+
+test "a rename can't merge two doctors, even in a save that has their names alike" {
+  saved = json.encode(roster_of([shift_on("ann", 0), shift_on("Bo", 1)])).replace("Bo", "Ann")
+  var roster = json.decode<Roster>(saved)
+  expect roster.rename_doctor("ann", "Ann") fails :name_taken("Ann")
 }
