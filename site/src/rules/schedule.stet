@@ -66,12 +66,55 @@ spec fn is_carried_out(board: Board, shifts: Map<ShiftId, Shift>, trade: Arrow) 
 
 // Writes the accepted trades into the roster, ready for another round. Other offers stay.
 pub fn settled(board: Board) -> Board {
+  claim succeeds and result.accepted.is_empty()
+  claim succeeds and every id: ShiftId { result.roster.shifts.get(id) == schedule(board).get(id) }
+  claim succeeds and result.roster.doctors == board.roster.doctors
+  claim succeeds and result.roster.rest_hours == board.roster.rest_hours
+  claim succeeds
+    and every id: ShiftId { result.wishes.offers.has(id) == is_still_offered(board, id) }
+  claim succeeds and every arrow: Arrow {
+    result.wishes.arrows.has(arrow)
+      == (board.wishes.arrows.has(arrow)
+        and is_still_offered(board, arrow.from)
+        and is_still_offered(board, arrow.to))
+  }
+
   var next = copy board
-  for id, shift in schedule(board) {
+  shifts = schedule(board)
+  for id, shift in shifts {
+    invariant next.roster.doctors == board.roster.doctors
+    invariant next.roster.rest_hours == board.roster.rest_hours
+    invariant every ring in next.accepted { board.accepted.has(ring) }
+    invariant every other: ShiftId {
+      next.roster.shifts.get(other)
+        == if _rest.has(other) { board.roster.shifts.get(other) } else { shifts.get(other) }
+    }
+
+    invariant every other: ShiftId {
+      next.wishes.offers.has(other)
+        == (board.wishes.offers.has(other)
+          and (_rest.has(other) or not is_traded(board.accepted, other)))
+    }
+
+    invariant every arrow: Arrow {
+      next.wishes.arrows.has(arrow)
+        == (board.wishes.arrows.has(arrow)
+          and next.wishes.offers.has(arrow.from)
+          and next.wishes.offers.has(arrow.to))
+    }
+
     if not is_traded(board.accepted, id) { continue }
     next.revise(:replace_shift(id, shift))
     next.revise(:take_back(id))
   }
 
+  prove every ring in next.accepted {
+    next.wishes.arrows.has(ring.arrow(0)) and is_traded(board.accepted, ring.shifts[0])
+  }
+
   next
+}
+
+spec fn is_still_offered(board: Board, id: ShiftId) -> Bool {
+  board.wishes.offers.has(id) and not is_traded(board.accepted, id)
 }
