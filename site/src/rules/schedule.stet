@@ -29,6 +29,11 @@ pub fn schedule(board: Board) -> Map<ShiftId, Shift> {
   // Nobody loses a shift that's in no accepted ring.
   claim every id, shift in before { is_traded(board.accepted, id) or result.get(id) == shift }
 
+  // Nobody ends up with more or fewer shifts.
+  claim every doctor in board.roster.doctors {
+    ids_of(doctor, result, before.keys()).size == ids_of(doctor, before, before.keys()).size
+  }
+
   // If someone ends up short of rest, they had both of those shifts before any trade.
   claim every a, first in result {
     every b, second in result {
@@ -55,8 +60,18 @@ pub fn schedule(board: Board) -> Map<ShiftId, Shift> {
     ring_is_carried_out(board, shifts, ring)
   }
 
+  prove every doctor in board.roster.doctors {
+    ids_of(doctor, shifts, before.keys()).size == ids_of(doctor, before, before.keys()).size
+  } by {
+    count_is_kept(board, shifts, doctor)
+  }
+
   proof traded_shifts_are_rested(board, shifts)
   shifts
+}
+
+spec fn ids_of(doctor: Text, shifts: Map<ShiftId, Shift>, ids: [ShiftId]) -> [ShiftId] {
+  ids.filter(id => shifts.get(id)?.doctor == doctor)
 }
 
 spec fn is_carried_out(board: Board, shifts: Map<ShiftId, Shift>, trade: Arrow) -> Bool {

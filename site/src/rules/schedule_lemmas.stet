@@ -55,3 +55,47 @@ proof fn traded_shifts_are_rested(board: Board, shifts: Map<ShiftId, Shift>) {
     not is_traded(board.accepted, a) or is_rested_for(board.roster, board.accepted, a)
   }
 }
+
+// No shift is given in return for two.
+proof fn given_once(board: Board, a: ShiftId, b: ShiftId) {
+  require given_for(board.accepted, a) == given_for(board.accepted, b)
+  claim a == b
+}
+
+// Neither this doctor nor all of the others together can gain a shift, so neither can lose one.
+proof fn count_is_kept(board: Board, shifts: Map<ShiftId, Shift>, doctor: Text) {
+  require is_schedule(board, shifts)
+
+  spec before = board.roster.shifts
+  spec ids = before.keys()
+  claim ids_of(doctor, shifts, ids).size == ids_of(doctor, before, ids).size
+
+  prove every a in ids {
+    every b in ids {
+      a == b or given_for(board.accepted, a) != given_for(board.accepted, b)
+    }
+  } by {
+    if given_for(board.accepted, a) == given_for(board.accepted, b) { given_once(board, a, b) }
+  }
+
+  prove ids.all_distinct(id => given_for(board.accepted, id))
+  prove every id in ids {
+    ids.has(given_for(board.accepted, id))
+      and shifts.get(id)?.doctor == before.get(given_for(board.accepted, id))?.doctor
+  }
+
+  pigeonhole(
+    ids_of(doctor, shifts, ids),
+    id => given_for(board.accepted, id),
+    ids_of(doctor, before, ids),
+  )
+  pigeonhole(
+    ids.filter(id => shifts.get(id)?.doctor != doctor),
+    id => given_for(board.accepted, id),
+    ids.filter(id => before.get(id)?.doctor != doctor),
+  )
+  prove ids_of(doctor, shifts, ids).size + ids.filter(id => shifts.get(id)?.doctor != doctor).size
+    == ids.size
+  prove ids_of(doctor, before, ids).size + ids.filter(id => before.get(id)?.doctor != doctor).size
+    == ids.size
+}
