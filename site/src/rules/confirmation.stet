@@ -1,44 +1,54 @@
 // The message that tells a doctor what the accepted rings mean for them.
 import ./board { Board }
-import ./ring { Ring }
-import ./timeline { lane_of }
+import ./trades { Trade, trades_of }
 import ./wording { duration_text, list_text, span_text }
 
 pub data Confirmation { key doctor: Text, text: Text }
 
 // A doctor who's in several rings gets one message about them all.
 pub fn confirmations(board: Board) -> List<Confirmation> {
-  board.roster.doctors.filter_map(doctor => confirmation_for(board, doctor))
+  // Just those who have trades get a message, and it's written from their own.
+  claim result.map(message => message.doctor)
+    == board.roster.doctors.filter(doctor => not trades_of(board, doctor).is_empty())
+  claim every message in result {
+    message.text
+      == message_text(message.doctor, trades_of(board, message.doctor), board.roster.rest_hours)
+  }
+
+  var messages = List<Confirmation>()
+  for doctor in board.roster.doctors {
+    trades = trades_of(board, doctor)
+    if trades.is_empty() { continue }
+    messages.push(Confirmation {
+      doctor,
+      text: message_text(doctor, trades, board.roster.rest_hours),
+    })
+  }
+
+  messages
 }
 
-fn confirmation_for(board: Board, doctor: Str) -> Confirmation? {
-  trades = board.accepted.filter_map(ring => {
-    at = try ring.shifts.find_where(id => board.roster.owner(id) == doctor)
-    trade_text(board, ring, at)
-  })
-
-  if trades.is_empty() { return none }
+fn message_text(doctor: Str, trades: [Trade], rule: Int) -> Text {
   opening = if trades.size == 1 {
     "Your shift swap is"
   } else {
     "Your {trades.size} shift swaps are"
   }
 
-  paragraphs = ["Hi {doctor},", "{opening} arranged."] + trades + ["Please reply to confirm."]
-  Confirmation { doctor, text: paragraphs.join("\n\n") }
+  paragraphs = ["Hi {doctor},", "{opening} arranged."]
+    + trades.map(trade => trade_text(trade, rule))
+    + ["Please reply to confirm."]
+  paragraphs.join("\n\n")
 }
 
-fn trade_text(board: Board, ring: Ring, at: Int) -> Text {
-  (roster, trade) = (board.roster, ring.arrow(at))
-  (given, received) = (roster.shifts[trade.from], roster.shifts[trade.to])
-  taker = roster.shifts[ring.shifts[ring.before(at)]].doctor
-  others = ring.shifts.filter(id => id != trade.from).map(id => roster.shifts[id].doctor)
-  kind = if ring.size() == 2 { "a direct swap" } else { "a ring of {ring.size()}" }
+fn trade_text(trade: Trade, rule: Int) -> Text {
+  Trade { given, taker, received, partners, .. } = trade
+  kind = if partners.size == 1 { "a direct swap" } else { "a ring of {partners.size + 1}" }
   """
     You give up: {given.post}, {span_text(given)}. {taker} takes it.
     You now work: {received.post}, {span_text(received)}, in place of {received.doctor}.
-    {rest_text(lane_of(roster, board.accepted, trade).shortest_rest, roster.rest_hours)}
-    This is {kind} with {list_text(others)}, and only works if everyone keeps their part.
+    {rest_text(trade.shortest_rest, rule)}
+    This is {kind} with {list_text(partners)}, and only works if everyone keeps their part.
     """
 }
 

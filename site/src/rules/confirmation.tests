@@ -1,4 +1,7 @@
 import ./fixtures { board_of, ring_of, shift_on }
+import ./shift { Shift, Time }
+import ./roster { ShiftId }
+import ./small_world { model_clock, model_date, model_rest, model_schedule, small_traded_board }
 
 test "a doctor in two rings gets one message, whose rests allow for both" {
   var board = board_of(
@@ -31,4 +34,50 @@ test "a doctor in two rings gets one message, whose rests allow for both" {
 
     Please reply to confirm.
     """
+}
+
+// Generated shifts are early in 1970, which began on a Thursday.
+fn model_day(at: Time) -> Text {
+  day = model_date(at).day_number()
+  weekday = ["Thu", "Fri", "Sat", "Sun", "Mon", "Tue", "Wed"][day % 7]
+  if day < 31 { "{weekday} {day + 1} Jan" } else { "{weekday} {day - 30} Feb" }
+}
+
+fn model_name(shift: Shift) -> Text {
+  (first, last) = (model_day(shift.start), model_day(shift.end))
+  end = if last == first { model_clock(shift.end) } else { "{last} {model_clock(shift.end)}" }
+  "{shift.post}, {first} {model_clock(shift.start)} to {end}"
+}
+
+fn model_rest_line(after: Map<ShiftId, Shift>, id: ShiftId, rule: Int) -> Text {
+  others = after.filter((other, shift) => other != id and shift.doctor == after[id].doctor).values()
+  rest = others.map(shift => model_rest(shift, after[id])).min()
+    else return "You have no other shift on this roster."
+  minutes = if rest % 60 == 0 { "" } else { " {rest % 60} min" }
+  "Your shortest rest next to it is {rest / 60} h{minutes}, and the rule is at least {rule} h."
+}
+
+test "a message says just how the model's schedule differs for that doctor" (seed: Int) {
+  board = small_traded_board(seed)
+  after = model_schedule(board, board.accepted) else panic("accepted rings are sound")
+  var expected = Map<Text, List<Text>>()
+  for id, was in board.roster.shifts {
+    (name, now) = (model_name(was), after[id].doctor)
+    if now == was.doctor { continue }
+    expected.get_or_insert(was.doctor, []).push("You give up: {name}. {now} takes it.")
+    expected.get_or_insert(now, []).push(
+      "You now work: {name}, in place of {was.doctor}.\n{model_rest_line(after, id, board.roster.rest_hours)}"
+    )
+  }
+
+  messages = confirmations(board)
+  expect messages.map(message => message.doctor).sorted() == expected.keys().sorted()
+  for message in messages {
+    facts = expected[message.doctor]
+    expect message.text.starts_with("Hi {message.doctor},\n")
+    expect facts.all(fact => message.text.contains("\n{fact}\n"))
+    expect message.text.lines()
+        .count(line => line.starts_with("You give up") or line.starts_with("You now work"))
+      == facts.size
+  }
 }

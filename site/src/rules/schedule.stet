@@ -20,6 +20,9 @@ pub fn schedule(board: Board) -> Map<ShiftId, Shift> {
   }
 
   claim every id, _ in result { before.has(id) }
+  claim every id, after in result {
+    doctor_after(board.roster, board.accepted, id) == after.doctor
+  }
 
   // Each doctor in a ring is rid of the shift that they gave, and has the one that they asked for.
   claim every ring in board.accepted {

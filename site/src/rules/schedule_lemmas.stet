@@ -13,7 +13,7 @@ spec fn is_schedule(board: Board, shifts: Map<ShiftId, Shift>) -> Bool {
 }
 
 // A shift is in just one place in one ring, so the lookup finds that place.
-proof fn taken_by_previous(board: Board, ring: Ring, at: Int) {
+pub proof fn taken_by_previous(board: Board, ring: Ring, at: Int) {
   require board.accepted.has(ring) and 0 <= at < ring.shifts.size
   claim given_for(board.accepted, ring.shifts[at]) == ring.shifts[ring.before(at)]
 

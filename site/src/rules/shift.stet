@@ -27,6 +27,16 @@ pub data Shift is Json { doctor: Text, post: Text, start: Time, end: Time }
 // The minutes from the end of one shift to the start of the other, whichever comes first. It's
 // negative if they overlap.
 pub fn rest_between(a: Shift, b: Shift) -> Int {
+  spec after_a = b.start.wall - b.start.utc_offset - (a.end.wall - a.end.utc_offset)
+  spec after_b = a.start.wall - a.start.utc_offset - (b.end.wall - b.end.utc_offset)
+  claim if after_a >= 0 {
+    result == after_a
+  } else if after_b >= 0 {
+    result == after_b
+  } else {
+    result < 0
+  }
+
   max(b.start.instant() - a.end.instant(), a.start.instant() - b.end.instant())
 }
 

@@ -1,8 +1,10 @@
 // Small departments for generated tests, and a slow model of the rules that's written from the
 // brief alone. Shifts are crowded into a few days, so that rest is often at stake.
 import random
+import time
 import ./board { Board }
 import ./fixtures { board_of }
+import ./proposal { propose }
 import ./ring { Ring }
 import ./roster { ShiftId }
 import ./shift { RestHours, Shift, Time }
@@ -41,6 +43,13 @@ pub fn small_board(seed: Int) -> Board {
 
   arrows = List.filled_by(16 + rng.below(24), _ => (1 + rng.below(9), 1 + rng.below(9)))
   board_of(shifts, arrows, rest_hours: rest_hours)
+}
+
+// The same, with its proposal accepted.
+pub fn small_traded_board(seed: Int) -> Board {
+  var board = small_board(seed)
+  board.accept(propose(board).rings)
+  board
 }
 
 fn days_and_nights(edit rng: random.Rng, day_count: Int) -> List<Span> {
@@ -122,6 +131,13 @@ pub fn model_rest(a: Shift, b: Shift) -> Int {
 }
 
 fn in_utc(at: Time) -> Int { at.wall - at.utc_offset }
+
+// A time's date and clock, worked out from its minutes alone.
+pub fn model_date(at: Time) -> time.Date { time.Date.from_day_number(at.wall / day) }
+
+pub fn model_clock(at: Time) -> Text {
+  "{(at.wall % day / hour).zero_pad(2)}:{(at.wall % hour).zero_pad(2)}"
+}
 
 // The other tests would still pass if these cases stopped coming up.
 test "generated rings meet the edges of the rest rule" {

@@ -25,13 +25,10 @@ pub fn timeline_of(roster: Roster, applied: [Ring], ring: Ring) -> Timeline {
   Timeline { first_day, day_count: last_day - first_day + 1, lanes }
 }
 
-pub fn lane_of(roster: Roster, applied: [Ring], trade: Arrow) -> Lane {
+fn lane_of(roster: Roster, applied: [Ring], trade: Arrow) -> Lane {
   (given, received) = (roster.shifts[trade.from], roster.shifts[trade.to])
-  others = roster.shifts.keys()
-    .filter(id => id != trade.to and doctor_after(roster, applied, id) == given.doctor)
-
   var bars: List<Bar> = [Bar { id: trade.from, shift: given, kind: :given }]
-  for id in roster.in_order(others) {
+  for id in roster.in_order(also_worked(roster, applied, trade)) {
     is_rested = are_rested(roster.shifts[id], received, roster.rest_hours)
     bars.push(Bar {
       id,
@@ -41,8 +38,38 @@ pub fn lane_of(roster: Roster, applied: [Ring], trade: Arrow) -> Lane {
   }
 
   bars.push(Bar { id: trade.to, shift: received, kind: :received })
-  shortest_rest = others.map(id => rest_between(roster.shifts[id], received)).min()
-  Lane { doctor: given.doctor, received, bars, shortest_rest }
+  Lane {
+    doctor: given.doctor,
+    received,
+    bars,
+    shortest_rest: shortest_rest(roster, applied, trade),
+  }
+}
+
+// The shifts that the trade's doctor ends up with, apart from the one that it gives them.
+fn also_worked(roster: Roster, applied: [Ring], trade: Arrow) -> List<ShiftId> {
+  doctor = roster.shifts[trade.from].doctor
+  roster.shifts.keys().filter(id => id != trade.to and doctor_after(roster, applied, id) == doctor)
+}
+
+pub fn shortest_rest(roster: Roster, applied: [Ring], trade: Arrow) -> Int? {
+  require roster.shifts.has(trade.from) and roster.shifts.has(trade.to)
+  spec doctor = roster.shifts[trade.from].doctor
+  claim every id, shift in roster.shifts {
+    if id != trade.to and doctor_after(roster, applied, id) == doctor {
+      result is some(rest) and rest <= rest_between(shift, roster.shifts[trade.to])
+    }
+  }
+
+  claim result is none or any id, shift in roster.shifts {
+    id != trade.to
+      and doctor_after(roster, applied, id) == doctor
+      and result == rest_between(shift, roster.shifts[trade.to])
+  }
+
+  also_worked(roster, applied, trade)
+    .map(id => rest_between(roster.shifts[id], roster.shifts[trade.to]))
+    .min()
 }
 
 // How far across the timeline a time on the ward's clock is, from 0 to 100.
