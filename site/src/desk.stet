@@ -90,10 +90,10 @@ action replace_with(next: Document, first_screen: Screen) {
 }
 
 pub fn import_shifts(shifts: [Shift], replaces: Bool) -> Bool {
-  if not replaces { return await revise(changes_to_add(@roster, shifts)) }
+  if not replaces { return await revise(changes_to_add(@board, shifts)) }
   var next = Document.empty(@document.zone)
   next.board.revise(:set_rest(@roster.rest_hours))
-  for change in changes_to_add(next.board.roster, shifts) { next.board.revise(change) }
+  for change in changes_to_add(next.board, shifts) { next.board.revise(change) }
   save(next)
   true
 }

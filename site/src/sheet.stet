@@ -4,7 +4,6 @@ import time
 import unicode
 import ./entry { Entry }
 import ./rules/board { Board, Change }
-import ./rules/roster { Roster }
 import ./rules/schedule { schedule }
 import ./rules/shift { Shift }
 import ./rules/wording { clock_text }
@@ -19,7 +18,9 @@ pub data Unreadable { reason: Text }
 // Reads CSV, or cells that were copied from a spreadsheet. One bad row refuses it all, since a
 // shift that was left out would go unseen by the rest check.
 pub fn read_sheet(text: Str, order: DateOrder, zone: Str) -> List<Shift> {
-  rows = csv.rows(text, csv.guess_separator(text)) catch e { fail Unreadable { reason: "{e}" } }
+  // Only the header says what separates the cells, since a name can hold anything.
+  separator = csv.guess_separator(text.lines().first_where(line => not line.is_blank()) else "")
+  rows = csv.rows(text, separator) catch e { fail Unreadable { reason: "{e}" } }
   header = (rows.first() else return []).map(name => name.trim().lower_ascii())
   if needed_columns.first_where(name => not header.has(name)) is some(name) {
     fail Unreadable { reason: "The first row needs a column named “{name}”." }
@@ -108,10 +109,11 @@ fn clock_time(text: Str) -> time.TimeOfDay? {
   time.TimeOfDay.of(hour % 12 + if text.ends_with("pm") { 12 } else { 0 }, minute, 0)
 }
 
-// Adds each doctor who's new, and each shift that the roster doesn't have yet.
-pub fn changes_to_add(roster: Roster, shifts: [Shift]) -> List<Change> {
-  var spellings = Map.of(roster.doctors, name => (unicode.name_key(name), name))
-  var known = Set.of(roster.shifts.values())
+// Adds each doctor who's new, and each shift that the roster doesn't have yet. An export has the
+// accepted trades in it, so a shift is known by its new doctor as well as its old one.
+pub fn changes_to_add(board: Board, shifts: [Shift]) -> List<Change> {
+  var spellings = Map.of(board.roster.doctors, name => (unicode.name_key(name), name))
+  var known = Set.of(board.roster.shifts.values() + schedule(board).values())
   var changes = List<Change>()
   for shift in shifts {
     name_key = unicode.name_key(shift.doctor)
@@ -127,17 +129,18 @@ pub fn changes_to_add(roster: Roster, shifts: [Shift]) -> List<Change> {
 pub fn write_sheet(board: Board) -> Text {
   var out = csv.Writer.for_people(',')
   out.write_row(["Date", "Start", "End", "Shift", "Doctor", "End date"])
-  for shift in schedule(board).values().sorted_by(shift => shift.start.instant()) {
-    (start, end) = (shift.start, shift.end)
-    out.write_row([
-      "{start.date()}",
-      clock_text(start),
-      clock_text(end),
-      shift.post,
-      shift.doctor,
-      "{end.date()}",
-    ])
-  }
-
+  for row in sheet_rows(board) { out.write_row(row) }
   out.take_text()
+}
+
+fn sheet_rows(board: Board) -> List<List<Text>> {
+  // There's a row for each shift of the schedule that was checked, and no other.
+  claim is_permutation(result, schedule(board).values().map(row_for))
+
+  schedule(board).values().sorted_by(shift => shift.start.instant()).map(row_for)
+}
+
+fn row_for(shift: Shift) -> List<Text> {
+  Shift { doctor, post, start, end } = shift
+  ["{start.date()}", clock_text(start), clock_text(end), post, doctor, "{end.date()}"]
 }

@@ -1,5 +1,6 @@
 import messages
-import ./rules/fixtures { board_of, ring_of, roster_of, shift_on }
+import ./rules/fixtures { board_of, ring_of, shift_on }
+import ./rules/small_world { model_clock, model_date, model_schedule, small_traded_board }
 
 with Intl = messages.English {}
 
@@ -41,7 +42,7 @@ test "a bad row is named" {
 
 test "importing adds no shift twice, and knows a doctor however they're capitalized" {
   shifts = [shift_on("ANN", 0), shift_on("ann", 2), shift_on("Bo", 4), shift_on("bo", 4)]
-  expect changes_to_add(roster_of([shift_on("Ann", 0)]), shifts)
+  expect changes_to_add(board_of([shift_on("Ann", 0)], []), shifts)
     == [:add_shift(shift_on("Ann", 2)), :add_doctor("Bo"), :add_shift(shift_on("Bo", 4))]
 }
 
@@ -63,4 +64,52 @@ test "no text makes the reader panic" (text: Text, date: Text, start: Text) {
 test "24:00 on an end date is the end of that day" {
   text = "date,start,end,shift,doctor,end date\n1970-01-01,8:00,24:00,Ward,Ann,1970-01-02"
   expect read_sheet(text, :day_first, "UTC") == [shift_on("Ann", 0, to: 48)]
+}
+
+test "an export is the model's schedule, earliest first" (seed: Int) {
+  board = small_traded_board(seed)
+  after = model_schedule(board, board.accepted) else panic("accepted rings are sound")
+  rows = after.values().sorted_by(shift => shift.start.wall - shift.start.utc_offset).map(shift => {
+    Shift { doctor, post, start, end } = shift
+    "{model_date(start)},{model_clock(start)},{model_clock(end)},{post},{doctor},{model_date(end)}"
+  })
+
+  expect write_sheet(board).lines()[1..].map(line => Text(line)) == rows
+}
+
+// Pieces of a name that mean something to a spreadsheet, or to the reader.
+table Piece  | text: Str {
+  letter     | "é"
+  comma      | ","
+  semicolon  | ";"
+  tab        | "\t"
+  quote      | "\""
+  apostrophe | "'"
+  equals     | "="
+  dash       | "-"
+  digit      | "1"
+  space      | " "
+  new_line   | "\n"
+}
+
+test "an export reads back, whatever its doctors and shifts are called" (
+  pieces: List<Piece>,
+  text: Text,
+) {
+  for typed in [pieces.map(piece => Text(piece.text)).join(""), text] {
+    name = unicode.trim(typed)
+    if name.is_empty() { continue }
+    shift = Shift { ..shift_on(name, 0), post: name }
+    expect read_sheet(write_sheet(board_of([copy shift], [])), :day_first, "UTC") == [shift]
+  }
+}
+
+test "semicolons in names aren't taken for the separator" {
+  shift = Shift { ..shift_on(";\n;\né", 0), post: ";\n;\né" }
+  expect read_sheet(write_sheet(board_of([copy shift], [])), :day_first, "UTC") == [shift]
+  expect read_sheet(
+    "\ndate;start;end;shift;doctor\n1970-01-01;8:00;20:00;Ward;Lee, Ann",
+    :day_first,
+    "UTC",
+  ) == [shift_on("Lee, Ann", 0)]
 }

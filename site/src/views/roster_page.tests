@@ -126,6 +126,21 @@ test "an exported file can be imported again without doubling anything" {
   expect tab.count(css(".chart .mark")) == 28 and tab.is_disabled("Undo")
 }
 
+test "an export that has accepted trades in it can be imported again too" {
+  tab = open_tab("/")
+  tab.click("Accept all 2")
+  tab.click("Roster")
+  tab.click("Export")
+  expect tab.downloads()[0].text().contains("2027-03-13,08:00,20:00,Day,Ben Lindqvist,2027-03-13")
+  tab.add_file("roster.csv", "text/csv", tab.downloads()[0].body)
+  tab.click("Import")
+  tab.type(css("input[type=file]"), "roster.csv")
+  tab.click("Replace the current roster, offers and rings")
+  tab.click("Import shifts")
+  expect tab.count(role(:dialog)) == 0
+  expect tab.count(css(".chart .mark")) == 28 + 7 and tab.count(css(".chart .received")) == 7
+}
+
 test "moving a traded shift warns that its arrows and its ring will go" {
   tab = open_tab("/")
   tab.click("Accept all 2")
