@@ -4,12 +4,19 @@ import widgets/tabs
 import widgets/toasts
 import widgets/tooltips
 import ./commands
+import ./consent
+import ./desk
 import ./screen
 import ./views/help { Notice }
 import ./views/messages_page { MessagesPage }
 import ./views/roster_page { RosterPage }
 import ./views/swap_page { SwapPage }
 import ./views/top_bar { TopBar }
+
+// No handler drops an accepted ring unasked. Apart from Undo and Redo, everything is saved by
+// `desk.save`, which needs consent, and only withdrawing a ring gives that without a question.
+claim never uses Storage.set except [desk.save, desk.step_back, desk.step_forward]
+claim never uses consent.by_withdrawing except [desk.withdraw]
 
 view Page() {
   <div class="app" on.keydown={commands.press(event)}>

@@ -82,6 +82,33 @@ test "a change isn't made if another tab changes the board while it's being conf
   expect other.count(css(".arrow")) == 14 and other.count(css(".ring.accepted")) == 2
 }
 
+test "the example's accepted rings aren't replaced without asking" {
+  tab = open_tab("/")
+  tab.click("Accept all 2")
+  tab.click("Start your own roster")
+  expect tab.has_text(role(:dialog), "with 2 accepted rings")
+  tab.click("Cancel")
+  expect tab.count(css(".ring.accepted")) == 2
+}
+
+test "a yes doesn't cover a ring that another tab accepts while it's being asked for" {
+  set_time_limit(2m)
+  (tab, other) = (open_tab("/"), open_tab("/"))
+  tab.click("Accept Chloe Tran, Ben Lindqvist and Amara Okafor")
+  tab.click("Messages")
+  tab.click("Write into the roster")
+  other.click("Accept Dev Patel, Farid Haddad, Elena Rossi and Grace Kim")
+  tab.click("Write them in")
+  expect tab.has_text(css(".toast"), "Another tab changed the board meanwhile")
+  expect other.count(css(".ring.accepted")) == 2
+
+  tab.click("Start your own roster")
+  other.click("Farid Haddad agrees")
+  other.click("Accept Farid Haddad, Amara Okafor and Hugo Moreau")
+  tab.click("Replace it")
+  expect other.count(css(".ring.accepted")) == 3
+}
+
 test "the help explains the page" {
   tab = open_tab("/")
   tab.click("More")

@@ -3,8 +3,8 @@ import locale
 import storage
 import time
 import extra/undo
-import widgets/dialog
 import widgets/toasts
+import ./consent { Consent, Reason, ask, by_withdrawing }
 import ./document { Document }
 import ./example { example }
 import ./layout { Place }
@@ -13,7 +13,7 @@ import ./rules/ring { Ring }
 import ./rules/roster { ShiftId }
 import ./rules/schedule { settled }
 import ./rules/shift { Shift }
-import ./rules/wording { refusal_text, ring_members }
+import ./rules/wording { refusal_text }
 import ./screen { Screen }
 import ./sheet { changes_to_add }
 
@@ -35,10 +35,37 @@ pub fn today() -> time.Date { locale.local_date(Clock.now()) else time.date(Cloc
 
 fn local_zone() -> Text { locale.zone_name() else "UTC" }
 
-fn save(next: Document) {
-  if next == @document { return }
+// `seen` is the board that `next` was worked out from, and that any question was about.
+fn save(seen: Board, next: Document, consent: Consent = Consent()) -> ignorable Bool {
+  // The doctors in an accepted ring may have been told already, so none is dropped without consent.
+  proved require every ring in seen.accepted {
+    next.board.accepted.has(ring) or consent.rings.has(ring)
+  }
+
+  if @board != seen {
+    toasts.show("Another tab changed the board meanwhile, so nothing was done.", kind: :warning)
+    return false
+  }
+
+  if next == @document { return true }
   @history.record(@document)
   @store.set(next)
+  true
+}
+
+// Asks about each accepted ring that `next` lacks, unless there's consent to drop it already.
+fn ask_and_save(
+  take next: Document,
+  reason: Reason,
+  take so_far: Consent = Consent(),
+  always_asks: Bool = false,
+) -> Bool {
+  seen = copy @board
+  lost =
+    seen.accepted.filter(ring => not next.board.accepted.has(ring) and not so_far.rings.has(ring))
+  if lost.is_empty() and not always_asks { return save(seen, next, consent: so_far) }
+  consent = await ask(so_far, lost, seen.roster, reason) else return false
+  save(seen, next, consent: consent)
 }
 
 pub fn step_back() {
@@ -54,9 +81,9 @@ pub fn step_forward() {
 // Makes the changes as one step, and fails if the roster refuses one. It returns false if they'd
 // spoil an accepted ring and the person would rather keep that.
 pub fn revise(changes: [Change]) -> Bool {
-  var next = @board
+  var next = copy @board
   for change in changes { next.revise(change) }
-  await adopt(next, lost: @board.accepted.filter(ring => not next.accepted.has(ring)))
+  await ask_and_save(@document.with_board(next), :spoiled)
 }
 
 // For a change that has no form in which to show a refusal.
@@ -74,19 +101,7 @@ action replace_with(next: Document, first_screen: Screen) {
   skip if running
 
   has_work = not @document.is_example and not @roster.doctors.is_empty()
-  if has_work {
-    is_sure = await dialog.confirm(
-      "Replace your roster?",
-      detail: "Its offers, arrows and accepted rings go too. Undo brings them back until you leave the page.",
-      accept: "Replace it",
-      is_destructive: true,
-    )
-
-    if not is_sure { return }
-  }
-
-  save(next)
-  screen.show(first_screen)
+  if await ask_and_save(next, :replaced, always_asks: has_work) { screen.show(first_screen) }
 }
 
 pub fn import_shifts(shifts: [Shift], replaces: Bool) -> Bool {
@@ -94,27 +109,30 @@ pub fn import_shifts(shifts: [Shift], replaces: Bool) -> Bool {
   var next = Document.empty(@document.zone)
   next.board.revise(:set_rest(@roster.rest_hours))
   for change in changes_to_add(next.board, shifts) { next.board.revise(change) }
-  save(next)
-  true
+  await ask_and_save(next, :replaced)
 }
 
 pub fn move_card(id: ShiftId, place: Place) {
   if not @board.wishes.offers.has(id) { return }
   var next = copy @document
   next.places[id] = place
-  save(next)
+  save(next.board, next)
 }
 
-pub fn arrange(proposed: [Ring]) { save(@document.arranged(@board.accepted + copy proposed)) }
+pub fn arrange(proposed: [Ring]) {
+  next = @document.arranged(@board.accepted + copy proposed)
+  save(next.board, next)
+}
 
 pub fn accept(rings: [Ring]) {
-  var next = copy @board
+  seen = copy @board
+  var next = copy seen
   next.accept(rings) catch _ {
     toasts.show("The board has changed, and those rings no longer work.", kind: :error)
     return
   }
 
-  save(@document.with_board(next))
+  save(seen, @document.with_board(next))
 }
 
 pub action withdraw(ring: Ring) {
@@ -122,47 +140,12 @@ pub action withdraw(ring: Ring) {
 
   var next = copy @board
   next.withdraw(ring)
-  _ = await adopt(
-    next,
-    lost: @board.accepted.filter(other => other != ring and not next.accepted.has(other)),
-  )
+  _ = await ask_and_save(@document.with_board(next), :spoiled, so_far: by_withdrawing(ring))
 }
 
 // Ends a round of trading.
 pub action settle() {
   skip if running
 
-  is_sure = await dialog.confirm(
-    "Write these trades into the roster?",
-    detail: "The shifts change hands and leave the canvas. Their messages go too, so send those first.",
-    accept: "Write them in",
-  )
-
-  if not is_sure { return }
-  save(@document.with_board(settled(@board)))
-  screen.show(:roster)
-}
-
-// The doctors in an accepted ring may have been told already, so none is dropped without asking.
-fn adopt(take next: Board, take lost: List<Ring> = []) -> Bool {
-  if not lost.is_empty() {
-    asked_about = copy @board
-    names = lost.map(ring => ring_members(@roster, ring)).join("; ")
-    is_agreed = await dialog.confirm(
-      "Withdraw {lost.size.with_noun("accepted ring", "accepted rings")}?",
-      detail: "After this change, these trades would no longer be agreed or keep the rest rule: {names}.",
-      accept: "Change and withdraw",
-      decline: "Keep things as they are",
-      is_destructive: true,
-    )
-
-    if not is_agreed { return false }
-    if @board != asked_about {
-      toasts.show("Another tab changed the board meanwhile, so nothing was done.", kind: :warning)
-      return false
-    }
-  }
-
-  save(@document.with_board(next))
-  true
+  if await ask_and_save(@document.with_board(settled(@board)), :settled) { screen.show(:roster) }
 }

@@ -114,6 +114,25 @@ test "a pasted roster replaces the example, once its mistake is mended" {
   expect tab.count(css(".chart .mark")) == 1 and tab.is_visible("Ann, Tue 13 Apr On call")
 }
 
+test "an import that replaces the roster asks before it drops accepted rings" {
+  set_time_limit(2m)
+  tab = open_tab("/")
+  tab.click("Accept Chloe Tran, Ben Lindqvist and Amara Okafor")
+  tab.click("Roster")
+  tab.click("Import")
+  tab.type("Rows", "date,start,end,doctor\n2027-04-13,8,20,Ann")
+  tab.click("Import shifts")
+  expect tab.count(
+    role(:dialog),
+    showing: "1 accepted ring: Chloe Tran, Ben Lindqvist and Amara Okafor",
+  ) == 1
+  tab.press("escape")
+  expect tab.count(css(".chart .received")) == 3
+  tab.click("Import shifts")
+  tab.click("Replace it")
+  expect tab.count(css(".chart .mark")) == 1 and tab.count(role(:dialog)) == 0
+}
+
 test "an exported file can be imported again without doubling anything" {
   tab = open_roster()
   tab.click("Export")
