@@ -47,6 +47,46 @@ test "a chief resident goes from an empty roster to three messages" {
   )
 }
 
+// New York's clocks go forward early on 14 March, so Ann would have 11 hours of rest and not 12.
+test "a clock change counts in the rest check and the message, but not in the export's times" {
+  set_time_limit(2m)
+  rows = [
+    "Date,Start,End,Shift,Doctor,End date",
+    "2027-03-10,08:00,20:00,Day,Ann,2027-03-10",
+    "2027-03-13,08:00,20:00,Day,Ann,2027-03-13",
+    "2027-03-14,08:00,20:00,Late,Bo,2027-03-14",
+  ]
+
+  tab = open_blank_tab()
+  tab.set_time_zone("America/New_York")
+  tab.visit("/")
+  tab.add_file("roster.csv", "text/csv", rows.join("\n"))
+  tab.click("Roster")
+  tab.click("Import")
+  tab.type(css("input[type=file]"), "roster.csv")
+  tab.click("Import shifts")
+  tab.click("Swaps")
+  offer(tab, "wed")
+  offer(tab, "bo")
+  tab.click("Would take Ann, Wed 10 Mar Day")
+  tab.click("Done")
+  tab.click("Ann agrees")
+  tab.click("Accept Ann and Bo")
+
+  tab.type("Hours of rest between shifts", "12")
+  tab.press("enter")
+  tab.click("Keep things as they are")
+  tab.click("Messages")
+  expect tab.is_visible("Your shortest rest next to it is 11 h, and the rule is at least 11 h.")
+  tab.click("Roster")
+  tab.click("Export")
+  expect tab.downloads()[0].text().lines()[1..] == [
+    "2027-03-10,08:00,20:00,Day,Bo,2027-03-10",
+    "2027-03-13,08:00,20:00,Day,Ann,2027-03-13",
+    "2027-03-14,08:00,20:00,Late,Ann,2027-03-14",
+  ]
+}
+
 test "the example doesn't replace someone's own roster without asking" {
   tab = open_tab("/")
   tab.click("Roster")

@@ -1,5 +1,6 @@
 import json
 import ./fixtures { arrow, board_of, ring_of, shift_on }
+import ./small_world { small_traded_board }
 
 // Ann can only take Bo's day 5 if she also trades away her night that follows it. Di and Ed's swap
 // has nothing to do with either.
@@ -78,4 +79,9 @@ test "a saved board reads back, unless it was edited to break a rule" {
   saved = json.encode(all_accepted())
   expect json.try_decode<Board>(saved) == all_accepted()
   expect json.try_decode<Board>(saved.replace(`{"shifts":[3,4]},`, "")) is none
+}
+
+test "no sound board is refused when it's read back" (seed: Int) {
+  board = small_traded_board(seed)
+  expect json.try_decode<Board>(json.encode(board)) == board
 }
