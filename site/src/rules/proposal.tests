@@ -85,6 +85,15 @@ test "a proposal that falls short never passes for the best, wherever the search
   }
 }
 
+// The 22 make too many small rings for the ring of five to be reached, but are easy to pair off.
+test "the best choice among only some of the rings doesn't pass for the best" {
+  shifts = List.filled_by(27, at => shift_on("Doctor {at}", at))
+  arrows = List.filled_by(22 * 22, at => (1 + at / 22, 1 + at % 22))
+    + List.filled_by(5, at => (23 + at, 23 + (at + 1) % 5))
+  proposal = propose(board_of(shifts, arrows))
+  expect shift_count(proposal.rings) == 22 and not proposal.is_best
+}
+
 test "a crowded canvas still gets a proposal that trades every shift" {
   shifts = List.filled_by(40, at => shift_on("Doctor {at % 20}", at))
   arrows = List.filled_by(40 * 12, at => (at / 12 + 1, (at / 12 + at % 12 * 3 + 1) % 40 + 1))
