@@ -1,7 +1,7 @@
 // The roster, the wishes and the accepted rings, as one value that can't break the page's rules.
 import json { Json }
 import ./checks { are_apart, are_sound, is_agreed, keeps_rest, obstacle_to }
-import ./keeping { filter_keeps_apart, is_all_that_works, still_sound }
+import ./keeping { is_all_that_works, still_sound }
 import ./revision {
   doctors_after, is_allowed, is_drawn_after, is_offered_after, rest_hours_after, shift_after,
 }
@@ -44,7 +44,6 @@ pub fn Board.withdraw(edit self, ring: Ring) {
   claim is_all_that_works(@roster, @wishes, @accepted, others)
   claim identical(self, Board { ..old self, accepted: @accepted })
 
-  proof filter_keeps_apart(@accepted, other => other != ring)
   @accepted = still_sound(@roster, @wishes, @accepted.filter(other => other != ring))
 }
 

@@ -31,6 +31,7 @@ pub spec fn is_all_that_works(roster: Roster, wishes: Wishes, kept: [Ring], ring
 // The rings that still work together, in the order that they were accepted.
 pub fn still_sound(roster: Roster, wishes: Wishes, rings: [Ring]) -> List<Ring> {
   proved require are_apart(rings)
+  claim never panics
   claim are_sound(roster, wishes, result)
   claim are_among(result, rings)
   claim if are_sound(roster, wishes, rings) { result == rings }
@@ -40,8 +41,6 @@ pub fn still_sound(roster: Roster, wishes: Wishes, rings: [Ring]) -> List<Ring> 
 
   // A ring may have been dropped for clashing with one that then had to go too.
   for at, ring in rings {
-    invariant are_sound(roster, wishes, kept) and are_among(kept, rings)
-    invariant if are_sound(roster, wishes, rings) { kept == rings }
     invariant every choice: List<Ring> {
       if is_sound_choice(roster, wishes, choice, kept, rings) {
         every tried in rings[..at] { kept.has(tried) or not choice.has(tried) }
@@ -97,6 +96,8 @@ fn with_put_back(
   }
 
   var together = rings.filter(other => other == ring or kept.has(other))
+
+  // No shift is in two of them, so that's never the obstacle.
   proof filter_keeps_apart(rings, other => other == ring or kept.has(other))
   while obstacle_to(roster, wishes, together) is some(obstacle) {
     invariant together.has(ring) and are_among(kept, together) and are_among(together, rings)

@@ -1,7 +1,7 @@
 // The steps behind the claim that no ring is withdrawn needlessly.
 part of keeping
 
-pub proof fn filter_keeps_apart(rings: [Ring], is_kept: fn(Ring) -> Bool) {
+proof fn filter_keeps_apart(rings: [Ring], is_kept: fn(Ring) -> Bool) {
   require are_apart(rings)
   claim are_apart(rings.filter(is_kept))
 
