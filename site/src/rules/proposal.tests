@@ -99,3 +99,14 @@ test "a crowded canvas still gets a proposal that trades every shift" {
   arrows = List.filled_by(40 * 12, at => (at / 12 + 1, (at / 12 + at % 12 * 3 + 1) % 40 + 1))
   expect shift_count(propose(board_of(shifts, arrows)).rings) == 40
 }
+
+// Each of the 22 would have to trade away a night that nobody wants, so none of their rings works.
+test "a ring of five is proposed even behind thousands of rings that can't work" {
+  shifts = List.filled_by(22, at => shift_on("Doctor {at}", 0))
+    + List.filled_by(22, at => shift_on("Doctor {at}", 0, from: 20, to: 32))
+    + List.filled_by(5, at => shift_on("Locum {at}", 4 + at))
+  arrows = List.filled_by(22 * 22, at => (1 + at / 22, 1 + at % 22))
+    + List.filled_by(22, at => (23 + at, 45))
+    + List.filled_by(5, at => (45 + at, 45 + (at + 1) % 5))
+  expect propose(board_of(shifts, arrows)).rings == [ring_of([45, 46, 47, 48, 49])]
+}
