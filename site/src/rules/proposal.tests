@@ -1,3 +1,4 @@
+import random
 import ./fixtures { board_of, ring_of, shift_on }
 import ./small_world { model_rings, model_schedule, small_board }
 
@@ -109,4 +110,33 @@ test "a ring of five is proposed even behind thousands of rings that can't work"
     + List.filled_by(22, at => (23 + at, 45))
     + List.filled_by(5, at => (45 + at, 45 + (at + 1) % 5))
   expect propose(board_of(shifts, arrows)).rings == [ring_of([45, 46, 47, 48, 49])]
+}
+
+// The rings that could still be accepted, one at a time, after the whole proposal.
+fn model_left_out(board: Board, proposal: Proposal) -> List<Ring> {
+  planned = board.accepted + proposal.rings
+  model_rings(board).filter(ring => model_schedule(board, copy planned + [copy ring]) is not none)
+}
+
+test "wherever the search stops, no ring that works beside the proposal is left out" (seed: Int) {
+  board = small_board(seed)
+  for work_limit in [0, 1, 2, 3, 5, 8, 13, 21, 34, 55] {
+    expect model_left_out(board, propose(board, work_limit: work_limit)) == []
+  }
+}
+
+// Eight doctors offer all of a fortnight's shifts, and the rule makes most rings rely on others.
+test "nor is one left out when a strict rule uses up the search" {
+  set_time_limit(2m)
+  var rng = random.new(each(0..6))
+  shifts =
+    List.filled_by(28, at => shift_on("Doctor {rng.below(8)}", 0, from: at * 12, to: at * 12 + 12))
+  arrows = List.filled_by(28 * 8, at => (1 + at / 8, 1 + rng.below(28)))
+  board = board_of(shifts, arrows, rest_hours: 48)
+  proposal = propose(board)
+  expect model_left_out(board, proposal) == []
+  for ring in proposal.rings {
+    with_supports = supports_of(board, proposal.rings, ring) + [ring]
+    expect model_schedule(board, with_supports) is not none
+  }
 }
