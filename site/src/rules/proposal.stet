@@ -28,7 +28,17 @@ type Chooser {
 pub fn propose(board: Board, work_limit: Int = usual_work_limit) -> Proposal {
   claim are_sound(board.roster, board.wishes, board.accepted + result.rings)
 
-  blockers = blockers_by_arrow(board)
+  first = choose(board, blockers_by_arrow(board), work_limit)
+  rings = if first.is_best { first.rings } else { filled_out(board, first.rings) }
+  if obstacle_to(board.roster, board.wishes, board.accepted + rings) is not none {
+    panic("the proposed rings don't work together")
+  }
+
+  Proposal { rings, is_best: first.is_best }
+}
+
+// The best choice that's found among the rings that these arrows make.
+fn choose(board: Board, blockers: Map<Arrow, List<ShiftId>>, work_limit: Int) -> Proposal {
   found = find_rings(board.roster, blockers.keys())
   candidates = found.rings.map(ring => Candidate {
     ring,
@@ -37,11 +47,19 @@ pub fn propose(board: Board, work_limit: Int = usual_work_limit) -> Proposal {
 
   var chooser = Chooser { board, candidates, work_left: work_limit }
   chooser.explore([], List.filled_by(found.rings.size, at => at))
-  if obstacle_to(board.roster, board.wishes, board.accepted + chooser.best) is not none {
-    panic("the proposed rings don't work together")
-  }
-
   Proposal { rings: chooser.best, is_best: found.is_complete and chooser.work_left > 0 }
+}
+
+// Adds to a choice that was cut short, until no ring is left that works beside it. It only follows
+// arrows with nothing in their way, so it spends no work on rings that rely on others.
+fn filled_out(board: Board, chosen: [Ring]) -> List<Ring> {
+  var planned = copy board, more: List<Ring> = copy chosen
+  loop {
+    planned.accept(more) catch _ { panic("the chosen rings don't work together") }
+    clear = blockers_by_arrow(planned).filter((_, in_the_way) => in_the_way.is_empty())
+    more = choose(planned, clear, usual_work_limit).rings
+    if more.is_empty() { return copy planned.accepted[board.accepted.size..] }
+  }
 }
 
 // The arrows that a new ring could use, each with the other shifts that its doctor would have to be

@@ -22,9 +22,9 @@ test "two direct swaps are preferred to a ring of the same four shifts" {
   expect propose(board).rings == [ring_of([1, 2]), ring_of([3, 4])]
 }
 
-test "a search that runs out of time keeps its best so far, and says so" {
+test "a search that runs out of time adds to its best so far, and says that it stopped" {
   expect propose(greedy_trap(), work_limit: 1)
-    == Proposal { rings: [ring_of([1, 3, 4])], is_best: false }
+    == Proposal { rings: [ring_of([1, 3, 4]), ring_of([2, 5, 6])], is_best: false }
 }
 
 test "rings that each break the rest rule alone are proposed if they work together" {
@@ -86,13 +86,13 @@ test "a proposal that falls short never passes for the best, wherever the search
   }
 }
 
-// The 22 make too many small rings for the ring of five to be reached, but are easy to pair off.
+// The 22 make too many small rings to list, but are easy to pair off. The ring of five comes later.
 test "the best choice among only some of the rings doesn't pass for the best" {
   shifts = List.filled_by(27, at => shift_on("Doctor {at}", at))
   arrows = List.filled_by(22 * 22, at => (1 + at / 22, 1 + at % 22))
     + List.filled_by(5, at => (23 + at, 23 + (at + 1) % 5))
   proposal = propose(board_of(shifts, arrows))
-  expect shift_count(proposal.rings) == 22 and not proposal.is_best
+  expect shift_count(proposal.rings) == 27 and not proposal.is_best
 }
 
 test "a crowded canvas still gets a proposal that trades every shift" {

@@ -135,16 +135,17 @@ test "two rings that would tire one doctor can't both be accepted" {
 }
 
 // The first 22 doctors would take each other's day shift, but each also has the night after it.
-// That makes thousands of rings that can't work, and the search never gets to the ring of five that
-// does. Ann and Bo's swap is shifts 50 and 51.
-fn crowded_board(has_swap: Bool) -> Board {
+// That makes thousands of rings that can't work. The locums' ring of five and Ann and Bo's swap do.
+fn crowded_board(has_working_rings: Bool) -> Board {
   shifts = List.filled_by(22, at => shift_on("Doctor {at}", 0))
     + List.filled_by(22, at => shift_on("Doctor {at}", 0, from: 20, to: 32))
     + List.filled_by(5, at => shift_on("Locum {at}", 4 + at))
     + [shift_on("Ann", 10), shift_on("Bo", 12)]
   var arrows = List.filled_by(22 * 22, at => (1 + at / 22, 1 + at % 22))
-    + List.filled_by(5, at => (45 + at, 45 + (at + 1) % 5))
-  if has_swap { arrows.extend([(50, 51), (51, 50)]) }
+  if has_working_rings {
+    arrows += List.filled_by(5, at => (45 + at, 45 + (at + 1) % 5)) + [(50, 51), (51, 50)]
+  }
+
   var board = board_of(shifts, arrows)
   for night in 23..=44 { board.revise(:offer(ShiftId(night))) }
   board
@@ -162,10 +163,10 @@ test "a search that stops early with nothing to propose says so" {
 test "a search that stops early says so beside its proposal, and after that's accepted" {
   set_time_limit(2m)
   tab = open_board(crowded_board(true))
-  expect tab.texts(css("aside h2")) == ["2 of 51 offers can be traded"]
+  expect tab.texts(css("aside h2")) == ["7 of 51 offers can be traded"]
   expect tab.is_visible(stopped_early)
-  tab.click("Accept Ann and Bo")
-  expect tab.texts(css("aside h2")) == ["2 of 51 offers are traded"]
+  tab.click("Accept all 2")
+  expect tab.texts(css("aside h2")) == ["7 of 51 offers are traded"]
   expect tab.is_visible(stopped_early)
 }
 
