@@ -113,3 +113,8 @@ test "semicolons in names aren't taken for the separator" {
     "UTC",
   ) == [shift_on("Lee, Ann", 0)]
 }
+
+test "an evening with seconds and dots in it isn't read as the morning" {
+  expect read_rows("1970-01-01,8:00:00 p.m.,8:00:00 a.m.,Ward,Ann")
+    == [shift_on("Ann", 0, from: 20, to: 32)]
+}
