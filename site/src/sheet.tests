@@ -118,3 +118,35 @@ test "an evening with seconds and dots in it isn't read as the morning" {
   expect read_rows("1970-01-01,8:00:00 p.m.,8:00:00 a.m.,Ward,Ann")
     == [shift_on("Ann", 0, from: 20, to: 32)]
 }
+
+// The minutes after midnight at which a shift with this start begins, or none if it's refused.
+fn start_of(cell: Str) -> Int? {
+  shifts = read_rows("1970-01-01,{cell},9:00,Ward,Ann") catch _ { return none }
+  shifts[0].start.wall
+}
+
+test "every usual spelling of a time is read as that time" {
+  (seconds, gap) = (each("", ":00", ":00.000"), each("", " ", "\u{a0}", "\u{202f}"))
+  (am, pm) = each(("am", "pm"), ("AM", "PM"), ("a.m.", "p.m."), ("a. m.", "p. m."))
+  for hour in 0..24 {
+    for minute in [0, 5, 59] {
+      (rest, expected) = (":{minute.zero_pad(2)}{seconds}{gap}", hour * 60 + minute)
+      expect start_of("{hour}{rest}") == expected
+      expect start_of("{hour.zero_pad(2)}{rest}") == expected
+      expect start_of("{(hour + 11) % 12 + 1}{rest}{if hour < 12 { am } else { pm }}") == expected
+    }
+  }
+}
+
+test "a time that has more in it than the page understands is refused" {
+  clock = each("8", "8:00", "8:00:00", "8:00:00.0", "8:00 pm")
+  more = each(" evening", " nachm.", "p", " PM EST", "Z", "+01", "-20:00", ":00:00:00", " (+1)")
+  expect start_of("{clock}{more}") is none
+}
+
+test "a time with no colon is a whole hour, or is refused" {
+  for number in 0..2400 {
+    expect start_of("{number}") == if number < 24 { some(number * 60) } else { none }
+    expect start_of(number.zero_pad(4)) is none
+  }
+}
