@@ -9,6 +9,7 @@ import ./rules/shift { Shift }
 import ./rules/wording { clock_text }
 
 const needed_columns: List<Text> = ["date", "start", "end", "doctor"]
+const starts_a_half_day = ascii_set("ap")
 
 // How to read a date such as 3/4/2027.
 pub type DateOrder = day_first | month_first
@@ -95,18 +96,28 @@ fn read_time(text: Str) -> time.TimeOfDay {
     else fail Unreadable { reason: "“{text}” isn't a time such as 20:00." }
 }
 
-// Reads 8:00, 20:00:00, 8 pm and the like.
+// Reads 8:00, 20:00:00, 8 pm, 8:00 p.m. and the like. No part of the text is passed over, since it
+// might have changed the hour.
 fn clock_time(text: Str) -> time.TimeOfDay? {
-  digits = text.strip_suffix("am") else text.strip_suffix("pm") else text
-  parts = digits.trim().split(':').list()
-  hour = try parts[0].parse_digits(10)
-  minute = try (parts.get(1) else "0").parse_digits(10)
-  if digits.size == text.size {
+  (digits, letters) = text.cut_in(starts_a_half_day)
+  (hour, minute) = try hour_and_minute(unicode.trim(digits))
+  if letters is none {
     return time.TimeOfDay.of(if (hour, minute) == (24, 0) { 0 } else { hour }, minute, 0)
   }
 
   if not (1 <= hour <= 12) { return none }
-  time.TimeOfDay.of(hour % 12 + if text.ends_with("pm") { 12 } else { 0 }, minute, 0)
+  match (try text.strip_prefix(digits)).char_list().filter(c => c != '.' and not c.is_space()) {
+    ['a', 'm'] => time.TimeOfDay.of(hour % 12, minute, 0)
+    ['p', 'm'] => time.TimeOfDay.of(hour % 12 + 12, minute, 0)
+    else => none
+  }
+}
+
+fn hour_and_minute(text: Str) -> (Int, Int)? {
+  parts = text.split(':').list()
+  if parts.size > 3 or parts[0].size > 2 { return none }
+  if parts.get(2) is some(seconds) and not (0.0 <= (try seconds.to_float()) < 60.0) { return none }
+  (try parts[0].parse_digits(10), try (parts.get(1) else "0").parse_digits(10))
 }
 
 // Adds each doctor who's new, and each shift that the roster doesn't have yet. An export has the
