@@ -150,3 +150,13 @@ test "a time with no colon is a whole hour, or is refused" {
     expect start_of(number.zero_pad(4)) is none
   }
 }
+
+test "a second doctor, or the rest of a name, isn't dropped from a row" {
+  two_on_call = "date,start,end,doctor,doctor\n1970-01-01,8,20,Ann,Bo"
+  expect read_sheet(two_on_call, :day_first, "UTC") fails Unreadable {
+    reason: "The first row has more than one column named “doctor”. Give each shift a row of its own.",
+  }
+
+  expect reason_against("1970-01-01,8,20,Ward,Lee, Ann")
+    == "Row 2: it has more cells than the first row. Put quotes round a name that has a comma."
+}
