@@ -160,3 +160,48 @@ test "a second doctor, or the rest of a name, isn't dropped from a row" {
   expect reason_against("1970-01-01,8,20,Ward,Lee, Ann")
     == "Row 2: it has more cells than the first row. Put quotes round a name that has a comma."
 }
+
+// Columns in any order, among others that the page has no use for, and with blank lines anywhere.
+type Untidy = extra_column(u8) | move_column(u8) | pad_name(u8) | blank_line | blank_cells
+
+// The lines of a sheet with one shift. Each column is given as its name and its cell.
+fn untidy_sheet(steps: [Untidy], take columns: List<(Text, Text)>) -> List<Text> {
+  var between = List<Text>()
+  for step in steps {
+    match step {
+      :extra_column(at) => columns.insert(at % columns.size, (["Notes", ""][at % 2], "x"))
+      :move_column(at) => columns.swap(0, at % columns.size)
+      :pad_name(at) => columns[at % columns.size].0 += [" ", "\u{a0}"][at / 16 % 2]
+      :blank_line => between.push("")
+      :blank_cells => between.push(",,")
+    }
+  }
+
+  [columns.map(column => column.0).join(",")]
+    + between
+    + [columns.map(column => column.1).join(",")]
+}
+
+const long_shift: List<(Text, Text)> = [
+  ("Date", "1970-01-01"), ("Start", "8"), ("End", "20"),
+  ("Shift", "Ward"), ("Doctor", "Ann"), ("End date", "1970-01-03"),
+]
+
+fn reason_against_lines(lines: [Text]) -> Text {
+  _ = read_sheet(lines.join("\n"), :day_first, "UTC") catch e { return e.reason }
+  "none"
+}
+
+test "every cell of an untidy sheet counts, or the sheet is refused" (steps: List<Untidy>) {
+  lines = untidy_sheet(steps, long_shift)
+  for end in ["", ",", ", ,"] {
+    expect read_sheet(lines.join("\n") + end, :day_first, "UTC") == [shift_on("Ann", 0, to: 68)]
+  }
+
+  // Rows are numbered as a spreadsheet numbers them.
+  expect reason_against_lines([lines.join("\n") + ",Bo"]).starts_with("Row {lines.size}: ")
+  for column in long_shift {
+    expect reason_against_lines(untidy_sheet(steps, long_shift + [copy column]))
+      .starts_with("The first row has more than one column named")
+  }
+}
