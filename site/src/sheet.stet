@@ -9,6 +9,7 @@ import ./rules/shift { Shift }
 import ./rules/wording { clock_text }
 
 const needed_columns: List<Text> = ["date", "start", "end", "doctor"]
+const optional_columns: List<Text> = ["shift", "end date"]
 const starts_a_half_day = ascii_set("ap")
 
 // How to read a date such as 3/4/2027.
@@ -21,25 +22,52 @@ pub data Unreadable { reason: Text }
 pub fn read_sheet(text: Str, order: DateOrder, zone: Str) -> List<Shift> {
   // Only the header says what separates the cells, since a name can hold anything.
   separator = csv.guess_separator(text.lines().first_where(line => not line.is_blank()) else "")
-  rows = csv.rows(text, separator) catch e { fail Unreadable { reason: "{e}" } }
-  header = (rows.first() else return []).map(name => name.trim().lower_ascii())
-  if needed_columns.first_where(name => not header.has(name)) is some(name) {
-    fail Unreadable { reason: "The first row needs a column named “{name}”." }
-  }
+  var rows = csv.reader(text, separator)
+  if not next_row(edit rows) { return [] }
+  header = read_header(rows.row)
 
   var shifts = List<Shift>()
-  for at, row in rows {
-    if at == 0 or row.all(cell => cell.is_blank()) { continue }
-    cells =
-      Map.of_pairs(List.filled_by(header.size, column => (header[column], cell_text(row, column))))
-    shift = read_row(cells, order, zone) catch e {
-      fail Unreadable { reason: "Row {at + 1}: {e.reason}" }
+  while next_row(edit rows) {
+    if rows.row.all(cell => cell.is_blank()) { continue }
+    shift = read_row(cells_by_name(header, rows.row), order, zone) catch e {
+      fail Unreadable { reason: "Row {rows.row_number}: {e.reason}" }
     }
 
     shifts.push(shift)
   }
 
   shifts
+}
+
+fn next_row(edit rows: csv.Reader) -> Bool {
+  rows.next() catch e { fail Unreadable { reason: "{e}" } }
+}
+
+fn read_header(row: [Text]) -> List<Text> {
+  header = row.map(name => unicode.trim(name).lower_ascii())
+  if needed_columns.first_where(name => not header.has(name)) is some(name) {
+    fail Unreadable { reason: "The first row needs a column named “{name}”." }
+  }
+
+  for name in needed_columns + optional_columns {
+    if header.count(other => other == name) > 1 {
+      fail Unreadable {
+        reason: "The first row has more than one column named “{name}”. Give each shift a row of its own.",
+      }
+    }
+  }
+
+  header
+}
+
+fn cells_by_name(header: [Text], row: [Text]) -> Map<Text, Text> {
+  if row.size > header.size and not row[header.size..].all(cell => cell.is_blank()) {
+    fail Unreadable {
+      reason: "it has more cells than the first row. Put quotes round a name that has a comma.",
+    }
+  }
+
+  Map.of_pairs(List.filled_by(header.size, column => (header[column], cell_text(row, column))))
 }
 
 fn cell_text(row: [Text], column: Int) -> Text {
