@@ -185,3 +185,9 @@ test "a shift is offered from the roster" {
   tab.click("Swaps")
   expect tab.count(css(".offer")) == 11 and tab.is_visible("Ben Lindqvist, Tue 9 Mar Day")
 }
+
+test "an export begins with the mark that tells Excel how its accents are written" {
+  tab = open_roster()
+  tab.click("Export")
+  expect tab.downloads()[0].body.starts_with("\u{feff}Date,")
+}
