@@ -164,12 +164,12 @@ pub fn changes_to_add(board: Board, shifts: [Shift]) -> List<Change> {
   changes
 }
 
-// The roster with the accepted rings applied.
+// The roster with the accepted rings applied. Excel garbles accents without the byte-order mark.
 pub fn write_sheet(board: Board) -> Text {
   var out = csv.Writer.for_people(',')
   out.write_row(["Date", "Start", "End", "Shift", "Doctor", "End date"])
   for row in sheet_rows(board) { out.write_row(row) }
-  out.take_text()
+  "\u{feff}{out.take_text()}"
 }
 
 fn sheet_rows(board: Board) -> List<List<Text>> {
