@@ -205,3 +205,12 @@ test "every cell of an untidy sheet counts, or the sheet is refused" (steps: Lis
       .starts_with("The first row has more than one column named")
   }
 }
+
+test "a stray space in a name doesn't hide a doctor's shift from the rest check" {
+  var board = board_of([shift_on("Ann Lee", 0), shift_on("Bo", 5)], [(1, 2), (2, 1)])
+  for change in changes_to_add(board, read_rows("1970-01-06,8,20,Clinic,Ann  Lee")) {
+    board.revise(change)
+  }
+
+  expect board.accept([ring_of([1, 2])]) fails :too_little_rest(_)
+}
