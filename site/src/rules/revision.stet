@@ -1,7 +1,7 @@
 // What each change has to do, part by part. `Board.revise` is proved to do this and nothing else.
 import unicode
 import ./board { Board, Change }
-import ./roster { Roster, ShiftId }
+import ./roster { Roster, ShiftId, name_key }
 import ./shift { Shift }
 import ./wishes { Arrow }
 
@@ -19,7 +19,7 @@ pub spec fn is_allowed(change: Change, roster: Roster) -> Bool {
 
 spec fn is_free_name(typed: Str, taken: [Text]) -> Bool {
   name = unicode.trim(typed)
-  not name.is_empty() and every other in taken { unicode.name_key(other) != unicode.name_key(name) }
+  not name.is_empty() and every other in taken { name_key(other) != name_key(name) }
 }
 
 pub spec fn rest_hours_after(change: Change, roster: Roster) -> Int {

@@ -27,10 +27,21 @@ pub Roster is Json
 
 pub fn Roster.new() -> Roster { Roster {} }
 
-// The doctor who has this name, however it's capitalized.
+// Names that differ only in capitals, spacing, invisible marks or the apostrophe's shape have the
+// same key. If they were two doctors, each one's rest would be checked without the other's shifts.
+pub fn name_key(name: Str) -> Text {
+  var plain = ""
+  for c in name.chars {
+    if unicode.is_default_ignorable(c) { continue }
+    plain.push_char(if c.is_space() { ' ' } else if c == '’' { '\'' } else { c })
+  }
+
+  unicode.name_key(plain.words().list().join(" "))
+}
+
 fn find_name(doctors: [Text], name: Str) -> Text? {
-  key = unicode.name_key(name)
-  doctors.first_where(doctor => unicode.name_key(doctor) == key)
+  key = name_key(name)
+  doctors.first_where(doctor => name_key(doctor) == key)
 }
 
 pub fn Roster.owner(self, id: ShiftId) -> Str? { (try @shifts.get(id)).doctor }
