@@ -191,3 +191,18 @@ test "an export begins with the mark that tells Excel how its accents are writte
   tab.click("Export")
   expect tab.downloads()[0].body.starts_with("\u{feff}Date,")
 }
+
+test "importing a sheet from before a trade warns that the shifts would have two doctors" {
+  set_time_limit(2m)
+  tab = open_tab("/")
+  tab.click("Accept Chloe Tran, Ben Lindqvist and Amara Okafor")
+  tab.click("Messages")
+  tab.click("Write into the roster")
+  tab.click("Write them in")
+  tab.click("Import")
+  tab.type("Rows", "date,start,end,shift,doctor\n2027-03-13,8,20,Day,Amara Okafor")
+  expect tab.count(css("dialog .warning")) == 0
+  tab.click("Replace the current roster, offers and rings")
+  expect tab.texts(css("dialog .warning li"))
+    == ["Amara Okafor would work Sat 13 Mar Day as well as Ben Lindqvist."]
+}
