@@ -1,4 +1,8 @@
 import test_tabs { BrowserTab, css, open_blank_tab, open_tab, role }
+import ../rules/proposal { propose }
+import ../rules/schedule { settled }
+import ../rules/small_world { small_board }
+import ../saved_boards { open_board, saved_document }
 
 with test_tabs
 
@@ -205,4 +209,26 @@ test "importing a sheet from before a trade warns that the shifts would have two
   tab.click("Replace the current roster, offers and rings")
   expect tab.texts(css("dialog .warning li"))
     == ["Amara Okafor would work Sat 13 Mar Day as well as Ben Lindqvist."]
+}
+
+test "whatever has happened since an export, each shift that it would double is warned of" {
+  set_time_limit(3m)
+  seed = each(0..3)
+  var board = small_board(seed)
+  before = write_sheet(board)
+  board.accept(propose(board).rings)
+  sheet = each(before, write_sheet(board))
+  match each("settle", "withdraw", "rename") {
+    "settle" => board = settled(board)
+    "withdraw" => board.withdraw(copy board.accepted[0])
+    else => board.revise(:rename_doctor("Doctor 0", "Ann"))
+  }
+
+  tab = open_board(board)
+  tab.click("Roster")
+  tab.click("Import")
+  tab.type("Rows", sheet)
+  warned = tab.count(css("dialog .warning li"))
+  tab.click("Import shifts")
+  expect saved_document(tab).board.roster.shifts.size == board.roster.shifts.size + warned
 }
