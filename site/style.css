@@ -60,6 +60,10 @@ textarea.cells {
   white-space: pre;
 }
 
+.doubles { display: block; }
+.doubles p { margin: 0 0 0.5rem; }
+.doubles ul { max-height: 7rem; margin: 0; overflow-y: auto; }
+
 dialog form > p { margin: 0; }
 
 .changes {

@@ -167,6 +167,20 @@ pub fn changes_to_add(board: Board, shifts: [Shift]) -> List<Change> {
   changes
 }
 
+// A shift that an import would add, and the doctor who already works that post at those hours.
+pub data Double { added: Shift, holder: Text }
+
+// Each may be a second doctor on call, or a row from before a trade. Only the person can tell.
+pub fn doubles(board: Board, shifts: [Shift]) -> List<Double> {
+  holders = Map.of(schedule(board).values(), shift => (slot_of(shift), shift.doctor))
+  changes_to_add(board, shifts).filter_map(change => {
+    :add_shift(added) = change else return none
+    Double { added, holder: try holders.get(slot_of(added)) }
+  })
+}
+
+fn slot_of(shift: Shift) -> (Text, Int, Int) { (shift.post, shift.start.wall, shift.end.wall) }
+
 // The roster with the accepted rings applied. Excel garbles accents without the byte-order mark.
 pub fn write_sheet(board: Board) -> Text {
   var out = csv.Writer.for_people(',')

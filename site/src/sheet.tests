@@ -1,6 +1,7 @@
 import json
 import messages
 import ./rules/fixtures { board_of, ring_of, shift_on }
+import ./rules/schedule { settled }
 import ./rules/small_world { model_clock, model_date, model_schedule, small_traded_board }
 
 with Intl = messages.English {}
@@ -238,4 +239,28 @@ test "an export doesn't merge two alike names that an older save has" {
   saved = json.encode(board_of([shift_on("Ann Lee", 0), shift_on("Bo", 1)], []))
   board = json.decode<Board>(saved.replace("Bo", "Ann  Lee"))
   expect changes_to_add(board, read_sheet(write_sheet(board), :day_first, "UTC")) == []
+}
+
+test "all that an export adds to a later or earlier roster is listed as a double" (seed: Int) {
+  traded = small_traded_board(seed)
+  var withdrawn = copy traded, renamed = copy traded
+  for ring in traded.accepted { withdrawn.withdraw(ring) }
+  renamed.revise(:rename_doctor("Doctor 0", "Ann"))
+  boards = [settled(traded), traded, withdrawn, renamed]
+  for exported in boards {
+    shifts = read_sheet(write_sheet(exported), :day_first, "UTC")
+    for board in boards {
+      expect doubles(board, shifts).map(double => Change.add_shift(double.added))
+        == changes_to_add(board, shifts).filter(change => change is :add_shift(_))
+    }
+  }
+}
+
+test "another post, or other hours, isn't a double" {
+  others = [
+    Shift { ..shift_on("Bo", 0), post: "Clinic" },
+    shift_on("Bo", 0, to: 19),
+    shift_on("Bo", 1),
+  ]
+  expect doubles(board_of([shift_on("Ann", 0)], []), others) == []
 }

@@ -4,8 +4,8 @@ import uploads
 import widgets/dialog
 import ../desk
 import ../rules/shift { Shift }
-import ../rules/wording { day_text, refusal_text }
-import ../sheet { DateOrder, read_sheet }
+import ../rules/wording { day_text, refusal_text, short_text }
+import ../sheet { DateOrder, doubles, read_sheet }
 
 const sample = "Date,Start,End,Shift,Doctor\n2027-03-13,08:00,20:00,Day,Amara Okafor\n2027-03-13,20:00,08:00,Night,Dev Patel"
 
@@ -82,6 +82,7 @@ pub view ImportDialog(on.close) {
         <p class="alert danger" role="alert">{reason}</p>
       } else {
         <Preview shifts={@shifts}/>
+        if not @replaces { <Doubles shifts={@shifts}/> }
       }
       <footer>
         <button type="button" on.click={on.close()}>"Cancel"</button>
@@ -99,4 +100,20 @@ view Preview(shifts: [Shift]) {
   <p class="alert success" role="status">
     "Found {shifts.size.with_noun("shift", "shifts")}, from {day_text(first)} {first.year} to {day_text(last)} {last.year}."
   </p>
+}
+
+view Doubles(shifts: [Shift]) {
+  live found = doubles(desk.board, shifts)
+
+  if @found.is_empty() { return }
+  <div class="alert warning doubles" role="status">
+    <p>
+      "This would put a second doctor on {@found.size.with_noun("shift", "shifts")}. If these rows are out of date, as after a trade, take them out first."
+    </p>
+    <ul>
+      for at, double in @found key at {
+        <li>"{double.added.doctor} would work {short_text(double.added)} as well as {double.holder}."</li>
+      }
+    </ul>
+  </div>
 }
