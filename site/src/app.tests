@@ -186,3 +186,24 @@ test "nothing panics under random use" {
   tab = open_tab("/")
   tab.run_random_steps(80)
 }
+
+test "an empty roster keeps the department's rest rule" {
+  tab = open_tab("/")
+  tab.type("Hours of rest between shifts", "14")
+  tab.press("enter")
+  tab.click("Start your own roster")
+  expect tab.value("Hours of rest between shifts") == "14"
+}
+
+test "an import doesn't wipe out a roster that another tab has begun, unasked" {
+  (tab, other) = (open_tab("/"), open_tab("/"))
+  tab.click("Roster")
+  tab.click("Import")
+  tab.type("Rows", "date,start,end,doctor\n2027-04-13,8,20,Cy")
+  other.click("Start your own roster")
+  other.click("Add doctors")
+  other.type("Names, one on each line", "Ann\nBo")
+  other.click("Save")
+  tab.click("Import shifts")
+  expect other.texts(css("tbody th")) == ["Ann", "Bo"]
+}
