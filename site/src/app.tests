@@ -1,7 +1,7 @@
 import random
 import test_tabs { BrowserTab, css, open_blank_tab, open_tab, role }
 import ./rules/fixtures { board_of, shift_on }
-import ./saved_boards { open_board }
+import ./saved_boards { open_board, saved_document }
 
 with test_tabs
 
@@ -206,4 +206,32 @@ test "an import doesn't wipe out a roster that another tab has begun, unasked" {
   other.click("Save")
   tab.click("Import shifts")
   expect other.texts(css("tbody th")) == ["Ann", "Bo"]
+}
+
+type Replacement = empty | imported | example
+
+fn ask_to_replace(tab: BrowserTab, replacement: Replacement) {
+  if replacement is :imported {
+    tab.click("Roster")
+    tab.click("Import")
+    tab.type("Rows", "date,start,end,doctor\n2027-04-13,8,20,Cy")
+    tab.click("Replace the current roster, offers and rings")
+    tab.click("Import shifts")
+  } else {
+    tab.click("More")
+    tab.click(if replacement is :empty { "Start an empty roster" } else { "Load the example" })
+  }
+}
+
+test "each way to replace one's own roster asks first, and only the example has its own rule" {
+  set_time_limit(2m)
+  replacement = each(Replacement.empty, Replacement.imported, Replacement.example)
+  board = board_of([shift_on("Ann", 0), shift_on("Bo", 2)], [(1, 2)], rest_hours: 14)
+  tab = open_board(board)
+  ask_to_replace(tab, replacement)
+  expect saved_document(tab).board == board
+  tab.click("Replace it")
+  roster = saved_document(tab).board.roster
+  expect not roster.doctors.has("Ann")
+  expect roster.rest_hours == if replacement is :example { 11 } else { 14 }
 }
