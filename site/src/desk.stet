@@ -93,23 +93,33 @@ pub action make(change: Change) {
   _ = await revise([change]) catch refusal { toasts.show(refusal_text(refusal), kind: :error) }
 }
 
-pub fn start_empty() { replace_with(Document.empty(local_zone()), :roster) }
+pub fn start_empty() { replace_with(emptied(local_zone()), :roster) }
 
 pub fn load_example() { replace_with(example(today(), local_zone()), :swaps) }
 
 action replace_with(next: Document, first_screen: Screen) {
   skip if running
 
+  if await ask_and_replace(next) { screen.show(first_screen) }
+}
+
+fn ask_and_replace(next: Document) -> Bool {
   has_work = not @document.is_example and not @roster.doctors.is_empty()
-  if await ask_and_save(next, :replaced, always_asks: has_work) { screen.show(first_screen) }
+  await ask_and_save(next, :replaced, always_asks: has_work)
+}
+
+// The rest rule is the department's, so it outlasts a roster.
+fn emptied(zone: Str) -> Document {
+  var next = Document.empty(zone)
+  next.board.revise(:set_rest(@roster.rest_hours)) catch _ { panic("any rest rule is allowed") }
+  next
 }
 
 pub fn import_shifts(shifts: [Shift], replaces: Bool) -> Bool {
   if not replaces { return await revise(changes_to_add(@board, shifts)) }
-  var next = Document.empty(@document.zone)
-  next.board.revise(:set_rest(@roster.rest_hours))
+  var next = emptied(@document.zone)
   for change in changes_to_add(next.board, shifts) { next.board.revise(change) }
-  await ask_and_save(next, :replaced)
+  await ask_and_replace(next)
 }
 
 pub fn move_card(id: ShiftId, place: Place) {
