@@ -8,7 +8,7 @@ import ./consent { Consent, Reason, ask, by_withdrawing }
 import ./document { Document }
 import ./example { example }
 import ./layout { Place }
-import ./rules/board { Board, Change }
+import ./rules/board { Change }
 import ./rules/ring { Ring }
 import ./rules/roster { ShiftId }
 import ./rules/schedule { settled }
@@ -35,14 +35,14 @@ pub fn today() -> time.Date { locale.local_date(Clock.now()) else time.date(Cloc
 
 fn local_zone() -> Text { locale.zone_name() else "UTC" }
 
-// `seen` is the board that `next` was worked out from, and that any question was about.
-fn save(seen: Board, next: Document, consent: Consent = Consent()) -> ignorable Bool {
+// `seen` is the document that `next` was worked out from, and that any question was about.
+fn save(seen: Document, next: Document, consent: Consent = Consent()) -> ignorable Bool {
   // The doctors in an accepted ring may have been told already, so none is dropped without consent.
-  proved require every ring in seen.accepted {
+  proved require every ring in seen.board.accepted {
     next.board.accepted.has(ring) or consent.rings.has(ring)
   }
 
-  if @board != seen {
+  if @document != seen {
     toasts.show("Another tab changed the board meanwhile, so nothing was done.", kind: :warning)
     return false
   }
@@ -60,11 +60,11 @@ fn ask_and_save(
   take so_far: Consent = Consent(),
   always_asks: Bool = false,
 ) -> Bool {
-  seen = copy @board
+  seen = copy @document
   lost =
-    seen.accepted.filter(ring => not next.board.accepted.has(ring) and not so_far.rings.has(ring))
+    seen.board.accepted.filter(ring => not next.board.accepted.has(ring) and not so_far.rings.has(ring))
   if lost.is_empty() and not always_asks { return save(seen, next, consent: so_far) }
-  consent = await ask(so_far, lost, seen.roster, reason) else return false
+  consent = await ask(so_far, lost, seen.board.roster, reason) else return false
   save(seen, next, consent: consent)
 }
 
@@ -124,25 +124,26 @@ pub fn import_shifts(shifts: [Shift], replaces: Bool) -> Bool {
 
 pub fn move_card(id: ShiftId, place: Place) {
   if not @board.wishes.offers.has(id) { return }
-  var next = copy @document
+  seen = copy @document
+  var next = copy seen
   next.places[id] = place
-  save(next.board, next)
+  save(seen, next)
 }
 
 pub fn arrange(proposed: [Ring]) {
-  next = @document.arranged(@board.accepted + copy proposed)
-  save(next.board, next)
+  seen = copy @document
+  save(seen, seen.arranged(seen.board.accepted + copy proposed))
 }
 
 pub fn accept(rings: [Ring]) {
-  seen = copy @board
-  var next = copy seen
+  seen = copy @document
+  var next = copy seen.board
   next.accept(rings) catch _ {
     toasts.show("The board has changed, and those rings no longer work.", kind: :error)
     return
   }
 
-  save(seen, @document.with_board(next))
+  save(seen, seen.with_board(next))
 }
 
 pub action withdraw(ring: Ring) {

@@ -43,6 +43,12 @@ pub view ShiftDialog(form: ShiftForm, on.close) {
   </dialog.Dialog>
 }
 
+// What the form shows of a shift: the shift itself, and whether it's on offer.
+fn as_saved(id: ShiftId?) -> (Shift, Bool)? {
+  known = try id
+  (try desk.roster.shifts.get(known), desk.board.wishes.offers.has(known))
+}
+
 view ShiftFields(id: ShiftId?, first: Entry, on.close) {
   var doctor = first.doctor
   var post = first.post
@@ -52,6 +58,7 @@ view ShiftFields(id: ShiftId?, first: Entry, on.close) {
   var end_date = first.end_date
   var is_offered = id is some(known) and desk.board.wishes.offers.has(known)
   var problem = ""
+  var seen = as_saved(id)
 
   fn entered() -> Shift? {
     entry = Entry {
@@ -69,6 +76,11 @@ view ShiftFields(id: ShiftId?, first: Entry, on.close) {
   live shift = entered()
 
   fn submit(changes: [Change]) {
+    if as_saved(id) != @seen {
+      @problem = "Another tab changed this shift meanwhile. Cancel, and open it again."
+      return
+    }
+
     is_done = await desk.revise(changes) catch refusal {
       @problem = refusal_text(refusal)
       return
