@@ -61,8 +61,9 @@ fn ask_and_save(
   always_asks: Bool = false,
 ) -> Bool {
   seen = copy @document
-  lost =
-    seen.board.accepted.filter(ring => not next.board.accepted.has(ring) and not so_far.rings.has(ring))
+  lost = seen.board.accepted.filter(
+    ring => not next.board.accepted.has(ring) and not so_far.rings.has(ring)
+  )
   if lost.is_empty() and not always_asks { return save(seen, next, consent: so_far) }
   consent = await ask(so_far, lost, seen.board.roster, reason) else return false
   save(seen, next, consent: consent)

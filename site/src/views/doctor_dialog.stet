@@ -20,7 +20,7 @@ pub view DoctorDialog(form: DoctorForm, on.close) {
     if is_done { await on.close() }
   }
 
-  <dialog.Dialog aria-labelledby="doctor-title" on.close={on.close()}>
+  <dialog.AlertDialog role="dialog" aria-labelledby="doctor-title" on.close={on.close()}>
     <form on.submit={await submit(changes_for(form, @typed))}>
       <h2 id="doctor-title">{@title}</h2>
       if form is :adding {
@@ -46,7 +46,7 @@ pub view DoctorDialog(form: DoctorForm, on.close) {
         <button class="primary" disabled={@typed.is_blank()}>"Save"</button>
       </footer>
     </form>
-  </dialog.Dialog>
+  </dialog.AlertDialog>
 }
 
 fn changes_for(form: DoctorForm, typed: Str) -> List<Change> {

@@ -45,7 +45,12 @@ pub view ImportDialog(on.close) {
     if is_done { await on.close() }
   }
 
-  <dialog.Dialog class="roomy" aria-labelledby="import-title" on.close={on.close()}>
+  <dialog.AlertDialog
+    role="dialog"
+    class="roomy"
+    aria-labelledby="import-title"
+    on.close={on.close()}
+  >
     <form on.submit={await submit()}>
       <h2 id="import-title">"Import a roster"</h2>
       <p class="muted">
@@ -89,7 +94,7 @@ pub view ImportDialog(on.close) {
         <button class="primary" disabled={@shifts.is_empty()}>"Import shifts"</button>
       </footer>
     </form>
-  </dialog.Dialog>
+  </dialog.AlertDialog>
 }
 
 view Preview(shifts: [Shift]) {
@@ -112,7 +117,9 @@ view Doubles(shifts: [Shift]) {
     </p>
     <ul>
       for at, double in @found key at {
-        <li>"{double.added.doctor} would work {short_text(double.added)} as well as {double.holder}."</li>
+        <li>
+          "{double.added.doctor} would work {short_text(double.added)} as well as {double.holder}."
+        </li>
       }
     </ul>
   </div>

@@ -34,13 +34,13 @@ pub view ShiftDialog(form: ShiftForm, on.close) {
 
   entry = @first else return
 
-  <dialog.Dialog aria-labelledby="shift-title" on.close={on.close()}>
+  <dialog.AlertDialog role="dialog" aria-labelledby="shift-title" on.close={on.close()}>
     <ShiftFields
       id={if form is :editing(id) { some(id) } else { none }}
       first={entry}
       on.close={on.close()}
     />
-  </dialog.Dialog>
+  </dialog.AlertDialog>
 }
 
 // What the form shows of a shift: the shift itself, and whether it's on offer.
