@@ -29,3 +29,12 @@ test "every short rest is listed once, and nothing else is" (seed: Int) {
     }
   }
 }
+
+test "a shift that comes back from a withdrawn ring is listed if it clashes with a newer one" {
+  var board = board_of([shift_on("Ann", 0), shift_on("Bo", 5)], [(1, 2), (2, 1)])
+  board.accept([ring_of([1, 2])])
+  board.revise(:add_shift(shift_on("Ann", 0, from: 10)))
+  expect short_rests(board) == []
+  board.withdraw(ring_of([1, 2]))
+  expect short_rests(board) == [(shift_on("Ann", 0), shift_on("Ann", 0, from: 10))]
+}

@@ -81,3 +81,20 @@ test "a message says just how the model's schedule differs for that doctor" (see
       == facts.size
   }
 }
+
+test "a message tells of each ring once, and names just the other doctors in it" (seed: Int) {
+  board = small_traded_board(seed)
+  rings = board.accepted.map(ring => ring.shifts.map(id => board.roster.shifts[id].doctor))
+  for message in confirmations(board) {
+    own = rings.filter(doctors => doctors.has(message.doctor))
+    lines = message.text.lines().filter(line => line.starts_with("This is"))
+    expect lines.size == own.size
+    for at, doctors in own {
+      kind = if doctors.size == 2 { "a direct swap" } else { "a ring of {doctors.size}" }
+      expect lines[at].starts_with("This is {kind} with ")
+      for other in board.roster.doctors {
+        expect lines[at].count(other) == Int(other != message.doctor and doctors.has(other))
+      }
+    }
+  }
+}

@@ -52,6 +52,21 @@ test "of two rings that only clash with each other, the one that was accepted fi
   expect left_at_13_hours(board, [other, one]) == [other]
 }
 
+// Ann's two new shifts are 12 hours apart, and so are Bo's.
+test "the first ring stays even if two later ones could have stayed in its place" {
+  board = board_of(
+    [
+      shift_on("Ann", 8), shift_on("Bo", 13), shift_on("Ann", 18), shift_on("Cy", 14),
+      shift_on("Bo", 22), shift_on("Di", 9),
+    ],
+    [(1, 2), (2, 1), (3, 4), (4, 3), (5, 6), (6, 5)],
+  )
+
+  (first, later) = (ring_of([1, 2]), [ring_of([3, 4]), ring_of([5, 6])])
+  expect left_at_13_hours(board, [first] + later) == [first]
+  expect left_at_13_hours(board, later + [first]) == later
+}
+
 test "as the rest rule tightens, the model finds no withdrawn rings that could have stayed" {
   for seed in 0..200 {
     var board = small_board(seed)
