@@ -50,7 +50,7 @@ fn choose(board: Board, blockers: Map<Arrow, List<ShiftId>>, work_limit: Int) ->
   Proposal { rings: chooser.best, is_best: found.is_complete and chooser.work_left > 0 }
 }
 
-// Adds to a choice that was cut short, until no ring is left that works beside it. It only follows
+// Adds to a choice that was cut short, until no ring is found that works beside it. It only follows
 // arrows with nothing in their way, so it spends no work on rings that rely on others.
 fn filled_out(board: Board, chosen: [Ring]) -> List<Ring> {
   var planned = copy board, more: List<Ring> = copy chosen
