@@ -1,5 +1,5 @@
 // Short ways to build what the rules' tests need.
-import ./board { Board }
+import ./board { Board, Change }
 import ./ring { Ring }
 import ./roster { Roster, ShiftId }
 import ./shift { RestHours, Shift, Time }
@@ -49,6 +49,31 @@ pub fn board_of(shifts: [Shift], arrows: [(Int, Int)], rest_hours: RestHours = 1
     board.revise(:offer(ShiftId(from)))
     board.revise(:offer(ShiftId(to)))
     board.revise(:draw(arrow(from, to)))
+  }
+
+  board
+}
+
+// A shift on a day of March 2027, on the first of which a page test begins.
+pub fn in_march(doctor: Str, day: Int, post: Str = "Day", from: Int = 8, to: Int = 20) -> Shift {
+  Shift { ..shift_on(doctor, 20_877 + day, from: from, to: to), post }
+}
+
+// Its ring gives Ann Tuesday 16 March, Bo Thursday 18 and Cy Saturday 13.
+pub fn three_offers() -> Board {
+  board_of([in_march("Ann", 13), in_march("Bo", 16), in_march("Cy", 18)], [(1, 2), (2, 3), (3, 1)])
+}
+
+// Di offers Saturday 20 March, and she and Ann would swap.
+pub fn with_di(take board: Board) -> Board {
+  for change in [
+    Change.add_doctor("Di"),
+    :add_shift(in_march("Di", 20)),
+    :offer(ShiftId(4)),
+    :draw(arrow(1, 4)),
+    :draw(arrow(4, 1)),
+  ] {
+    board.revise(change)
   }
 
   board
