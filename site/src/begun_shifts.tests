@@ -1,7 +1,11 @@
 // What the page does with shifts that have begun.
+import clock { FakeClock }
 import test_tabs { css, wait }
 import ./rules/fixtures { board_of, in_march, three_offers, with_di }
-import ./saved_boards { open_board }
+import ./rules/small_world {
+  early_start, model_has_begun, model_most, model_rings_to_come, small_board,
+}
+import ./saved_boards { open_board, saved_document }
 
 with test_tabs
 
@@ -28,4 +32,39 @@ test "a page that's left open stops offering a ring in the minute that its shift
   wait(2s)
   expect not tab.is_visible("Accept Ann, Bo and Cy")
   expect tab.texts(css(".offer:has(.begun) .owner")) == ["Ann"]
+}
+
+test "whatever the time, just the offers that are still to come are traded, as many as can be"
+    with Clock = FakeClock.new() {
+  set_time_limit(3m)
+  seed = each(0..6)
+  board = small_board(seed)
+  now = early_start(board, seed) - each(0, 1)
+  Clock.ms = now * 60_000
+  tab = open_board(board)
+  most = model_most(board, [], model_rings_to_come(board, now))
+  expect tab.count(css(".offer.proposed")) == most
+
+  // Take all that the page has to offer, including what it suggests.
+  for label in ["Proposed rings", "One arrow away", "Proposed rings"] {
+    first = css("[aria-label='{label}'] .ring:first-of-type button.small")
+    while tab.count(first) > 0 {
+      wait(1s)
+      tab.click(first)
+    }
+  }
+
+  accepted = saved_document(tab).board.accepted.flat_map(ring => ring.shifts)
+  expect accepted.size >= most and not accepted.any(id => model_has_begun(board, id, now))
+  expect tab.count(css(".begun"))
+    == board.wishes.offers.count(id => model_has_begun(board, id, now))
+}
+
+test "a ring can't be accepted on a laptop that has slept through the start of its shift"
+    with Clock = FakeClock.new() {
+  tab = open_board(three_offers())
+  Clock.jump_after(1s, by: 12 * 24h)
+  wait(2s)
+  tab.click("Accept Ann, Bo and Cy")
+  expect saved_document(tab).board.accepted == []
 }

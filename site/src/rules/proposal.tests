@@ -1,6 +1,6 @@
 import random
 import ./fixtures { board_of, ring_of, shift_on }
-import ./small_world { model_rings, model_schedule, small_board }
+import ./small_world { model_most, model_rings, model_schedule, small_board }
 
 // Ann and Bo can swap, but each is also the only way to close a ring of three.
 fn greedy_trap() -> Board {
@@ -40,21 +40,6 @@ test "rings that each break the rest rule alone are proposed if they work togeth
   rings = propose(board).rings
   expect rings == [ring_of([1, 2]), ring_of([3, 4])]
   expect supports_of(board, rings, rings[0]) == [rings[1]]
-}
-
-// The most shifts that any choice from `rings` can trade, along with those that are chosen.
-fn model_most(board: Board, chosen: [Ring], rings: [Ring]) -> Int {
-  ring = rings.first() else {
-    return if model_schedule(board, chosen) is none {
-      -1
-    } else {
-      chosen.sum(ring => ring.shifts.size)
-    }
-  }
-
-  without = model_most(board, chosen, rings[1..])
-  if chosen.any(other => other.shifts.any(id => ring.shifts.has(id))) { return without }
-  max(without, model_most(board, chosen + [ring], rings[1..]))
 }
 
 test "no choice of rings trades more shifts than the proposal" (seed: Int, accepted: u8?) {

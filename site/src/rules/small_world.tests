@@ -124,6 +124,36 @@ pub fn model_schedule(board: Board, rings: [Ring]) -> Map<ShiftId, Shift>? {
   shifts
 }
 
+// The most shifts that any choice from `rings` can trade, along with those that are chosen.
+pub fn model_most(board: Board, chosen: [Ring], rings: [Ring]) -> Int {
+  ring = rings.first() else {
+    return if model_schedule(board, chosen) is none {
+      -1
+    } else {
+      chosen.sum(ring => ring.shifts.size)
+    }
+  }
+
+  without = model_most(board, chosen, rings[1..])
+  if chosen.any(other => other.shifts.any(id => ring.shifts.has(id))) { return without }
+  max(without, model_most(board, chosen + [ring], rings[1..]))
+}
+
+pub fn model_has_begun(board: Board, id: ShiftId, now: Int) -> Bool {
+  now >= in_utc(board.roster.shifts[id].start)
+}
+
+// The rings that have no shift that has begun.
+pub fn model_rings_to_come(board: Board, now: Int) -> List<Ring> {
+  model_rings(board).filter(ring => not ring.shifts.any(id => model_has_begun(board, id, now)))
+}
+
+// The minute at which one of the first four offers starts, so that several are still to come.
+pub fn early_start(board: Board, pick: Int) -> Int {
+  starts = board.wishes.offers.keys().map(id => in_utc(board.roster.shifts[id].start))
+  starts.sorted()[pick % 4]
+}
+
 // The real minutes from the end of the shift that starts first to the start of the other.
 pub fn model_rest(a: Shift, b: Shift) -> Int {
   (first, second) = if in_utc(a.start) <= in_utc(b.start) { (a, b) } else { (b, a) }
