@@ -1,16 +1,13 @@
 // What the page does with shifts that have begun.
 import clock { FakeClock }
 import test_tabs { css, wait }
-import ./rules/fixtures { board_of, in_march, three_offers, with_di }
+import ./rules/fixtures { board_of, in_march, three_offers, three_traded, with_di }
 import ./rules/small_world {
   early_start, model_has_begun, model_most, model_rings_to_come, small_board,
 }
-import ./saved_boards { open_board, saved_document }
+import ./saved_boards { clock_at, open_board, saved_document }
 
 with test_tabs
-
-// From 09:00 on 1 March to 07:59 on the 13th.
-const until_a_minute_before = 12 * 24h - 61m
 
 test "a shift that's been worked isn't traded, and doesn't stand in the way of a swap" {
   // Bo's is on Tuesday 16 February.
@@ -22,10 +19,12 @@ test "a shift that's been worked isn't traded, and doesn't stand in the way of a
   expect tab.texts(css(".begun")) == ["Begun"]
   expect tab.texts(css(".ring .note")) == ["Bo's Tue 16 Feb Day has already begun."]
   expect tab.is_visible("Accept Ann and Di") and not tab.is_visible("Accept Ann, Bo and Cy")
+  tab.click("Ann, Sat 13 Mar Day")
+  expect tab.count(css("aside label"), showing: "It has already begun.") == 1
 }
 
-test "a page that's left open stops offering a ring in the minute that its shift starts" {
-  wait(until_a_minute_before)
+test "a page that's left open stops offering a ring in the minute that its shift starts"
+    with Clock = clock_at(13, 7, 59) {
   tab = open_board(three_offers())
   wait(58s)
   expect tab.is_visible("Accept Ann, Bo and Cy") and tab.count(css(".begun")) == 0
@@ -60,11 +59,15 @@ test "whatever the time, just the offers that are still to come are traded, as m
     == board.wishes.offers.count(id => model_has_begun(board, id, now))
 }
 
-test "a ring can't be accepted on a laptop that has slept through the start of its shift"
-    with Clock = FakeClock.new() {
-  tab = open_board(three_offers())
-  Clock.jump_after(1s, by: 12 * 24h)
-  wait(2s)
-  tab.click("Accept Ann, Bo and Cy")
-  expect saved_document(tab).board.accepted == []
+test "a ring that was accepted in time stays, with its messages, and can be written in"
+    with Clock = clock_at(14, 9, 0) {
+  tab = open_board(three_traded())
+  expect tab.count(css(".ring.accepted")) == 1 and tab.count(css(".begun")) == 1
+  tab.type("Hours of rest between shifts", "12")
+  tab.press("enter")
+  tab.click("See the messages")
+  expect tab.texts(css("article h3")) == ["Ann", "Bo", "Cy"]
+  tab.click("Write into the roster")
+  tab.click("Write them in")
+  expect saved_document(tab).board.roster.shifts.values().has(in_march("Cy", 13))
 }

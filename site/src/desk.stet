@@ -8,7 +8,7 @@ import ./consent { Consent, Reason, ask, by_withdrawing }
 import ./document { Document }
 import ./example { example }
 import ./layout { Place }
-import ./rules/board { Change }
+import ./rules/board { AlreadyBegun, Board, Change }
 import ./rules/ring { Ring }
 import ./rules/roster { ShiftId }
 import ./rules/schedule { settled }
@@ -16,6 +16,7 @@ import ./rules/shift { Shift }
 import ./rules/wording { refusal_text }
 import ./screen { Screen }
 import ./sheet { changes_to_add }
+import ./wall_clock
 
 var first_document = example(today(), local_zone())
 var history = undo.History<Document>.new(max_steps: 200)
@@ -137,10 +138,18 @@ pub fn arrange(proposed: [Ring]) {
 }
 
 pub fn accept(rings: [Ring]) {
+  // It goes by the clock, and not by what the page last drew.
+  claim before Board.accept(_, _, now) { wall_clock.read_now() returned now }
+
   seen = copy @document
   var next = copy seen.board
-  next.accept(rings) catch _ {
-    toasts.show("The board has changed, and those rings no longer work.", kind: :error)
+  next.accept(rings, wall_clock.read_now()) catch problem {
+    reason = match problem {
+      AlreadyBegun(_) => "One of those shifts has begun, so it can't be traded."
+      else => "The board has changed, and those rings no longer work."
+    }
+
+    toasts.show(reason, kind: :error)
     return
   }
 

@@ -9,10 +9,18 @@ import ./rules/schedule { schedule }
 import ./rules/shift { Shift }
 import ./rules/survey { survey_of }
 import ./rules/wishes { Arrow }
+import ./wall_clock
 
-pub live proposal = propose(desk.board)
-pub live survey = survey_of(desk.board, @proposal.rings)
-pub live suggestions = near_misses(desk.board, @proposal.rings)
+// The start of the latest offer to have begun. To the searches that's as good as the time, and they
+// needn't run again each minute.
+live now = @offers
+    .map(id => desk.roster.shifts[id].start.instant())
+    .last_where(start => start <= wall_clock.minute)
+  else Int.min_value()
+
+pub live proposal = propose(desk.board, @now)
+pub live survey = survey_of(desk.board, @proposal.rings, @now)
+pub live suggestions = near_misses(desk.board, @proposal.rings, @now)
 
 pub live listed = @proposal.rings
   + desk.board.accepted
@@ -21,6 +29,7 @@ pub live listed = @proposal.rings
 
 pub live offers = desk.roster.in_order(desk.board.wishes.offers.keys())
 
+live open_offers = desk.board.open_offers(@now)
 live shifts_now = schedule(desk.board)
 live accepted_arrows = Set.of(desk.board.accepted.flat_map(ring => ring.arrows()))
 live proposed_arrows = Set.of(@proposal.rings.flat_map(ring => ring.arrows()))
@@ -32,6 +41,8 @@ pub fn applied_with(ring: Ring) -> List<Ring> {
   if @suggestions.any(miss => miss.ring == ring) { return planned + [ring] }
   desk.board.accepted.filter(other => not other.shares_a_shift(ring)) + [ring]
 }
+
+pub fn has_begun(offer: ShiftId) -> Bool { desk.roster.has_begun(offer, @now) }
 
 pub type Tone = accepted | proposed | open | blocked | spent
 
@@ -47,9 +58,9 @@ pub fn tone_of_arrow(arrow: Arrow) -> Tone {
   if in_the_way_of(arrow) is none { :open } else { :blocked }
 }
 
-// No new ring can use an arrow that has an accepted shift at either end.
+// No new ring can use an arrow that has an accepted or begun shift at either end.
 fn is_spent(arrow: Arrow) -> Bool {
-  is_traded(desk.board.accepted, arrow.from) or is_traded(desk.board.accepted, arrow.to)
+  not @open_offers.has(arrow.from) or not @open_offers.has(arrow.to)
 }
 
 pub fn in_the_way_of(arrow: Arrow) -> Shift? {

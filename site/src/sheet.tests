@@ -1,6 +1,6 @@
 import json
 import messages
-import ./rules/fixtures { board_of, ring_of, shift_on }
+import ./rules/fixtures { board_of, long_ago, ring_of, shift_on }
 import ./rules/schedule { settled }
 import ./rules/small_world { model_clock, model_date, model_schedule, small_traded_board }
 
@@ -53,7 +53,7 @@ test "an exported roster has the trades, and reads back the same" {
     [shift_on("=Ann, MD", 0, to: 80), shift_on("Bo", 5, from: 20, to: 32)],
     [(1, 2), (2, 1)],
   )
-  board.accept([ring_of([1, 2])])
+  board.accept([ring_of([1, 2])], long_ago)
   expect read_sheet(write_sheet(board), :day_first, "UTC")
     == [shift_on("Bo", 0, to: 80), shift_on("=Ann, MD", 5, from: 20, to: 32)]
 }
@@ -214,7 +214,7 @@ test "a stray space in a name doesn't hide a doctor's shift from the rest check"
     board.revise(change)
   }
 
-  expect board.accept([ring_of([1, 2])]) fails :too_little_rest(_)
+  expect board.accept([ring_of([1, 2])], long_ago) fails :too_little_rest(_)
 }
 
 test "names that look alike are one doctor, whether they're imported, added or renamed" {

@@ -3,7 +3,7 @@ import json
 import test_tabs { BrowserTab, open_tab, role }
 import ./document { Document }
 import ./rules/board { Board, Change }
-import ./rules/fixtures { board_of, ring_of, shift_on }
+import ./rules/fixtures { board_of, long_ago, ring_of, shift_on }
 import ./rules/roster { ShiftId }
 import ./saved_boards { open_board, saved_document }
 
@@ -29,7 +29,7 @@ fn ours() -> Board {
     [(1, 2), (2, 1), (3, 1)],
   )
 
-  board.accept([ring_of([1, 2])])
+  board.accept([ring_of([1, 2])], long_ago)
   board
 }
 

@@ -1,11 +1,13 @@
 // The roster, the wishes and the accepted rings, as one value that can't break the page's rules.
 import json { Json }
-import ./checks { are_apart, are_sound, is_agreed, keeps_rest, obstacle_to }
+import ./checks {
+  are_apart, are_sound, are_to_come, check_to_come, is_agreed, keeps_rest, obstacle_to,
+}
 import ./keeping { is_all_that_works, still_sound }
 import ./revision {
   doctors_after, is_allowed, is_drawn_after, is_offered_after, rest_hours_after, shift_after,
 }
-import ./ring { Ring }
+import ./ring { Ring, is_traded }
 import ./roster { Roster, ShiftId }
 import ./shift { RestHours, Shift }
 import ./wishes { Arrow, Wishes }
@@ -25,15 +27,24 @@ pub type Board {
 
 pub fn Board.new(roster: Roster) -> Board { Board { roster, wishes: Wishes(), accepted: [] } }
 
+pub data AlreadyBegun {}
+
 // Accepts all of the rings or none, since some only work together.
-pub fn Board.accept(edit self, rings: [Ring]) {
-  claim succeeds == are_sound(@roster, @wishes, old @accepted + rings)
+pub fn Board.accept(edit self, rings: [Ring], now: Int) {
+  claim succeeds
+    == (are_to_come(@roster, rings, now) and are_sound(@roster, @wishes, old @accepted + rings))
   claim @accepted == if succeeds { old @accepted + rings } else { old @accepted }
   claim identical(self, Board { ..old self, accepted: @accepted })
 
+  if not check_to_come(@roster, rings, now) { fail AlreadyBegun {} }
   together = @accepted + rings
   if obstacle_to(@roster, @wishes, together) is some(obstacle) { fail obstacle }
   @accepted = together
+}
+
+// The offers that a new ring could still go through.
+pub fn Board.open_offers(self, now: Int) -> Set<ShiftId> {
+  @wishes.offers.filter(id => not is_traded(@accepted, id) and not @roster.has_begun(id, now))
 }
 
 // A ring that relied on this one for someone's rest is withdrawn with it.

@@ -1,5 +1,5 @@
 import json
-import ./fixtures { arrow, board_of, ring_of, shift_on }
+import ./fixtures { arrow, board_of, long_ago, ring_of, shift_on }
 import ./small_world { small_traded_board }
 
 // Ann can only take Bo's day 5 if she also trades away her night that follows it. Di and Ed's swap
@@ -24,17 +24,17 @@ const separate = Ring { shifts: [ShiftId(5), ShiftId(6)] }
 
 fn all_accepted() -> Board {
   var board = leaning_board()
-  board.accept([leaning, support, separate])
+  board.accept([leaning, support, separate], long_ago)
   board
 }
 
 test "a ring that leans on another is only accepted with it, or after it" {
   var board = leaning_board()
-  expect board.accept([leaning]) fails :too_little_rest(_)
-  board.accept([support])
-  board.accept([leaning])
-  expect board.accept([leaning]) fails :shift_used_twice
-  expect board.accept([ring_of([5, 1])]) fails :not_agreed
+  expect board.accept([leaning], long_ago) fails :too_little_rest(_)
+  board.accept([support], long_ago)
+  board.accept([leaning], long_ago)
+  expect board.accept([leaning], long_ago) fails :shift_used_twice
+  expect board.accept([ring_of([5, 1])], long_ago) fails :not_agreed
   expect board.accepted == [support, leaning]
 }
 

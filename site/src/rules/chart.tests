@@ -1,4 +1,4 @@
-import ./fixtures { board_of, ring_of, shift_on }
+import ./fixtures { board_of, long_ago, ring_of, shift_on }
 import ./small_world { model_rest, small_board }
 
 test "a traded shift is marked in both doctors' rows" {
@@ -7,7 +7,7 @@ test "a traded shift is marked in both doctors' rows" {
     [(1, 2), (2, 1)],
     rest_hours: 0,
   )
-  board.accept([ring_of([1, 2])])
+  board.accept([ring_of([1, 2])], long_ago)
   (cells, first_day) = (marks_by_cell(board), time.Date.from_day_number(0))
   expect cells[("Ann", first_day)].map(mark => mark.standing) == [:given]
   expect cells[("Bo", first_day)].map(mark => mark.standing) == [:kept, :received]
@@ -32,7 +32,7 @@ test "every short rest is listed once, and nothing else is" (seed: Int) {
 
 test "a shift that comes back from a withdrawn ring is listed if it clashes with a newer one" {
   var board = board_of([shift_on("Ann", 0), shift_on("Bo", 5)], [(1, 2), (2, 1)])
-  board.accept([ring_of([1, 2])])
+  board.accept([ring_of([1, 2])], long_ago)
   board.revise(:add_shift(shift_on("Ann", 0, from: 10)))
   expect short_rests(board) == []
   board.withdraw(ring_of([1, 2]))

@@ -139,3 +139,19 @@ pub fn obstacle_to(roster: Roster, wishes: Wishes, rings: [Ring]) -> Obstacle? {
   if not check_apart(rings) { return :shift_used_twice }
   :too_little_rest(try find_clash(roster, rings))
 }
+
+// No shift of these rings has begun. That's only asked of a ring as it's accepted, so it isn't part
+// of being sound.
+pub spec fn are_to_come(roster: Roster, rings: [Ring], now: Int) -> Bool {
+  every ring in rings {
+    every id in ring.shifts {
+      if roster.shifts.get(id) is some(shift) { now < shift.start.instant() }
+    }
+  }
+}
+
+pub fn check_to_come(roster: Roster, rings: [Ring], now: Int) -> Bool {
+  claim result == are_to_come(roster, rings, now)
+
+  not rings.any(ring => ring.shifts.any(id => roster.has_begun(id, now)))
+}

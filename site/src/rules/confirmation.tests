@@ -1,4 +1,4 @@
-import ./fixtures { board_of, ring_of, shift_on }
+import ./fixtures { board_of, long_ago, ring_of, shift_on }
 import ./shift { Shift, Time }
 import ./roster { ShiftId }
 import ./small_world { model_clock, model_date, model_rest, model_schedule, small_traded_board }
@@ -13,7 +13,7 @@ test "a doctor in two rings gets one message, whose rests allow for both" {
   )
 
   expect confirmations(board).is_empty()
-  board.accept([ring_of([1, 2]), ring_of([3, 4, 5])])
+  board.accept([ring_of([1, 2]), ring_of([3, 4, 5])], long_ago)
   messages = confirmations(board)
   expect messages.map(message => message.doctor) == ["Ann", "Bo", "Cy", "Di"]
   expect messages[1].text.contains("You have no other shift on this roster.")

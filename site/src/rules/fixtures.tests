@@ -5,6 +5,9 @@ import ./roster { Roster, ShiftId }
 import ./shift { RestHours, Shift, Time }
 import ./wishes { Arrow, Wishes }
 
+// A time at which no shift on day 0 or later has begun.
+pub const long_ago = -24 * 60
+
 // A shift on a day counted from 0, between two hours of that day. An hour past 24 is in the next.
 pub fn shift_on(doctor: Str, day: Int, from: Int = 8, to: Int = 20) -> Shift {
   Shift {
@@ -62,6 +65,12 @@ pub fn in_march(doctor: Str, day: Int, post: Str = "Day", from: Int = 8, to: Int
 // Its ring gives Ann Tuesday 16 March, Bo Thursday 18 and Cy Saturday 13.
 pub fn three_offers() -> Board {
   board_of([in_march("Ann", 13), in_march("Bo", 16), in_march("Cy", 18)], [(1, 2), (2, 3), (3, 1)])
+}
+
+pub fn three_traded() -> Board {
+  var board = three_offers()
+  board.accept([ring_of([1, 2, 3])], long_ago)
+  board
 }
 
 // Di offers Saturday 20 March, and she and Ann would swap.

@@ -1,10 +1,10 @@
 import ./board { Board }
-import ./fixtures { board_of, ring_of, shift_on }
+import ./fixtures { board_of, long_ago, ring_of, shift_on }
 import ./small_world { model_schedule, small_board }
 import ./proposal { propose }
 
 fn left_at_13_hours(take board: Board, rings: [Ring]) -> List<Ring> {
-  board.accept(rings)
+  board.accept(rings, long_ago)
   board.revise(:set_rest(13))
   board.accepted
 }
@@ -71,7 +71,7 @@ test "as the rest rule tightens, the model finds no withdrawn rings that could h
   for seed in 0..200 {
     var board = small_board(seed)
     board.revise(:set_rest(0))
-    board.accept(propose(board).rings)
+    board.accept(propose(board, long_ago).rings, long_ago)
     for hours in [11, 24, 48] {
       var next = copy board
       next.revise(:set_rest(hours))

@@ -12,12 +12,12 @@ const most_chains = 200
 pub data NearMiss { ring: Ring, missing: Arrow }
 
 // The largest come first, since one yes then helps the most people. No two share a shift.
-pub fn near_misses(board: Board, proposed: [Ring]) -> List<NearMiss> {
+pub fn near_misses(board: Board, proposed: [Ring], now: Int) -> List<NearMiss> {
   planned = board.accepted + proposed
   var found = List<NearMiss>()
   for chain in reverse chains_among(
     board,
-    board.wishes.offers.filter(id => not is_traded(planned, id)),
+    board.open_offers(now).filter(id => not is_traded(proposed, id)),
   ) {
     if found.size == most_suggested { break }
     ring = Ring.of(chain)

@@ -1,19 +1,30 @@
-import ./fixtures { arrow, board_of, ring_of, shift_on }
+import ./fixtures { arrow, board_of, long_ago, ring_of, shift_on }
 import ./proposal { propose }
-import ./small_world { small_board }
+import ./small_world { early_start, small_board }
 
 test "the longest open chain is suggested, with the arrow that would close it" {
   board = board_of([shift_on("Ann", 0), shift_on("Bo", 2), shift_on("Cy", 4)], [(2, 3), (3, 1)])
-  expect near_misses(board, []) == [NearMiss { ring: ring_of([1, 2, 3]), missing: arrow(1, 2) }]
+  expect near_misses(board, [], long_ago)
+    == [NearMiss { ring: ring_of([1, 2, 3]), missing: arrow(1, 2) }]
 }
 
 test "drawing a suggested arrow makes a ring that can be accepted with the proposal" (seed: Int) {
   board = small_board(seed)
-  proposed = propose(board).rings
-  for miss in near_misses(board, proposed) {
+  proposed = propose(board, long_ago).rings
+  for miss in near_misses(board, proposed, long_ago) {
     var agreed = copy board
-    expect agreed.accept(proposed + [miss.ring]) fails :not_agreed
+    expect agreed.accept(proposed + [miss.ring], long_ago) fails :not_agreed
     agreed.revise(:draw(miss.missing))
-    agreed.accept(proposed + [miss.ring])
+    agreed.accept(proposed + [miss.ring], long_ago)
+  }
+}
+
+test "no ring is suggested that it's too late to accept" (seed: Int, pick: u8) {
+  board = small_board(seed)
+  now = early_start(board, pick)
+  for miss in near_misses(board, [], now) {
+    var agreed = copy board
+    agreed.revise(:draw(miss.missing))
+    agreed.accept([miss.ring], now)
   }
 }

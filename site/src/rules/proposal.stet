@@ -1,7 +1,7 @@
 // Chooses the rings that trade the most shifts, and that work together with the accepted ones. The
 // search only proposes: its answer goes through the same proved check as anything that's accepted.
 import ./board { Board }
-import ./checks { are_sound, find_clash, obstacle_to }
+import ./checks { are_sound, are_to_come, check_to_come, find_clash, obstacle_to }
 import ./ring { Ring, is_traded }
 import ./roster { ShiftId }
 import ./schedule { schedule }
@@ -25,15 +25,17 @@ type Chooser {
   best: List<Ring> = [],
 }
 
-pub fn propose(board: Board, work_limit: Int = usual_work_limit) -> Proposal {
+pub fn propose(board: Board, now: Int, work_limit: Int = usual_work_limit) -> Proposal {
   claim are_sound(board.roster, board.wishes, board.accepted + result.rings)
+  claim are_to_come(board.roster, result.rings, now)
 
-  first = choose(board, blockers_by_arrow(board), work_limit)
-  rings = if first.is_best { first.rings } else { filled_out(board, first.rings) }
+  first = choose(board, blockers_by_arrow(board, now), work_limit)
+  rings = if first.is_best { first.rings } else { filled_out(board, first.rings, now) }
   if obstacle_to(board.roster, board.wishes, board.accepted + rings) is not none {
     panic("the proposed rings don't work together")
   }
 
+  if not check_to_come(board.roster, rings, now) { panic("a proposed shift has begun") }
   Proposal { rings, is_best: first.is_best }
 }
 
@@ -52,11 +54,11 @@ fn choose(board: Board, blockers: Map<Arrow, List<ShiftId>>, work_limit: Int) ->
 
 // Adds to a choice that was cut short, until no ring is found that works beside it. It only follows
 // arrows with nothing in their way, so it spends no work on rings that rely on others.
-fn filled_out(board: Board, chosen: [Ring]) -> List<Ring> {
+fn filled_out(board: Board, chosen: [Ring], now: Int) -> List<Ring> {
   var planned = copy board, more: List<Ring> = copy chosen
   loop {
-    planned.accept(more) catch _ { panic("the chosen rings don't work together") }
-    clear = blockers_by_arrow(planned).filter((_, in_the_way) => in_the_way.is_empty())
+    planned.accept(more, now) catch _ { panic("the chosen rings don't work together") }
+    clear = blockers_by_arrow(planned, now).filter((_, in_the_way) => in_the_way.is_empty())
     more = choose(planned, clear, usual_work_limit).rings
     if more.is_empty() { return copy planned.accepted[board.accepted.size..] }
   }
@@ -64,9 +66,9 @@ fn filled_out(board: Board, chosen: [Ring]) -> List<Ring> {
 
 // The arrows that a new ring could use, each with the other shifts that its doctor would have to be
 // rid of. An arrow is left out if one of those can't be traded.
-fn blockers_by_arrow(board: Board) -> Map<Arrow, List<ShiftId>> {
+fn blockers_by_arrow(board: Board, now: Int) -> Map<Arrow, List<ShiftId>> {
   shifts = schedule(board)
-  open = board.wishes.offers.filter(id => not is_traded(board.accepted, id))
+  open = board.open_offers(now)
   var held = Map<Text, List<ShiftId>>()
   for id, shift in shifts { held.get_or_insert(shift.doctor, []).push(id) }
 

@@ -46,6 +46,10 @@ fn find_name(doctors: [Text], name: Str) -> Text? {
 
 pub fn Roster.owner(self, id: ShiftId) -> Str? { (try @shifts.get(id)).doctor }
 
+pub fn Roster.has_begun(self, id: ShiftId, now: Int) -> Bool {
+  @shifts.get(id) is some(shift) and shift.has_begun(now)
+}
+
 // The doctor's shifts, earliest first.
 pub fn Roster.shifts_of(self, doctor: Str) -> List<ShiftId> {
   @in_order(@shifts.keys().filter(id => @shifts[id].doctor == doctor))

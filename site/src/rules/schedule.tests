@@ -1,4 +1,4 @@
-import ./fixtures { arrow, board_of, ring_of, shift_on }
+import ./fixtures { arrow, board_of, long_ago, ring_of, shift_on }
 import ./small_world { model_rings, model_schedule, small_board }
 
 fn traded_board() -> Board {
@@ -10,7 +10,7 @@ fn traded_board() -> Board {
     [(1, 2), (2, 3), (3, 1), (4, 1), (4, 5)],
   )
 
-  board.accept([ring_of([1, 2, 3])])
+  board.accept([ring_of([1, 2, 3])], long_ago)
   board
 }
 
@@ -37,7 +37,7 @@ fn take_step(edit board: Board, step: Step) {
     :accept(pick) => {
       ring = rings[pick % rings.size]
       is_allowed = model_schedule(board, board.accepted + [ring]) is not none
-      board.accept([ring]) catch _ { expect not is_allowed }
+      board.accept([ring], long_ago) catch _ { expect not is_allowed }
     }
     :withdraw(pick) => board.withdraw(rings[pick % rings.size])
     :erase(pick) => board.revise(:erase(rings[pick % rings.size].arrow(0)))

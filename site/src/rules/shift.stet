@@ -24,6 +24,13 @@ pub fn Time.of_day(self) -> time.TimeOfDay {
 pub data Shift is Json { doctor: Text, post: Text, start: Time, end: Time }
   where start.instant() < end.instant()
 
+// `now` is an instant, in minutes since the start of 1970 in UTC.
+pub fn Shift.has_begun(self, now: Int) -> Bool {
+  claim result == (now >= @start.wall - @start.utc_offset)
+
+  @start.instant() <= now
+}
+
 // The minutes from the end of one shift to the start of the other, whichever comes first. It's
 // negative if they overlap.
 pub fn rest_between(a: Shift, b: Shift) -> Int {

@@ -3,7 +3,7 @@
 import random
 import time
 import ./board { Board }
-import ./fixtures { board_of }
+import ./fixtures { board_of, long_ago }
 import ./proposal { propose }
 import ./ring { Ring }
 import ./roster { ShiftId }
@@ -48,7 +48,7 @@ pub fn small_board(seed: Int) -> Board {
 // The same, with its proposal accepted.
 pub fn small_traded_board(seed: Int) -> Board {
   var board = small_board(seed)
-  board.accept(propose(board).rings)
+  board.accept(propose(board, long_ago).rings, long_ago)
   board
 }
 

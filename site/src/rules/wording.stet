@@ -73,6 +73,10 @@ pub fn clash_text(roster: Roster, rings: [Ring], clash: Clash) -> Text {
   "{doctor} would have {shortfall_text(roster.shifts[clash.received], roster.shifts[clash.other])}."
 }
 
+pub fn begun_text(shift: Shift) -> Text {
+  "{shift.doctor}'s {short_text(shift)} has already begun."
+}
+
 pub fn refusal_text(refusal: Refusal) -> Text {
   match refusal {
     :blank_name => "Enter a name."

@@ -44,6 +44,20 @@
   color: var(--card);
 }
 
+.begun {
+  position: absolute;
+  top: 0;
+  left: 50%;
+  padding: 0 0.6em;
+  pointer-events: none;
+  border-radius: 1em;
+  background: var(--foreground);
+  color: var(--card);
+  font-size: 12px;
+  font-weight: 600;
+  translate: -50% -60%;
+}
+
 .dimmed { opacity: 0.25; }
 
 .face[aria-pressed="true"], .target .face {
@@ -73,4 +87,5 @@
 .distant .face { padding: 0 6px; border-width: 3px; line-height: 1.1; }
 .distant .face .owner { font-size: 23px; }
 .distant .face b { font-size: 26px; }
+.distant .begun { font-size: 20px; translate: -50% -75%; }
 .distant small, .distant .tick, .distant:not(:hover) .handle { display: none; }

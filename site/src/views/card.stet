@@ -50,6 +50,7 @@ pub view Card(id: ShiftId) {
       <Icon name={icons.plus}/>
     </span>
     if @tone is :accepted { <span class="tick"><Icon name={icons.check}/></span> }
+    if findings.has_begun(id) { <span class="begun">"Begun"</span> }
   </div>
 }
 

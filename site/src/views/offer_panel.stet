@@ -46,7 +46,9 @@ view Choice(arrow: Arrow) {
     <span>
       <b>{short_text(wanted)}</b>
       <small><DoctorName name={wanted.doctor}/></small>
-      if findings.tone_of_offer(arrow.to) is :accepted
+      if findings.has_begun(arrow.to) {
+        <small>"It has already begun."</small>
+      } else if findings.tone_of_offer(arrow.to) is :accepted
           and findings.tone_of_arrow(arrow) is not :accepted {
         <small>"It's already in an accepted ring."</small>
       } else if findings.in_the_way_of(arrow) is some(other) {

@@ -6,7 +6,7 @@ import ../rules/near_misses { NearMiss }
 import ../rules/proposal { shift_count, supports_of }
 import ../rules/ring { Ring }
 import ../rules/survey { Other }
-import ../rules/wording { clash_text, ring_members, short_text }
+import ../rules/wording { begun_text, clash_text, ring_members, short_text }
 import ../screen
 import ./ring_card { RingCard }
 
@@ -180,17 +180,21 @@ view Others() {
 }
 
 view OtherRing(other: Other) {
-  live is_blocked = other.obstacle is some(:too_little_rest(_))
+  live is_blocked = not other.begun.is_empty() or other.obstacle is some(:too_little_rest(_))
 
   <RingCard ring={other.ring} tone={if @is_blocked { :blocked } else { :open }} is_folded>
     view button() {
-      if other.obstacle is none { <AcceptButton rings={[copy other.ring]}/> }
+      if other.begun.is_empty() and other.obstacle is none {
+        <AcceptButton rings={[copy other.ring]}/>
+      }
     }
     <p class="note" class.blocked={@is_blocked}>{verdict_on(other)}</p>
   </RingCard>
 }
 
 fn verdict_on(other: Other) -> Text {
+  begun = other.begun.filter_map(id => desk.roster.shifts.get(id))
+  if not begun.is_empty() { return begun.map(shift => begun_text(shift)).join(" ") }
   obstacle = other.obstacle else return "It works too, in place of some of the proposal."
   :too_little_rest(clash) = obstacle else return "One of its shifts is in an accepted ring."
   clash_text(desk.roster, desk.board.accepted + [copy other.ring], clash)

@@ -2,7 +2,7 @@ import test_tabs { css, open_tab, role }
 import ../rules/board { Board }
 import ../rules/fixtures { board_of, shift_on }
 import ../rules/roster { ShiftId }
-import ../saved_boards { open_board }
+import ../saved_boards { on_day_0, open_board }
 
 with test_tabs
 
@@ -99,7 +99,8 @@ test "a suggested ring is only proposed once its last doctor agrees" {
     == ["10 of 10 offers are traded Every offer has found a taker."]
 }
 
-test "a ring that leans on another is accepted with it, and withdrawn with it" {
+test "a ring that leans on another is accepted with it, and withdrawn with it"
+    with Clock = on_day_0() {
   night = shift_on("Ann", 5, from: 20, to: 32)
   tab = open_board(
     board_of(
@@ -118,7 +119,7 @@ test "a ring that leans on another is accepted with it, and withdrawn with it" {
   expect tab.count(css(".ring.accepted")) == 0
 }
 
-test "two rings that would tire one doctor can't both be accepted" {
+test "two rings that would tire one doctor can't both be accepted" with Clock = on_day_0() {
   night = shift_on("Cy", 5, from: 20, to: 32)
   tab = open_board(
     board_of(
@@ -153,14 +154,15 @@ fn crowded_board(has_working_rings: Bool) -> Board {
 
 const stopped_early = "There were too many combinations to try them all, so the search stopped early and may have missed some trades."
 
-test "a search that stops early with nothing to propose says so" {
+test "a search that stops early with nothing to propose says so" with Clock = on_day_0() {
   set_time_limit(2m)
   tab = open_board(crowded_board(false))
   expect tab.texts(css("aside h2")) == ["No ring found yet"]
   expect tab.is_visible(stopped_early)
 }
 
-test "a search that stops early says so beside its proposal, and after that's accepted" {
+test "a search that stops early says so beside its proposal, and after that's accepted"
+    with Clock = on_day_0() {
   set_time_limit(2m)
   tab = open_board(crowded_board(true))
   expect tab.texts(css("aside h2")) == ["7 of 51 offers can be traded"]

@@ -1,4 +1,5 @@
 import test_tabs { BrowserTab, css, open_blank_tab, open_tab, role }
+import ../rules/fixtures { long_ago }
 import ../rules/proposal { propose }
 import ../rules/schedule { settled }
 import ../rules/small_world { small_board }
@@ -215,7 +216,7 @@ test "whatever has happened since an export, each shift that it would double is 
   set_time_limit(3m)
   var board = small_board(1)
   before = write_sheet(board)
-  board.accept(propose(board).rings)
+  board.accept(propose(board, long_ago).rings, long_ago)
   sheet = each(before, write_sheet(board))
   match each("settle", "withdraw", "rename") {
     "settle" => board = settled(board)
