@@ -2,10 +2,17 @@
 import widgets/dialog
 import ./rules/ring { Ring }
 import ./rules/roster { Roster }
+import ./rules/shift { Shift }
 import ./rules/wording { ring_members }
 
 // Other files can't build one, so they only get it from the functions here.
-pub type Consent { pub readonly rings: List<Ring> }
+pub type Consent {
+  pub readonly rings: List<Ring>,
+  // The pairs of shifts that the person was warned of.
+  pub readonly clashes: List<(Shift, Shift)> = [],
+  // The rings are written into the roster or replaced with it, so they aren't withdrawn.
+  pub readonly ends_round: Bool = false,
+}
 
 pub fn Consent.new() -> Consent {
   claim result.rings.is_empty()
@@ -29,7 +36,7 @@ pub fn ask(so_far: Consent, rings: [Ring], roster: Roster, reason: Reason) -> Co
   }
 
   if not await says_yes(rings, roster, reason) { return none }
-  Consent { rings: so_far.rings + rings }
+  Consent { rings: so_far.rings + rings, ends_round: reason is not :spoiled }
 }
 
 fn says_yes(rings: [Ring], roster: Roster, reason: Reason) -> Bool {

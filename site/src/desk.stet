@@ -13,6 +13,7 @@ import ./rules/ring { Ring }
 import ./rules/roster { ShiftId }
 import ./rules/schedule { settled }
 import ./rules/shift { Shift }
+import ./rules/withdrawal { has_every_clash }
 import ./rules/wording { refusal_text }
 import ./screen { Screen }
 import ./sheet { changes_to_add }
@@ -42,6 +43,9 @@ fn save(seen: Document, next: Document, consent: Consent = Consent()) -> ignorab
   proved require every ring in seen.board.accepted {
     next.board.accepted.has(ring) or consent.rings.has(ring)
   }
+
+  // No withdrawal leaves a doctor short of rest, unless the person was warned and said yes.
+  proved require consent.ends_round or has_every_clash(seen.board, next.board, consent.clashes)
 
   if @document != seen {
     toasts.show("Another tab changed the board meanwhile, so nothing was done.", kind: :warning)
