@@ -3,7 +3,8 @@ import widgets/dialog
 import ./rules/ring { Ring }
 import ./rules/roster { Roster }
 import ./rules/shift { Shift }
-import ./rules/wording { ring_members }
+import ./rules/withdrawal { Warnings }
+import ./rules/wording { ring_members, warning_lines }
 
 // Other files can't build one, so they only get it from the functions here.
 pub type Consent {
@@ -29,27 +30,52 @@ pub fn by_withdrawing(ring: Ring) -> Consent {
 
 pub type Reason = spoiled | replaced | settled
 
-// Adds `rings` to the consent so far, if the person says yes.
-pub fn ask(so_far: Consent, rings: [Ring], roster: Roster, reason: Reason) -> Consent? {
+// Adds `rings` and the warnings to the consent so far, if the person says yes.
+pub fn ask(
+  so_far: Consent,
+  rings: [Ring],
+  roster: Roster,
+  reason: Reason,
+  warnings: Warnings,
+) -> Consent? {
   claim if result is some(consent) {
-    dialog.confirm returned true and consent.rings == so_far.rings + rings
+    dialog.confirm returned true
+      and consent.rings == so_far.rings + rings
+      and consent.clashes == warnings.clashes
+      and consent.ends_round == (reason is not :spoiled)
   }
 
-  if not await says_yes(rings, roster, reason) { return none }
-  Consent { rings: so_far.rings + rings, ends_round: reason is not :spoiled }
+  if not await says_yes(rings, roster, reason, warning_lines(warnings)) { return none }
+  Consent {
+    rings: so_far.rings + rings,
+    clashes: warnings.clashes,
+    ends_round: reason is not :spoiled,
+  }
 }
 
-fn says_yes(rings: [Ring], roster: Roster, reason: Reason) -> Bool {
+fn says_yes(rings: [Ring], roster: Roster, reason: Reason, warnings: [Text]) -> Bool {
   count = rings.size.with_noun("accepted ring", "accepted rings")
   names = rings.map(ring => ring_members(roster, ring)).join("; ")
   match reason {
-    :spoiled => await dialog.confirm(
-      "Withdraw {count}?",
-      detail: "After this change, these trades would no longer be agreed or keep the rest rule: {names}.",
-      accept: "Change and withdraw",
+    // The only ring to go is the one whose button was pressed.
+    :spoiled if rings.is_empty() => await dialog.confirm(
+      "Withdraw this ring?",
+      detail: warnings.join("\n\n"),
+      accept: "Withdraw anyway",
       decline: "Keep things as they are",
       is_destructive: true,
     )
+    :spoiled => {
+      why =
+        "After this change, these trades would no longer be agreed or keep the rest rule: {names}."
+      await dialog.confirm(
+        "Withdraw {count}?",
+        detail: ([why] + warnings).join("\n\n"),
+        accept: "Change and withdraw",
+        decline: "Keep things as they are",
+        is_destructive: true,
+      )
+    }
     :replaced => {
       with_rings = if rings.is_empty() { "" } else { ", with {count}: {names}" }
       await dialog.confirm(

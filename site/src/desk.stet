@@ -13,7 +13,7 @@ import ./rules/ring { Ring }
 import ./rules/roster { ShiftId }
 import ./rules/schedule { settled }
 import ./rules/shift { Shift }
-import ./rules/withdrawal { has_every_clash }
+import ./rules/withdrawal { Warnings, has_every_clash, warnings_of, withdrawn }
 import ./rules/wording { refusal_text }
 import ./screen { Screen }
 import ./sheet { changes_to_add }
@@ -58,19 +58,29 @@ fn save(seen: Document, next: Document, consent: Consent = Consent()) -> ignorab
   true
 }
 
-// Asks about each accepted ring that `next` lacks, unless there's consent to drop it already.
+// Asks about each accepted ring that `next` lacks, unless there's consent to drop it already, and
+// about any harm that withdrawing them would do.
 fn ask_and_save(
   take next: Document,
   reason: Reason,
   take so_far: Consent = Consent(),
   always_asks: Bool = false,
 ) -> Bool {
+  proved require reason is :spoiled or so_far.rings.is_empty()
+
   seen = copy @document
-  lost = seen.board.accepted.filter(
-    ring => not next.board.accepted.has(ring) and not so_far.rings.has(ring)
-  )
-  if lost.is_empty() and not always_asks { return save(seen, next, consent: so_far) }
-  consent = await ask(so_far, lost, seen.board.roster, reason) else return false
+  lost = withdrawn(seen.board, next.board).filter(ring => not so_far.rings.has(ring))
+  warnings = if reason is :spoiled {
+    warnings_of(seen.board, next.board, wall_clock.read_now())
+  } else {
+    Warnings {}
+  }
+
+  if lost.is_empty() and warnings.is_empty() and not always_asks {
+    return save(seen, next, consent: so_far)
+  }
+
+  consent = await ask(so_far, lost, seen.board.roster, reason, warnings) else return false
   save(seen, next, consent: consent)
 }
 

@@ -1,9 +1,9 @@
 // What the page asks before a ring is withdrawn.
 import test_tabs { BrowserTab, css, role }
 import ./rules/board { Board }
-import ./rules/fixtures { in_march, three_traded }
+import ./rules/fixtures { board_of, in_march, long_ago, ring_of, shift_on, three_traded }
 import ./rules/shift { Shift, Time }
-import ./saved_boards { clock_at, open_board, saved_document }
+import ./saved_boards { clock_at, on_day_0, open_board, saved_document }
 
 with test_tabs
 
@@ -68,4 +68,26 @@ test "a withdrawal asks first if one of the ring's shifts has begun"
   expect not tab.has_text(role(:dialog), "16 Mar")
   tab.click("Keep things as they are")
   expect saved_document(tab).board == three_traded()
+}
+
+// Ann can only take Bo's day 5 because she trades away the night after it.
+test "one question covers a ring that goes with another, and what it hands back"
+    with Clock = on_day_0() {
+  night = shift_on("Ann", 5, from: 20, to: 32)
+  var board = board_of(
+    [shift_on("Ann", 0), shift_on("Bo", 5), night, shift_on("Cy", 9)],
+    [(1, 2), (2, 1), (3, 4), (4, 3)],
+  )
+
+  board.accept([ring_of([1, 2]), ring_of([3, 4])], long_ago)
+  board.revise(:add_shift(shift_on("Bo", 4, from: 20, to: 32)))
+  tab = open_board(board)
+  tab.click("Withdraw Ann and Cy")
+  expect tab.has_text(role(:dialog), "keep the rest rule: Ann and Bo.")
+  expect tab.has_text(
+    role(:dialog),
+    "Bo would have no rest between Mon 5 Jan Ward and Tue 6 Jan Ward.",
+  )
+  say_yes(tab)
+  expect tab.count(css("dialog")) == 0 and saved_document(tab).board.accepted == []
 }

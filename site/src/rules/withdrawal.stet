@@ -1,8 +1,59 @@
 // What withdrawing rings does to their doctors. `before` and `after` are either side of one step.
 import ./board { Board }
+import ./ring { Ring, is_traded }
 import ./roster { ShiftId }
 import ./schedule { schedule }
 import ./shift { Shift, are_rested }
+
+pub fn withdrawn(before: Board, after: Board) -> List<Ring> {
+  before.accepted.filter(ring => not after.accepted.has(ring))
+}
+
+// What the person has to be told before a withdrawal. Each clash is a shift that's handed back, and
+// another of its doctor's.
+pub data Warnings { clashes: List<(Shift, Shift)> = [], begun: List<Shift> = [] }
+
+pub fn Warnings.is_empty(self) -> Bool { @clashes.is_empty() and @begun.is_empty() }
+
+pub fn warnings_of(before: Board, after: Board, now: Int) -> Warnings {
+  claim has_every_clash(before, after, result.clashes)
+  claim every id, shift in before.roster.shifts {
+    if is_handed_back(before, after, id) and shift.has_begun(now) { result.begun.has(shift) }
+  }
+
+  rings = withdrawn(before, after)
+  if rings.is_empty() { return Warnings {} }
+  returned = before.roster.shifts.filter((id, _) => is_traded(rings, id))
+  Warnings {
+    clashes: clashes_of(after, rings),
+    begun: returned.values().filter(shift => shift.has_begun(now)),
+  }
+}
+
+fn clashes_of(board: Board, rings: [Ring]) -> List<(Shift, Shift)> {
+  claim every a, _ in schedule(board) {
+    not is_traded(rings, a) or has_clashes_with(board, a, result)
+  }
+
+  shifts = schedule(board)
+  var clashes = List<(Shift, Shift)>()
+  for a, returned in shifts {
+    invariant every done, _ in shifts {
+      _rest.has(done) or not is_traded(rings, done) or has_clashes_with(board, done, clashes)
+    }
+
+    if not is_traded(rings, a) { continue }
+    others = shifts.keys().filter(b => {
+      b != a
+        and shifts[b].doctor == returned.doctor
+        and not are_rested(returned, shifts[b], board.roster.rest_hours)
+    })
+
+    clashes += others.map(b => (returned, shifts[b]))
+  }
+
+  clashes
+}
 
 spec fn is_handed_back(before: Board, after: Board, id: ShiftId) -> Bool {
   any ring in before.accepted { ring.shifts.has(id) and not after.accepted.has(ring) }
@@ -10,15 +61,44 @@ spec fn is_handed_back(before: Board, after: Board, id: ShiftId) -> Bool {
 
 // `clashes` has each shift that's handed back with each other that leaves its doctor short of rest.
 pub spec fn has_every_clash(before: Board, after: Board, clashes: [(Shift, Shift)]) -> Bool {
-  every a, returned in schedule(after) {
-    every b, other in schedule(after) {
-      if is_handed_back(before, after, a) and a != b and are_clashing(after, returned, other) {
-        clashes.has((returned, other))
-      }
-    }
+  every a, _ in schedule(after) {
+    not is_handed_back(before, after, a) or has_clashes_with(after, a, clashes)
+  }
+}
+
+spec fn has_clashes_with(board: Board, a: ShiftId, clashes: [(Shift, Shift)]) -> Bool {
+  returned = schedule(board).get(a) else return true
+  every b, other in schedule(board) {
+    if a != b and are_clashing(board, returned, other) { clashes.has((returned, other)) }
   }
 }
 
 spec fn are_clashing(board: Board, a: Shift, b: Shift) -> Bool {
   a.doctor == b.doctor and not are_rested(a, b, board.roster.rest_hours)
+}
+
+// Whoever is short of rest after a withdrawal was so before it, or is in the warnings.
+pub proof fn no_clash_goes_untold(
+  before: Board,
+  after: Board,
+  clashes: [(Shift, Shift)],
+  a: ShiftId,
+  b: ShiftId,
+) {
+  require has_every_clash(before, after, clashes) and after.roster == before.roster
+  require a != b and schedule(after).has(a) and schedule(after).has(b)
+
+  spec first = schedule(after)[a]
+  spec second = schedule(after)[b]
+  claim if are_clashing(after, first, second) {
+    (schedule(before).get(a) == first and schedule(before).get(b) == second)
+      or clashes.has((first, second))
+      or clashes.has((second, first))
+  }
+
+  if are_clashing(after, first, second) {
+    prove after.roster.shifts.get(a) == first and after.roster.shifts.get(b) == second
+    prove not is_traded(after.accepted, a) and not is_traded(after.accepted, b)
+    prove are_clashing(after, second, first)
+  }
 }

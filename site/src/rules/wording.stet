@@ -6,6 +6,7 @@ import ./ring { Ring, doctor_after }
 import ./roster { Refusal, Roster }
 import ./shift { Shift, Time, rest_between }
 import ./wishes { Arrow }
+import ./withdrawal { Warnings }
 
 pub fn day_text(date: time.Date) -> Text { zone.format("%a %-d %b", date.start_of_day()) }
 
@@ -75,6 +76,17 @@ pub fn clash_text(roster: Roster, rings: [Ring], clash: Clash) -> Text {
 
 pub fn begun_text(shift: Shift) -> Text {
   "{shift.doctor}'s {short_text(shift)} has already begun."
+}
+
+// A sentence for each. If both shifts of a clash are handed back, it's only told once.
+pub fn warning_lines(warnings: Warnings) -> List<Text> {
+  var lines = List<Text>()
+  for at, (returned, other) in warnings.clashes {
+    if warnings.clashes[..at].has((other, returned)) { continue }
+    lines.push("{returned.doctor} would have {shortfall_text(returned, other)}.")
+  }
+
+  lines + warnings.begun.map(shift => begun_text(shift))
 }
 
 pub fn refusal_text(refusal: Refusal) -> Text {
