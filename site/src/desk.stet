@@ -9,6 +9,7 @@ import ./document { Document }
 import ./example { example }
 import ./layout { Place }
 import ./rules/board { AlreadyBegun, Board, Change }
+import ./rules/cancelled { has_every_swap }
 import ./rules/ring { Ring }
 import ./rules/roster { ShiftId }
 import ./rules/schedule { settled }
@@ -46,6 +47,9 @@ fn save(seen: Document, next: Document, consent: Consent = Consent()) -> ignorab
 
   // No withdrawal leaves a doctor short of rest, unless the person was warned and said yes.
   proved require consent.ends_round or has_every_clash(seen.board, next.board, consent.clashes)
+
+  // Every doctor whose swap is withdrawn gets a cancellation.
+  proved require consent.ends_round or has_every_swap(seen.board, next.board, next.cancelled)
 
   if @document != seen {
     toasts.show("Another tab changed the board meanwhile, so nothing was done.", kind: :warning)

@@ -2,6 +2,7 @@
 import json { Json }
 import ./layout { Place, free_place, in_ovals }
 import ./rules/board { Board }
+import ./rules/cancelled { Swap }
 import ./rules/ring { Ring, is_traded, largest_ring }
 import ./rules/roster { Roster, ShiftId }
 
@@ -11,6 +12,7 @@ pub data Document is Json {
   zone: Text,
   places: Map<ShiftId, Place> = Map(),
   is_example: Bool = false,
+  cancelled: List<Swap> = [],
 }
 
 pub fn Document.empty(zone: Str) -> Document { Document { board: Board(Roster()), zone } }
