@@ -12,7 +12,6 @@ import ./rules/board { AlreadyBegun, Board, Change }
 import ./rules/cancelled { has_every_swap }
 import ./rules/ring { Ring }
 import ./rules/roster { ShiftId }
-import ./rules/schedule { settled }
 import ./rules/shift { Shift }
 import ./rules/withdrawal { Warnings, has_every_clash, warnings_of, withdrawn }
 import ./rules/wording { refusal_text }
@@ -65,14 +64,18 @@ fn save(seen: Document, next: Document, consent: Consent = Consent()) -> ignorab
 // Asks about each accepted ring that `next` lacks, unless there's consent to drop it already, and
 // about any harm that withdrawing them would do.
 fn ask_and_save(
+  take seen: Document,
   take next: Document,
   reason: Reason,
   take so_far: Consent = Consent(),
   always_asks: Bool = false,
 ) -> Bool {
-  proved require reason is :spoiled or so_far.rings.is_empty()
+  proved require if reason is :spoiled {
+    has_every_swap(seen.board, next.board, next.cancelled)
+  } else {
+    so_far.rings.is_empty()
+  }
 
-  seen = copy @document
   lost = withdrawn(seen.board, next.board).filter(ring => not so_far.rings.has(ring))
   warnings = if reason is :spoiled {
     warnings_of(seen.board, next.board, wall_clock.read_now())
@@ -101,9 +104,10 @@ pub fn step_forward() {
 // Makes the changes as one step, and fails if the roster refuses one. It returns false if they'd
 // spoil an accepted ring and the person would rather keep that.
 pub fn revise(changes: [Change]) -> Bool {
-  var next = copy @board
+  seen = copy @document
+  var next = copy seen.board
   for change in changes { next.revise(change) }
-  await ask_and_save(@document.with_board(next), :spoiled)
+  await ask_and_save(seen, seen.with_board(next), :spoiled)
 }
 
 // For a change that has no form in which to show a refusal.
@@ -125,7 +129,7 @@ action replace_with(next: Document, first_screen: Screen) {
 
 fn ask_and_replace(next: Document) -> Bool {
   has_work = not @document.is_example and not @roster.doctors.is_empty()
-  await ask_and_save(next, :replaced, always_asks: has_work)
+  await ask_and_save(@document, next, :replaced, always_asks: has_work)
 }
 
 // The rest rule is the department's, so it outlasts a roster.
@@ -177,14 +181,15 @@ pub fn accept(rings: [Ring]) {
 pub action withdraw(ring: Ring) {
   skip if running
 
-  var next = copy @board
+  seen = copy @document
+  var next = copy seen.board
   next.withdraw(ring)
-  _ = await ask_and_save(@document.with_board(next), :spoiled, so_far: by_withdrawing(ring))
+  _ = await ask_and_save(seen, seen.with_board(next), :spoiled, so_far: by_withdrawing(ring))
 }
 
 // Ends a round of trading.
 pub action settle() {
   skip if running
 
-  if await ask_and_save(@document.with_board(settled(@board)), :settled) { screen.show(:roster) }
+  if await ask_and_save(@document, @document.written_in(), :settled) { screen.show(:roster) }
 }

@@ -2,9 +2,10 @@
 import json { Json }
 import ./layout { Place, free_place, in_ovals }
 import ./rules/board { Board }
-import ./rules/cancelled { Swap }
+import ./rules/cancelled { Swap, cancelled_after, has_every_swap }
 import ./rules/ring { Ring, is_traded, largest_ring }
 import ./rules/roster { Roster, ShiftId }
+import ./rules/schedule { settled }
 
 pub data Document is Json {
   board: Board,
@@ -17,8 +18,11 @@ pub data Document is Json {
 
 pub fn Document.empty(zone: Str) -> Document { Document { board: Board(Roster()), zone } }
 
-// Gives each offer a place on the canvas, and forgets the places of those that have gone.
+// Gives each offer a place on the canvas, and forgets the places of those that have gone. A ring
+// that `board` lacks counts as withdrawn.
 pub fn Document.with_board(self, board: Board) -> Document {
+  claim identical(result.board, board) and has_every_swap(@board, board, result.cancelled)
+
   var places = @places.filter((id, _) => board.wishes.offers.has(id))
   for id in board.wishes.offers {
     if not places.has(id) { places[id] = free_place(places.values()) }
@@ -26,7 +30,13 @@ pub fn Document.with_board(self, board: Board) -> Document {
 
   // Once someone has changed who's in the department, it's their own roster.
   is_example = @is_example and board.roster.doctors == @board.roster.doctors
-  Document { ..self, board, places, is_example }
+  cancelled = cancelled_after(@cancelled, @board, board)
+  Document { ..self, board, places, is_example, cancelled }
+}
+
+// Rings that are written into the roster aren't withdrawn.
+pub fn Document.written_in(self) -> Document {
+  Document { ..@with_board(settled(@board)), cancelled: @cancelled }
 }
 
 // Draws each of these rings as a ring, and gathers the other offers in small groups.

@@ -1,7 +1,7 @@
 // The message that tells a doctor what the accepted rings mean for them.
 import ./board { Board }
 import ./trades { Trade, trades_of }
-import ./wording { duration_text, list_text, span_text }
+import ./wording { duration_text, list_text, shift_text }
 
 pub data Confirmation { key doctor: Text, text: Text }
 
@@ -45,8 +45,8 @@ fn trade_text(trade: Trade, rule: Int) -> Text {
   Trade { given, taker, received, partners, .. } = trade
   kind = if partners.size == 1 { "a direct swap" } else { "a ring of {partners.size + 1}" }
   """
-    You give up: {given.post}, {span_text(given)}. {taker} takes it.
-    You now work: {received.post}, {span_text(received)}, in place of {received.doctor}.
+    You give up: {shift_text(given)}. {taker} takes it.
+    You now work: {shift_text(received)}, in place of {received.doctor}.
     {rest_text(trade.shortest_rest, rule)}
     This is {kind} with {list_text(partners)}, and only works if everyone keeps their part.
     """

@@ -31,6 +31,9 @@ pub fn span_text(shift: Shift) -> Text {
   "{day_text(first)} {clock_text(shift.start)} to {end_day}{clock_text(shift.end)}"
 }
 
+// How a message names a shift.
+pub fn shift_text(shift: Shift) -> Text { "{shift.post}, {span_text(shift)}" }
+
 pub fn offer_text(shift: Shift) -> Text { "{shift.doctor}, {short_text(shift)}" }
 
 pub fn arrow_text(roster: Roster, arrow: Arrow) -> Text {

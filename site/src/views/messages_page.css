@@ -32,4 +32,18 @@ h3 { margin: 0 auto 0 0; color: var(--doctor-text); }
   font-weight: 600;
 }
 
+.cancellation { border: 2px solid var(--blocked); }
+.cancellation header { background: color-mix(in oklab, var(--blocked) 10%, transparent); }
+.cancellation .key { border-color: var(--blocked); }
+
+.banner {
+  display: flex;
+  align-items: center;
+  gap: 0.4rem;
+  padding: 0.25rem 0.6rem 0.25rem 1rem;
+  background: var(--blocked);
+  color: var(--card);
+  font-weight: 600;
+}
+
 .empty { margin-top: 15vh; }

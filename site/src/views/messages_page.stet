@@ -1,9 +1,10 @@
-// What comes of the accepted rings: a message for each doctor, and the changes to the roster.
+// A message for each doctor whose ring is withdrawn or accepted, and the changes to the roster.
 import browser
 import icons { Icon }
 import widgets/toasts
 import ../desk
-import ../rules/confirmation { Confirmation, confirmations }
+import ../rules/cancellation { cancellations }
+import ../rules/confirmation { confirmations }
 import ../screen
 import ./changes_table { ChangesTable }
 import ./doctor { DoctorName, hue_of }
@@ -11,11 +12,15 @@ import ./doctor { DoctorName, hue_of }
 // The texts are kept, and not the doctors, so that a message that changes counts as not yet copied.
 var copied = Set<Text>()
 
-pub view MessagesPage() {
-  live messages = confirmations(desk.board)
+type Kind = cancellation | confirmation
 
+live cancelling = cancellations(desk.board, desk.document.cancelled)
+live confirming = confirmations(desk.board)
+live texts = @cancelling.map(message => message.text) + @confirming.map(message => message.text)
+
+pub view MessagesPage() {
   <div class="page">
-    if @messages.is_empty() {
+    if @texts.is_empty() {
       <div class="empty">
         <h2>"No messages yet"</h2>
         <p>"Accept a ring, and each doctor in it gets a confirmation here."</p>
@@ -23,40 +28,71 @@ pub view MessagesPage() {
       </div>
     } else {
       <header class="row">
-        <h2>"A message for each of {@messages.size} doctors"</h2>
-        <button class="end" on.click={download(@messages)}>
+        <h2>{heading()}</h2>
+        <button class="end" on.click={download(@texts)}>
           <Icon name={icons.download}/>"Download all"
         </button>
       </header>
-      <div class="messages">
-        for message in @messages { <Message message={message}/> }
-      </div>
-      <header class="row">
-        <h2>"Changes to the roster"</h2>
-        <button class="end primary" on.click={desk.settle()}>"Write into the roster"</button>
-      </header>
-      <ChangesTable/>
+      <Cancellations/>
+      <Confirmations/>
     }
   </div>
 }
 
-view Message(message: Confirmation) {
-  live is_copied = @copied.has(message.text)
+fn heading() -> Text {
+  if @cancelling.is_empty() { return "A message for each of {@confirming.size} doctors" }
+  count = @cancelling.size.with_noun("cancellation", "cancellations")
+  if @confirming.is_empty() { count } else { "{count} and {@confirming.size} confirmations" }
+}
 
-  <article style.--hue={hue_of(message.doctor)}>
+view Cancellations() {
+  if @cancelling.is_empty() { return }
+  <div class="messages">
+    for message in @cancelling {
+      <Message kind={:cancellation} doctor={message.doctor} text={message.text}/>
+    }
+  </div>
+}
+
+view Confirmations() {
+  if @confirming.is_empty() { return }
+  <div class="messages">
+    for message in @confirming {
+      <Message kind={:confirmation} doctor={message.doctor} text={message.text}/>
+    }
+  </div>
+  <header class="row">
+    <h2>"Changes to the roster"</h2>
+    <button class="end primary" on.click={desk.settle()}>"Write into the roster"</button>
+  </header>
+  <ChangesTable/>
+}
+
+const key_lines: List<Text> = ["You give up", "You now work", "You work", "You don't work"]
+
+view Message(kind: Kind, doctor: Str, text: Str) {
+  live is_copied = @copied.has(text)
+
+  is_off = kind is :cancellation
+  subject = if is_off { "Your shift swap is cancelled" } else { "Your shift swap" }
+
+  <article class={kind.name} style.--hue={hue_of(doctor)}>
+    if is_off {
+      <div class="banner"><Icon name={icons.ban}/>"Cancellation"</div>
+    }
     <header>
-      <h3><DoctorName name={message.doctor}/></h3>
+      <h3><DoctorName name={doctor}/></h3>
       <a
         class="button small ghost"
-        aria-label="Email {message.doctor}"
-        href="mailto:?subject=Your%20shift%20swap&body={message.text}"
+        aria-label={if is_off { "Email the cancellation to {doctor}" } else { "Email {doctor}" }}
+        href="mailto:?subject={subject}&body={text}"
       >
         <Icon name={icons.mail}/>"Email"
       </a>
       <button
         class="small"
-        aria-label="Copy for {message.doctor}"
-        on.click={copy_text(message.text)}
+        aria-label={if is_off { "Copy the cancellation for {doctor}" } else { "Copy for {doctor}" }}
+        on.click={copy_text(text)}
       >
         if @is_copied {
           <Icon name={icons.check}/>"Copied"
@@ -66,10 +102,8 @@ view Message(message: Confirmation) {
       </button>
     </header>
     <div class="text">
-      for at, line in message.text.lines() key at {
-        <p class.key={line.starts_with("You give up") or line.starts_with("You now work")}>
-          {line}
-        </p>
+      for at, line in text.lines() key at {
+        <p class.key={key_lines.any(start => line.starts_with(start))}>{line}</p>
       }
     </div>
   </article>
@@ -85,7 +119,6 @@ action copy_text(text: Text) {
   }
 }
 
-fn download(messages: [Confirmation]) {
-  text = messages.map(message => message.text).join("\n\n----------\n\n")
-  Files.download(File([text], "swap-messages.txt"))
+fn download(texts: [Text]) {
+  Files.download(File([texts.join("\n\n----------\n\n")], "swap-messages.txt"))
 }

@@ -1,0 +1,96 @@
+// The message that tells a doctor which of their swaps are off. It's written afresh from the
+// schedule, so that it can't fall behind.
+import ./board { Board }
+import ./cancelled { Swap }
+import ./roster { ShiftId }
+import ./schedule { schedule }
+import ./shift { Shift }
+import ./wording { shift_text }
+
+pub data Cancellation { key doctor: Text, text: Text }
+
+// They're in the roster's order, and end with any doctors who have left it.
+pub fn cancellations(board: Board, cancelled: [Swap]) -> List<Cancellation> {
+  // Just those who have cancelled swaps get a message, and it's written from all of their own.
+  claim every swap in cancelled {
+    any message in result { message.doctor == swap.given.doctor }
+  }
+
+  claim result.all_distinct(message => message.doctor)
+  claim every message in result {
+    not swaps_for(message.doctor, cancelled).is_empty()
+      and message.text
+        == message_text(message.doctor, swaps_for(message.doctor, cancelled), schedule(board))
+  }
+
+  shifts = schedule(board)
+  Set.of(board.roster.doctors + cancelled.map(swap => swap.given.doctor))
+    .keys()
+    .filter(doctor => not swaps_for(doctor, cancelled).is_empty())
+    .map(doctor => Cancellation {
+      doctor,
+      text: message_text(doctor, swaps_for(doctor, cancelled), shifts),
+    })
+}
+
+fn swaps_for(doctor: Str, cancelled: [Swap]) -> List<Swap> {
+  cancelled.filter(swap => swap.given.doctor == doctor)
+}
+
+// A shift in the doctor's name, and whether the schedule has them working it.
+data Duty { shift: Shift, is_worked: Bool }
+
+// What has become of a shift that a doctor was `told` of. It goes by the post and the hours, since
+// a shift may have been deleted and entered again, or be one of two that are alike.
+fn duties_for(shifts: Map<ShiftId, Shift>, id: ShiftId, told: Shift) -> List<Duty> {
+  claim every duty in result {
+    duty.shift.doctor == told.doctor
+      and duty.is_worked == any _, shift in shifts { shift == duty.shift }
+  }
+
+  // It begins with the shift as it now is, and never hides that they work it as they were told.
+  claim result.first()?.shift == Shift { ..(shifts.get(id) else told), doctor: told.doctor }
+  claim every _, shift in shifts {
+    shift != told or any duty in result { duty.shift == told }
+  }
+
+  current = Shift { ..(shifts.get(id) else told), doctor: told.doctor }
+  var duties: List<Duty> = [Duty { shift: current, is_worked: is_in(shifts, current) }]
+  if current != told and is_in(shifts, told) { duties.push(Duty { shift: told, is_worked: true }) }
+  duties
+}
+
+fn is_in(shifts: Map<ShiftId, Shift>, wanted: Shift) -> Bool {
+  shifts.any((_, shift) => shift == wanted)
+}
+
+fn message_text(doctor: Str, swaps: [Swap], shifts: Map<ShiftId, Shift>) -> Text {
+  opening = if swaps.size == 1 {
+    "Your shift swap is"
+  } else {
+    "{swaps.size} of your shift swaps are"
+  }
+
+  paragraphs = ["Hi {doctor},", "{opening} cancelled."]
+    + swaps.map(swap => swap_text(swap, shifts))
+    + ["Please reply to say that you've seen this."]
+  paragraphs.join("\n\n")
+}
+
+fn swap_text(swap: Swap, shifts: Map<ShiftId, Shift>) -> Text {
+  """
+    Your swap of {shift_text(swap.given)} for {shift_text(swap.received)} is off.
+    {duties_text(shifts, swap.arrow.from, swap.given)}
+    {duties_text(shifts, swap.arrow.to, swap.received)}
+    """
+}
+
+fn duties_text(shifts: Map<ShiftId, Shift>, id: ShiftId, told: Shift) -> Text {
+  lines = duties_for(shifts, id, told).map(duty => {
+    verdict = if duty.is_worked { "You work" } else { "You don't work" }
+    change = if duty.shift == told { "" } else { " It has changed from {shift_text(told)}." }
+    "{verdict}: {shift_text(duty.shift)}.{change}"
+  })
+
+  lines.join("\n")
+}
