@@ -104,3 +104,18 @@ test "a save from before there were cancellations still opens" {
   older = saved.replace(`,"cancelled":[]`, "")
   expect older != saved and json.decode<Document>(older) == json.decode<Document>(saved)
 }
+
+test "a cancellation follows a rename" {
+  set_time_limit(2m)
+  tab = open_withdrawn()
+  tab.click("Roster")
+  tab.click("Edit Ann")
+  tab.type("Name", " Anna ")
+  tab.click("Save")
+  tab.click("Messages")
+  expect cancelled_for(tab) == ["Anna", "Bo", "Cy"] and tab.is_visible("Hi Anna,")
+  expect duties_of(tab, "Anna") == ["You work: {saturday}.", "You don't work: {tuesday}."]
+  tab.click("Swaps")
+  tab.click("Accept Anna, Bo and Cy")
+  expect saved_document(tab).cancelled == []
+}

@@ -105,9 +105,7 @@ pub fn step_forward() {
 // spoil an accepted ring and the person would rather keep that.
 pub fn revise(changes: [Change]) -> Bool {
   seen = copy @document
-  var next = copy seen.board
-  for change in changes { next.revise(change) }
-  await ask_and_save(seen, seen.with_board(next), :spoiled)
+  await ask_and_save(seen, seen.revised(changes), :spoiled)
 }
 
 // For a change that has no form in which to show a refusal.

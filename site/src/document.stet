@@ -1,7 +1,7 @@
 // Everything that's saved, and that Undo brings back.
 import json { Json }
 import ./layout { Place, free_place, in_ovals }
-import ./rules/board { Board }
+import ./rules/board { Board, Change }
 import ./rules/cancelled { Swap, cancelled_after, has_every_swap }
 import ./rules/ring { Ring, is_traded, largest_ring }
 import ./rules/roster { Roster, ShiftId }
@@ -32,6 +32,19 @@ pub fn Document.with_board(self, board: Board) -> Document {
   is_example = @is_example and board.roster.doctors == @board.roster.doctors
   cancelled = cancelled_after(@cancelled, @board, board)
   Document { ..self, board, places, is_example, cancelled }
+}
+
+// Fails if the roster refuses one of the changes.
+pub fn Document.revised(self, changes: [Change]) -> Document {
+  claim if succeeds { has_every_swap(@board, result.board, result.cancelled) }
+
+  var board = copy @board, cancelled = copy @cancelled
+  for change in changes {
+    board.revise(change)
+    for edit swap in cancelled { swap.follow(change) }
+  }
+
+  Document { ..self, cancelled }.with_board(board)
 }
 
 // Rings that are written into the roster aren't withdrawn.

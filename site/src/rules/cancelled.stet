@@ -1,8 +1,9 @@
 // The swaps that were withdrawn, and that their doctors have yet to be told of.
 import json { Json }
-import ./board { Board }
+import unicode
+import ./board { Board, Change }
 import ./ring { Ring }
-import ./roster { Roster }
+import ./roster { Roster, name_key }
 import ./shift { Shift }
 import ./wishes { Arrow }
 import ./withdrawal { withdrawn }
@@ -23,6 +24,18 @@ pub fn cancelled_after(waiting: [Swap], before: Board, after: Board) -> List<Swa
   waiting.filter(
     swap => not accepted.any(other => other.given == swap.given and other.received == swap.received)
   ) + swaps_in(before.roster, withdrawn(before, after))
+}
+
+// A swap follows its doctor's name, even if they left the roster and come back spelled another way.
+pub fn Swap.follow(edit self, change: Change) {
+  typed = match change {
+    :rename_doctor(from, to) if from == @given.doctor => to
+    :add_doctor(name) | :rename_doctor(_, name) if name_key(name) == name_key(@given.doctor) => name
+    else => return
+  }
+
+  doctor = Text(unicode.trim(typed))
+  self = Swap { ..self, given: Shift { ..@given, doctor }, received: Shift { ..@received, doctor } }
 }
 
 fn swaps_in(roster: Roster, rings: [Ring]) -> List<Swap> {
