@@ -1,6 +1,6 @@
 // What the doctors are told when a ring is withdrawn.
 import json
-import test_tabs { BrowserTab, css }
+import test_tabs { BrowserTab, css, open_tab }
 import ./document { Document }
 import ./rules/fixtures { three_traded, with_di }
 import ./saved_boards { clock_at, open_board, saved_document }
@@ -118,4 +118,33 @@ test "a cancellation follows a rename" {
   tab.click("Swaps")
   tab.click("Accept Anna, Bo and Cy")
   expect saved_document(tab).cancelled == []
+}
+
+test "cancellations wait in sight of the swaps until they're dismissed, singly or all at once" {
+  set_time_limit(2m)
+  tab = open_withdrawn()
+  expect tab.is_visible("3 cancellations are waiting.")
+  tab.click("See the cancellations")
+  tab.click("Dismiss the cancellation for Bo")
+  expect cancelled_for(tab) == ["Ann", "Cy"]
+  tab.click("Dismiss all")
+  expect tab.is_visible("No messages yet")
+  tab.click("Undo")
+  tab.reload()
+  tab.click("Ann, Sat 13 Mar Day")
+  expect tab.is_visible("2 cancellations are waiting.")
+  tab.click("Done")
+  tab.click("Accept Ann, Bo and Cy")
+  expect not tab.is_visible("See the cancellations")
+  tab.click("Messages")
+  expect cancelled_for(tab) == [] and confirmed_for(tab) == ["Ann", "Bo", "Cy"]
+}
+
+test "two tabs share the cancellations, and neither's dismissal undoes the other's" {
+  (tab, other) = (open_withdrawn(), open_tab("/"))
+  tab.click("Messages")
+  other.click("See the cancellations")
+  tab.click("Dismiss the cancellation for Ann")
+  other.click("Dismiss the cancellation for Cy")
+  expect cancelled_for(tab) == ["Bo"] and cancelled_for(other) == ["Bo"]
 }

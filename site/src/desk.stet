@@ -29,6 +29,7 @@ live store =
 pub live document = @store.value
 pub live board = @document.board
 pub live roster = @board.roster
+pub live cancellation_count = Set.of(@document.cancelled.map(swap => swap.given.doctor)).size
 pub live is_unreadable = @store.is_unreadable
 pub live can_undo = @history.can_undo()
 pub live can_redo = @history.can_redo()
@@ -183,6 +184,14 @@ pub action withdraw(ring: Ring) {
   var next = copy seen.board
   next.withdraw(ring)
   _ = await ask_and_save(seen, seen.with_board(next), :spoiled, so_far: by_withdrawing(ring))
+}
+
+// Forgets these doctors' cancellations.
+pub fn dismiss(doctors: [Text]) {
+  seen = copy @document
+  var next = copy seen
+  next.cancelled.retain(swap => not doctors.has(swap.given.doctor))
+  save(seen, next)
 }
 
 // Ends a round of trading.

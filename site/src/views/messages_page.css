@@ -46,4 +46,6 @@ h3 { margin: 0 auto 0 0; color: var(--doctor-text); }
   font-weight: 600;
 }
 
+.banner button { margin-inline-start: auto; background: var(--card); color: var(--foreground); }
+
 .empty { margin-top: 15vh; }

@@ -47,6 +47,12 @@ fn heading() -> Text {
 
 view Cancellations() {
   if @cancelling.is_empty() { return }
+  <div class="row">
+    <span class="muted">"Send the cancellations first. They stay here until you dismiss them."</span>
+    <button class="end ghost" on.click={desk.dismiss(@cancelling.map(message => message.doctor))}>
+      "Dismiss all"
+    </button>
+  </div>
   <div class="messages">
     for message in @cancelling {
       <Message kind={:cancellation} doctor={message.doctor} text={message.text}/>
@@ -78,7 +84,16 @@ view Message(kind: Kind, doctor: Str, text: Str) {
 
   <article class={kind.name} style.--hue={hue_of(doctor)}>
     if is_off {
-      <div class="banner"><Icon name={icons.ban}/>"Cancellation"</div>
+      <div class="banner">
+        <Icon name={icons.ban}/>"Cancellation"
+        <button
+          class="small"
+          aria-label="Dismiss the cancellation for {doctor}"
+          on.click={desk.dismiss([doctor])}
+        >
+          "Dismiss"
+        </button>
+      </div>
     }
     <header>
       <h3><DoctorName name={doctor}/></h3>

@@ -51,6 +51,14 @@ aside {
   background: var(--card);
 }
 
+.waiting-cancellations {
+  display: flex;
+  flex-wrap: wrap;
+  align-items: center;
+  justify-content: space-between;
+  gap: 0.5rem;
+}
+
 .legend li.blocked::before { border-top: 2px dotted var(--blocked); }
 .legend li.how { margin-inline-start: auto; }
 .legend li.how::before { content: none; }

@@ -3,6 +3,7 @@ import icons { Icon }
 import ../camera
 import ../desk
 import ../findings
+import ../screen
 import ../selection
 import ./canvas { Canvas }
 import ./offer_panel { OfferPanel }
@@ -23,8 +24,17 @@ pub view SwapPage() {
       <NoRestCheck/>
     }
     <aside aria-label="Rings" tabindex="-1" on.pointerleave={selection.hover(:nothing)}>
+      <Waiting/>
       if selection.current is :offer(id) { <OfferPanel id={id}/> } else { <RingPanel/> }
     </aside>
+  </div>
+}
+
+view Waiting() {
+  if desk.cancellation_count == 0 { return }
+  <div class="alert danger waiting-cancellations" role="status">
+    <span>"{desk.cancellation_count.with_noun("cancellation is", "cancellations are")} waiting."</span>
+    <button class="small" on.click={screen.show(:messages)}>"See the cancellations"</button>
   </div>
 }
 
