@@ -1,5 +1,5 @@
 import random
-import test_tabs { BrowserTab, css, open_blank_tab, open_tab, role }
+import test_tabs { BrowserTab, css, open_blank_tab, open_tab, role, wait }
 import ./rules/fixtures { board_of, shift_on }
 import ./saved_boards { open_board, saved_document }
 
@@ -215,7 +215,8 @@ fn ask_to_replace(tab: BrowserTab, replacement: Replacement) {
     tab.click("Roster")
     tab.click("Import")
     tab.type("Rows", "date,start,end,doctor\n2027-04-13,8,20,Cy")
-    tab.click("Replace the current roster, offers and rings")
+    replaces = "Replace the current roster, offers and rings"
+    if not tab.is_checked(replaces) { tab.click(replaces) }
     tab.click("Import shifts")
   } else {
     tab.click("More")
@@ -230,8 +231,26 @@ test "each way to replace one's own roster asks first, and only the example has 
   tab = open_board(board)
   ask_to_replace(tab, replacement)
   expect saved_document(tab).board == board
+    and not tab.has_text(css("dialog.confirm"), "cancellation")
   tab.click("Replace it")
   roster = saved_document(tab).board.roster
   expect not roster.doctors.has("Ann")
   expect roster.rest_hours == if replacement is :example { 11 } else { 14 }
+}
+
+test "replacing even the example says that it clears the cancellations, and makes none" {
+  set_time_limit(2m)
+  replacement = each(Replacement.empty, Replacement.imported, Replacement.example)
+  tab = open_tab("/")
+  tab.click("Accept Chloe Tran, Ben Lindqvist and Amara Okafor")
+  wait(1s)
+  tab.click("Withdraw Chloe Tran, Ben Lindqvist and Amara Okafor")
+  if each(false, true) {
+    tab.click("Accept Dev Patel, Farid Haddad, Elena Rossi and Grace Kim")
+  }
+
+  ask_to_replace(tab, replacement)
+  expect tab.has_text(css("dialog.confirm"), "It also clears 3 waiting cancellations.")
+  tab.click("Replace it")
+  expect saved_document(tab).cancelled == []
 }

@@ -28,7 +28,7 @@ pub fn by_withdrawing(ring: Ring) -> Consent {
   Consent { rings: [ring] }
 }
 
-pub type Reason = spoiled | replaced | settled
+pub type Reason = spoiled | replaced(cancellations: Int) | settled
 
 // Adds `rings` and the warnings to the consent so far, if the person says yes.
 pub fn ask(
@@ -76,11 +76,12 @@ fn says_yes(rings: [Ring], roster: Roster, reason: Reason, warnings: [Text]) -> 
         is_destructive: true,
       )
     }
-    :replaced => {
+    :replaced(cancellations) => {
       with_rings = if rings.is_empty() { "" } else { ", with {count}: {names}" }
+      waiting = if cancellations == 0 { "" } else { " It also clears {cancellations.with_noun("waiting cancellation", "waiting cancellations")}." }
       await dialog.confirm(
         "Replace your roster?",
-        detail: "Its offers and arrows go too{with_rings}. Undo brings them back until you leave the page.",
+        detail: "Its offers and arrows go too{with_rings}.{waiting} Undo brings them back until you leave the page.",
         accept: "Replace it",
         is_destructive: true,
       )
