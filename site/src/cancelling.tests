@@ -148,3 +148,23 @@ test "two tabs share the cancellations, and neither's dismissal undoes the other
   other.click("Dismiss the cancellation for Cy")
   expect cancelled_for(tab) == ["Bo"] and cancelled_for(other) == ["Bo"]
 }
+
+test "a message that comes back isn't marked as copied, since it has to be sent again" {
+  set_time_limit(2m)
+  tab = open_board(three_traded())
+  for _ in 0..2 {
+    for (copy_button, next_step) in [
+      ("Copy for Ann", "Withdraw Ann, Bo and Cy"),
+      ("Copy the cancellation for Ann", "Accept Ann, Bo and Cy"),
+    ] {
+      tab.click("Messages")
+      expect tab.texts(copy_button) == ["Copy"]
+      tab.click(copy_button)
+      tab.click("Swaps")
+      tab.click("Messages")
+      expect tab.texts(copy_button) == ["Copied"]
+      tab.click("Swaps")
+      tab.click(next_step)
+    }
+  }
+}
