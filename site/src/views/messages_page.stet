@@ -18,6 +18,15 @@ live cancelling = cancellations(desk.board, desk.document.cancelled)
 live confirming = confirmations(desk.board)
 live texts = @cancelling.map(message => message.text) + @confirming.map(message => message.text)
 
+// A message that goes and comes back has to be sent again, to overrule whatever came between.
+task forget_copies_of_old_messages {
+  run while not @copied.is_empty()
+  restart on @texts
+
+  current = Set.of(@texts)
+  @copied.retain(text => current.has(text))
+}
+
 pub view MessagesPage() {
   <div class="page">
     if @texts.is_empty() {
@@ -48,7 +57,9 @@ fn heading() -> Text {
 view Cancellations() {
   if @cancelling.is_empty() { return }
   <div class="row">
-    <span class="muted">"Send the cancellations first. They stay here until you dismiss them."</span>
+    <span class="muted">
+      "Send the cancellations first. They stay here until you dismiss them."
+    </span>
     <button class="end ghost" on.click={desk.dismiss(@cancelling.map(message => message.doctor))}>
       "Dismiss all"
     </button>
