@@ -179,6 +179,14 @@ test "half a year of a large department, with sixty offers, still works" {
   expect tab.count(css(".offer.accepted")) == proposed
   tab.click("Messages")
   expect tab.count(css("article")) == 30
+
+  // Few trades leave a week between shifts, so this withdraws most of the rings at once.
+  tab.type("Hours of rest between shifts", "168")
+  tab.press("enter")
+  tab.click("Change and withdraw")
+  document = saved_document(tab)
+  expect document.cancelled.size == proposed - document.board.accepted.sum(ring => ring.size())
+  expect tab.count(css("article.cancellation")) >= 25
 }
 
 test "nothing panics under random use" {
