@@ -50,7 +50,7 @@
 .fields { display: grid; grid-template-columns: 1fr 1fr; gap: 0.9rem; }
 footer .away { margin-inline-end: auto; }
 
-dialog.confirm p { white-space: pre-line; }
+dialog.confirm p { max-height: 55dvh; overflow-y: auto; white-space: pre-line; }
 dialog.roomy { width: min(38rem, 100vw - 2rem); }
 
 textarea.cells {
