@@ -78,7 +78,12 @@ fn says_yes(rings: [Ring], roster: Roster, reason: Reason, warnings: [Text]) -> 
     }
     :replaced(cancellations) => {
       with_rings = if rings.is_empty() { "" } else { ", with {count}: {names}" }
-      waiting = if cancellations == 0 { "" } else { " It also clears {cancellations.with_noun("waiting cancellation", "waiting cancellations")}." }
+      waiting = if cancellations == 0 {
+        ""
+      } else {
+        " It also clears {cancellations.with_noun("waiting cancellation", "waiting cancellations")}."
+      }
+
       await dialog.confirm(
         "Replace your roster?",
         detail: "Its offers and arrows go too{with_rings}.{waiting} Undo brings them back until you leave the page.",

@@ -128,7 +128,12 @@ action replace_with(next: Document, first_screen: Screen) {
 
 fn ask_and_replace(next: Document) -> Bool {
   has_work = not @document.is_example and not @roster.doctors.is_empty()
-  await ask_and_save(@document, next, :replaced(@cancellation_count), always_asks: has_work or @cancellation_count > 0)
+  await ask_and_save(
+    @document,
+    next,
+    :replaced(@cancellation_count),
+    always_asks: has_work or @cancellation_count > 0,
+  )
 }
 
 // The rest rule is the department's, so it outlasts a roster.

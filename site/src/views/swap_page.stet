@@ -33,7 +33,9 @@ pub view SwapPage() {
 view Waiting() {
   if desk.cancellation_count == 0 { return }
   <div class="alert danger waiting-cancellations" role="status">
-    <span>"{desk.cancellation_count.with_noun("cancellation is", "cancellations are")} waiting."</span>
+    <span>
+      "{desk.cancellation_count.with_noun("cancellation is", "cancellations are")} waiting."
+    </span>
     <button class="small" on.click={screen.show(:messages)}>"See the cancellations"</button>
   </div>
 }
