@@ -1,0 +1,97 @@
+// The department's duty-hour limits, and what it means for one doctor's shifts to break them.
+import json { Json }
+import ./run { is_in_run_of_at_most, run_around }
+import ./shift { Shift }
+import ./week { busiest_week, is_in_weeks_of_at_most }
+
+pub type Limit = Int where 1 <= it <= 168
+
+// After a shift of at least `hours`, its doctor starts no other for `rest_hours`.
+pub data LongShift is Json { hours: Limit, rest_hours: Limit }
+
+// A limit that's none is off.
+pub data Limits is Json {
+  week_hours: Limit? = none,
+  long_shift: LongShift? = none,
+  in_a_row: Limit? = none,
+}
+
+pub fn Limits.are_off(self) -> Bool {
+  @week_hours is none and @long_shift is none and @in_a_row is none
+}
+
+// `shift` has no part in a breach. `worked` has all of its doctor's shifts, itself included.
+pub spec fn is_within(limits: Limits, worked: [Shift], shift: Shift) -> Bool {
+  (if limits.week_hours is some(hours) { is_in_weeks_of_at_most(hours * 60, worked, shift) })
+    and (if limits.long_shift is some(rule) { has_long_rests(rule, worked, shift) })
+    and (if limits.in_a_row is some(count) { is_in_run_of_at_most(count, worked, shift) })
+}
+
+spec fn has_long_rests(rule: LongShift, worked: [Shift], shift: Shift) -> Bool {
+  every other in worked {
+    not is_too_soon(rule, shift, other) and not is_too_soon(rule, other, shift)
+  }
+}
+
+// A shift that starts before the long one has ended is left to the rest rule.
+spec fn is_too_soon(rule: LongShift, long: Shift, next: Shift) -> Bool {
+  long.end.instant() - long.start.instant() >= rule.hours * 60
+    and long.end.instant() <= next.start.instant() < long.end.instant() + rule.rest_hours * 60
+}
+
+pub type Rule = week_hours(Limit) | long_shift(LongShift) | in_a_row(Limit)
+
+// What some of a doctor's shifts come to under one limit. The figure is the minutes worked, the
+// minutes of rest or the length of the run. The shifts may still be in their old doctors' names.
+pub data Load { doctor: Text, rule: Rule, figure: Int, shifts: List<Shift> }
+
+pub fn Load.is_breach(self) -> Bool {
+  match @rule {
+    :week_hours(hours) => @figure > hours * 60
+    :long_shift(rule) => @figure < rule.rest_hours * 60
+    :in_a_row(count) => @figure > count
+  }
+}
+
+// The breaches that `shift` has a part in, with only the worst of its overfull weeks.
+pub fn breaches_of(limits: Limits, doctor: Str, worked: [Shift], shift: Shift) -> List<Load> {
+  claim result.is_empty() == is_within(limits, worked, shift)
+
+  loads_of(limits, doctor, worked, shift).filter(load => load.is_breach())
+}
+
+// The shift's busiest week, its rests after long shifts and its run, for the limits that are on.
+pub fn loads_of(limits: Limits, doctor: Str, worked: [Shift], shift: Shift) -> List<Load> {
+  var loads = List<Load>()
+  if limits.week_hours is some(hours) { loads.push(week_load(hours, doctor, worked, shift)) }
+  if limits.long_shift is some(rule) { loads += long_rests(rule, doctor, worked, shift) }
+  if limits.in_a_row is some(count) {
+    shifts = run_around(worked, shift)
+    loads.push(Load { doctor, rule: :in_a_row(count), figure: shifts.size, shifts })
+  }
+
+  loads
+}
+
+fn week_load(hours: Limit, doctor: Str, worked: [Shift], shift: Shift) -> Load {
+  week = busiest_week(worked, shift)
+  Load {
+    doctor,
+    rule: :week_hours(hours),
+    figure: week.minutes,
+    shifts: worked.filter(other => week.takes_in(other)),
+  }
+}
+
+fn long_rests(rule: LongShift, doctor: Str, worked: [Shift], shift: Shift) -> List<Load> {
+  worked.filter_map(
+    other => rest_after(rule, doctor, shift, other) else rest_after(rule, doctor, other, shift)
+  )
+}
+
+// It's none unless the one is long, and the other comes after it.
+fn rest_after(rule: LongShift, doctor: Str, long: Shift, next: Shift) -> Load? {
+  rest = next.start.instant() - long.end.instant()
+  if rest < 0 or long.end.instant() - long.start.instant() < rule.hours * 60 { return none }
+  Load { doctor, rule: :long_shift(rule), figure: rest, shifts: [long, next] }
+}

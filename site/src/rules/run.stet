@@ -1,0 +1,50 @@
+// A run of one doctor's shifts, which only 24 hours or more free of work can end.
+import ./shift { Shift, minutes_a_day }
+
+// There are 24 free hours somewhere before `shift` and somewhere after it, with at most `most`
+// shifts between.
+pub spec fn is_in_run_of_at_most(most: Int, worked: [Shift], shift: Shift) -> Bool {
+  any from: Int {
+    any to: Int {
+      is_between_days_off(worked, shift, from, to) and count_between(worked, from, to) <= most
+    }
+  }
+}
+
+pub spec fn is_between_days_off(worked: [Shift], shift: Shift, from: Int, to: Int) -> Bool {
+  lies_between(shift, from, to) and is_day_off(worked, from - 24 * 60) and is_day_off(worked, to)
+}
+
+spec fn is_day_off(worked: [Shift], start: Int) -> Bool {
+  every shift in worked {
+    shift.end.instant() <= start or start + 24 * 60 <= shift.start.instant()
+  }
+}
+
+pub spec fn count_between(worked: [Shift], from: Int, to: Int) -> Int {
+  worked.count(shift => lies_between(shift, from, to))
+}
+
+pub spec fn lies_between(shift: Shift, from: Int, to: Int) -> Bool {
+  from <= shift.start.instant() and shift.end.instant() <= to
+}
+
+// The shifts of the run that `shift` is in.
+pub fn run_around(worked: [Shift], shift: Shift) -> List<Shift> {
+  claim every most: Int {
+    is_in_run_of_at_most(most, worked, shift) == (result.size <= most)
+  }
+
+  var from = shift.start.instant(), to = shift.end.instant()
+  while worked.first_where(other => lengthens(other, from, to)) is some(next) {
+    (from, to) = (min(from, next.start.instant()), max(to, next.end.instant()))
+  }
+
+  worked.filter(other => from <= other.start.instant() and other.end.instant() <= to)
+}
+
+// The shift is less than a day away from a run, and reaches beyond it.
+fn lengthens(shift: Shift, from: Int, to: Int) -> Bool {
+  (start, end) = (shift.start.instant(), shift.end.instant())
+  start < to + minutes_a_day and from - minutes_a_day < end and (start < from or to < end)
+}
