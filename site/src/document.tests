@@ -1,5 +1,5 @@
 import ./rules/cancellation { cancellations }
-import ./rules/fixtures { in_march, long_ago, shift_on, three_traded }
+import ./rules/fixtures { in_march, long_ago, ring_of, shift_on, three_traded, with_di }
 import ./rules/shift { Shift }
 import ./rules/small_world { model_rings, model_schedule, small_traded_board }
 import ./rules/wording { shift_text }
@@ -11,6 +11,17 @@ test "a doctor who left and comes back in other capitals still has their cancell
   back = left.revised([:add_doctor("ANN"), :add_shift(in_march("ANN", 13))])
   message = cancellations(back.board, back.cancelled)[2]
   expect message.doctor == "ANN" and message.text.contains("You work: Day, Sat 13 Mar")
+}
+
+const before_limits: [u8] = embed "golden/before_limits.json"
+
+test "a save from before there were limits opens with them off, and nothing lost" {
+  var board = with_di(three_traded())
+  traded = Document.empty("UTC").with_board(board)
+  board.withdraw(ring_of([1, 2, 3]))
+  board.accept([ring_of([1, 4])], long_ago)
+  opened = json.decode<Document>(before_limits.utf8_lossy())
+  expect opened == traded.with_board(board) and opened.board.roster.limits.are_off()
 }
 
 type Step =

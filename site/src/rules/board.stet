@@ -1,11 +1,14 @@
 // The roster, the wishes and the accepted rings, as one value that can't break the page's rules.
 import json { Json }
 import ./checks {
-  are_apart, are_sound, are_to_come, check_to_come, is_agreed, keeps_rest, obstacle_to,
+  are_apart, are_sound, are_to_come, check_to_come, is_agreed, keeps_limits, keeps_rest,
+  obstacle_to,
 }
 import ./keeping { is_all_that_works, still_sound }
+import ./limits { Limits }
 import ./revision {
-  doctors_after, is_allowed, is_drawn_after, is_offered_after, rest_hours_after, shift_after,
+  doctors_after, is_allowed, is_drawn_after, is_offered_after, limits_after, rest_hours_after,
+  shift_after,
 }
 import ./ring { Ring, is_traded }
 import ./roster { Roster, ShiftId }
@@ -23,6 +26,8 @@ pub type Board {
   claim are_apart(@accepted)
   // Rest is checked with all accepted rings applied together.
   claim keeps_rest(@roster, @accepted)
+  // So are the limits: no shift that changes hands has a part in breaking one.
+  claim keeps_limits(@roster, @accepted)
   claim every id in @wishes.offers { @roster.shifts.has(id) }
 
 pub fn Board.new(roster: Roster) -> Board { Board { roster, wishes: Wishes(), accepted: [] } }
@@ -47,7 +52,7 @@ pub fn Board.open_offers(self, now: Int) -> Set<ShiftId> {
   @wishes.offers.filter(id => not is_traded(@accepted, id) and not @roster.has_begun(id, now))
 }
 
-// A ring that relied on this one for someone's rest is withdrawn with it.
+// A ring that relied on this one to take a shift away is withdrawn with it.
 pub fn Board.withdraw(edit self, ring: Ring) {
   spec others = (old @accepted).filter(other => other != ring)
   claim every kept in @accepted { kept != ring and (old @accepted).has(kept) }
@@ -60,6 +65,7 @@ pub fn Board.withdraw(edit self, ring: Ring) {
 
 pub type Change =
   | set_rest(RestHours)
+  | set_limits(Limits)
   | add_doctor(Text)
   | rename_doctor(from: Text, to: Text)
   | remove_doctor(Text)
@@ -82,6 +88,7 @@ pub fn Board.revise(edit self, change: Change) {
     @roster.rest_hours == rest_hours_after(change, before.roster)
   }
 
+  claim if succeeds { @roster.limits == limits_after(change, before.roster) }
   claim if succeeds { @roster.doctors == doctors_after(change, before.roster) }
   claim if succeeds {
     every id: ShiftId {
@@ -130,6 +137,7 @@ pub fn Board.revise(edit self, change: Change) {
 fn apply(change: Change, edit roster: Roster, edit wishes: Wishes) {
   match change {
     :set_rest(hours) => roster.set_rest_hours(hours)
+    :set_limits(limits) => roster.set_limits(limits)
     :add_doctor(name) => _ = roster.add_doctor(name)
     :rename_doctor(from, to) => roster.rename_doctor(from, to)
     :remove_doctor(name) => roster.remove_doctor(name)

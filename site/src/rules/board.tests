@@ -1,5 +1,5 @@
 import json
-import ./fixtures { arrow, board_of, long_ago, ring_of, shift_on }
+import ./fixtures { arrow, board_of, long_ago, days_in_march, ring_of, shift_on, three_offers_and }
 import ./small_world { small_traded_board }
 
 // Ann can only take Bo's day 5 if she also trades away her night that follows it. Di and Ed's swap
@@ -84,4 +84,13 @@ test "a saved board reads back, unless it was edited to break a rule" {
 test "no sound board is refused when it's read back" (seed: Int) {
   board = small_traded_board(seed)
   expect json.try_decode<Board>(json.encode(board)) == board
+}
+
+test "a saved board keeps its limits, and is refused if a trade breaks one" {
+  var board = three_offers_and(days_in_march("Ann", [17, 19]), Limits { week_hours: 36 })
+  board.accept([ring_of([1, 2, 3])], long_ago)
+  saved = json.encode(board)
+  expect json.try_decode<Board>(saved) == board
+  expect json.try_decode<Board>(saved.replace(`"week_hours":36`, `"week_hours":35`)) is none
+  expect json.try_decode<Board>(saved.replace(`"week_hours":36`, `"week_hours":169`)) is none
 }

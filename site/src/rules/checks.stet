@@ -1,5 +1,7 @@
 // The checks that a set of rings has to pass. Each spec function states a rule, and the code that
 // follows it is proved to give exactly that answer.
+import ./holdings { Holdings, worked_by }
+import ./limits { Load, breaches_of, is_within }
 import ./ring { Ring, doctor_after, is_traded }
 import ./roster { Roster, ShiftId }
 import ./shift { are_rested }
@@ -112,14 +114,57 @@ pub fn find_clash(roster: Roster, rings: [Ring]) -> Clash? {
   none
 }
 
+// With all of the rings applied together, no shift that changes hands has a part in a breach for
+// its new doctor. A breach in which no such shift has a part isn't held against them.
+pub spec fn keeps_limits(roster: Roster, rings: [Ring]) -> Bool {
+  every ring in rings {
+    every received in ring.shifts { is_within_for(roster, rings, received) }
+  }
+}
+
+pub spec fn is_within_for(roster: Roster, rings: [Ring], received: ShiftId) -> Bool {
+  taken = roster.shifts.get(received) else return true
+  doctor = doctor_after(roster, rings, received) else return true
+  is_within(roster.limits, worked_by(roster, rings, doctor), taken)
+}
+
+// A shift that a doctor would receive, and a breach that it would have a part in.
+pub data Overwork { received: ShiftId, breach: Load }
+
+pub spec fn is_overwork(roster: Roster, rings: [Ring], overwork: Overwork) -> Bool {
+  is_traded(rings, overwork.received)
+    and doctor_after(roster, rings, overwork.received) == overwork.breach.doctor
+    and not is_within_for(roster, rings, overwork.received)
+}
+
+// As with a clash, the last ring is looked at first.
+pub fn find_overwork(roster: Roster, rings: [Ring]) -> Overwork? {
+  claim (result is none) == keeps_limits(roster, rings)
+  claim if result is some(overwork) { is_overwork(roster, rings, overwork) }
+
+  if roster.limits.are_off() or rings.is_empty() { return none }
+  holdings = Holdings(roster, rings)
+  for ring in reverse rings {
+    for received in ring.shifts {
+      taken = roster.shifts.get(received) else continue
+      doctor = doctor_after(roster, rings, received) else continue
+      breaches = breaches_of(roster.limits, doctor, roster.look_up(holdings.of(doctor)), taken)
+      if breaches.first() is some(breach) { return Overwork { received, breach } }
+    }
+  }
+
+  none
+}
+
 pub spec fn are_sound(roster: Roster, wishes: Wishes, rings: [Ring]) -> Bool {
   (every ring in rings { is_agreed(roster, wishes, ring) })
     and are_apart(rings)
     and keeps_rest(roster, rings)
+    and keeps_limits(roster, rings)
 }
 
 // Why some rings can't be accepted together.
-pub type Obstacle = not_agreed | shift_used_twice | too_little_rest(Clash)
+pub type Obstacle = not_agreed | shift_used_twice | too_little_rest(Clash) | over_limit(Overwork)
 
 pub fn obstacle_to(roster: Roster, wishes: Wishes, rings: [Ring]) -> Obstacle? {
   claim (result is none) == are_sound(roster, wishes, rings)
@@ -129,6 +174,7 @@ pub fn obstacle_to(roster: Roster, wishes: Wishes, rings: [Ring]) -> Obstacle? {
     some(:not_agreed) => any ring in rings { not is_agreed(roster, wishes, ring) }
     some(:shift_used_twice) => not are_apart(rings)
     some(:too_little_rest(clash)) => is_clash(roster, rings, clash)
+    some(:over_limit(overwork)) => is_overwork(roster, rings, overwork)
     none => true
   }
 
@@ -137,7 +183,8 @@ pub fn obstacle_to(roster: Roster, wishes: Wishes, rings: [Ring]) -> Obstacle? {
   }
 
   if not check_apart(rings) { return :shift_used_twice }
-  :too_little_rest(try find_clash(roster, rings))
+  if find_clash(roster, rings) is some(clash) { return :too_little_rest(clash) }
+  :over_limit(try find_overwork(roster, rings))
 }
 
 // No shift of these rings has begun. That's only asked of a ring as it's accepted, so it isn't part

@@ -1,5 +1,5 @@
 import ./fixtures { arrow, ring_of, roster_of, shift_on, wishes_for }
-import ./small_world { model_rings, model_schedule, small_board }
+import ./small_world { model_rings, model_schedule, small_board, small_limited_board }
 
 fn check_together(roster: Roster, rings: [Ring]) -> Obstacle? {
   obstacle_to(roster, wishes_for(rings), rings)
@@ -60,4 +60,20 @@ test "a ring passes just when the model says that everyone is rested" {
         == (model_schedule(board, [copy ring]) is not none)
     }
   }
+}
+
+test "a ring passes just when the model finds none of its shifts in a breach" {
+  set_time_limit(2m)
+  var passed = 0, over_limit = 0
+  for seed in 0..200 {
+    board = small_limited_board(seed)
+    for ring in model_rings(board) {
+      obstacle = obstacle_to(board.roster, board.wishes, [copy ring])
+      expect (obstacle is none) == (model_schedule(board, [copy ring]) is not none)
+      passed += Int(obstacle is none)
+      over_limit += Int(obstacle is some(:over_limit(_)))
+    }
+  }
+
+  expect passed >= 100 and over_limit >= 100
 }

@@ -1,5 +1,7 @@
 // Short ways to build what the rules' tests need.
+import random
 import ./board { Board, Change }
+import ./limits { Limits }
 import ./ring { Ring }
 import ./roster { Roster, ShiftId }
 import ./shift { RestHours, Shift, Time }
@@ -86,4 +88,37 @@ pub fn with_di(take board: Board) -> Board {
   }
 
   board
+}
+
+pub fn limited(take board: Board, limits: Limits) -> Board {
+  board.revise(:set_limits(limits))
+  board
+}
+
+// The three offers, where someone also works these shifts, whose ids begin at 4.
+pub fn three_offers_and(shifts: [Shift], limits: Limits) -> Board {
+  var board = limited(three_offers(), limits)
+  for shift in shifts { board.revise(:add_shift(shift)) }
+  board
+}
+
+pub fn days_in_march(doctor: Str, days: [Int]) -> List<Shift> {
+  days.map(day => in_march(doctor, day))
+}
+
+// Eight doctors share a month's days and nights, and offer 24 of them.
+pub fn busy_month(seed: Int, arrows_each: Int) -> Board {
+  var rng = random.new(seed), shifts = List<Shift>()
+  for at in 0..56 {
+    free = List
+      .filled_by(8, number => "Doctor {number}")
+      .filter(doctor => shifts.last()?.doctor != doctor)
+    shifts.push(in_march(free[rng.below(free.size)], 2, from: 8 + at * 12, to: 20 + at * 12))
+  }
+
+  rng.shuffle(edit shifts)
+  board_of(
+    shifts,
+    List.filled_by(24 * arrows_each, at => (1 + at / arrows_each, 1 + rng.below(24))),
+  )
 }

@@ -1,6 +1,8 @@
 // Which accepted rings stay when the board changes under them.
 import ./checks { Clash, are_apart, are_sound, check_agreed, is_clash, is_rested_for, obstacle_to }
-import ./ring { Ring, given_for, is_traded }
+import ./holdings { Holdings }
+import ./limits { Load, breaches_of }
+import ./ring { Ring, doctor_after, given_for, is_traded }
 import ./roster { Roster, ShiftId }
 import ./wishes { Wishes }
 
@@ -37,21 +39,21 @@ pub fn still_sound(roster: Roster, wishes: Wishes, rings: [Ring]) -> List<Ring> 
   claim if are_sound(roster, wishes, rings) { result == rings }
   claim is_all_that_works(roster, wishes, result, rings)
 
+  // A ring may have been dropped for clashing with one that then had to go too, so each is tried
+  // again in its turn. `kept` has the rings that are sure to stay, and for now some that they rely
+  // on.
   var kept = without_spoiled(roster, wishes, rings)
-
-  // A ring may have been dropped for clashing with one that then had to go too.
+  var sure = copy kept
   for at, ring in rings {
-    invariant every choice: List<Ring> {
-      if is_sound_choice(roster, wishes, choice, kept, rings) {
-        every tried in rings[..at] { kept.has(tried) or not choice.has(tried) }
-      }
+    if sure.has(ring) { continue }
+    if not kept.has(ring) {
+      kept = completed(roster, wishes, copy sure + [copy ring], rings[at + 1..]) else continue
     }
 
-    if kept.has(ring) { continue }
-    if with_put_back(roster, wishes, kept, ring, rings) is some(more) { kept = more }
+    sure.push(ring)
   }
 
-  kept
+  rings.filter(ring => kept.has(ring))
 }
 
 // Drops rings until the rest pass every check. Dropping one gives its doctors their old shifts
@@ -65,8 +67,12 @@ fn without_spoiled(roster: Roster, wishes: Wishes, rings: [Ring]) -> List<Ring> 
   while obstacle_to(roster, wishes, kept) is some(obstacle) {
     spoiled = match obstacle {
       :not_agreed => kept.find_where(ring => not check_agreed(roster, wishes, ring))
-      :too_little_rest(clash) => kept.find_where(ring => ring.shifts.has(clash.received))
+      :too_little_rest(clash) if roster.limits.are_off() =>
+        kept.find_where(ring => ring.shifts.has(clash.received))
       :shift_used_twice => some(kept.size - 1)
+      // Whether two rings fit within a limit depends on the others, so any that were left here
+      // might keep out an earlier one.
+      :too_little_rest(_) | :over_limit(_) => return []
     }
 
     _ = kept.remove(spoiled else panic("an obstacle comes from one of the rings"))
@@ -75,52 +81,57 @@ fn without_spoiled(roster: Roster, wishes: Wishes, rings: [Ring]) -> List<Ring> 
   kept
 }
 
-// Adds `ring` to `kept`, with whichever of `rings` it relies on to take away a shift that's too
-// close. It's none if no choice of them would do.
-fn with_put_back(
-  roster: Roster,
-  wishes: Wishes,
-  kept: [Ring],
-  ring: Ring,
-  rings: [Ring],
-) -> List<Ring>? {
-  proved require are_apart(rings) and are_among(kept, rings) and rings.has(ring)
+// Adds to `together` whichever of `spare` it relies on to take shifts away. It's none if no choice
+// of them would do.
+pub fn completed(roster: Roster, wishes: Wishes, together: [Ring], spare: [Ring]) -> List<Ring>? {
   claim if result is some(more) {
-    more.has(ring) and is_sound_choice(roster, wishes, more, kept, rings)
+    is_sound_choice(roster, wishes, more, together, together + spare)
   }
 
   claim if result is none {
     every choice: List<Ring> {
-      not (choice.has(ring) and is_sound_choice(roster, wishes, choice, kept, rings))
+      not is_sound_choice(roster, wishes, choice, together, together + spare)
     }
   }
 
-  var together = rings.filter(other => other == ring or kept.has(other))
-
-  // No shift is in two of them, so that's never the obstacle.
-  proof filter_keeps_apart(rings, other => other == ring or kept.has(other))
-  while obstacle_to(roster, wishes, together) is some(obstacle) {
-    invariant together.has(ring) and are_among(kept, together) and are_among(together, rings)
-    invariant are_apart(together)
-    invariant every choice: List<Ring> {
-      if choice.has(ring) and is_sound_choice(roster, wishes, choice, kept, rings) {
-        are_among(together, choice)
-      }
+  obstacle = obstacle_to(roster, wishes, together) else return copy together
+  left = spare.filter(ring => not together.has(ring))
+  match obstacle {
+    :too_little_rest(clash) => {
+      helper = try left.first_where(ring => ring.shifts.has(clash.other))
+      completed(roster, wishes, together + [helper], left)
     }
-
-    :too_little_rest(clash) = obstacle else return none
-    prove every choice: List<Ring> {
-      if is_sound_choice(roster, wishes, choice, together, rings) {
-        is_traded(choice, clash.other) and not is_traded(together, clash.other)
-      }
-    } by {
-      only_a_new_trade_mends(roster, wishes, together, choice, clash)
+    // Any of a breach's shifts might be the one to go, so a ring is tried both in and out.
+    :over_limit(overwork) => {
+      if is_hopeless(roster, together, left) { return none }
+      helper = left.first_where(ring => eases(roster, ring, overwork.breach)) else try left.first()
+      completed(roster, wishes, together + [helper], left)
+        else completed(roster, wishes, together, left.filter(ring => ring != helper))
     }
+    else => none
+  }
+}
 
-    if is_traded(together, clash.other) or not is_traded(rings, clash.other) { return none }
-    proof filter_keeps_apart(rings, other => other.shifts.has(clash.other) or together.has(other))
-    together = rings.filter(other => other.shifts.has(clash.other) or together.has(other))
+// The ring takes one of the breach's shifts from its doctor.
+pub fn eases(roster: Roster, ring: Ring, breach: Load) -> Bool {
+  ring.shifts.any(id => {
+    roster.shifts.get(id) is some(shift)
+      and shift.doctor == breach.doctor
+      and breach.shifts.has(shift)
+  })
+}
+
+// A limit would be broken even if the `spare` rings took their shifts away and gave none back.
+fn is_hopeless(roster: Roster, together: [Ring], spare: [Ring]) -> Bool {
+  holdings = Holdings(roster, together)
+  for ring in reverse together {
+    for received in ring.shifts {
+      taken = roster.shifts.get(received) else continue
+      doctor = doctor_after(roster, together, received) else continue
+      stay = roster.look_up(holdings.of(doctor).filter(id => not is_traded(spare, id)))
+      if not breaches_of(roster.limits, doctor, stay, taken).is_empty() { return true }
+    }
   }
 
-  together
+  false
 }

@@ -1,5 +1,7 @@
 import ./board { Board }
-import ./fixtures { board_of, long_ago, ring_of, shift_on }
+import ./fixtures { board_of, busy_month, limited, long_ago, ring_of, shift_on }
+import ./limits { Limits }
+import ./model_limits { some_limits }
 import ./small_world { model_schedule, small_board }
 import ./proposal { propose }
 
@@ -86,5 +88,65 @@ test "as the rest rule tightens, the model finds no withdrawn rings that could h
         expect model_schedule(next, rings) is none
       }
     }
+  }
+}
+
+fn left_within(limits: Limits, take board: Board, rings: [Ring]) -> List<Ring> {
+  board.accept(rings, long_ago)
+  limited(board, limits).accepted
+}
+
+// Ann's day 20 makes 36 hours with her 21st and 22nd, unless she trades either away. The ring for
+// the 21st has to go, since it would give Cy 36 hours.
+test "a ring stays if any of the rings that could make room for it does" {
+  board = board_of(
+    [
+      shift_on("Ann", 0), shift_on("Bo", 20), shift_on("Ann", 21), shift_on("Cy", 40),
+      shift_on("Ann", 22), shift_on("Di", 60), shift_on("Cy", 22), shift_on("Cy", 23),
+    ],
+    [(1, 2), (2, 1), (3, 4), (4, 3), (5, 6), (6, 5)],
+  )
+
+  (leaning, spoiled, support) = (ring_of([1, 2]), ring_of([3, 4]), ring_of([5, 6]))
+  limits = Limits { week_hours: 24 }
+  expect left_within(limits, board, [leaning, spoiled, support]) == [leaning, support]
+  expect left_within(limits, board, [leaning, spoiled]) == []
+}
+
+// The first ring would give Bo 36 hours. Ann then has her day 20 back, and room for just one more.
+test "of two rings that only stop fitting once a third has gone, the first stays" {
+  board = board_of(
+    [
+      shift_on("Ann", 20), shift_on("Bo", 0), shift_on("Ann", 40), shift_on("Bo", 21),
+      shift_on("Ann", 60), shift_on("Cy", 22), shift_on("Bo", 18), shift_on("Bo", 19),
+    ],
+    [(1, 2), (2, 1), (3, 4), (4, 3), (5, 6), (6, 5)],
+  )
+
+  (spoiled, one, other) = (ring_of([1, 2]), ring_of([3, 4]), ring_of([5, 6]))
+  expect left_within(Limits { week_hours: 24 }, board, [spoiled, one, other]) == [one]
+  expect left_within(Limits { week_hours: 24 }, board, [spoiled, other, one]) == [other]
+}
+
+// Of the choices that work, the one that keeps the earliest ring in which they differ.
+fn model_kept(board: Board, chosen: [Ring], rings: [Ring]) -> List<Ring>? {
+  ring = rings.first() else {
+    if model_schedule(board, chosen) is none { return none }
+    return copy chosen
+  }
+
+  model_kept(board, chosen + [ring], rings[1..]) else model_kept(board, chosen, rings[1..])
+}
+
+test "as limits are set, the rings that stay are the model's" (seed: Int) {
+  set_time_limit(2m)
+  var board = busy_month(seed, 4)
+  board.accept(propose(board, long_ago).rings, long_ago)
+  for limits in [some_limits(seed), Limits { week_hours: 36 }, Limits { in_a_row: 2 }] {
+    next = limited(board, limits)
+    expect next.accepted == model_kept(next, [], board.accepted)
+    var rested = copy next
+    rested.revise(:set_rest(25))
+    expect rested.accepted == model_kept(rested, [], next.accepted)
   }
 }

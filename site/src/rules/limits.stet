@@ -56,6 +56,7 @@ pub fn Load.is_breach(self) -> Bool {
 // The breaches that `shift` has a part in, with only the worst of its overfull weeks.
 pub fn breaches_of(limits: Limits, doctor: Str, worked: [Shift], shift: Shift) -> List<Load> {
   claim result.is_empty() == is_within(limits, worked, shift)
+  claim every breach in result { breach.doctor == doctor }
 
   loads_of(limits, doctor, worked, shift).filter(load => load.is_breach())
 }

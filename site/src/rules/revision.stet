@@ -1,6 +1,7 @@
 // What each change has to do, part by part. `Board.revise` is proved to do this and nothing else.
 import unicode
 import ./board { Board, Change }
+import ./limits { Limits }
 import ./roster { Roster, ShiftId, name_key }
 import ./shift { Shift }
 import ./wishes { Arrow }
@@ -24,6 +25,10 @@ spec fn is_free_name(typed: Str, taken: [Text]) -> Bool {
 
 pub spec fn rest_hours_after(change: Change, roster: Roster) -> Int {
   if change is :set_rest(hours) { hours } else { roster.rest_hours }
+}
+
+pub spec fn limits_after(change: Change, roster: Roster) -> Limits {
+  if change is :set_limits(limits) { limits } else { roster.limits }
 }
 
 pub spec fn doctors_after(change: Change, roster: Roster) -> [Text] {

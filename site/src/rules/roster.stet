@@ -1,6 +1,7 @@
-// The department's doctors, their shifts as they stand before any trade, and its rest rule.
+// The department's doctors, their shifts as they stand before any trade, and its rules.
 import json { Json }
 import unicode
+import ./limits { Limits }
 import ./shift { RestHours, Shift }
 
 pub type ShiftId = distinct Int
@@ -16,6 +17,7 @@ pub type Roster {
   pub readonly doctors: List<Text> = [],
   pub readonly shifts: Map<ShiftId, Shift> = Map(),
   pub readonly rest_hours: RestHours = 11,
+  pub readonly limits: Limits = Limits {},
   next_id: Int = 1,
 }
   // Every shift is covered, by a doctor who is in the department.
@@ -59,7 +61,11 @@ pub fn Roster.in_order(self, ids: [ShiftId]) -> List<ShiftId> {
   ids.sorted_by(id => (@shifts[id].start.instant(), Int(id)))
 }
 
+pub fn Roster.look_up(self, ids: [ShiftId]) -> List<Shift> { ids.map(id => @shifts[id]) }
+
 pub fn Roster.set_rest_hours(edit self, hours: RestHours) { @rest_hours = hours }
+
+pub fn Roster.set_limits(edit self, limits: Limits) { @limits = limits }
 
 // Returns the name as it's kept, without the spaces round it.
 pub fn Roster.add_doctor(edit self, typed: Str) -> Text {

@@ -88,6 +88,7 @@ pub fn settled(board: Board) -> Board {
   claim succeeds and every id: ShiftId { result.roster.shifts.get(id) == schedule(board).get(id) }
   claim succeeds and result.roster.doctors == board.roster.doctors
   claim succeeds and result.roster.rest_hours == board.roster.rest_hours
+  claim succeeds and result.roster.limits == board.roster.limits
   claim succeeds
     and every id: ShiftId { result.wishes.offers.has(id) == is_still_offered(board, id) }
   claim succeeds and every arrow: Arrow {
@@ -102,6 +103,7 @@ pub fn settled(board: Board) -> Board {
   for id, shift in shifts {
     invariant next.roster.doctors == board.roster.doctors
     invariant next.roster.rest_hours == board.roster.rest_hours
+    invariant next.roster.limits == board.roster.limits
     invariant every ring in next.accepted { board.accepted.has(ring) }
     invariant every other: ShiftId {
       next.roster.shifts.get(other)

@@ -4,6 +4,7 @@ import random
 import time
 import ./board { Board }
 import ./fixtures { board_of, long_ago }
+import ./model_limits { model_breach_count, some_limits }
 import ./proposal { propose }
 import ./ring { Ring }
 import ./roster { ShiftId }
@@ -45,7 +46,13 @@ pub fn small_board(seed: Int) -> Board {
   board_of(shifts, arrows, rest_hours: rest_hours)
 }
 
-// The same, with its proposal accepted.
+pub fn small_limited_board(seed: Int) -> Board {
+  var board = small_board(seed)
+  board.revise(:set_limits(some_limits(seed)))
+  board
+}
+
+// A small board with its proposal accepted.
 pub fn small_traded_board(seed: Int) -> Board {
   var board = small_board(seed)
   board.accept(propose(board, long_ago).rings, long_ago)
@@ -102,7 +109,8 @@ pub fn model_rings(board: Board) -> List<Ring> {
   rings
 }
 
-// The shifts after these rings, or none if a shift is used twice or someone isn't rested.
+// The shifts after these rings, or none if a shift is used twice, someone isn't rested or a shift
+// that moves has a part in a breach.
 pub fn model_schedule(board: Board, rings: [Ring]) -> Map<ShiftId, Shift>? {
   var shifts = copy board.roster.shifts
   var moved = Set<ShiftId>()
@@ -121,7 +129,18 @@ pub fn model_schedule(board: Board, rings: [Ring]) -> Map<ShiftId, Shift>? {
     }
   }
 
+  for id in moved {
+    if model_breach_count(board.roster.limits, model_worked(shifts, shifts[id].doctor), shifts[id])
+        > 0 {
+      return none
+    }
+  }
+
   shifts
+}
+
+pub fn model_worked(shifts: Map<ShiftId, Shift>, doctor: Str) -> List<Shift> {
+  shifts.values().filter(shift => shift.doctor == doctor)
 }
 
 // The most shifts that any choice from `rings` can trade, along with those that are chosen.
