@@ -113,7 +113,7 @@ pub fn completed(roster: Roster, wishes: Wishes, together: [Ring], spare: [Ring]
 }
 
 // The ring takes one of the breach's shifts from its doctor.
-pub fn eases(roster: Roster, ring: Ring, breach: Load) -> Bool {
+fn eases(roster: Roster, ring: Ring, breach: Load) -> Bool {
   ring.shifts.any(id => {
     roster.shifts.get(id) is some(shift)
       and shift.doctor == breach.doctor

@@ -1,6 +1,6 @@
 // Rings that lack just one arrow, so that the chief resident knows whom to ask.
 import ./board { Board }
-import ./checks { find_clash }
+import ./checks { find_clash, find_overwork }
 import ./ring { Ring, is_traded, largest_ring }
 import ./roster { ShiftId }
 import ./wishes { Arrow }
@@ -26,7 +26,9 @@ pub fn near_misses(board: Board, proposed: [Ring], now: Int) -> List<NearMiss> {
       continue
     }
 
-    if find_clash(board.roster, copy planned + [copy ring]) is none {
+    together = copy planned + [copy ring]
+    if find_clash(board.roster, together) is none
+        and find_overwork(board.roster, together) is none {
       found.push(NearMiss { ring, missing })
     }
   }

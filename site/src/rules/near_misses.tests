@@ -1,6 +1,6 @@
 import ./fixtures { arrow, board_of, long_ago, ring_of, shift_on }
 import ./proposal { propose }
-import ./small_world { early_start, small_board }
+import ./small_world { early_start, small_board, small_limited_board }
 
 test "the longest open chain is suggested, with the arrow that would close it" {
   board = board_of([shift_on("Ann", 0), shift_on("Bo", 2), shift_on("Cy", 4)], [(2, 3), (3, 1)])
@@ -9,7 +9,7 @@ test "the longest open chain is suggested, with the arrow that would close it" {
 }
 
 test "drawing a suggested arrow makes a ring that can be accepted with the proposal" (seed: Int) {
-  board = small_board(seed)
+  board = each(small_board(seed), small_limited_board(seed))
   proposed = propose(board, long_ago).rings
   for miss in near_misses(board, proposed, long_ago) {
     var agreed = copy board

@@ -1,7 +1,10 @@
 import random
-import ./fixtures { board_of, long_ago, ring_of, shift_on }
+import ./fixtures { board_of, busy_month, limited, long_ago, ring_of, shift_on }
+import ./limits { Limits }
+import ./model_limits { some_limits }
 import ./small_world {
   early_start, model_most, model_rings, model_rings_to_come, model_schedule, small_board,
+  small_limited_board,
 }
 
 // Ann and Bo can swap, but each is also the only way to close a ring of three.
@@ -149,4 +152,50 @@ test "a shift that has begun still counts for rest, and can't be traded to make 
 
   expect propose(board, night.start.instant() - 1).rings.size == 2
   expect propose(board, night.start.instant()).rings == []
+}
+
+test "no choice of rings within the limits trades more shifts than the proposal" (
+  seed: Int,
+  accepted: u8?,
+) {
+  set_time_limit(2m)
+  var board = small_limited_board(seed)
+  rings = model_rings(board)
+  if accepted is some(pick) and not rings.is_empty() {
+    board.accept([rings[pick % rings.size]], long_ago) catch _ {}
+  }
+
+  proposal = propose(board, long_ago)
+  together = board.accepted + proposal.rings
+  expect proposal.is_best and model_schedule(board, together) is not none
+  expect shift_count(together) == model_most(board, board.accepted, rings)
+  for work_limit in [0, 3, 13] {
+    expect model_left_out(board, propose(board, long_ago, work_limit: work_limit)) == []
+  }
+}
+
+// Here each doctor has several offers, so rings often make room for each other.
+test "in a busy month the proposal is the best, and a ring takes along just what it needs" {
+  set_time_limit(3m)
+  var relying = 0
+  for seed in 0..80 {
+    limits = if seed % 2 == 0 { Limits { week_hours: 36 } } else { some_limits(seed) }
+    board = limited(busy_month(seed, 3), limits)
+    proposed = propose(board, long_ago).rings
+    if model_rings(board).size <= 20 {
+      expect shift_count(proposed) == model_most(board, [], model_rings(board))
+    }
+
+    for ring in proposed {
+      supports = supports_of(board, proposed, ring)
+      expect model_schedule(board, supports + [ring]) is not none
+      for left_out in supports {
+        expect model_most(board, [copy ring], supports.filter(other => other != left_out)) == -1
+      }
+
+      relying += Int(not supports.is_empty())
+    }
+  }
+
+  expect relying >= 10
 }
