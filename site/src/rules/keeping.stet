@@ -102,14 +102,37 @@ pub fn completed(roster: Roster, wishes: Wishes, together: [Ring], spare: [Ring]
       completed(roster, wishes, together + [helper], left)
     }
     // Any of a breach's shifts might be the one to go, so a ring is tried both in and out.
-    :over_limit(overwork) => {
-      if is_hopeless(roster, together, left) { return none }
-      helper = left.first_where(ring => eases(roster, ring, overwork.breach)) else try left.first()
+    :over_limit(_) => {
+      if not breaches_without(roster, together, left).is_empty() { return none }
+      helper = most_needed(roster, together, left) else try left.first()
       completed(roster, wishes, together + [helper], left)
         else completed(roster, wishes, together, left.filter(ring => ring != helper))
     }
     else => none
   }
+}
+
+// The breaches that would be left if the `spare` rings took their shifts away and gave none back.
+fn breaches_without(roster: Roster, together: [Ring], spare: [Ring]) -> List<Load> {
+  holdings = Holdings(roster, together)
+  var breaches = List<Load>()
+  for ring in reverse together {
+    for received in ring.shifts {
+      taken = roster.shifts.get(received) else continue
+      doctor = doctor_after(roster, together, received) else continue
+      stay = roster.look_up(holdings.of(doctor).filter(id => not is_traded(spare, id)))
+      breaches += breaches_of(roster.limits, doctor, stay, taken)
+    }
+  }
+
+  breaches
+}
+
+// A ring that eases the breach which fewest can, since that leads soonest to an answer.
+fn most_needed(roster: Roster, together: [Ring], spare: [Ring]) -> Ring? {
+  helpers = breaches_without(roster, together, [])
+    .map(breach => spare.filter(ring => eases(roster, ring, breach)))
+  (try helpers.min_by(rings => rings.size)).first()
 }
 
 // The ring takes one of the breach's shifts from its doctor.
@@ -119,19 +142,4 @@ fn eases(roster: Roster, ring: Ring, breach: Load) -> Bool {
       and shift.doctor == breach.doctor
       and breach.shifts.has(shift)
   })
-}
-
-// A limit would be broken even if the `spare` rings took their shifts away and gave none back.
-fn is_hopeless(roster: Roster, together: [Ring], spare: [Ring]) -> Bool {
-  holdings = Holdings(roster, together)
-  for ring in reverse together {
-    for received in ring.shifts {
-      taken = roster.shifts.get(received) else continue
-      doctor = doctor_after(roster, together, received) else continue
-      stay = roster.look_up(holdings.of(doctor).filter(id => not is_traded(spare, id)))
-      if not breaches_of(roster.limits, doctor, stay, taken).is_empty() { return true }
-    }
-  }
-
-  false
 }

@@ -1,3 +1,4 @@
+import random
 import ./board { Board }
 import ./fixtures { board_of, busy_month, limited, long_ago, ring_of, shift_on }
 import ./limits { Limits }
@@ -148,5 +149,22 @@ test "as limits are set, the rings that stay are the model's" (seed: Int) {
     var rested = copy next
     rested.revise(:set_rest(25))
     expect rested.accepted == model_kept(rested, [], next.accepted)
+  }
+}
+
+// Tried in the order that they came up, these rings' breaches took far too long to settle.
+test "a limit is set in good time on fifty swaps among six doctors" {
+  set_time_limit(1m)
+  var rng = random.new(each(1, 3))
+  var shifts =
+    List.filled_by(120, at => shift_on("Doctor {at % 6}", 0, from: at * 12, to: at * 12 + 12))
+  rng.shuffle(edit shifts)
+  var board = board_of(shifts, List.filled_by(120, at => (1 + at, 1 + (at ^ 1))), rest_hours: 0)
+  for at in 0..60 {
+    board.accept([ring_of([1 + 2 * at, 2 + 2 * at])], long_ago) catch _ {}
+  }
+
+  for limits in [Limits { week_hours: 36 }, Limits { week_hours: 48 }, Limits { in_a_row: 1 }] {
+    expect 0 < limited(board, limits).accepted.size < board.accepted.size
   }
 }
