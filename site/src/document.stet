@@ -38,9 +38,9 @@ pub fn Document.with_board(self, board: Board) -> Document {
 pub fn Document.revised(self, changes: [Change]) -> Document {
   claim if succeeds { has_every_swap(@board, result.board, result.cancelled) }
 
-  var board = copy @board, cancelled = copy @cancelled
+  board = @board.revised(changes)
+  var cancelled = copy @cancelled
   for change in changes {
-    board.revise(change)
     for edit swap in cancelled { swap.follow(change) }
   }
 

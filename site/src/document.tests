@@ -1,5 +1,8 @@
 import ./rules/cancellation { cancellations }
-import ./rules/fixtures { in_march, long_ago, ring_of, shift_on, three_traded, with_di }
+import ./rules/fixtures {
+  board_of, in_march, limited, long_ago, ring_of, shift_on, three_traded, with_di,
+}
+import ./rules/limits { Limits }
 import ./rules/shift { Shift }
 import ./rules/small_world { model_rings, model_schedule, small_traded_board }
 import ./rules/wording { shift_text }
@@ -22,6 +25,17 @@ test "a save from before there were limits opens with them off, and nothing lost
   board.accept([ring_of([1, 4])], long_ago)
   opened = json.decode<Document>(before_limits.utf8_lossy())
   expect opened == traded.with_board(board) and opened.board.roster.limits.are_off()
+}
+
+// The first row leaves Ann room for only one of her two new shifts, and the second spoils Bo's.
+test "an import withdraws no ring for the sake of one that a later row spoils" {
+  shifts = [in_march("Ann", 2), in_march("Bo", 16), in_march("Ann", 4), in_march("Cy", 18)]
+  var board = limited(board_of(shifts, [(1, 2), (2, 1), (3, 4), (4, 3)]), Limits { week_hours: 24 })
+  board.accept([ring_of([1, 2]), ring_of([3, 4])], long_ago)
+  rows = [Change.add_shift(in_march("Ann", 20)), :add_shift(in_march("Bo", 2, post: "Clinic"))]
+  next = Document.empty("UTC").with_board(board).revised(rows)
+  expect next.board.accepted == [ring_of([3, 4])]
+  expect next.cancelled.map(swap => swap.given.doctor) == ["Ann", "Bo"]
 }
 
 type Step =

@@ -134,6 +134,20 @@ pub fn Board.revise(edit self, change: Change) {
   self = Board { accepted: still_sound(roster, wishes, @accepted), roster, wishes }
 }
 
+// Makes the changes as one. One at a time, a ring might be withdrawn to make room for
+// another that a later change spoils anyway.
+pub fn Board.revised(self, changes: [Change]) -> Board {
+  claim if succeeds { every ring in result.accepted { @accepted.has(ring) } }
+  claim if succeeds and are_sound(result.roster, result.wishes, @accepted) { result.accepted == @accepted }
+  claim if succeeds { is_all_that_works(result.roster, result.wishes, result.accepted, @accepted) }
+
+  var next = @without_rings()
+  for change in changes { next.revise(change) }
+  Board { ..next, accepted: still_sound(next.roster, next.wishes, @accepted) }
+}
+
+pub fn Board.without_rings(self) -> Board { Board { ..self, accepted: [] } }
+
 fn apply(change: Change, edit roster: Roster, edit wishes: Wishes) {
   match change {
     :set_rest(hours) => roster.set_rest_hours(hours)

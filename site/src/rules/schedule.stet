@@ -98,13 +98,13 @@ pub fn settled(board: Board) -> Board {
         and is_still_offered(board, arrow.to))
   }
 
-  var next = copy board
+  var next = board.without_rings()
   shifts = schedule(board)
   for id, shift in shifts {
     invariant next.roster.doctors == board.roster.doctors
     invariant next.roster.rest_hours == board.roster.rest_hours
     invariant next.roster.limits == board.roster.limits
-    invariant every ring in next.accepted { board.accepted.has(ring) }
+    invariant next.accepted.is_empty()
     invariant every other: ShiftId {
       next.roster.shifts.get(other)
         == if _rest.has(other) { board.roster.shifts.get(other) } else { shifts.get(other) }
@@ -126,10 +126,6 @@ pub fn settled(board: Board) -> Board {
     if not is_traded(board.accepted, id) { continue }
     next.revise(:replace_shift(id, shift))
     next.revise(:take_back(id))
-  }
-
-  prove every ring in next.accepted {
-    next.wishes.arrows.has(ring.arrow(0)) and is_traded(board.accepted, ring.shifts[0])
   }
 
   next
