@@ -1,7 +1,8 @@
 import random
 import test_tabs { BrowserTab, css, open_blank_tab, open_tab, role, wait }
-import ./rules/fixtures { board_of, shift_on }
-import ./saved_boards { open_board, saved_document }
+import ./rules/fixtures { board_of, limited, shift_on }
+import ./rules/limits { Limits }
+import ./saved_boards { open_board, saved_document, set_limits }
 
 with test_tabs
 
@@ -160,6 +161,16 @@ test "every screen fits a phone" {
   tab = open_tab("/")
   tab.resize(360, 740)
   tab.click("Accept all 2")
+  if each(false, true) {
+    fields = [
+      "Hours in seven days",
+      "Hours of a long shift",
+      "Hours of rest after it",
+      "Shifts in a row",
+    ]
+    set_limits(tab, fields.map(label => (label, "168")))
+  }
+
   for screen in ["Swaps", "Roster", "Messages"] {
     tab.click(role(:tab, screen))
     expect not tab.overflows_horizontally(css("html, .screen"))
@@ -232,10 +243,12 @@ fn ask_to_replace(tab: BrowserTab, replacement: Replacement) {
   }
 }
 
-test "each way to replace one's own roster asks first, and only the example has its own rule" {
+test "each way to replace one's own roster asks first, and only the example has its own rules" {
   set_time_limit(2m)
   replacement = each(Replacement.empty, Replacement.imported, Replacement.example)
-  board = board_of([shift_on("Ann", 0), shift_on("Bo", 2)], [(1, 2)], rest_hours: 14)
+  limits = Limits { week_hours: 60, in_a_row: 4 }
+  board =
+    limited(board_of([shift_on("Ann", 0), shift_on("Bo", 2)], [(1, 2)], rest_hours: 14), limits)
   tab = open_board(board)
   ask_to_replace(tab, replacement)
   expect saved_document(tab).board == board
@@ -244,6 +257,7 @@ test "each way to replace one's own roster asks first, and only the example has 
   roster = saved_document(tab).board.roster
   expect not roster.doctors.has("Ann")
   expect roster.rest_hours == if replacement is :example { 11 } else { 14 }
+  expect roster.limits == if replacement is :example { Limits {} } else { limits }
 }
 
 test "replacing even the example says that it clears the cancellations, and makes none" {

@@ -1,10 +1,11 @@
 // The accepted rings that the person has agreed to lose, and the questions that ask them.
 import widgets/dialog
+import ./rules/limits { Limits }
 import ./rules/ring { Ring }
 import ./rules/roster { Roster }
 import ./rules/shift { Shift }
 import ./rules/withdrawal { Warnings }
-import ./rules/wording { ring_members, warning_lines }
+import ./rules/wording { ring_members, rules_text, warning_lines }
 
 // Other files can't build one, so they only get it from the functions here.
 pub type Consent {
@@ -30,11 +31,13 @@ pub fn by_withdrawing(ring: Ring) -> Consent {
 
 pub type Reason = spoiled | replaced(cancellations: Int) | settled
 
-// Adds `rings` and the warnings to the consent so far, if the person says yes.
+// Adds `rings` and the warnings to the consent so far, if the person says yes. `limits` are those
+// that would then be on.
 pub fn ask(
   so_far: Consent,
   rings: [Ring],
   roster: Roster,
+  limits: Limits,
   reason: Reason,
   warnings: Warnings,
 ) -> Consent? {
@@ -45,7 +48,7 @@ pub fn ask(
       and consent.ends_round == (reason is not :spoiled)
   }
 
-  if not await says_yes(rings, roster, reason, warning_lines(warnings)) { return none }
+  if not await says_yes(rings, roster, limits, reason, warning_lines(warnings)) { return none }
   Consent {
     rings: so_far.rings + rings,
     clashes: warnings.clashes,
@@ -53,7 +56,7 @@ pub fn ask(
   }
 }
 
-fn says_yes(rings: [Ring], roster: Roster, reason: Reason, warnings: [Text]) -> Bool {
+fn says_yes(rings: [Ring], roster: Roster, limits: Limits, reason: Reason, warnings: [Text]) -> Bool {
   count = rings.size.with_noun("accepted ring", "accepted rings")
   names = rings.map(ring => ring_members(roster, ring)).join("; ")
   match reason {
@@ -67,7 +70,7 @@ fn says_yes(rings: [Ring], roster: Roster, reason: Reason, warnings: [Text]) -> 
     )
     :spoiled => {
       why =
-        "After this change, these trades would no longer be agreed or keep the rest rule: {names}."
+        "After this change, these trades would no longer be agreed or keep {rules_text(limits)}: {names}."
       await dialog.confirm(
         "Withdraw {count}?",
         detail: ([why] + warnings).join("\n\n"),

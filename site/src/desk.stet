@@ -88,7 +88,7 @@ fn ask_and_save(
     return save(seen, next, consent: so_far)
   }
 
-  consent = await ask(so_far, lost, seen.board.roster, reason, warnings) else return false
+  consent = await ask(so_far, lost, seen.board.roster, next.board.roster.limits, reason, warnings) else return false
   save(seen, next, consent: consent)
 }
 
@@ -136,10 +136,13 @@ fn ask_and_replace(next: Document) -> Bool {
   )
 }
 
-// The rest rule is the department's, so it outlasts a roster.
+// The rest rule and the limits are the department's, so they outlast a roster.
 fn emptied(zone: Str) -> Document {
   var next = Document.empty(zone)
-  next.board.revise(:set_rest(@roster.rest_hours)) catch _ { panic("any rest rule is allowed") }
+  for change in [Change.set_rest(@roster.rest_hours), :set_limits(@roster.limits)] {
+    next.board.revise(change) catch _ { panic("any rule is allowed") }
+  }
+
   next
 }
 

@@ -24,3 +24,10 @@ pub fn open_board(board: Board) -> BrowserTab {
 pub fn saved_document(tab: BrowserTab) -> Document {
   json.decode<Document>(tab.stored(:local, "call-shift-swap-rings") else panic("nothing is saved"))
 }
+
+// Fills in these fields of the limits' form, and saves it.
+pub fn set_limits(tab: BrowserTab, fields: [(Str, Str)]) {
+  tab.click("Limits")
+  for (label, text) in fields { tab.type(label, text) }
+  tab.click("Save")
+}

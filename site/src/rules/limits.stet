@@ -41,6 +41,15 @@ spec fn is_too_soon(rule: LongShift, long: Shift, next: Shift) -> Bool {
 
 pub type Rule = week_hours(Limit) | long_shift(LongShift) | in_a_row(Limit)
 
+// The limits that are on.
+pub fn Limits.rules(self) -> List<Rule> {
+  var rules = List<Rule>()
+  if @week_hours is some(hours) { rules.push(:week_hours(hours)) }
+  if @long_shift is some(rule) { rules.push(:long_shift(rule)) }
+  if @in_a_row is some(count) { rules.push(:in_a_row(count)) }
+  rules
+}
+
 // What some of a doctor's shifts come to under one limit. The figure is the minutes worked, the
 // minutes of rest or the length of the run. The shifts may still be in their old doctors' names.
 pub data Load { doctor: Text, rule: Rule, figure: Int, shifts: List<Shift> }

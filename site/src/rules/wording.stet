@@ -2,6 +2,7 @@
 import time
 import zone
 import ./checks { Clash }
+import ./limits { Limits, Rule }
 import ./ring { Ring, doctor_after }
 import ./roster { Refusal, Roster }
 import ./shift { Shift, Time, rest_between }
@@ -75,6 +76,19 @@ pub fn clash_text(roster: Roster, rings: [Ring], clash: Clash) -> Text {
   doctor =
     doctor_after(roster, rings, clash.received) else panic("a clash is between rostered shifts")
   "{doctor} would have {shortfall_text(roster.shifts[clash.received], roster.shifts[clash.other])}."
+}
+
+pub fn limit_text(rule: Rule) -> Text {
+  match rule {
+    :week_hours(hours) => "{hours} h in seven days"
+    :long_shift(long) => "{long.rest_hours} h of rest after a shift of {long.hours} h or more"
+    :in_a_row(count) => "{count.with_noun("shift", "shifts")} in a row"
+  }
+}
+
+// What a ring has to keep.
+pub fn rules_text(limits: Limits) -> Text {
+  if limits.are_off() { "the rest rule" } else { "the rest rule and the limits" }
 }
 
 pub fn begun_text(shift: Shift) -> Text {

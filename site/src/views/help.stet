@@ -27,7 +27,7 @@ pub view HelpDialog(on.close) {
     <h2 id="help-title">"How it works"</h2>
     <ol>
       <li>
-        <b>"Enter the roster, "</b>"by hand or from a spreadsheet, and set the hours of rest."
+        <b>"Enter the roster, "</b>"by hand or from a spreadsheet, and set the hours of rest and any limits."
       </li>
       <li><b>"Offer the shifts "</b>"that people want to give up. Each becomes a card."</li>
       <li>
@@ -40,7 +40,7 @@ pub view HelpDialog(on.close) {
       <li><b>"Send the messages, "</b>"then write the trades into the roster."</li>
     </ol>
     <p class="muted">
-      "Times are in {desk.document.zone}, and rest is counted in real hours when the clocks change. Everything stays in this browser."
+      "Times are in {desk.document.zone}, and rest and limits are counted in real hours when the clocks change. Everything stays in this browser."
     </p>
     <shortcuts.Sheet commands={commands.listed}/>
     <footer><button class="primary" on.click={on.close()}>"Close"</button></footer>

@@ -21,6 +21,20 @@ h1 img { width: 1.75rem; max-width: none; }
 .rest-rule { display: flex; align-items: center; gap: 0.4rem; margin-inline: auto 0.75rem; }
 .rest-rule input { width: 4.2rem; }
 
+.limits {
+  display: flex;
+  flex-wrap: wrap;
+  justify-content: end;
+  gap: 0.25rem 0.4rem;
+  margin: 0;
+  padding: 0.3rem 1rem;
+  border-bottom: 1px solid var(--border);
+  background: var(--card);
+  list-style: none;
+}
+
+.limits li { margin: 0; }
+
 .screens { align-self: stretch; margin: 0 0 0 1.5rem; border: 0; box-shadow: none; }
 
 @media (width < 56rem) {

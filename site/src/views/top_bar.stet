@@ -1,11 +1,13 @@
-// The bar along the top, with the rest rule and Undo.
+// The bar along the top, with the rest rule, the limits and Undo.
 import icons { Icon }
 import widgets/menus
 import widgets/tabs
 import ../desk
 import ../rules/shift { RestHours }
+import ../rules/wording { limit_text }
 import ../screen { Screen }
 import ./help { HelpDialog }
+import ./limits_dialog { LimitsDialog }
 
 pub view TopBar() {
   <header class="top-bar">
@@ -21,6 +23,7 @@ pub view TopBar() {
       view label(item) { {item.label} }
     </tabs.Tabs>
     <RestRule/>
+    <LimitsButton/>
     <button
       class="icon ghost"
       aria-label="Undo"
@@ -41,6 +44,7 @@ pub view TopBar() {
     </button>
     <MoreMenu/>
   </header>
+  <LimitsThatAreOn/>
 }
 
 view MoreMenu() {
@@ -74,4 +78,23 @@ view RestRule() {
     />
     "h"
   </label>
+}
+
+view LimitsButton() {
+  var is_open = false
+
+  <button class="ghost" aria-label="Limits" data-tip="The department's duty-hour limits" on.click={@is_open = true}>
+    <Icon name={icons.gauge}/>
+    <span class="wide-only">
+      if desk.roster.limits.are_off() { "Limits: off" } else { "Limits" }
+    </span>
+  </button>
+  if @is_open { <LimitsDialog on.close={@is_open = false}/> }
+}
+
+view LimitsThatAreOn() {
+  if desk.roster.limits.are_off() { return }
+  <ul class="limits" aria-label="Limits that are on">
+    for at, rule in desk.roster.limits.rules() key at { <li class="badge">{limit_text(rule)}</li> }
+  </ul>
 }
