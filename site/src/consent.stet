@@ -56,7 +56,13 @@ pub fn ask(
   }
 }
 
-fn says_yes(rings: [Ring], roster: Roster, limits: Limits, reason: Reason, warnings: [Text]) -> Bool {
+fn says_yes(
+  rings: [Ring],
+  roster: Roster,
+  limits: Limits,
+  reason: Reason,
+  warnings: [Text],
+) -> Bool {
   count = rings.size.with_noun("accepted ring", "accepted rings")
   names = rings.map(ring => ring_members(roster, ring)).join("; ")
   match reason {
@@ -69,8 +75,7 @@ fn says_yes(rings: [Ring], roster: Roster, limits: Limits, reason: Reason, warni
       is_destructive: true,
     )
     :spoiled => {
-      why =
-        "After this change, these trades would no longer be agreed or keep {rules_text(limits)}: {names}."
+      why = "After this change, these trades would no longer be agreed or keep {rules_text(limits)}: {names}."
       await dialog.confirm(
         "Withdraw {count}?",
         detail: ([why] + warnings).join("\n\n"),

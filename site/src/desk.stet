@@ -88,7 +88,8 @@ fn ask_and_save(
     return save(seen, next, consent: so_far)
   }
 
-  consent = await ask(so_far, lost, seen.board.roster, next.board.roster.limits, reason, warnings) else return false
+  consent = await ask(so_far, lost, seen.board.roster, next.board.roster.limits, reason, warnings)
+    else return false
   save(seen, next, consent: consent)
 }
 

@@ -1,6 +1,8 @@
 // What the page has worked out from the board. It's all derived, so none of it can go stale.
 import ./desk
-import ./rules/advice { in_the_way }
+import ./rules/advice { in_the_way, over_limits }
+import ./rules/holdings { Holdings }
+import ./rules/limits { Load }
 import ./rules/near_misses { near_misses }
 import ./rules/proposal { propose }
 import ./rules/ring { Ring, is_traded }
@@ -31,6 +33,7 @@ pub live offers = desk.roster.in_order(desk.board.wishes.offers.keys())
 
 live open_offers = desk.board.open_offers(@now)
 live shifts_now = schedule(desk.board)
+live holdings = Holdings(desk.roster, desk.board.accepted)
 live accepted_arrows = Set.of(desk.board.accepted.flat_map(ring => ring.arrows()))
 live proposed_arrows = Set.of(@proposal.rings.flat_map(ring => ring.arrows()))
 
@@ -55,7 +58,7 @@ pub fn tone_of_arrow(arrow: Arrow) -> Tone {
   if @accepted_arrows.has(arrow) { return :accepted }
   if @proposed_arrows.has(arrow) { return :proposed }
   if is_spent(arrow) { return :spent }
-  if in_the_way_of(arrow) is none { :open } else { :blocked }
+  if in_the_way_of(arrow) is none and breaches_by(arrow).is_empty() { :open } else { :blocked }
 }
 
 // No new ring can use an arrow that has an accepted or begun shift at either end.
@@ -66,4 +69,8 @@ fn is_spent(arrow: Arrow) -> Bool {
 pub fn in_the_way_of(arrow: Arrow) -> Shift? {
   if is_spent(arrow) { return none }
   in_the_way(@shifts_now, try desk.roster.owner(arrow.from), arrow, desk.roster.rest_hours)
+}
+
+pub fn breaches_by(arrow: Arrow) -> List<Load> {
+  if is_spent(arrow) { [] } else { over_limits(desk.roster, @holdings, arrow) }
 }

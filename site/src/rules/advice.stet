@@ -1,5 +1,7 @@
 // Warnings about a single arrow, before any ring has closed.
-import ./roster { ShiftId }
+import ./holdings { Holdings }
+import ./limits { Load, breaches_of }
+import ./roster { Roster, ShiftId }
 import ./shift { RestHours, Shift, are_rested }
 import ./wishes { Arrow }
 
@@ -18,4 +20,14 @@ pub fn in_the_way(
   }
 
   none
+}
+
+// The breaches that the shift they'd take would have a part in. `holdings` has the accepted rings
+// applied, and neither of the arrow's shifts is in one.
+pub fn over_limits(roster: Roster, holdings: Holdings, arrow: Arrow) -> List<Load> {
+  if roster.limits.are_off() { return [] }
+  doctor = roster.owner(arrow.from) else return []
+  wanted = roster.shifts.get(arrow.to) else return []
+  kept = roster.look_up(holdings.of(doctor).filter(id => id != arrow.from))
+  breaches_of(roster.limits, doctor, kept + [wanted], wanted)
 }

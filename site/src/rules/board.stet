@@ -137,9 +137,17 @@ pub fn Board.revise(edit self, change: Change) {
 // Makes the changes as one. One at a time, a ring might be withdrawn to make room for
 // another that a later change spoils anyway.
 pub fn Board.revised(self, changes: [Change]) -> Board {
-  claim if succeeds { every ring in result.accepted { @accepted.has(ring) } }
-  claim if succeeds and are_sound(result.roster, result.wishes, @accepted) { result.accepted == @accepted }
-  claim if succeeds { is_all_that_works(result.roster, result.wishes, result.accepted, @accepted) }
+  claim if succeeds {
+    every ring in result.accepted { @accepted.has(ring) }
+  }
+
+  claim if succeeds and are_sound(result.roster, result.wishes, @accepted) {
+    result.accepted == @accepted
+  }
+
+  claim if succeeds {
+    is_all_that_works(result.roster, result.wishes, result.accepted, @accepted)
+  }
 
   var next = @without_rings()
   for change in changes { next.revise(change) }

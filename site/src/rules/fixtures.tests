@@ -106,6 +106,16 @@ pub fn days_in_march(doctor: Str, days: [Int]) -> List<Shift> {
   days.map(day => in_march(doctor, day))
 }
 
+// The ring would give Ann 60 hours in seven days, but for her swap of Friday 19 for Di's
+// Tuesday 30.
+pub fn leaning_on_di() -> Board {
+  shifts = [
+    in_march("Ann", 13), in_march("Bo", 16), in_march("Cy", 18), in_march("Ann", 19),
+    in_march("Di", 30),
+  ] + days_in_march("Ann", [17, 21, 22])
+  limited(board_of(shifts, [(1, 2), (2, 3), (3, 1), (4, 5), (5, 4)]), Limits { week_hours: 48 })
+}
+
 // Eight doctors share a month's days and nights, and offer 24 of them.
 pub fn busy_month(seed: Int, arrows_each: Int) -> Board {
   var rng = random.new(seed), shifts = List<Shift>()

@@ -1,5 +1,5 @@
-// What the limits make of trades that the search is trying, on top of the accepted ones. A new breach
-// always has a new shift in it, so the accepted rings needn't be looked at again.
+// What the limits make of trades that the search is trying, on top of the accepted ones. A new
+// breach always has a new shift in it, so the accepted rings needn't be looked at again.
 import ./board { Board }
 import ./holdings { Holdings }
 import ./limits { breaches_of }
@@ -16,7 +16,10 @@ pub type Headroom {
 
 pub fn Headroom.new(board: Board, open: Set<ShiftId>) -> Headroom {
   var offers = Map<Text, List<ShiftId>>()
-  for id in open { offers.get_or_insert(board.roster.shifts[id].doctor, []).push(id) }
+  for id in open {
+    offers.get_or_insert(board.roster.shifts[id].doctor, []).push(id)
+  }
+
   Headroom { roster: board.roster, holdings: Holdings(board.roster, board.accepted), offers }
 }
 
@@ -39,7 +42,9 @@ fn Headroom.work_out(self, doctor: Str, gained: [ShiftId], gone: [ShiftId]) -> L
   for id in gained {
     breaches = breaches_of(@roster.limits, doctor, worked, @roster.shifts[id])
     breach = breaches.first() else continue
-    return @offers[doctor].filter(own => not gone.has(own) and breach.shifts.has(@roster.shifts[own]))
+    return @offers[doctor].filter(
+      own => not gone.has(own) and breach.shifts.has(@roster.shifts[own])
+    )
   }
 
   none

@@ -36,7 +36,7 @@ fn rank(other: Other) -> Int {
   if not other.begun.is_empty() { return 2 }
   match other.obstacle {
     none => 0
-    some(:too_little_rest(_)) => 1
+    some(:too_little_rest(_)) | some(:over_limit(_)) => 1
     else => 2
   }
 }

@@ -2,7 +2,7 @@
 import time
 import zone
 import ./checks { Clash }
-import ./limits { Limits, Rule }
+import ./limits { Limits, Load, Rule }
 import ./ring { Ring, doctor_after }
 import ./roster { Refusal, Roster }
 import ./shift { Shift, Time, rest_between }
@@ -85,6 +85,27 @@ pub fn limit_text(rule: Rule) -> Text {
     :in_a_row(count) => "{count.with_noun("shift", "shifts")} in a row"
   }
 }
+
+// What's wrong, as in "60 h in seven days, from this to that, and the limit is 48 h".
+pub fn breach_text(breach: Load) -> Text {
+  shifts = breach.shifts.sorted_by(shift => shift.start.instant())
+  (first, last) = (shifts[0], shifts[shifts.size - 1])
+  dates = if shifts.size == 1 {
+    "with {short_text(first)}"
+  } else {
+    "from {short_text(first)} to {short_text(last)}"
+  }
+
+  match breach.rule {
+    :week_hours(hours) =>
+      "{duration_text(breach.figure)} in seven days, {dates}, and the limit is {hours} h"
+    :long_shift(_) => "{shortfall_text(first, last)}, and the limit is {limit_text(breach.rule)}"
+    :in_a_row(_) =>
+      "a run of {breach.figure} shifts, {dates}, and the limit is {limit_text(breach.rule)}"
+  }
+}
+
+pub fn overwork_text(breach: Load) -> Text { "{breach.doctor} would have {breach_text(breach)}." }
 
 // What a ring has to keep.
 pub fn rules_text(limits: Limits) -> Text {

@@ -27,7 +27,8 @@ pub view HelpDialog(on.close) {
     <h2 id="help-title">"How it works"</h2>
     <ol>
       <li>
-        <b>"Enter the roster, "</b>"by hand or from a spreadsheet, and set the hours of rest and any limits."
+        <b>"Enter the roster, "</b>
+        "by hand or from a spreadsheet, and set the hours of rest and any limits."
       </li>
       <li><b>"Offer the shifts "</b>"that people want to give up. Each becomes a card."</li>
       <li>

@@ -27,13 +27,19 @@ pub view LimitsDialog(on.close) {
   <dialog.AlertDialog role="dialog" aria-labelledby="limits-title" on.close={on.close()}>
     <form on.submit={await submit()}>
       <h2 id="limits-title">"Duty-hour limits"</h2>
-      <p class="muted">"No trade may have a part in breaking one. Leave a limit empty to turn it off."</p>
+      <p class="muted">
+        "No trade may have a part in breaking one. Leave a limit empty to turn it off."
+      </p>
       <Field label="Hours in seven days" text={edit @entry.week_hours} autofocus>
         "The most in any 168 hours, starting at any minute."
       </Field>
       <div class="fields">
-        <Field label="Hours of a long shift" text={edit @entry.long_hours}>"This many or more."</Field>
-        <Field label="Hours of rest after it" text={edit @entry.long_rest}>"Before any other starts."</Field>
+        <Field label="Hours of a long shift" text={edit @entry.long_hours}>
+          "This many or more."
+        </Field>
+        <Field label="Hours of rest after it" text={edit @entry.long_rest}>
+          "Before any other starts."
+        </Field>
       </div>
       <Field label="Shifts in a row" text={edit @entry.in_a_row}>
         "The most in a run. Only 24 hours free of work ends one."

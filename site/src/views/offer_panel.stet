@@ -4,7 +4,7 @@ import ../desk
 import ../findings
 import ../rules/roster { ShiftId }
 import ../rules/wishes { Arrow }
-import ../rules/wording { offer_text, short_text, shortfall_text, span_text }
+import ../rules/wording { breach_text, offer_text, short_text, shortfall_text, span_text }
 import ../selection
 import ./doctor { DoctorName }
 
@@ -53,6 +53,9 @@ view Choice(arrow: Arrow) {
         <small>"It's already in an accepted ring."</small>
       } else if findings.in_the_way_of(arrow) is some(other) {
         <small class="problem">"That would mean {shortfall_text(wanted, other)}."</small>
+      }
+      for at, breach in findings.breaches_by(arrow) key at {
+        <small class="problem">"That would mean {breach_text(breach)}."</small>
       }
     </span>
   </label>

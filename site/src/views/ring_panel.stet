@@ -6,7 +6,9 @@ import ../rules/near_misses { NearMiss }
 import ../rules/proposal { shift_count, supports_of }
 import ../rules/ring { Ring }
 import ../rules/survey { Other }
-import ../rules/wording { begun_text, clash_text, ring_members, short_text }
+import ../rules/wording {
+  begun_text, clash_text, overwork_text, ring_members, rules_text, short_text,
+}
 import ../screen
 import ./ring_card { RingCard }
 
@@ -24,6 +26,8 @@ view Headline() {
   live offer_count = findings.offers.size
   live accepted = shift_count(desk.board.accepted)
   live proposed = shift_count(findings.proposal.rings)
+  live within_limits = if desk.roster.limits.are_off() { "" } else { " and within the limits" }
+  live and_limits = if desk.roster.limits.are_off() { "" } else { " and the limits" }
 
   <hgroup role="status">
     if @offer_count == 0 {
@@ -34,7 +38,7 @@ view Headline() {
     } else if @proposed > 0 {
       <h2>"{@accepted + @proposed} of {@offer_count} offers can be traded"</h2>
       <p>
-        "Every trade keeps {desk.roster.rest_hours} h of rest, with all of these rings applied together."
+        "Every trade keeps {desk.roster.rest_hours} h of rest{@and_limits}, with all of these rings applied together."
       </p>
     } else if @accepted > 0 {
       <h2>"{@accepted} of {@offer_count} offers are traded"</h2>
@@ -50,7 +54,7 @@ view Headline() {
         if findings.proposal.is_best { "No ring works yet" } else { "No ring found yet" }
       </h2>
       <p>
-        "Arrows have to lead back to where they began, through two to five doctors who all stay rested."
+        "Arrows have to lead back to where they began, through two to five doctors who all stay rested{@within_limits}."
       </p>
     }
     if not findings.proposal.is_best {
@@ -87,7 +91,7 @@ view ProposedRing(ring: Ring) {
     view button() { <AcceptButton rings={@together}/> }
     if not @supports.is_empty() {
       <p class="note">
-        "To keep the rest rule, it's accepted together with the trade between {@partners}."
+        "To keep {rules_text(desk.roster.limits)}, it's accepted together with the trade between {@partners}."
       </p>
     }
   </RingCard>
@@ -180,7 +184,8 @@ view Others() {
 }
 
 view OtherRing(other: Other) {
-  live is_blocked = not other.begun.is_empty() or other.obstacle is some(:too_little_rest(_))
+  live is_blocked =
+    not other.begun.is_empty() or other.obstacle is some(:too_little_rest(_)) | some(:over_limit(_))
 
   <RingCard ring={other.ring} tone={if @is_blocked { :blocked } else { :open }} is_folded>
     view button() {
@@ -196,6 +201,7 @@ fn verdict_on(other: Other) -> Text {
   begun = other.begun.filter_map(id => desk.roster.shifts.get(id))
   if not begun.is_empty() { return begun.map(shift => begun_text(shift)).join(" ") }
   obstacle = other.obstacle else return "It works too, in place of some of the proposal."
+  if obstacle is :over_limit(overwork) { return overwork_text(overwork.breach) }
   :too_little_rest(clash) = obstacle else return "One of its shifts is in an accepted ring."
   clash_text(desk.roster, desk.board.accepted + [copy other.ring], clash)
 }

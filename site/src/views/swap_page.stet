@@ -81,7 +81,13 @@ view Toolbar() {
 view Legend() {
   <ul class="legend">
     <li class="open">"Would take instead"</li>
-    <li class="blocked">"Too little rest"</li>
+    <li class="blocked">
+      if desk.roster.limits.are_off() {
+        "Too little rest"
+      } else {
+        "Too little rest, or over a limit"
+      }
+    </li>
     <li class="proposed">"Proposed"</li>
     <li class="accepted">"Accepted"</li>
     <li class="how">"To draw an arrow, click a card or drag from its +."</li>

@@ -83,7 +83,12 @@ view RestRule() {
 view LimitsButton() {
   var is_open = false
 
-  <button class="ghost" aria-label="Limits" data-tip="The department's duty-hour limits" on.click={@is_open = true}>
+  <button
+    class="ghost"
+    aria-label="Limits"
+    data-tip="The department's duty-hour limits"
+    on.click={@is_open = true}
+  >
     <Icon name={icons.gauge}/>
     <span class="wide-only">
       if desk.roster.limits.are_off() { "Limits: off" } else { "Limits" }
