@@ -33,6 +33,28 @@ pub fn model_busiest(worked: [Shift], shift: Shift) -> Int {
   model_weeks(worked, shift).max() else panic("some week takes in the shift")
 }
 
+// The shifts of each overfull week, joined wherever two such weeks share one.
+pub fn model_stretches(hours: Int, worked: [Shift]) -> List<List<Shift>> {
+  var stretches = List<List<Shift>>()
+  for shift in worked {
+    var joined = Set<Shift>()
+    overfull = model_weeks(worked, shift).map(total => total > hours * hour)
+    for other in worked {
+      // These are the weeks that take in some of the other too.
+      first = (starts(other) - starts(shift)).clamp(0, overfull.size)
+      last = (ends(other) - starts(shift) + week - 1).clamp(0, overfull.size)
+      if overfull[first..last].has(true) { joined.add(other) }
+    }
+
+    if joined.is_empty() { continue }
+    touched = stretches.filter(stretch => stretch.any(other => joined.has(other)))
+    stretches.retain(stretch => not touched.has(stretch))
+    stretches.push(Set.of(touched.flat_map(stretch => stretch) + joined.keys()).into_list())
+  }
+
+  stretches
+}
+
 pub fn model_runs(worked: [Shift]) -> List<List<Shift>> {
   var runs = List<List<Shift>>()
   for shift in worked.sorted_by(starts) {

@@ -107,6 +107,11 @@ pub fn breach_text(breach: Load) -> Text {
 
 pub fn overwork_text(breach: Load) -> Text { "{breach.doctor} would have {breach_text(breach)}." }
 
+// A stretch on the roster may last many weeks, of which the figure is the fullest.
+pub fn listed_breach_text(breach: Load) -> Text {
+  "{breach.doctor} has {if breach.rule is :week_hours(_) { "up to " } else { "" }}{breach_text(breach)}."
+}
+
 // What a ring has to keep.
 pub fn rules_text(limits: Limits) -> Text {
   if limits.are_off() { "the rest rule" } else { "the rest rule and the limits" }

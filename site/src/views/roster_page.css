@@ -70,7 +70,7 @@ tbody th { color: var(--foreground); font-size: inherit; white-space: normal; }
 
 .key li { display: flex; align-items: center; gap: 0.4rem; margin: 0; }
 .key .mark { width: 1.5rem; height: 1rem; }
-.short-rests { display: block; }
+:is(.short-rests, .breaches) { display: block; }
 
 td { position: relative; }
 

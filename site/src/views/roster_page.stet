@@ -4,8 +4,9 @@ import icons { Icon }
 import time
 import zone
 import ../desk
+import ../rules/breaches { all_breaches }
 import ../rules/chart { Mark, marks_by_cell, short_rests }
-import ../rules/wording { day_text, hours_text, offer_text, shortfall_text }
+import ../rules/wording { day_text, hours_text, listed_breach_text, offer_text, shortfall_text }
 import ../sheet { write_sheet }
 import ./doctor { DoctorName, hue_of }
 import ./doctor_dialog { DoctorDialog, DoctorForm }
@@ -54,6 +55,7 @@ pub view RosterPage() {
     } else {
       <Toolbar/>
       <ShortRests/>
+      <Breaches/>
       <Chart/>
       <Key/>
     }
@@ -123,6 +125,21 @@ view ShortRests() {
         for at, (first, second) in @pairs key at {
           <li>"{first.doctor} has {shortfall_text(first, second)}."</li>
         }
+      </ul>
+    </details>
+  }
+}
+
+view Breaches() {
+  live breaches = all_breaches(desk.board)
+
+  if not @breaches.is_empty() {
+    <details class="alert warning breaches">
+      <summary>
+        "The roster as entered breaks the limits in {@breaches.size.with_noun("place", "places")}"
+      </summary>
+      <ul>
+        for at, breach in @breaches key at { <li>{listed_breach_text(breach)}</li> }
       </ul>
     </details>
   }

@@ -1,5 +1,6 @@
 import test_tabs { BrowserTab, css, open_blank_tab, open_tab, role }
-import ../rules/fixtures { long_ago }
+import ../rules/fixtures { days_in_march, in_march, long_ago, three_offers_and }
+import ../rules/limits { Limits, LongShift }
 import ../rules/proposal { propose }
 import ../rules/schedule { settled }
 import ../rules/small_world { small_board }
@@ -256,4 +257,24 @@ test "a stray click beside a form loses nothing that was typed, and Escape still
     tab.press("escape")
     expect tab.count(css("dialog")) == 0
   }
+}
+
+test "the roster lists each breach of a limit once" {
+  shifts = days_in_march("Cy", [22, 23, 24, 25])
+    + [in_march("Bo", 2, post: "Call", to: 32), in_march("Bo", 4)]
+  limits = Limits {
+    week_hours: 36,
+    long_shift: LongShift { hours: 24, rest_hours: 36 },
+    in_a_row: 2,
+  }
+
+  tab = open_board(three_offers_and(shifts, limits))
+  expect tab.count(css(".ring.proposed")) == 1
+  tab.click("Roster")
+  tab.click("The roster as entered breaks the limits in 3 places")
+  expect tab.texts(css(".breaches li")) == [
+    "Bo has only 24 h of rest between Tue 2 Mar Call and Thu 4 Mar Day, and the limit is 36 h of rest after a shift of 24 h or more.",
+    "Cy has up to 48 h in seven days, from Thu 18 Mar Day to Thu 25 Mar Day, and the limit is 36 h.",
+    "Cy has a run of 4 shifts, from Mon 22 Mar Day to Thu 25 Mar Day, and the limit is 2 shifts in a row.",
+  ]
 }
