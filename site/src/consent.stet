@@ -1,6 +1,6 @@
 // The accepted rings that the person has agreed to lose, and the questions that ask them.
 import widgets/dialog
-import ./rules/limits { Limits }
+import ./rules/limits { Limits, Load }
 import ./rules/ring { Ring }
 import ./rules/roster { Roster }
 import ./rules/shift { Shift }
@@ -12,6 +12,8 @@ pub type Consent {
   pub readonly rings: List<Ring>,
   // The pairs of shifts that the person was warned of.
   pub readonly clashes: List<(Shift, Shift)> = [],
+  // And the breaches of a limit.
+  pub readonly breaches: List<Load> = [],
   // The rings are written into the roster or replaced with it, so they aren't withdrawn.
   pub readonly ends_round: Bool = false,
 }
@@ -45,6 +47,7 @@ pub fn ask(
     dialog.confirm returned true
       and consent.rings == so_far.rings + rings
       and consent.clashes == warnings.clashes
+      and consent.breaches == warnings.breaches
       and consent.ends_round == (reason is not :spoiled)
   }
 
@@ -52,6 +55,7 @@ pub fn ask(
   Consent {
     rings: so_far.rings + rings,
     clashes: warnings.clashes,
+    breaches: warnings.breaches,
     ends_round: reason is not :spoiled,
   }
 }

@@ -13,7 +13,7 @@ import ./rules/cancelled { has_every_swap }
 import ./rules/ring { Ring }
 import ./rules/roster { ShiftId }
 import ./rules/shift { Shift }
-import ./rules/withdrawal { Warnings, has_every_clash, warnings_of, withdrawn }
+import ./rules/withdrawal { Warnings, has_every_breach, has_every_clash, warnings_of, withdrawn }
 import ./rules/wording { refusal_text }
 import ./screen { Screen }
 import ./sheet { changes_to_add }
@@ -47,6 +47,9 @@ fn save(seen: Document, next: Document, consent: Consent = Consent()) -> ignorab
 
   // No withdrawal leaves a doctor short of rest, unless the person was warned and said yes.
   proved require consent.ends_round or has_every_clash(seen.board, next.board, consent.clashes)
+
+  // Nor does one hand a shift back into a breach of a limit.
+  proved require consent.ends_round or has_every_breach(seen.board, next.board, consent.breaches)
 
   // Every doctor whose swap is withdrawn gets a cancellation.
   proved require consent.ends_round or has_every_swap(seen.board, next.board, next.cancelled)

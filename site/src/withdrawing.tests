@@ -1,7 +1,8 @@
 // What the page asks before a ring is withdrawn.
 import test_tabs { BrowserTab, css, role }
 import ./rules/board { Board }
-import ./rules/fixtures { board_of, in_march, long_ago, ring_of, shift_on, three_traded }
+import ./rules/fixtures { board_of, in_march, limited, long_ago, ring_of, shift_on, three_traded }
+import ./rules/limits { Limits }
 import ./rules/shift { Shift, Time }
 import ./saved_boards { clock_at, on_day_0, open_board, saved_document }
 
@@ -90,4 +91,30 @@ test "one question covers a ring that goes with another, and what it hands back"
   )
   say_yes(tab)
   expect tab.count(css("dialog")) == 0 and saved_document(tab).board.accepted == []
+}
+
+test "a withdrawal asks first if it would hand a shift back into a breach" {
+  set_time_limit(2m)
+  tab = open_board(limited(three_traded(), Limits { week_hours: 36 }))
+  tab.click("Roster")
+  for day in ["Mon 8 Mar", "Wed 10 Mar", "Thu 11 Mar"] {
+    tab.click("Add a shift for Ann on {day}")
+    tab.click("Save")
+    expect tab.count(css("dialog")) == 0
+  }
+
+  before = saved_document(tab)
+  expect before.board.accepted.size == 1 and tab.count(css(".breaches")) == 0
+  tab.click("Swaps")
+  tab.click(withdraw)
+  breach = "48 h in seven days, from Mon 8 Mar Day to Sat 13 Mar Day, and the limit is 36 h."
+  expect tab.has_text(role(:dialog), "Ann would have {breach}")
+  tab.click("Keep things as they are")
+  expect saved_document(tab) == before
+
+  tab.click(withdraw)
+  say_yes(tab)
+  tab.click("Roster")
+  tab.click(css(".breaches summary"))
+  expect tab.texts(css(".breaches li")) == ["Ann has up to {breach}"]
 }

@@ -66,6 +66,9 @@ pub fn Load.is_breach(self) -> Bool {
 pub fn breaches_of(limits: Limits, doctor: Str, worked: [Shift], shift: Shift) -> List<Load> {
   claim result.is_empty() == is_within(limits, worked, shift)
   claim every breach in result { breach.doctor == doctor }
+  claim every breach in result {
+    if worked.has(shift) { breach.shifts.has(shift) }
+  }
 
   loads_of(limits, doctor, worked, shift).filter(load => load.is_breach())
 }

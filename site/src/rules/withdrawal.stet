@@ -1,6 +1,8 @@
 // What withdrawing rings does to their doctors. `before` and `after` are either side of one step.
 import ./board { Board }
-import ./ring { Ring, is_traded }
+import ./holdings { Holdings, worked_by }
+import ./limits { Load, breaches_of, is_within }
+import ./ring { Ring, doctor_after, is_traded }
 import ./roster { ShiftId }
 import ./schedule { schedule }
 import ./shift { Shift, are_rested }
@@ -10,13 +12,20 @@ pub fn withdrawn(before: Board, after: Board) -> List<Ring> {
 }
 
 // What the person has to be told before a withdrawal. Each clash is a shift that's handed back, and
-// another of its doctor's.
-pub data Warnings { clashes: List<(Shift, Shift)> = [], begun: List<Shift> = [] }
+// another of its doctor's. Each breach has a shift that's handed back in it.
+pub data Warnings {
+  clashes: List<(Shift, Shift)> = [],
+  breaches: List<Load> = [],
+  begun: List<Shift> = [],
+}
 
-pub fn Warnings.is_empty(self) -> Bool { @clashes.is_empty() and @begun.is_empty() }
+pub fn Warnings.is_empty(self) -> Bool {
+  @clashes.is_empty() and @breaches.is_empty() and @begun.is_empty()
+}
 
 pub fn warnings_of(before: Board, after: Board, now: Int) -> Warnings {
   claim has_every_clash(before, after, result.clashes)
+  claim has_every_breach(before, after, result.breaches)
   claim every id, shift in before.roster.shifts {
     if is_handed_back(before, after, id) and shift.has_begun(now) { result.begun.has(shift) }
   }
@@ -26,6 +35,7 @@ pub fn warnings_of(before: Board, after: Board, now: Int) -> Warnings {
   returned = before.roster.shifts.filter((id, _) => is_traded(rings, id))
   Warnings {
     clashes: clashes_of(after, rings),
+    breaches: breaches_among(after, rings),
     begun: returned.values().filter(shift => shift.has_begun(now)),
   }
 }
@@ -55,6 +65,22 @@ fn clashes_of(board: Board, rings: [Ring]) -> List<(Shift, Shift)> {
   clashes
 }
 
+fn breaches_among(board: Board, rings: [Ring]) -> List<Load> {
+  claim every id, _ in board.roster.shifts {
+    not is_traded(rings, id) or is_within_or_told(board, id, result)
+  }
+
+  (roster, holdings) = (board.roster, Holdings(board.roster, board.accepted))
+  var breaches = List<Load>()
+  for id, returned in roster.shifts {
+    if not is_traded(rings, id) { continue }
+    doctor = doctor_after(roster, board.accepted, id) else continue
+    breaches += breaches_of(roster.limits, doctor, roster.look_up(holdings.of(doctor)), returned)
+  }
+
+  breaches
+}
+
 spec fn is_handed_back(before: Board, after: Board, id: ShiftId) -> Bool {
   any ring in before.accepted { ring.shifts.has(id) and not after.accepted.has(ring) }
 }
@@ -75,6 +101,20 @@ spec fn has_clashes_with(board: Board, a: ShiftId, clashes: [(Shift, Shift)]) ->
 
 spec fn are_clashing(board: Board, a: Shift, b: Shift) -> Bool {
   a.doctor == b.doctor and not are_rested(a, b, board.roster.rest_hours)
+}
+
+// Each shift that's handed back either has no part in a breach, or is in one of `breaches`.
+pub spec fn has_every_breach(before: Board, after: Board, breaches: [Load]) -> Bool {
+  every id, _ in after.roster.shifts {
+    not is_handed_back(before, after, id) or is_within_or_told(after, id, breaches)
+  }
+}
+
+spec fn is_within_or_told(board: Board, id: ShiftId, breaches: [Load]) -> Bool {
+  returned = board.roster.shifts.get(id) else return true
+  doctor = doctor_after(board.roster, board.accepted, id) else return true
+  is_within(board.roster.limits, worked_by(board.roster, board.accepted, doctor), returned)
+    or any breach in breaches { breach.doctor == doctor and breach.shifts.has(returned) }
 }
 
 // Whoever is short of rest after a withdrawal was so before it, or is in the warnings.

@@ -121,7 +121,8 @@ pub fn begun_text(shift: Shift) -> Text {
   "{shift.doctor}'s {short_text(shift)} has already begun."
 }
 
-// A sentence for each. If both shifts of a clash are handed back, it's only told once.
+// A sentence for each. If several shifts of a clash or a breach are handed back, it's only told
+// once.
 pub fn warning_lines(warnings: Warnings) -> List<Text> {
   var lines = List<Text>()
   for at, (returned, other) in warnings.clashes {
@@ -129,6 +130,7 @@ pub fn warning_lines(warnings: Warnings) -> List<Text> {
     lines.push("{returned.doctor} would have {shortfall_text(returned, other)}.")
   }
 
+  lines += Set.of(warnings.breaches.map(breach => overwork_text(breach))).into_list()
   lines + warnings.begun.map(shift => begun_text(shift))
 }
 
