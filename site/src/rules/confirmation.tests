@@ -1,7 +1,15 @@
-import ./fixtures { board_of, long_ago, ring_of, shift_on }
+import ./fixtures {
+  board_of, busy_month, days_in_march, leaning_on_di, limited, long_ago, ring_of, shift_on,
+  three_offers_and,
+}
+import ./limits { Limits }
+import ./model_limits { model_busiest, some_limits }
+import ./proposal { propose }
 import ./shift { Shift, Time }
 import ./roster { ShiftId }
-import ./small_world { model_clock, model_date, model_rest, model_schedule, small_traded_board }
+import ./small_world {
+  model_clock, model_date, model_rest, model_schedule, model_worked, small_traded_board,
+}
 
 test "a doctor in two rings gets one message, whose rests allow for both" {
   var board = board_of(
@@ -95,6 +103,47 @@ test "a message tells of each ring once, and names just the other doctors in it"
       for other in board.roster.doctors {
         expect lines[at].count(other) == Int(other != message.doctor and doctors.has(other))
       }
+    }
+  }
+}
+
+const depends = "This swap depends on another, since it wouldn't keep the department's rules alone."
+
+test "with a seven-day limit, a message gives the busiest week that has the new shift, and no other" {
+  days = days_in_march("Ann", [17, 19, 21, 22]) + days_in_march("Cy", [22, 23, 24, 25])
+  var board = three_offers_and(days, Limits { week_hours: 60 })
+  board.accept([ring_of([1, 2, 3])], long_ago)
+  messages = confirmations(board)
+  expect messages[0].text.contains(
+    "\nYour busiest seven days with it come to 60 h, and the limit is 60 h.\n"
+  )
+  expect messages[2].text.contains("come to 12 h,")
+  expect not confirmations(limited(board, Limits { in_a_row: 9 }))[0].text.contains("seven days")
+}
+
+test "everyone in a ring that relies on another is told so, and nobody in the other" {
+  var board = leaning_on_di()
+  board.accept([ring_of([1, 2, 3]), ring_of([4, 5])], long_ago)
+  expect confirmations(board).map(message => (message.doctor, message.text.count(depends)))
+    == [("Ann", 1), ("Bo", 1), ("Cy", 1), ("Di", 0)]
+}
+
+test "with or without limits, the weeks and the dependence that are told are the model's" (
+  seed: Int,
+) {
+  set_time_limit(2m)
+  var board = limited(busy_month(seed, 4), each(Limits {}, some_limits(seed)))
+  board.accept(propose(board, long_ago).rings, long_ago)
+  after = model_schedule(board, board.accepted) else panic("accepted rings are sound")
+  for message in confirmations(board) {
+    own = board.accepted.filter(ring => ring.shifts.any(id => after[id].doctor == message.doctor))
+    for at, ring in own {
+      paragraph = message.text.split_text("\n\n").list()[2 + at]
+      expect paragraph.contains(depends) == (model_schedule(board, [copy ring]) is none)
+      received = ring.shifts.map(id => after[id]).filter(shift => shift.doctor == message.doctor)[0]
+      minutes = model_busiest(model_worked(after, message.doctor), received)
+      expect paragraph.contains("come to {duration_text(minutes)},")
+        == (board.roster.limits.week_hours is not none)
     }
   }
 }

@@ -1,10 +1,13 @@
 // The facts that a doctor is told. They're proved to be those of the schedule that was checked.
 import ./board { Board }
+import ./checks { are_sound, obstacle_to }
+import ./holdings { Holdings, worked_by }
 import ./ring { Ring }
 import ./roster { ShiftId }
 import ./schedule { schedule, taken_by_previous }
 import ./shift { Shift, rest_between }
 import ./timeline { shortest_rest }
+import ./week { busiest_week, is_in_weeks_of_at_most }
 import ./wishes { Arrow }
 
 // One doctor's part in one ring. `given` and `received` are as the roster has them, before it.
@@ -14,7 +17,10 @@ pub data Trade {
   taker: Text,
   received: Shift,
   shortest_rest: Int?,
+  // The most minutes in any week that takes in some of `received`, if there's a limit on those.
+  busiest_week: Int?,
   partners: List<Text>,
+  depends_on_another: Bool,
 }
 
 pub fn trades_of(board: Board, doctor: Str) -> List<Trade> {
@@ -47,7 +53,10 @@ pub fn trades_of(board: Board, doctor: Str) -> List<Trade> {
 }
 
 spec fn is_true(board: Board, trade: Trade) -> Bool {
-  is_handover(board, trade) and is_shortest_rest(schedule(board), trade)
+  is_handover(board, trade)
+    and is_shortest_rest(schedule(board), trade)
+    and is_busiest_week(board, trade.given.doctor, trade.received, trade.busiest_week)
+    and is_dependence(board, trade)
 }
 
 spec fn is_handover(board: Board, trade: Trade) -> Bool {
@@ -76,10 +85,37 @@ spec fn is_shortest_rest(after: Map<ShiftId, Shift>, trade: Trade) -> Bool {
     })
 }
 
+// It's the least limit that the doctor's weeks round this shift would keep.
+spec fn is_busiest_week(board: Board, doctor: Str, received: Shift, figure: Int?) -> Bool {
+  worked = worked_by(board.roster, board.accepted, doctor)
+  minutes = figure else return board.roster.limits.week_hours is none
+  board.roster.limits.week_hours is not none
+    and is_in_weeks_of_at_most(minutes, worked, received)
+    and not is_in_weeks_of_at_most(minutes - 1, worked, received)
+}
+
+fn busiest_minutes(board: Board, doctor: Str, received: Shift) -> Int? {
+  claim is_busiest_week(board, doctor, received, result)
+
+  if board.roster.limits.week_hours is none { return none }
+  held = Holdings(board.roster, board.accepted).of(doctor)
+  busiest_week(board.roster.look_up(held), received).minutes
+}
+
+// A swap depends on another just when its ring wouldn't keep the rules alone.
+spec fn is_dependence(board: Board, trade: Trade) -> Bool {
+  any ring in board.accepted {
+    ring.shifts.has(trade.arrow.from)
+      and trade.depends_on_another != are_sound(board.roster, board.wishes, [ring])
+  }
+}
+
 fn trade_at(board: Board, ring: Ring, at: Int) -> Trade {
   proved require board.accepted.has(ring) and 0 <= at < ring.shifts.size
   claim result.arrow == ring.arrow(at)
   claim is_handover(board, result) and is_shortest_rest(schedule(board), result)
+  claim is_busiest_week(board, result.given.doctor, result.received, result.busiest_week)
+  claim is_dependence(board, result)
 
   proof taken_by_previous(board, ring, at)
   proof taken_by_previous(board, ring, ring.after(at))
@@ -101,6 +137,8 @@ fn trade_at(board: Board, ring: Ring, at: Int) -> Trade {
     taker: shifts[ring.shifts[ring.before(at)]].doctor,
     received: shifts[arrow.to],
     shortest_rest: shortest_rest(board.roster, board.accepted, arrow),
+    busiest_week: busiest_minutes(board, shifts[arrow.from].doctor, shifts[arrow.to]),
     partners: ring.shifts.filter(id => id != arrow.from).map(id => shifts[id].doctor),
+    depends_on_another: obstacle_to(board.roster, board.wishes, [ring]) is not none,
   }
 }
