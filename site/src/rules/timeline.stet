@@ -1,4 +1,5 @@
 // What a ring does to the schedule of each doctor in it.
+import ./limits { Load, loads_of }
 import ./ring { Ring, doctor_after, is_traded }
 import ./roster { Roster, ShiftId }
 import ./shift { Shift, are_rested, minutes_a_day, rest_between }
@@ -9,8 +10,15 @@ pub type BarKind = kept | given | received | too_close
 pub data Bar { key id: ShiftId, shift: Shift, kind: BarKind }
 
 // `shortest_rest` is the gap in minutes between the shift that's received and the doctor's nearest
-// other, and is none if they have no other.
-pub data Lane { key doctor: Text, received: Shift, bars: List<Bar>, shortest_rest: Int? }
+// other, and is none if they have no other. `loads` has the worst figure under each limit that's
+// on, and none where no long shift comes into it.
+pub data Lane {
+  key doctor: Text,
+  received: Shift,
+  bars: List<Bar>,
+  shortest_rest: Int?,
+  loads: List<Load?>,
+}
 
 // It runs from the day before the ring's first shift to the day after its last. Days count from
 // 1970.
@@ -28,7 +36,8 @@ pub fn timeline_of(roster: Roster, applied: [Ring], ring: Ring) -> Timeline {
 fn lane_of(roster: Roster, applied: [Ring], trade: Arrow) -> Lane {
   (given, received) = (roster.shifts[trade.from], roster.shifts[trade.to])
   var bars: List<Bar> = [Bar { id: trade.from, shift: given, kind: :given }]
-  for id in roster.in_order(also_worked(roster, applied, trade)) {
+  others = roster.in_order(also_worked(roster, applied, trade))
+  for id in others {
     is_rested = are_rested(roster.shifts[id], received, roster.rest_hours)
     bars.push(Bar {
       id,
@@ -38,11 +47,15 @@ fn lane_of(roster: Roster, applied: [Ring], trade: Arrow) -> Lane {
   }
 
   bars.push(Bar { id: trade.to, shift: received, kind: :received })
+  loads = loads_of(roster.limits, given.doctor, roster.look_up(others + [trade.to]), received)
   Lane {
     doctor: given.doctor,
     received,
     bars,
     shortest_rest: shortest_rest(roster, applied, trade),
+    // Only rests come several to a limit, and of those the shortest is the worst.
+    loads: roster.limits.rules()
+      .map(rule => loads.filter(load => load.rule == rule).min_by(load => load.figure)),
   }
 }
 

@@ -30,6 +30,7 @@ li i { width: 1rem; height: 0.7rem; }
 .lane {
   display: grid;
   grid-template-columns: 8.5rem minmax(0, 1fr) 6.5rem;
+  grid-auto-flow: column;
   align-items: center;
   gap: 0.5rem;
 }
@@ -55,7 +56,10 @@ i { border-radius: 4px; }
   background: repeating-linear-gradient(135deg, color-mix(in oklab, var(--doctor-color) 40%, transparent) 0 2px, transparent 2px 5px);
 }
 
-.verdict {
+.figures { display: flex; gap: 0.5rem; }
+.figure { width: 7.2rem; }
+
+.verdict, .figure {
   display: flex;
   align-items: center;
   justify-content: end;
@@ -63,11 +67,24 @@ i { border-radius: 4px; }
   white-space: nowrap;
 }
 
-.lane:not(.days) .verdict { color: var(--accepted); font-weight: 600; }
-.lane.short .verdict { color: var(--blocked); }
+.lane:not(.days) :is(.verdict, .figure) { color: var(--accepted); font-weight: 600; }
+.lane.short .verdict, .lane:not(.days) .figure.over { color: var(--blocked); }
 
 @media (width < 72rem) {
   .days .minor { visibility: hidden; }
+}
+
+@media (width < 104rem) {
+  .days:has(.figures) .minor { visibility: hidden; }
+}
+
+/* There's no room beside the bars, so the figures go under them. */
+@media (width < 78rem) {
+  .rest-check:has(.figures) { grid-template-rows: auto 15rem; }
+  .lanes:has(.figures) { grid-template-rows: 2.6rem; }
+  .lane:has(.figures) { grid-template-rows: 1fr auto; row-gap: 0; }
+  .figures { grid-area: 2 / 1 / 3 / -1; justify-content: end; font-size: 0.75rem; }
+  .figure { width: 6.2rem; }
 }
 
 @media (width < 56rem) {

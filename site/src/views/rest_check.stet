@@ -1,12 +1,14 @@
-// The schedules that a ring would leave its doctors with, and how much rest each would get.
+// The schedules that a ring would leave its doctors with, how much rest each would get, and their
+// figures for the limits that are on.
 import icons { Icon }
 import zone
 import ../desk
 import ../findings
+import ../rules/limits { Load, Rule }
 import ../rules/ring { Ring }
 import ../rules/shift { minutes_a_day }
 import ../rules/timeline { Lane, Timeline, timeline_of }
-import ../rules/wording { duration_text, ring_kind, short_text, span_text }
+import ../rules/wording { duration_text, limit_text, ring_kind, short_text, span_text }
 import ./doctor { DoctorName, hue_of }
 
 // With more days than this, only some of them are labeled.
@@ -66,7 +68,20 @@ view Days(timeline: Timeline) {
       }
     </div>
     <span class="verdict">"Shortest rest"</span>
+    if not desk.roster.limits.are_off() {
+      <span class="figures">
+        for at, rule in desk.roster.limits.rules() key at {
+          <span class="figure" data-tip="The limit is {limit_text(rule)}">{heading_for(rule)}</span>
+        }
+      </span>
+    }
   </div>
+}
+
+table heading_for(rule: Rule) -> Str {
+  :week_hours(_) => "In seven days"
+  :long_shift(_) => "After long shift"
+  :in_a_row(_)   => "In a row"
 }
 
 view DoctorLane(timeline: Timeline, lane: Lane) {
@@ -100,7 +115,25 @@ view DoctorLane(timeline: Timeline, lane: Lane) {
         some(minutes) => "{duration_text(minutes)}"
       }
     </span>
+    if not lane.loads.is_empty() {
+      <span class="figures">
+        for at, load in lane.loads key at { <Figure load={load}/> }
+      </span>
+    }
   </div>
+}
+
+view Figure(load: Load?) {
+  is_over = load is some(known) and known.is_breach()
+
+  <span class="figure" class.over={is_over}>
+    <Icon name={if is_over { icons.triangle_alert } else { icons.check }}/>
+    match load {
+      none => "Doesn't apply"
+      some(run) if run.rule is :in_a_row(_) => "{run.figure.with_noun("shift", "shifts")}"
+      some(other) => "{duration_text(other.figure)}"
+    }
+  </span>
 }
 
 view Span(timeline: Timeline, from: Int, to: Int, ...i) {

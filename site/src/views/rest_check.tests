@@ -1,4 +1,7 @@
 import test_tabs { css, open_tab }
+import ../rules/fixtures { days_in_march, in_march, leaning_on_di, three_offers_and }
+import ../rules/limits { Limits, LongShift }
+import ../saved_boards { open_board }
 
 with test_tabs
 
@@ -32,4 +35,34 @@ test "a bar is drawn at its shift's time" {
 
   rest = tab.bounding_box(css(".lane:last-child .rest"))
   expect (rest.x - track.x - 21.0 * hour).abs() < 1.0 and (rest.width - 34.0 * hour).abs() < 1.0
+}
+
+test "each doctor has a figure for each limit that's on, which is marked if it breaks it" {
+  shifts = days_in_march("Ann", [17, 19]) + [
+    in_march("Bo", 19, post: "Call", from: 20, to: 44),
+    in_march("Cy", 10, post: "Call", to: 32),
+    in_march("Cy", 2, post: "Call", to: 32),
+  ]
+  limits = Limits {
+    week_hours: 36,
+    long_shift: LongShift { hours: 24, rest_hours: 49 },
+    in_a_row: 1,
+  }
+
+  tab = open_board(three_offers_and(shifts, limits))
+  tab.click("Ring of 3: Ann, Bo and Cy")
+  expect tab.texts(css(".figures")) == [
+    "In seven days After long shift In a row",
+    "36 h Doesn't apply 2 shifts",
+    "36 h Doesn't apply 1 shift",
+    "36 h 48 h 1 shift",
+  ]
+
+  expect tab.texts(css(".figure.over")) == ["2 shifts", "48 h"]
+}
+
+test "the figures allow for the other rings that are proposed" {
+  tab = open_board(leaning_on_di())
+  tab.click("Ring of 3: Ann, Bo and Cy")
+  expect tab.texts(css(".figure")) == ["In seven days", "48 h", "12 h", "12 h"]
 }

@@ -42,6 +42,8 @@ h1 img { width: 1.75rem; max-width: none; }
   h1 { font-size: 0.95rem; }
   .screens { order: 1; width: 100%; min-height: 2.5rem; margin: 0 0.5rem; }
   .rest-rule { margin-inline-end: 0.25rem; }
+  .limits { justify-content: start; }
+  .limits li { font-size: 0.7rem; }
 }
 
 @media (width < 36rem) {
