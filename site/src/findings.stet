@@ -54,6 +54,11 @@ pub fn tone_of_offer(id: ShiftId) -> Tone {
   if is_traded(@proposal.rings, id) { :proposed } else { :open }
 }
 
+// The arrow is in an accepted or a proposed ring.
+pub fn is_in_a_ring(arrow: Arrow) -> Bool {
+  @accepted_arrows.has(arrow) or @proposed_arrows.has(arrow)
+}
+
 pub fn tone_of_arrow(arrow: Arrow) -> Tone {
   if @accepted_arrows.has(arrow) { return :accepted }
   if @proposed_arrows.has(arrow) { return :proposed }

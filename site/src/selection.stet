@@ -15,6 +15,28 @@ pub live current = if_present(@chosen)
 // The ring that the canvas lights up.
 pub live lit_ring = ring_in(if_present(@hovered)) else ring_in(@current)
 
+// The switch that clears a crowded canvas.
+pub var shows_only_rings = false
+
+pub live shown_arrows =
+  desk.board.wishes.arrows.keys().filter(arrow => not @shows_only_rings or stands_out(arrow))
+
+// A selected arrow stays, since it may have been picked from among a card's.
+fn stands_out(arrow: Arrow) -> Bool {
+  is_selected = match @current {
+    :nothing => false
+    :offer(id) => arrow.from == id or arrow.to == id
+    :arrow(picked) => arrow == picked
+    :ring(ring) => ring.arrows().has(arrow)
+  }
+
+  is_selected
+    or findings.is_in_a_ring(arrow)
+    or (@lit_ring is some(ring) and ring.arrows().has(arrow))
+}
+
+pub fn show_only_rings(is_on: Bool) { @shows_only_rings = is_on }
+
 // A change to the board, or Undo, can take away whatever was picked.
 fn if_present(selection: Selection) -> Selection {
   is_present = match selection {

@@ -10,7 +10,7 @@ import ../selection
 
 pub view Arrows() {
   <svg class="arrows">
-    for arrow in desk.board.wishes.arrows key (Int(arrow.from), Int(arrow.to)) {
+    for arrow in selection.shown_arrows key (Int(arrow.from), Int(arrow.to)) {
       <WishArrow arrow={arrow}/>
     }
     for miss in findings.suggestions if miss.ring == selection.lit_ring key miss.ring.label() {

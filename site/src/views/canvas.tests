@@ -137,3 +137,27 @@ test "Tidy leaves every card in view and uncovered, and can be undone" {
   tab.click("Undo")
   expect tab.bounding_boxes(css(".offer")) == before
 }
+
+test "the switch leaves just the arrows of proposed and accepted rings, and of what's selected" {
+  set_time_limit(2m)
+  tab = open_tab("/")
+  tab.click("Accept Chloe Tran, Ben Lindqvist and Amara Okafor")
+  tab.click("Only ring arrows")
+  expect tab.count(css(".arrow")) == 7 and tab.count(css(".offer")) == 10
+  expect tab.count(css(".arrow.accepted")) == 3 and tab.count(css(".arrow.proposed")) == 4
+
+  // Hugo's card has two arrows from it and two to it. One of them stays once it's picked.
+  tab.click("Hugo Moreau, Sat 20 Mar Night")
+  expect tab.count(css(".arrow")) == 11
+  tab.click(css(`[aria-label^="Amara Okafor would give Thu 18"] .head`))
+  expect tab.count(css(".arrow")) == 8 and tab.is_visible("Erase this arrow")
+
+  // This ring has one arrow of an accepted ring, and two of its own.
+  tab.click("Ring of 3: Chloe Tran, Hugo Moreau and Amara Okafor")
+  tab.hover("Undo")
+  expect tab.count(css(".arrow")) == 9 and tab.count(css(".arrow.lit")) == 3
+  tab.press("escape")
+  expect tab.count(css(".arrow")) == 7
+  tab.click("Only ring arrows")
+  expect tab.count(css(".arrow")) == 13
+}

@@ -12,6 +12,7 @@
 
 .toolbar { display: flex; align-items: center; gap: 0.25rem; padding: 0.75rem 1rem 0; }
 .toolbar .end { margin-inline-start: auto; }
+.only-rings { flex: none; gap: 0.4rem; padding-inline: 0.5rem; white-space: nowrap; }
 
 .legend {
   display: flex;
@@ -72,4 +73,10 @@ aside {
   .legend { gap: 0 0.7rem; padding-inline: 0.5rem; font-size: 0.7rem; }
   .legend li[class]::before { width: 0.8rem; }
   aside { overflow: visible; border-inline-start: 0; border-top: 1px solid var(--border); }
+}
+
+@media (width < 36rem) {
+  .toolbar { flex-wrap: wrap; }
+  .toolbar :global(.offer-picker) { width: 100%; }
+  .stage { min-height: 20.5rem; }
 }

@@ -48,7 +48,16 @@ fn tidy() {
 view Toolbar() {
   <div class="toolbar">
     <OfferPicker/>
-    <button class="ghost end" disabled={findings.offers.is_empty()} on.click={tidy()}>
+    <label class="only-rings end">
+      <input
+        type="checkbox"
+        role="switch"
+        checked={selection.shows_only_rings}
+        on.change={selection.show_only_rings(checked)}
+      />
+      "Only ring arrows"
+    </label>
+    <button class="ghost" disabled={findings.offers.is_empty()} on.click={tidy()}>
       <Icon name={icons.orbit}/>"Tidy"
     </button>
     <button
