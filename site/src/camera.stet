@@ -1,6 +1,7 @@
-// Which part of the canvas is in view. It shows every card until someone pans or zooms.
+// Which part of the canvas is in view. It shows every card and arrow until someone pans or zooms.
 import extra/gestures { Motion, Placement }
 import ./desk
+import ./findings
 import ./geometry { Point, fit }
 
 const least_scale = 0.1
@@ -10,7 +11,13 @@ var width = 900.0
 var height = 500.0
 var chosen: Placement? = none
 
-pub live placement = @chosen else fit(desk.document.places.values(), @width, @height)
+// Those that are hidden or only suggested count too, so that the view holds still as they come and
+// go.
+live arrows = (
+  desk.board.wishes.arrows.keys() + findings.suggestions.map(miss => miss.missing)
+).map(arrow => (desk.document.place_of(arrow.from), desk.document.place_of(arrow.to)))
+
+pub live placement = @chosen else fit(desk.document.places.values(), @arrows, @width, @height)
 
 // From this far out, a card has to say less to be legible.
 pub live is_distant = @placement.scale < 0.55

@@ -1,4 +1,4 @@
-// The shapes on the canvas: an arrow's curve, and the view that shows every card.
+// The shapes on the canvas: an arrow's curve, and the view that shows them all.
 import extra/gestures { Placement }
 import ./layout { Place, card_height, card_width, whole }
 
@@ -62,19 +62,38 @@ fn Curve.leaves_card(self) -> F64 {
   share
 }
 
-// Centers the cards in a frame, and shrinks them if they don't fit.
-pub fn fit(places: [Place], width: F64, height: F64) -> Placement {
-  (xs, ys) = (places.map(place => place.x), places.map(place => place.y))
+// Centers the cards and the arrows between them in a frame, and shrinks them if they don't fit.
+pub fn fit(places: [Place], arrows: [(Place, Place)], width: F64, height: F64) -> Placement {
+  var corners = List<Place>()
+  for place in places {
+    corners += corners_round(place, card_width + 70, card_height + 60)
+  }
+
+  // A long arrow bows out beyond the cards.
+  for (from, to) in arrows {
+    curve = Curve.bowed(Point.of(from), Point.of(to))
+    for step in 1..16 {
+      corners += corners_round(curve.at(F64(step) / 16.0).to_place(), 40, 40)
+    }
+  }
+
+  if corners.is_empty() { return fit([Place { x: 0, y: 0 }], [], width, height) }
+  (xs, ys) = (corners.map(corner => corner.x), corners.map(corner => corner.y))
   (left, right) = (xs.min() else 0, xs.max() else 0)
   (top, bottom) = (ys.min() else 0, ys.max() else 0)
-  across = width / F64(right - left + card_width + 70)
-  down = height / F64(bottom - top + card_height + 60)
-  scale = min(across, down).clamp(0.1, 1.1)
+  scale = min(width / F64(right - left), height / F64(bottom - top)).clamp(0.1, 1.1)
   Placement {
     x: (width - F64(left + right) * scale) / 2.0,
     y: (height - F64(top + bottom) * scale) / 2.0,
     scale,
   }
+}
+
+fn corners_round(middle: Place, width: Int, height: Int) -> List<Place> {
+  [
+    Place { x: middle.x - width / 2, y: middle.y - height / 2 },
+    Place { x: middle.x + width / 2, y: middle.y + height / 2 },
+  ]
 }
 
 test "an arrow runs between the cards' edges, and its opposite bows the other way" {
@@ -87,5 +106,12 @@ test "an arrow runs between the cards' edges, and its opposite bows the other wa
 
 test "cards that are too wide for the frame are shrunk and centered" {
   places = [Place { x: 100, y: 50 }, Place { x: 858, y: 50 }]
-  expect fit(places, 500.0, 400.0) == Placement { x: 10.5, y: 175.0, scale: 0.5 }
+  expect fit(places, [], 500.0, 400.0) == Placement { x: 10.5, y: 175.0, scale: 0.5 }
+}
+
+test "an arrow that bows above the cards is brought into the frame" {
+  (left, right) = (Place { x: 0, y: 0 }, Place { x: 3000, y: 0 })
+  placement = fit([left, right], [(left, right)], 3000.0, 200.0)
+  top = between_cards(Point.of(left), Point.of(right)).at(0.5).y * placement.scale + placement.y
+  expect 5.0 < top < 20.0
 }

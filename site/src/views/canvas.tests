@@ -1,4 +1,6 @@
 import test_tabs { BoundingBox, BrowserTab, css, open_tab, role }
+import ../rules/fixtures { busy_month }
+import ../saved_boards { open_board }
 
 with test_tabs
 
@@ -160,4 +162,16 @@ test "the switch leaves just the arrows of proposed and accepted rings, and of w
   expect tab.count(css(".arrow")) == 7
   tab.click("Only ring arrows")
   expect tab.count(css(".arrow")) == 13
+}
+
+test "with 24 offers, no arrow is cut off after Tidy or Show all" {
+  set_time_limit(2m)
+  tab = open_board(busy_month(each(1, 2), 6))
+  tab.resize(1280, 720)
+  for button in ["Tidy", "Show all"] {
+    tab.scroll_by("Canvas", 0.0, 200.0)
+    tab.click(button)
+    frame = tab.bounding_box("Canvas")
+    expect tab.bounding_boxes(css(".arrow .line, .offer")).all(box => is_inside(box, frame))
+  }
 }
