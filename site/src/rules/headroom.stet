@@ -5,13 +5,17 @@ import ./holdings { Holdings }
 import ./limits { breaches_of }
 import ./roster { Roster, ShiftId }
 
+// A doctor gains some shifts and is rid of some offers, one at least. Just the `checked` are looked
+// at.
+data Question { gained: List<ShiftId>, gone: List<ShiftId>, checked: List<ShiftId> }
+
 pub type Headroom {
   roster: read Roster,
   holdings: Holdings,
   // Only an open offer can be given up.
   offers: Map<Text, List<ShiftId>>,
   // The search asks the same of a doctor many times over.
-  known: Map<(List<ShiftId>, List<ShiftId>), List<ShiftId>?> = Map(),
+  known: Map<Question, List<ShiftId>?> = Map(),
 }
 
 pub fn Headroom.new(board: Board, open: Set<ShiftId>) -> Headroom {
@@ -23,23 +27,47 @@ pub fn Headroom.new(board: Board, open: Set<ShiftId>) -> Headroom {
   Headroom { roster: board.roster, holdings: Holdings(board.roster, board.accepted), offers }
 }
 
-// Say that a doctor gains these shifts, and is rid of their offers that are gone, one at least. If
-// that breaks a limit, this gives their other offers in the breach. It's none if it breaks none.
+// If a doctor would break a limit by gaining these shifts, even once rid of their offers that are
+// gone, this gives their other offers in the breach. It's none if they'd break none.
 pub fn Headroom.in_the_way(
   edit self,
   doctor: Str,
   gained: [ShiftId],
   is_gone: fn(ShiftId) -> Bool,
 ) -> List<ShiftId>? {
-  if @roster.limits.are_off() { return none }
-  question = (gained.sorted_by(id => Int(id)), @offers[doctor].filter(is_gone))
-  if not @known.has(question) { @known[question] = @work_out(doctor, question.0, question.1) }
-  @known[question]
+  sorted = gained.sorted_by(id => Int(id))
+  @answer(doctor, Question {
+    gained: sorted,
+    gone: @offers[doctor].filter(is_gone),
+    checked: sorted,
+  })
 }
 
-fn Headroom.work_out(self, doctor: Str, gained: [ShiftId], gone: [ShiftId]) -> List<ShiftId>? {
+// One more shift, on top of those that are gained, would have no part in a breach.
+pub fn Headroom.has_room(
+  edit self,
+  doctor: Str,
+  gained: [ShiftId],
+  more: ShiftId,
+  is_gone: fn(ShiftId) -> Bool,
+) -> Bool {
+  if @roster.limits.are_off() { return true }
+  all = gained.sorted_by(id => Int(id)) + [more]
+  @answer(doctor, Question { gained: all, gone: @offers[doctor].filter(is_gone), checked: [more] })
+    is none
+}
+
+fn Headroom.answer(edit self, doctor: Str, question: Question) -> List<ShiftId>? {
+  if @known.get(question) is some(known) { return known }
+  found = @work_out(doctor, question)
+  @known[question] = found
+  found
+}
+
+fn Headroom.work_out(self, doctor: Str, question: Question) -> List<ShiftId>? {
+  Question { gained, gone, checked } = question
   worked = @roster.look_up(@holdings.of(doctor).filter(id => not gone.has(id)) + gained)
-  for id in gained {
+  for id in checked {
     breaches = breaches_of(@roster.limits, doctor, worked, @roster.shifts[id])
     breach = breaches.first() else continue
     return @offers[doctor].filter(

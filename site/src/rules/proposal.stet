@@ -91,7 +91,7 @@ fn blockers_by_arrow(board: Board, now: Int, relies_on_others: Bool) -> Map<Arro
     })
 
     if not in_the_way.all(id => relies_on_others and open.has(id)) { continue }
-    if headroom.in_the_way(doctor, [arrow.to], id => relies_on_others or id == arrow.from) is none {
+    if headroom.has_room(doctor, [], arrow.to, id => relies_on_others or id == arrow.from) {
       blockers[arrow] = in_the_way
     }
   }
@@ -172,8 +172,8 @@ fn Chooser.with_room(
   var too_much = Set<Arrow>()
   for arrow in Set.of(open.flat_map(at => @candidates[at].ring.arrows())) {
     doctor = @board.roster.shifts[arrow.from].doctor
-    gained = (gains.get(doctor) else []) + [arrow.to]
-    if @headroom.in_the_way(doctor, gained, id => traded.has(id) or reachable.has(id)) is not none {
+    gained = gains.get(doctor) else []
+    if not @headroom.has_room(doctor, gained, arrow.to, id => traded.has(id) or reachable.has(id)) {
       too_much.add(arrow)
     }
   }
