@@ -1,6 +1,6 @@
 // The checks that a set of rings has to pass. Each spec function states a rule, and the code that
 // follows it is proved to give exactly that answer.
-import ./holdings { Holdings, worked_by }
+import ./holdings { Holdings, held_by, worked_by }
 import ./limits { Load, breaches_of, is_within }
 import ./ring { Ring, doctor_after, is_traded }
 import ./roster { Roster, ShiftId }
@@ -128,6 +128,32 @@ pub spec fn is_within_for(roster: Roster, rings: [Ring], received: ShiftId) -> B
   is_within(roster.limits, worked_by(roster, rings, doctor), taken)
 }
 
+// With every limit off, rings are judged as if there were no limits.
+pub proof fn limits_that_are_off_block_nothing(roster: Roster, rings: [Ring]) {
+  claim if roster.limits.are_off() { keeps_limits(roster, rings) }
+}
+
+// The breach has this shift in it, and names whoever works it after these rings.
+pub spec fn is_breach_with(roster: Roster, rings: [Ring], id: ShiftId, breach: Load) -> Bool {
+  opaque
+  doctor_after(roster, rings, id) == breach.doctor
+    and roster.shifts.get(id) is some(shift)
+    and breach.shifts.has(shift)
+}
+
+// The breaches that a shift has a part in, for whoever works it after these rings.
+pub fn breaches_for(roster: Roster, rings: [Ring], holdings: Holdings, id: ShiftId) -> List<Load> {
+  proved require holdings.is_of(roster, rings)
+  claim result.is_empty() == is_within_for(roster, rings, id)
+  claim every breach in result { is_breach_with(roster, rings, id, breach) }
+
+  shift = roster.shifts.get(id) else return []
+  doctor = doctor_after(roster, rings, id) else return []
+  prove held_by(roster, rings, doctor).has(id)
+  prove worked_by(roster, rings, doctor).has(shift)
+  breaches_of(roster.limits, doctor, holdings.worked(roster, rings, doctor), shift)
+}
+
 // A shift that a doctor would receive, and a breach that it would have a part in.
 pub data Overwork { received: ShiftId, breach: Load }
 
@@ -146,9 +172,7 @@ pub fn find_overwork(roster: Roster, rings: [Ring]) -> Overwork? {
   holdings = Holdings(roster, rings)
   for ring in reverse rings {
     for received in ring.shifts {
-      taken = roster.shifts.get(received) else continue
-      doctor = doctor_after(roster, rings, received) else continue
-      breaches = breaches_of(roster.limits, doctor, roster.look_up(holdings.of(doctor)), taken)
+      breaches = breaches_for(roster, rings, holdings, received)
       if breaches.first() is some(breach) { return Overwork { received, breach } }
     }
   }
@@ -166,17 +190,20 @@ pub spec fn are_sound(roster: Roster, wishes: Wishes, rings: [Ring]) -> Bool {
 // Why some rings can't be accepted together.
 pub type Obstacle = not_agreed | shift_used_twice | too_little_rest(Clash) | over_limit(Overwork)
 
+pub spec fn is_obstacle(roster: Roster, wishes: Wishes, rings: [Ring], obstacle: Obstacle) -> Bool {
+  match obstacle {
+    :not_agreed => any ring in rings { not is_agreed(roster, wishes, ring) }
+    :shift_used_twice => not are_apart(rings)
+    :too_little_rest(clash) => is_clash(roster, rings, clash)
+    :over_limit(overwork) => is_overwork(roster, rings, overwork)
+  }
+}
+
 pub fn obstacle_to(roster: Roster, wishes: Wishes, rings: [Ring]) -> Obstacle? {
   claim (result is none) == are_sound(roster, wishes, rings)
 
   // The reason that's given is a true one.
-  claim match result {
-    some(:not_agreed) => any ring in rings { not is_agreed(roster, wishes, ring) }
-    some(:shift_used_twice) => not are_apart(rings)
-    some(:too_little_rest(clash)) => is_clash(roster, rings, clash)
-    some(:over_limit(overwork)) => is_overwork(roster, rings, overwork)
-    none => true
-  }
+  claim if result is some(obstacle) { is_obstacle(roster, wishes, rings, obstacle) }
 
   for ring in rings {
     if not check_agreed(roster, wishes, ring) { return :not_agreed }

@@ -15,10 +15,16 @@ pub spec fn worked_by(roster: Roster, rings: [Ring], doctor: Str) -> [Shift] {
 pub type Holdings { by_doctor: Map<Text, List<ShiftId>> }
 
 pub fn Holdings.new(roster: Roster, rings: [Ring]) -> Holdings {
-  claim every doctor: Text { result.of(doctor) == held_by(roster, rings, doctor) }
+  claim result.is_of(roster, rings)
 
   var by_doctor = Map<Text, List<ShiftId>>()
-  for id in roster.shifts.keys() {
+  ids = roster.shifts.keys()
+  for done, id in ids {
+    invariant every doctor: Text {
+      (by_doctor.get(doctor) else [])
+        == ids[..done].filter(it => doctor_after(roster, rings, it) == doctor)
+    }
+
     if doctor_after(roster, rings, id) is some(doctor) {
       by_doctor.get_or_insert(doctor, []).push(id)
     }
@@ -28,3 +34,17 @@ pub fn Holdings.new(roster: Roster, rings: [Ring]) -> Holdings {
 }
 
 pub fn Holdings.of(self, doctor: Str) -> List<ShiftId> { @by_doctor.get(doctor) else [] }
+
+pub spec fn Holdings.is_of(self, roster: Roster, rings: [Ring]) -> Bool {
+  every doctor: Text {
+    (@by_doctor.get(doctor) else []) == held_by(roster, rings, doctor)
+  }
+}
+
+// The doctor's shifts. It's a shortcut, for holdings that are of this roster and these rings.
+pub fn Holdings.worked(self, roster: Roster, rings: [Ring], doctor: Str) -> List<Shift> {
+  proved require @is_of(roster, rings)
+  claim identical(result, worked_by(roster, rings, doctor))
+
+  roster.look_up(@of(doctor))
+}

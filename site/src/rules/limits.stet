@@ -1,8 +1,11 @@
 // The department's duty-hour limits, and what it means for one doctor's shifts to break them.
 import json { Json }
-import ./run { is_in_run_of_at_most, run_around }
+import ./roster { ShiftId }
+import ./run { count_between, is_in_run_of_at_most, run_around, shorter_run }
 import ./shift { Shift }
-import ./week { busiest_week, is_in_weeks_of_at_most }
+import ./week { busiest_week, is_in_weeks_of_at_most, minutes_worked }
+
+part limits_lemmas
 
 pub type Limit = Int where 1 <= it <= 168
 
@@ -22,6 +25,7 @@ pub fn Limits.are_off(self) -> Bool {
 
 // `shift` has no part in a breach. `worked` has all of its doctor's shifts, itself included.
 pub spec fn is_within(limits: Limits, worked: [Shift], shift: Shift) -> Bool {
+  opaque
   (if limits.week_hours is some(hours) { is_in_weeks_of_at_most(hours * 60, worked, shift) })
     and (if limits.long_shift is some(rule) { has_long_rests(rule, worked, shift) })
     and (if limits.in_a_row is some(count) { is_in_run_of_at_most(count, worked, shift) })

@@ -31,20 +31,51 @@ pub spec fn lies_between(shift: Shift, from: Int, to: Int) -> Bool {
 
 // The shifts of the run that `shift` is in.
 pub fn run_around(worked: [Shift], shift: Shift) -> List<Shift> {
+  claim if worked.has(shift) { result.has(shift) }
   claim every most: Int {
     is_in_run_of_at_most(most, worked, shift) == (result.size <= most)
   }
 
   var from = shift.start.instant(), to = shift.end.instant()
   while worked.first_where(other => lengthens(other, from, to)) is some(next) {
+    invariant lies_between(shift, from, to)
+    invariant every before: Int {
+      every after: Int {
+        if is_between_days_off(worked, shift, before, after) { before <= from and to <= after }
+      }
+    }
+
     (from, to) = (min(from, next.start.instant()), max(to, next.end.instant()))
   }
 
-  worked.filter(other => from <= other.start.instant() and other.end.instant() <= to)
+  prove is_between_days_off(worked, shift, from, to)
+  prove every before: Int {
+    every after: Int {
+      if before <= from and to <= after {
+        count_between(worked, from, to) <= count_between(worked, before, after)
+      }
+    }
+  }
+
+  run = worked.filter(other => from <= other.start.instant() and other.end.instant() <= to)
+  prove run.size == count_between(worked, from, to)
+  run
 }
 
 // The shift is less than a day away from a run, and reaches beyond it.
 fn lengthens(shift: Shift, from: Int, to: Int) -> Bool {
   (start, end) = (shift.start.instant(), shift.end.instant())
   start < to + minutes_a_day and from - minutes_a_day < end and (start < from or to < end)
+}
+
+// Days off stay days off when there are fewer shifts.
+pub proof fn shorter_run(most: Int, few: [Shift], more: [Shift], shift: Shift) {
+  require every other in few { more.has(other) }
+  require every from: Int {
+    every to: Int {
+      count_between(few, from, to) <= count_between(more, from, to)
+    }
+  }
+
+  claim if is_in_run_of_at_most(most, more, shift) { is_in_run_of_at_most(most, few, shift) }
 }

@@ -1,10 +1,12 @@
 // The roster as it stands once the accepted rings are applied. Its claims say, from the doctors'
 // side, what trading must never do to them.
 import ./board { Board }
-import ./checks { is_rested_for }
+import ./checks { is_rested_for, is_within_for }
+import ./holdings { held_by, worked_by }
 import ./ring { Ring, doctor_after, given_for, is_traded }
-import ./roster { ShiftId }
+import ./roster { Roster, ShiftId }
 import ./shift { Shift, are_rested }
+import ./week { minutes_worked, part_inside }
 import ./wishes { Arrow }
 
 part schedule_lemmas
@@ -71,6 +73,26 @@ pub fn schedule(board: Board) -> Map<ShiftId, Shift> {
 
   proof traded_shifts_are_rested(board, shifts)
   shifts
+}
+
+// If someone ends up over the limit in some 168 hours, trading added nothing to their work in them.
+pub proof fn no_trade_overfills_a_week(board: Board, doctor: Text, start: Int) {
+  spec before = minutes_worked(worked_by(board.roster, [], doctor), start)
+  spec after = minutes_worked(worked_by(board.roster, board.accepted, doctor), start)
+  claim if board.roster.limits.week_hours is some(hours) { after <= max(hours * 60, before) }
+
+  if board.roster.limits.week_hours is some(hours) and after > hours * 60 {
+    prove every id, shift in board.roster.shifts {
+      if is_traded(board.accepted, id)
+          and doctor_after(board.roster, board.accepted, id) == doctor {
+        part_inside(shift, start) == 0
+      }
+    } by {
+      prove is_within_for(board.roster, board.accepted, id)
+    }
+
+    nothing_is_added(board.roster, board.accepted, board.roster.shifts.keys(), doctor, start)
+  }
 }
 
 spec fn ids_of(doctor: Text, shifts: Map<ShiftId, Shift>, ids: [ShiftId]) -> [ShiftId] {

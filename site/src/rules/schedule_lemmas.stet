@@ -99,3 +99,25 @@ proof fn count_is_kept(board: Board, shifts: Map<ShiftId, Shift>, doctor: Text) 
   prove ids_of(doctor, before, ids).size + ids.filter(id => before.get(id)?.doctor != doctor).size
     == ids.size
 }
+
+proof fn nothing_is_added(roster: Roster, rings: [Ring], ids: [ShiftId], doctor: Text, start: Int) {
+  require every id in ids {
+    roster.shifts.has(id)
+      and if is_traded(rings, id) and doctor_after(roster, rings, id) == doctor {
+        part_inside(roster.shifts[id], start) == 0
+      }
+  }
+
+  claim minutes_worked(
+    ids.filter(id => doctor_after(roster, rings, id) == doctor).map(id => roster.shifts[id]),
+    start,
+  )
+    <= minutes_worked(
+      ids.filter(id => doctor_after(roster, [], id) == doctor).map(id => roster.shifts[id]),
+      start,
+    )
+
+  if ids.size > 0 {
+    nothing_is_added(roster, rings, ids[..ids.size - 1], doctor, start)
+  }
+}

@@ -98,8 +98,8 @@ fn busiest_minutes(board: Board, doctor: Str, received: Shift) -> Int? {
   claim is_busiest_week(board, doctor, received, result)
 
   if board.roster.limits.week_hours is none { return none }
-  held = Holdings(board.roster, board.accepted).of(doctor)
-  busiest_week(board.roster.look_up(held), received).minutes
+  worked = Holdings(board.roster, board.accepted).worked(board.roster, board.accepted, doctor)
+  busiest_week(worked, received).minutes
 }
 
 // A swap depends on another just when its ring wouldn't keep the rules alone.

@@ -2,6 +2,8 @@
 // instants, so its hours are real ones.
 import ./shift { Shift, minutes_a_day }
 
+part week_lemmas
+
 pub const minutes_a_week = 7 * minutes_a_day
 
 pub data Week { start: Int, minutes: Int }
@@ -49,10 +51,21 @@ pub fn busiest_between(worked: [Shift], first: Int, last: Int) -> Week {
   claim every start in first..=last { minutes_worked(worked, start) <= result.minutes }
 
   var best = busier(worked, week_from(worked, first), last)
-  for shift in worked {
+  for done, shift in worked {
+    invariant first <= best.start <= last and best.minutes == minutes_worked(worked, best.start)
+    invariant minutes_worked(worked, first) <= best.minutes
+      and minutes_worked(worked, last) <= best.minutes
+    invariant every start in first..=last {
+      not lines_up(worked[..done], start) or minutes_worked(worked, start) <= best.minutes
+    }
+
     (with_start, with_end) = (shift.start.instant(), shift.end.instant() - minutes_a_week)
     if first < with_start < last { best = busier(worked, best, with_start) }
     if first < with_end < last { best = busier(worked, best, with_end) }
+  }
+
+  prove every start in first..=last { minutes_worked(worked, start) <= best.minutes } by {
+    none_is_busier(worked, first, last, best.minutes, start)
   }
 
   best

@@ -1,8 +1,9 @@
 // What withdrawing rings does to their doctors. `before` and `after` are either side of one step.
 import ./board { Board }
-import ./holdings { Holdings, worked_by }
-import ./limits { Load, breaches_of, is_within }
-import ./ring { Ring, doctor_after, is_traded }
+import ./checks { breaches_for, is_breach_with, is_within_for }
+import ./holdings { Holdings }
+import ./limits { Load }
+import ./ring { Ring, is_traded }
 import ./roster { ShiftId }
 import ./schedule { schedule }
 import ./shift { Shift, are_rested }
@@ -72,10 +73,17 @@ fn breaches_among(board: Board, rings: [Ring]) -> List<Load> {
 
   (roster, holdings) = (board.roster, Holdings(board.roster, board.accepted))
   var breaches = List<Load>()
-  for id, returned in roster.shifts {
+  for id, _ in roster.shifts {
+    invariant every done, _ in roster.shifts {
+      _rest.has(done) or not is_traded(rings, done) or is_within_or_told(board, done, breaches)
+    }
+
     if not is_traded(rings, id) { continue }
-    doctor = doctor_after(roster, board.accepted, id) else continue
-    breaches += breaches_of(roster.limits, doctor, roster.look_up(holdings.of(doctor)), returned)
+    spec earlier = breaches
+    found = breaches_for(roster, board.accepted, holdings, id)
+    prove found.is_empty() or is_breach_with(roster, board.accepted, id, found[0])
+    breaches += copy found
+    proof still_told(board, earlier, found, id)
   }
 
   breaches
@@ -111,10 +119,16 @@ pub spec fn has_every_breach(before: Board, after: Board, breaches: [Load]) -> B
 }
 
 spec fn is_within_or_told(board: Board, id: ShiftId, breaches: [Load]) -> Bool {
-  returned = board.roster.shifts.get(id) else return true
-  doctor = doctor_after(board.roster, board.accepted, id) else return true
-  is_within(board.roster.limits, worked_by(board.roster, board.accepted, doctor), returned)
-    or any breach in breaches { breach.doctor == doctor and breach.shifts.has(returned) }
+  is_within_for(board.roster, board.accepted, id)
+    or any breach in breaches { is_breach_with(board.roster, board.accepted, id, breach) }
+}
+
+proof fn still_told(board: Board, earlier: [Load], found: [Load], id: ShiftId) {
+  require is_within_or_told(board, id, found)
+  claim is_within_or_told(board, id, earlier + found)
+  claim every other: ShiftId {
+    if is_within_or_told(board, other, earlier) { is_within_or_told(board, other, earlier + found) }
+  }
 }
 
 // Whoever is short of rest after a withdrawal was so before it, or is in the warnings.
