@@ -29,8 +29,6 @@ proof fn filter_keeps_apart(rings: [Ring], is_kept: fn(Ring) -> Bool) {
 proof fn apart_rings_differ(rings: [Ring]) {
   require are_apart(rings)
   claim has_no_repeats(rings)
-
-  prove every ring in rings { ring.shifts.has(ring.shifts[0]) }
 }
 
 proof fn fewer_are_apart(few: [Ring], more: [Ring]) {
@@ -73,11 +71,7 @@ proof fn doctor_stands(
   require is_traded(few, id) or not is_traded(spare, id)
   claim given_for(more, id) == given_for(few, id)
 
-  if is_traded(few, id) {
-    trade_stands(roster, wishes, few, more, id)
-  } else {
-    prove not is_traded(more, id)
-  }
+  if is_traded(few, id) { trade_stands(roster, wishes, few, more, id) }
 }
 
 // `received` would have no part in a breach if the `spare` rings only took shifts away.
@@ -104,10 +98,10 @@ proof fn spare_rings_do_no_better(
   claim could_be_within(roster, few, spare, received)
 
   trade_stands(roster, wishes, few, more, received)
-  prove is_traded(more, received)
   prove is_within_for(roster, more, received)
   if roster.shifts.get(received) is some(taken)
       and doctor_after(roster, few, received) is some(doctor) {
+    // The doctor keeps every shift that's in no spare ring, so they work those at least.
     prove every id in roster.shifts.keys() {
       if not is_traded(spare, id) { given_for(more, id) == given_for(few, id) }
     } by {
@@ -193,7 +187,6 @@ proof fn judged_alike(
   }
 
   prove is_traded(rings, received)
-  prove is_rested_for(roster, rings, received) and is_within_for(roster, rings, received)
 
   same_trades_same_verdict(roster, rings, reordered, received)
 }
@@ -214,6 +207,5 @@ proof fn same_trades_same_verdict(
       id => doctor_after(roster, others, id) == doctor,
       id => doctor_after(roster, rings, id) == doctor,
     )
-    prove identical(worked_by(roster, others, doctor), worked_by(roster, rings, doctor))
   }
 }

@@ -21,14 +21,6 @@ pub proof fn fewer_are_within(
     fewer_minutes(shifts, ids, is_in_few, is_in_more, start)
   }
 
-  prove every from: Int {
-    every to: Int {
-      count_between(few, from, to) <= count_between(more, from, to)
-    }
-  } by {
-    fewer_between(shifts, ids, is_in_few, is_in_more, from, to)
-  }
-
   if limits.in_a_row is some(count) { shorter_run(count, few, more, shift) }
 }
 
@@ -45,22 +37,5 @@ proof fn fewer_minutes(
 
   if ids.size > 0 {
     fewer_minutes(shifts, ids[..ids.size - 1], is_in_few, is_in_more, start)
-  }
-}
-
-proof fn fewer_between(
-  shifts: Map<ShiftId, Shift>,
-  ids: [ShiftId],
-  is_in_few: fn(ShiftId) -> Bool,
-  is_in_more: fn(ShiftId) -> Bool,
-  from: Int,
-  to: Int,
-) {
-  require every id in ids { shifts.has(id) and (is_in_more(id) or not is_in_few(id)) }
-  claim count_between(ids.filter(is_in_few).map(id => shifts[id]), from, to)
-    <= count_between(ids.filter(is_in_more).map(id => shifts[id]), from, to)
-
-  if ids.size > 0 {
-    fewer_between(shifts, ids[..ids.size - 1], is_in_few, is_in_more, from, to)
   }
 }

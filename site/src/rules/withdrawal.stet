@@ -74,16 +74,10 @@ fn breaches_among(board: Board, rings: [Ring]) -> List<Load> {
   (roster, holdings) = (board.roster, Holdings(board.roster, board.accepted))
   var breaches = List<Load>()
   for id, _ in roster.shifts {
-    invariant every done, _ in roster.shifts {
-      _rest.has(done) or not is_traded(rings, done) or is_within_or_told(board, done, breaches)
-    }
-
     if not is_traded(rings, id) { continue }
-    spec earlier = breaches
     found = breaches_for(roster, board.accepted, holdings, id)
     prove found.is_empty() or is_breach_with(roster, board.accepted, id, found[0])
     breaches += copy found
-    proof still_told(board, earlier, found, id)
   }
 
   breaches
@@ -121,14 +115,6 @@ pub spec fn has_every_breach(before: Board, after: Board, breaches: [Load]) -> B
 spec fn is_within_or_told(board: Board, id: ShiftId, breaches: [Load]) -> Bool {
   is_within_for(board.roster, board.accepted, id)
     or any breach in breaches { is_breach_with(board.roster, board.accepted, id, breach) }
-}
-
-proof fn still_told(board: Board, earlier: [Load], found: [Load], id: ShiftId) {
-  require is_within_or_told(board, id, found)
-  claim is_within_or_told(board, id, earlier + found)
-  claim every other: ShiftId {
-    if is_within_or_told(board, other, earlier) { is_within_or_told(board, other, earlier + found) }
-  }
 }
 
 // Whoever is short of rest after a withdrawal was so before it, or is in the warnings.
