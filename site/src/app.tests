@@ -1,7 +1,7 @@
 import random
 import test_tabs { BrowserTab, css, open_blank_tab, open_tab, role, wait }
 import ./rules/fixtures { board_of, limited, shift_on }
-import ./rules/limits { Limits }
+import ./rules/limits { Limits, LongShift }
 import ./saved_boards { open_board, saved_document, set_limits }
 
 with test_tabs
@@ -198,6 +198,28 @@ test "half a year of a large department, with sixty offers, still works" {
   document = saved_document(tab)
   expect document.cancelled.size == proposed - document.board.accepted.sum(ring => ring.size())
   expect tab.count(css("article.cancellation")) >= 25
+}
+
+test "a large department works with every limit on, and as one gets stricter" {
+  set_time_limit(3m)
+  var rng = random.new(1)
+  shifts = List.filled_by(720, at => shift_on("Doctor {at * 7 % 30}", 20_880 + at / 4))
+  arrows = List.filled_by(360, at => (1 + at / 6, 1 + rng.below(60)))
+  limits = Limits {
+    week_hours: 36,
+    long_shift: LongShift { hours: 12, rest_hours: 24 },
+    in_a_row: 2,
+  }
+
+  tab = open_board(limited(board_of(shifts, arrows), limits))
+  proposed = tab.count(css(".offer.proposed"))
+  expect proposed >= 50
+  tab.click(css("button", showing: "Accept all"))
+  set_limits(tab, [("Hours in seven days", "12")])
+  tab.click("Change and withdraw")
+  document = saved_document(tab)
+  expect document.cancelled.size == proposed - document.board.accepted.sum(ring => ring.size())
+  expect document.cancelled.size >= 40
 }
 
 test "nothing panics under random use" {

@@ -3,6 +3,7 @@ import ./rules/fixtures {
   board_of, in_march, limited, long_ago, ring_of, shift_on, three_traded, with_di,
 }
 import ./rules/limits { Limits }
+import ./rules/model_limits { some_limits }
 import ./rules/shift { Shift }
 import ./rules/small_world { model_rings, model_schedule, small_traded_board }
 import ./rules/wording { shift_text }
@@ -46,6 +47,7 @@ type Step =
   | reassign(u8)
   | delete(u8)
   | set_rest(u8)
+  | set_limits(u8)
   | rename(u8)
   | write_in
 
@@ -78,6 +80,7 @@ fn after_step(document: Document, step: Step, count: Int) -> Document {
     }
     :delete(pick) => :remove_shift(ids[pick % ids.size])
     :set_rest(hours) => :set_rest(hours % 60)
+    :set_limits(seed) => :set_limits(some_limits(seed))
     :rename(pick) => :rename_doctor(doctors[pick % doctors.size], "Renamed {count}")
   }
 
