@@ -62,6 +62,11 @@ proof fn given_once(board: Board, a: ShiftId, b: ShiftId) {
   claim a == b
 }
 
+proof fn given_is_rostered(board: Board, id: ShiftId) {
+  require board.roster.shifts.has(id)
+  claim board.roster.shifts.has(given_for(board.accepted, id))
+}
+
 // Neither this doctor nor all of the others together can gain a shift, so neither can lose one.
 proof fn count_is_kept(board: Board, shifts: Map<ShiftId, Shift>, doctor: Text) {
   require is_schedule(board, shifts)
@@ -82,6 +87,8 @@ proof fn count_is_kept(board: Board, shifts: Map<ShiftId, Shift>, doctor: Text) 
   prove every id in ids {
     ids.has(given_for(board.accepted, id))
       and shifts.get(id)?.doctor == before.get(given_for(board.accepted, id))?.doctor
+  } by {
+    given_is_rostered(board, id)
   }
 
   pigeonhole(
