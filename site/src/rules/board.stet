@@ -156,6 +156,16 @@ pub fn Board.revised(self, changes: [Change]) -> Board {
 
 pub fn Board.without_rings(self) -> Board { Board { ..self, accepted: [] } }
 
+// Takes shifts that are in no accepted ring off the roster and the canvas. That spoils no ring.
+pub fn Board.without_shifts(self, ids: Set<ShiftId>) -> Board {
+  proved require every id in ids { not is_traded(@accepted, id) }
+
+  var roster = @roster, wishes = @wishes
+  roster.remove_shifts(ids)
+  wishes.take_back_all(ids)
+  Board { roster, wishes, accepted: @accepted }
+}
+
 fn apply(change: Change, edit roster: Roster, edit wishes: Wishes) {
   match change {
     :set_rest(hours) => roster.set_rest_hours(hours)

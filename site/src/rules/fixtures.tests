@@ -106,6 +106,26 @@ pub fn days_in_march(doctor: Str, days: [Int]) -> List<Shift> {
   days.map(day => in_march(doctor, day))
 }
 
+// A shift on a day of February 2027, which has 28.
+pub fn in_february(doctor: Str, day: Int, post: Str = "Day", from: Int = 8, to: Int = 20) -> Shift {
+  in_march(doctor, day - 28, post: post, from: from, to: to)
+}
+
+// Adds four old shifts to the three offers, with the ids 4 to 7. Bo's ends at midnight.
+pub fn with_february(take board: Board) -> Board {
+  board.revise(:add_doctor("Di"))
+  for shift in [
+    in_february("Ann", 1),
+    in_february("Di", 3),
+    in_february("Bo", 9, post: "Late", from: 16, to: 24),
+    in_february("Cy", 9, post: "Night", from: 20, to: 32),
+  ] {
+    board.revise(:add_shift(shift))
+  }
+
+  board
+}
+
 // The ring would give Ann 60 hours in seven days, but for her swap of Friday 19 for Di's
 // Tuesday 30.
 pub fn leaning_on_di() -> Board {

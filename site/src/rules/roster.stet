@@ -118,3 +118,5 @@ pub fn Roster.replace_shift(edit self, id: ShiftId, shift: Shift) {
 }
 
 pub fn Roster.remove_shift(edit self, id: ShiftId) { @shifts.swap_remove(id) }
+
+pub fn Roster.remove_shifts(edit self, ids: Set<ShiftId>) { @shifts.retain((id, _) => not ids.has(id)) }

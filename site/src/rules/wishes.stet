@@ -22,6 +22,11 @@ pub fn Wishes.take_back(edit self, id: ShiftId) {
   @offers.swap_remove(id)
 }
 
+pub fn Wishes.take_back_all(edit self, ids: Set<ShiftId>) {
+  @arrows.retain(arrow => not ids.has(arrow.from) and not ids.has(arrow.to))
+  @offers.retain(id => not ids.has(id))
+}
+
 // Does nothing unless both ends are on offer.
 pub fn Wishes.draw(edit self, arrow: Arrow) {
   if @offers.has(arrow.from) and @offers.has(arrow.to) { @arrows.add(arrow) }
