@@ -54,14 +54,30 @@ fn duties_for(shifts: Map<ShiftId, Shift>, id: ShiftId, told: Shift) -> List<Dut
     shift != told or any duty in result { duty.shift == told }
   }
 
-  current = Shift { ..(shifts.get(id) else told), doctor: told.doctor }
+  current = as_it_is_now(shifts, id, told)
   var duties: List<Duty> = [Duty { shift: current, is_worked: is_in(shifts, current) }]
   if current != told and is_in(shifts, told) { duties.push(Duty { shift: told, is_worked: true }) }
   duties
 }
 
+fn as_it_is_now(shifts: Map<ShiftId, Shift>, id: ShiftId, told: Shift) -> Shift {
+  Shift { ..(shifts.get(id) else told), doctor: told.doctor }
+}
+
 fn is_in(shifts: Map<ShiftId, Shift>, wanted: Shift) -> Bool {
   shifts.any((_, shift) => shift == wanted)
+}
+
+// What's said of this swap goes by the shift with this id. That's one of its own two, or one that
+// its doctor works in the place of either.
+pub fn names_shift(swap: Swap, shifts: Map<ShiftId, Shift>, id: ShiftId) -> Bool {
+  is_read_for(shifts, swap.arrow.from, swap.given, id)
+    or is_read_for(shifts, swap.arrow.to, swap.received, id)
+}
+
+fn is_read_for(shifts: Map<ShiftId, Shift>, id: ShiftId, told: Shift, other: ShiftId) -> Bool {
+  shift = shifts.get(other) else return false
+  other == id or shift == told or shift == as_it_is_now(shifts, id, told)
 }
 
 fn message_text(doctor: Str, swaps: [Swap], shifts: Map<ShiftId, Shift>) -> Text {
