@@ -2,21 +2,29 @@ import ./board { Change }
 import ./cancellation { cancellations }
 import ./cancelled { cancelled_after }
 import ./fixtures {
-  arrow, board_of, in_february, in_march, long_ago, ring_of, three_offers, with_february,
+  arrow, board_of, in_february, in_march, limited, long_ago, ring_of, three_offers, with_february,
 }
+import ./limits { Limits, LongShift }
+import ./model_limits { model_runs }
+import ./proposal { propose }
 import ./schedule { schedule, settled }
 import ./shift { Shift, Time }
+import ./small_world {
+  model_rest, model_rings_to_come, model_schedule, model_worked, small_limited_board,
+}
 
 const tenth_of_february = in_february("", 10, from: 0).start.instant()
+const first_of_march = in_march("", 1, from: 0).start.instant()
+const now = first_of_march + 9 * 60
 
 fn ids_left(board: Board) -> List<Int> { board.roster.shifts.keys().map(id => Int(id)) }
 
 test "a shift that ends at midnight goes, and one that ends a minute later stays" {
   var board = with_february(three_offers())
-  expect ids_left(cleared(board, [], tenth_of_february)) == [1, 2, 3, 7]
+  expect ids_left(cleared(board, [], tenth_of_february, now)) == [1, 2, 3, 7]
   late = Shift { ..board.roster.shifts[ShiftId(6)], end: Time { wall: tenth_of_february + 1 } }
   board.revise(:replace_shift(ShiftId(6), late))
-  expect ids_left(cleared(board, [], tenth_of_february)) == [1, 2, 3, 6, 7]
+  expect ids_left(cleared(board, [], tenth_of_february, now)) == [1, 2, 3, 6, 7]
 }
 
 test "a cleared shift takes its offer and its arrows, and leaves its doctor" {
@@ -25,7 +33,7 @@ test "a cleared shift takes its offer and its arrows, and leaves its doctor" {
     board.revise(change)
   }
 
-  after = cleared(board, [], tenth_of_february)
+  after = cleared(board, [], tenth_of_february, now)
   expect after.wishes == three_offers().wishes and after.roster.doctors.has("Di")
 }
 
@@ -33,9 +41,9 @@ test "an accepted ring keeps its old shifts until it's written in" {
   bos = each(in_march("Bo", 16), in_february("Bo", 3))
   var board = board_of([in_february("Ann", 1), bos], [(1, 2), (2, 1)])
   board.accept([ring_of([1, 2])], long_ago)
-  expect old_shifts(board, [], tenth_of_february)[ShiftId(1)] is :in_accepted_ring
-  expect cleared(board, [], tenth_of_february) == board
-  expect cleared(settled(board), [], tenth_of_february).roster.shifts.values()
+  expect old_shifts(board, [], tenth_of_february, now)[ShiftId(1)] is :in_accepted_ring
+  expect cleared(board, [], tenth_of_february, now) == board
+  expect cleared(settled(board), [], tenth_of_february, now).roster.shifts.values()
     == if bos == in_march("Bo", 16) { [in_march("Ann", 16)] } else { [] }
 }
 
@@ -57,10 +65,86 @@ test "a cancellation keeps the old shifts that it speaks of, so that it stays tr
 
   for (changes, left) in edits {
     before = board.revised(changes)
-    after = cleared(before, cancelled, tenth_of_february)
+    after = cleared(before, cancelled, tenth_of_february, now)
     expect ids_left(after) == left
     expect cancellations(after, cancelled) == cancellations(before, cancelled)
     expect cancellations(after, cancelled)[0].text.contains("You work: Day, Mon 1 Feb")
-    expect ids_left(cleared(after, [], tenth_of_february)) == [2]
+    expect ids_left(cleared(after, [], tenth_of_february, now)) == [2]
+  }
+}
+
+// In each case Ann's old shifts are all that keep her from taking Bo's, at 10:00 today.
+test "an old shift stays until it no longer counts for rest or a limit, and not a minute more" {
+  long = LongShift { hours: 24, rest_hours: 48 }
+  cases: List<(Limits, List<Shift>, Int)> = [
+    (Limits {}, [in_february("Ann", 28, from: 16, to: 24)], 11),
+    (Limits { long_shift: long }, [in_february("Ann", 27, to: 32)], 48),
+    (Limits { week_hours: 20 }, [in_february("Ann", 23)], 168),
+    (Limits { in_a_row: 3 }, [26, 27, 28].map(day => in_february("Ann", day)), 24),
+  ]
+
+  for (limits, shifts, hours) in cases {
+    offered = [in_march("Ann", 13), in_march("Bo", 1, from: 10, to: 22)]
+    board = limited(board_of(offered + shifts, [(1, 2), (2, 1)]), limits)
+    expect propose(cleared(board, [], first_of_march, now), now).rings == []
+    expect propose(limited(board_of(offered, [(1, 2), (2, 1)]), limits), now).rings.size == 1
+
+    over = shifts[shifts.size - 1].end.instant() + hours * 60
+    expect old_shifts(board, [], first_of_march, over - 1).values()
+      == shifts.map(_ => Fate.still_counts)
+    expect ids_left(cleared(board, [], first_of_march, over)) == [1, 2]
+  }
+}
+
+test "a run stays whether it's a trade that carries it on, or the trade's withdrawal" {
+  doctor = each("Ann", "Bo")
+  shifts = [
+    in_february("Ann", 28),
+    in_march("Bo", 16),
+    in_february(doctor, 27),
+    in_february(doctor, 25),
+  ]
+  var board = limited(board_of(shifts, [(1, 2), (2, 1)]), Limits { in_a_row: 2 })
+  board.accept([ring_of([1, 2])], long_ago)
+  expect ids_left(cleared(board, [], first_of_march, now)) == [1, 2, 3]
+}
+
+// Whether a shift would count against one that its doctor began at `time`.
+fn model_counts(board: Board, id: ShiftId, time: Int) -> Bool {
+  (shift, limits) = (board.roster.shifts[id], board.roster.limits)
+  next = Shift { ..shift, post: "Next", start: Time { wall: time }, end: Time { wall: time + 1 } }
+  (rest, length) = (model_rest(shift, next), shift.end.instant() - shift.start.instant())
+  traded = model_schedule(board, board.accepted) else panic("accepted rings are sound")
+  worked = model_worked(board.roster.shifts, shift.doctor) + model_worked(traded, shift.doctor)
+  rest < board.roster.rest_hours * 60
+    or (limits.long_shift is some(long)
+      and length >= long.hours * 60
+      and rest < long.rest_hours * 60)
+    or (limits.week_hours is not none and rest < 168 * 60)
+    or (limits.in_a_row is not none
+      and model_runs(worked + [next]).any(run => run.has(shift) and run.has(next)))
+}
+
+test "clearing takes the shifts that the model does, and changes the verdict on no ring" (
+  seed: Int,
+  day: u8,
+  hours_later: u8,
+  is_traded_first: Bool,
+) {
+  set_time_limit(2m)
+  var board = small_limited_board(seed)
+  if is_traded_first { board.accept(propose(board, long_ago).rings, long_ago) }
+  midnight = Int(day % 14) * 24 * 60
+  time = midnight + Int(hours_later % 72) * 60
+  after = cleared(board, [], midnight, time)
+  expect after.accepted == board.accepted
+  expect after.roster.shifts == board.roster.shifts.filter((id, shift) => {
+    shift.end.instant() > midnight or is_traded(board.accepted, id) or model_counts(board, id, time)
+  })
+
+  for ring in model_rings_to_come(board, time) {
+    for rings in [board.accepted + [ring], [ring]] {
+      expect (model_schedule(after, rings) is none) == (model_schedule(board, rings) is none)
+    }
   }
 }

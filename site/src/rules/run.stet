@@ -55,6 +55,20 @@ pub fn run_around(worked: [Shift], shift: Shift) -> List<Shift> {
   run
 }
 
+// Where the run begins that a shift starting at `now` would be in.
+pub fn start_of_run(worked: [Shift], now: Int) -> Int {
+  var from = now
+  while worked.first_where(shift => runs_into(shift, from)) is some(earlier) {
+    from = earlier.start.instant()
+  }
+
+  from
+}
+
+fn runs_into(shift: Shift, from: Int) -> Bool {
+  shift.start.instant() < from < shift.end.instant() + minutes_a_day
+}
+
 // The shift is less than a day away from a run, and reaches beyond it.
 fn lengthens(shift: Shift, from: Int, to: Int) -> Bool {
   (start, end) = (shift.start.instant(), shift.end.instant())
