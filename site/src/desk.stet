@@ -3,18 +3,21 @@ import locale
 import storage
 import time
 import extra/undo
+import widgets/dialog
 import widgets/toasts
 import ./consent { Consent, Reason, ask, by_withdrawing }
 import ./document { Document }
+import ./entry { midnight_on }
 import ./example { example }
 import ./layout { Place }
 import ./rules/board { AlreadyBegun, Board, Change }
 import ./rules/cancelled { has_every_swap }
+import ./rules/clearing { old_shifts }
 import ./rules/ring { Ring }
 import ./rules/roster { ShiftId }
 import ./rules/shift { Shift }
 import ./rules/withdrawal { Warnings, has_every_breach, has_every_clash, warnings_of, withdrawn }
-import ./rules/wording { refusal_text }
+import ./rules/wording { clearing_text, nothing_to_clear_text, refusal_text }
 import ./screen { Screen }
 import ./sheet { changes_to_add }
 import ./wall_clock
@@ -35,6 +38,11 @@ pub live can_undo = @history.can_undo()
 pub live can_redo = @history.can_redo()
 
 pub fn today() -> time.Date { locale.local_date(Clock.now()) else time.date(Clock.now()) }
+
+// It differs from `today` when the laptop has traveled.
+pub fn today_on_roster() -> time.Date {
+  locale.local_date(Clock.now(), zone: @document.zone) else time.date(Clock.now())
+}
 
 fn local_zone() -> Text { locale.zone_name() else "UTC" }
 
@@ -155,6 +163,31 @@ pub fn import_shifts(shifts: [Shift], replaces: Bool) -> Bool {
   var next = emptied(@document.zone)
   for change in changes_to_add(next.board, shifts) { next.board.revise(change) }
   await ask_and_replace(next)
+}
+
+pub data NotCleared { reason: Text }
+
+// Returns false if the person backs out.
+pub fn clear_old_shifts(chosen: time.Date?) -> Bool {
+  day = chosen else fail NotCleared { reason: "Choose a day." }
+  if day > today_on_roster() {
+    fail NotCleared { reason: "Choose today or an earlier day. Only shifts that are over can be cleared." }
+  }
+
+  seen = copy @document
+  (midnight, now) = (midnight_on(day, seen.zone), wall_clock.read_now())
+  fates = old_shifts(seen.board, seen.cancelled, midnight, now).values()
+  count = fates.count(fate => fate is :goes)
+  if count == 0 { fail NotCleared { reason: nothing_to_clear_text(day, fates) } }
+  is_sure = await dialog.confirm(
+    "Clear {count.with_noun("shift", "shifts")}?",
+    detail: clearing_text(day, fates),
+    accept: "Clear",
+    decline: "Keep things as they are",
+    is_destructive: true,
+  )
+
+  is_sure and save(seen, seen.without_old_shifts(midnight, now))
 }
 
 pub fn move_card(id: ShiftId, place: Place) {

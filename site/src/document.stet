@@ -3,6 +3,7 @@ import json { Json }
 import ./layout { Place, free_place, in_ovals }
 import ./rules/board { Board, Change }
 import ./rules/cancelled { Swap, cancelled_after, has_every_swap }
+import ./rules/clearing { cleared }
 import ./rules/ring { Ring, is_traded, largest_ring }
 import ./rules/roster { Roster, ShiftId }
 import ./rules/schedule { settled }
@@ -50,6 +51,10 @@ pub fn Document.revised(self, changes: [Change]) -> Document {
 // Rings that are written into the roster aren't withdrawn.
 pub fn Document.written_in(self) -> Document {
   Document { ..@with_board(settled(@board)), cancelled: @cancelled }
+}
+
+pub fn Document.without_old_shifts(self, midnight: Int, now: Int) -> Document {
+  Document { ..@with_board(cleared(@board, @cancelled, midnight, now)), cancelled: @cancelled }
 }
 
 // Draws each of these rings as a ring, and gathers the other offers in small groups.

@@ -39,6 +39,9 @@ pub fn Entry.to_shift(self, zone: Str) -> Shift {
   Shift { doctor: @doctor, post: if post.is_empty() { "On call" } else { post }, start, end }
 }
 
+// The instant at which this day begins.
+pub fn midnight_on(date: time.Date, zone: Str) -> Int { time_at(date, on_the_hour(0), zone).instant() }
+
 fn time_at(date: time.Date, of_day: time.TimeOfDay, zone: Str) -> Time {
   as_if_utc = date.at(of_day)
   moment = locale.moment_at(date, of_day, zone: zone) else as_if_utc

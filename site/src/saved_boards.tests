@@ -14,9 +14,9 @@ pub fn clock_at(day: Int, hour: Int, minute: Int) -> FakeClock {
   FakeClock { ms: (in_march("", day, from: hour, to: 24).start.wall + minute) * 60_000 }
 }
 
-pub fn open_board(board: Board) -> BrowserTab {
+pub fn open_board(board: Board, zone: Str = "UTC") -> BrowserTab {
   tab = open_blank_tab()
-  tab.store(:local, "call-shift-swap-rings", json.encode(Document.empty("UTC").with_board(board)))
+  tab.store(:local, "call-shift-swap-rings", json.encode(Document.empty(zone).with_board(board)))
   tab.visit("/")
   tab
 }

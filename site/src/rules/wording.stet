@@ -2,6 +2,7 @@
 import time
 import zone
 import ./checks { Clash }
+import ./clearing { Fate }
 import ./limits { Limits, Load, Rule }
 import ./ring { Ring, doctor_after }
 import ./roster { Refusal, Roster }
@@ -132,6 +133,40 @@ pub fn warning_lines(warnings: Warnings) -> List<Text> {
 
   lines += Set.of(warnings.breaches.map(breach => overwork_text(breach))).into_list()
   lines + warnings.begun.map(shift => begun_text(shift))
+}
+
+// `fates` has one for each shift that had ended by 00:00 on `day`.
+pub fn clearing_text(day: time.Date, fates: [Fate]) -> Text {
+  going = fates.count(fate => fate is :goes).with_noun("shift", "shifts")
+  opening = "{going} that had ended by {midnight_text(day)} will go, with any cards and arrows. Undo brings them back until you leave the page."
+  ([opening] + staying_lines(fates)).join("\n\n")
+}
+
+pub fn nothing_to_clear_text(day: time.Date, fates: [Fate]) -> Text {
+  why = if fates.is_empty() {
+    "No shift had ended by {midnight_text(day)}."
+  } else {
+    staying_lines(fates).join(" ")
+  }
+
+  "There's nothing to clear. {why}"
+}
+
+fn midnight_text(day: time.Date) -> Text { "00:00 on {day_text(day)} {day.year}" }
+
+fn staying_lines(fates: [Fate]) -> List<Text> {
+  Fate.all.filter_map(fate => {
+    count = fates.count(other => other == fate)
+    if count == 0 { return none }
+    "{count.with_noun("old shift stays", "old shifts stay")} {try why_it_stays(fate)}."
+  })
+}
+
+table why_it_stays(fate: Fate) -> Str? {
+  :goes => none
+  :in_accepted_ring => "for an accepted ring, until you write the trades into the roster"
+  :in_cancellation => "for a waiting cancellation, until you dismiss it"
+  :still_counts => "for now, to count toward rest or a limit in new trades"
 }
 
 pub fn refusal_text(refusal: Refusal) -> Text {

@@ -8,6 +8,7 @@ import ../rules/breaches { all_breaches }
 import ../rules/chart { Mark, marks_by_cell, short_rests }
 import ../rules/wording { day_text, hours_text, listed_breach_text, offer_text, shortfall_text }
 import ../sheet { write_sheet }
+import ./clear_dialog { ClearDialog }
 import ./doctor { DoctorName, hue_of }
 import ./doctor_dialog { DoctorDialog, DoctorForm }
 import ./import_dialog { ImportDialog }
@@ -30,6 +31,7 @@ live cells = marks_by_cell(desk.board)
 
 var shift_form: ShiftForm? = none
 var is_importing = false
+var is_clearing = false
 var doctor_form: DoctorForm? = none
 
 // The chart stays where it is, even if the change would have it begin in another week.
@@ -60,6 +62,7 @@ pub view RosterPage() {
       <Key/>
     }
     if @is_importing { <ImportDialog on.close={@is_importing = false}/> }
+    if @is_clearing { <ClearDialog on.close={@is_clearing = false}/> }
     if @shift_form is some(form) { <ShiftDialog form={form} on.close={@shift_form = none}/> }
     if @doctor_form is some(form) {
       <DoctorDialog form={form} on.close={@doctor_form = none}/>
@@ -94,6 +97,9 @@ view Toolbar() {
       <Icon name={icons.clipboard_paste}/>"Import"
     </button>
     <button class="ghost" on.click={download_sheet()}><Icon name={icons.download}/>"Export"</button>
+    <button class="ghost" on.click={@is_clearing = true}>
+      <Icon name={icons.eraser}/>"Clear old shifts"
+    </button>
     <button class="primary" on.click={@doctor_form = :adding}>
       <Icon name={icons.user_plus}/>"Add doctors"
     </button>
