@@ -103,6 +103,6 @@ fn draw(arrow: Arrow) {
   if desk.roster.owner(arrow.to) == doctor {
     toasts.show("Both of those shifts are {doctor}'s. Draw the arrow to a colleague's.")
   } else {
-    desk.make(:draw(arrow))
+    selection.draw(arrow)
   }
 }

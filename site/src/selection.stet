@@ -18,6 +18,9 @@ pub live lit_ring = ring_in(if_present(@hovered)) else ring_in(@current)
 // The switch that clears a crowded canvas.
 pub var shows_only_rings = false
 
+// The switch spares this arrow, which would otherwise vanish as if drawing it hadn't worked.
+pub var just_drawn: Arrow? = none
+
 pub live shown_arrows =
   desk.board.wishes.arrows.keys().filter(arrow => not @shows_only_rings or stands_out(arrow))
 
@@ -31,6 +34,7 @@ fn stands_out(arrow: Arrow) -> Bool {
   }
 
   is_selected
+    or @just_drawn == arrow
     or findings.is_in_a_ring(arrow)
     or (@lit_ring is some(ring) and ring.arrows().has(arrow))
 }
@@ -53,13 +57,23 @@ fn ring_in(selection: Selection) -> Ring? {
   if selection is :ring(ring) { ring } else { none }
 }
 
-pub fn select(selection: Selection) { (@chosen, @hovered) = (selection, :nothing) }
+pub fn select(selection: Selection) {
+  (@chosen, @hovered) = (selection, :nothing)
+  if @just_drawn is some(arrow) and selection is not :nothing and selection != :arrow(arrow) {
+    @just_drawn = none
+  }
+}
 
 pub fn toggle(selection: Selection) {
   select(if @chosen == selection { :nothing } else { selection })
 }
 
 pub fn hover(selection: Selection) { @hovered = selection }
+
+pub fn draw(arrow: Arrow) {
+  @just_drawn = if @shows_only_rings { arrow } else { none }
+  desk.make(:draw(arrow))
+}
 
 // Takes the selected arrow or card off the canvas. The card's shift stays on the roster.
 pub fn remove() {

@@ -4,7 +4,7 @@
 .arrow.proposed { color: var(--proposed); }
 .arrow.blocked { color: var(--blocked); }
 .arrow.blocked .line { stroke-width: 2; stroke-dasharray: 1 5; }
-.arrow.spent:not(.lit) { color: light-dark(#d0d3e0, #3a3e50); }
+.arrow.spent:not(.lit, .fresh) { color: light-dark(#d0d3e0, #3a3e50); }
 .arrow.accepted { color: var(--accepted); }
 .line { fill: none; stroke: currentColor; stroke-width: 1.6; stroke-linecap: round; }
 .head { fill: currentColor; }

@@ -38,12 +38,14 @@ view WishArrow(arrow: Arrow) {
   live to = hand.place_of(arrow.to)
   live curve = between_cards(@from, @to)
   live is_lit = selection.lit_ring is some(ring) and ring.arrows().has(arrow)
+  live is_fresh = selection.shows_only_rings and selection.just_drawn == arrow
 
   <g
     class="arrow {findings.tone_of_arrow(arrow).name}"
     class.lit={@is_lit}
     class.selected={selection.current == :arrow(arrow) or selection.current == :offer(arrow.from)}
-    class.dimmed={selection.lit_ring is not none and not @is_lit}
+    class.fresh={@is_fresh}
+    class.dimmed={selection.lit_ring is not none and not @is_lit and not @is_fresh}
     role="img"
     aria-label={arrow_text(desk.roster, arrow)}
     on.pointerdown={hand.grab(event, :arrow(arrow))}

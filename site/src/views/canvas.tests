@@ -1,5 +1,6 @@
 import test_tabs { BoundingBox, BrowserTab, css, open_tab, role }
-import ../rules/fixtures { busy_month }
+import ../rules/fixtures { busy_month, three_offers, with_february }
+import ../rules/roster { ShiftId }
 import ../saved_boards { open_board }
 
 with test_tabs
@@ -162,6 +163,59 @@ test "the switch leaves just the arrows of proposed and accepted rings, and of w
   expect tab.count(css(".arrow")) == 7
   tab.click("Only ring arrows")
   expect tab.count(css(".arrow")) == 13
+}
+
+const anns_old = "Ann, Mon 1 Feb Day"
+const for_bos = "Ann would give Mon 1 Feb Day for Bo's Tue 16 Mar Day"
+const for_cys = "Ann would give Mon 1 Feb Day for Cy's Thu 18 Mar Day"
+
+fn open_with_only_rings() -> BrowserTab {
+  tab = open_board(with_february(three_offers()).revised([:offer(ShiftId(4))]))
+  tab.click("Only ring arrows")
+  tab
+}
+
+test "with the switch on, an arrow that's just drawn stays in sight until something else is selected" {
+  set_time_limit(2m)
+  tab = open_with_only_rings()
+  tab.drag(handle_of(anns_old), "Bo, Tue 16 Mar Day")
+  expect tab.is_visible(role(:img, for_bos)) and tab.count(css(".arrow")) == 4
+
+  // Neither the arrow itself nor nothing is something else.
+  tab.click(css(".arrow.fresh .head"))
+  expect tab.is_visible("Erase this arrow")
+  tab.press("escape")
+  expect tab.is_visible(role(:img, for_bos))
+  tab.click("Cy, Thu 18 Mar Day")
+  expect not tab.is_visible(role(:img, for_bos))
+  tab.press("escape")
+  expect tab.count(css(".arrow")) == 3
+}
+
+test "only the last arrow to be drawn is spared, by a tick or a drag, and it isn't dimmed" {
+  set_time_limit(2m)
+  tab = open_with_only_rings()
+  tab.click(anns_old)
+  tab.click("Would take Cy, Thu 18 Mar Day")
+  tab.click("Done")
+  expect tab.is_visible(role(:img, for_cys))
+  tab.drag(handle_of(anns_old), "Bo, Tue 16 Mar Day")
+  expect tab.is_visible(role(:img, for_bos)) and not tab.is_visible(role(:img, for_cys))
+
+  tab.click("Undo")
+  tab.click("Ring of 3: Ann, Bo and Cy")
+  tab.drag(handle_of(anns_old), "Bo, Tue 16 Mar Day")
+  expect tab.count(css(".arrow.lit")) == 3 and tab.count(css(".arrow:not(.dimmed)")) == 4
+}
+
+test "turning the switch on hides an arrow that was drawn while it was off" {
+  set_time_limit(2m)
+  tab = open_with_only_rings()
+  tab.click("Only ring arrows")
+  tab.drag(handle_of(anns_old), "Bo, Tue 16 Mar Day")
+  expect tab.count(css(".arrow")) == 4
+  tab.click("Only ring arrows")
+  expect tab.count(css(".arrow")) == 3
 }
 
 test "with 24 offers, no arrow is cut off after Tidy or Show all" {

@@ -41,7 +41,7 @@ view Choice(arrow: Arrow) {
       type="checkbox"
       aria-label="Would take {offer_text(wanted)}"
       checked={desk.board.wishes.arrows.has(arrow)}
-      on.change={desk.make(if checked { :draw(arrow) } else { :erase(arrow) })}
+      on.change={if checked { selection.draw(arrow) } else { desk.make(:erase(arrow)) }}
     />
     <span>
       <b>{short_text(wanted)}</b>

@@ -11,6 +11,7 @@ import ../rules/wording {
 }
 import ../screen
 import ./ring_card { RingCard }
+import ../selection
 
 const others_at_first = 5
 
@@ -153,7 +154,7 @@ view Suggestion(miss: NearMiss) {
       <button
         class="small"
         aria-label="{given.doctor} agrees"
-        on.click={desk.make(:draw(miss.missing))}
+        on.click={selection.draw(miss.missing)}
       >
         "They agree"
       </button>
