@@ -44,7 +44,7 @@ tbody th { color: var(--foreground); font-size: inherit; white-space: normal; }
   line-height: 1.25;
 }
 .mark + .mark { margin-top: 3px; }
-.mark b { overflow: hidden; font-size: 0.8rem; text-overflow: ellipsis; white-space: nowrap; }
+.mark b { font-size: 0.8rem; hyphens: auto; overflow-wrap: anywhere; white-space: normal; }
 .mark small { color: inherit; font-size: 0.66rem; letter-spacing: -0.02em; }
 .mark.offered { border: 1.5px dashed var(--doctor-color); }
 

@@ -278,3 +278,14 @@ test "the roster lists each breach of a limit once" {
     "Cy has a run of 4 shifts, from Mon 22 Mar Day to Thu 25 Mar Day, and the limit is 2 shifts in a row.",
   ]
 }
+
+test "a long shift name is shown whole in a window 1280 wide" {
+  post = each("Senior night", "Otorhinolaryngology second on call")
+  tab = open_board(three_offers_and([in_march("Ann", 9, post: post)], Limits {}))
+  tab.resize(1280, 720)
+  tab.click("Roster")
+  (mark, name) =
+    (tab.bounding_box("Ann, Tue 9 Mar {post}"), tab.bounding_box(css(".mark b", text: post)))
+  expect not tab.overflows_horizontally(css(".chart, .mark, .mark b"))
+  expect name.width <= mark.width and name.y + name.height <= mark.y + mark.height
+}
