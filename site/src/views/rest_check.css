@@ -56,8 +56,9 @@ i { border-radius: 4px; }
   background: repeating-linear-gradient(135deg, color-mix(in oklab, var(--doctor-color) 40%, transparent) 0 2px, transparent 2px 5px);
 }
 
-.figures { display: flex; gap: 0.5rem; }
+.figures { display: flex; gap: 1.5rem; }
 .figure { width: 7.2rem; }
+.figure.run { width: 5.4rem; }
 
 .verdict, .figure {
   display: flex;
@@ -85,6 +86,7 @@ i { border-radius: 4px; }
   .lane:has(.figures) { grid-template-rows: 1fr auto; row-gap: 0; }
   .figures { grid-area: 2 / 1 / 3 / -1; justify-content: end; font-size: 0.75rem; }
   .figure { width: 6.2rem; }
+  .figure.run { width: 4.8rem; }
 }
 
 @media (width < 56rem) {

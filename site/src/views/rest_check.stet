@@ -71,7 +71,13 @@ view Days(timeline: Timeline) {
     if not desk.roster.limits.are_off() {
       <span class="figures">
         for at, rule in desk.roster.limits.rules() key at {
-          <span class="figure" data-tip="The limit is {limit_text(rule)}">{heading_for(rule)}</span>
+          <span
+            class="figure"
+            class.run={rule is :in_a_row(_)}
+            data-tip="The limit is {limit_text(rule)}"
+          >
+            {heading_for(rule)}
+          </span>
         }
       </span>
     }
@@ -126,7 +132,7 @@ view DoctorLane(timeline: Timeline, lane: Lane) {
 view Figure(load: Load?) {
   is_over = load is some(known) and known.is_breach()
 
-  <span class="figure" class.over={is_over}>
+  <span class="figure" class.run={load?.rule is some(:in_a_row(_))} class.over={is_over}>
     <Icon name={if is_over { icons.triangle_alert } else { icons.check }}/>
     match load {
       none => "Doesn't apply"

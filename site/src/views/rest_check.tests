@@ -66,3 +66,18 @@ test "the figures allow for the other rings that are proposed" {
   tab.click("Ring of 3: Ann, Bo and Cy")
   expect tab.texts(css(".figure")) == ["In seven days", "48 h", "12 h", "12 h"]
 }
+
+test "with every limit on, the columns are well apart and under their headings at 1280 wide" {
+  long_shift = LongShift { hours: 24, rest_hours: 48 }
+  tab = open_board(three_offers_and([], Limits { week_hours: 60, long_shift, in_a_row: 4 }))
+  tab.resize(1280, 720)
+  expect tab.texts(css(".lane:last-child .figures")) == ["12 h Doesn't apply 1 shift"]
+
+  // Each cell's words end at its right edge, and begin with its tick.
+  cells = tab.bounding_boxes(css(".lane:last-child :is(.verdict, .figure)"))
+  ticks = tab.bounding_boxes(css(".lane:last-child .figure svg"))
+  for at, tick in ticks { expect tick.x - (cells[at].x + cells[at].width) >= 24.0 }
+  expect ticks.size == 3
+  expect tab.bounding_boxes(css(".days :is(.verdict, .figure)")).map(cell => cell.x)
+    == cells.map(cell => cell.x)
+}
