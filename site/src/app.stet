@@ -6,6 +6,7 @@ import widgets/tooltips
 import ./commands
 import ./consent
 import ./desk
+import ./document { Document }
 import ./screen
 import ./views/help { Notice }
 import ./views/messages_page { MessagesPage }
@@ -17,6 +18,9 @@ import ./views/top_bar { TopBar }
 // `desk.save`, which needs consent, and only withdrawing a ring gives that without a question.
 claim never uses Storage.set except [desk.save, desk.step_back, desk.step_forward]
 claim never uses consent.by_withdrawing except [desk.withdraw]
+
+// No old shift is cleared unasked.
+claim before Document.without_old_shifts(_, _, _) { dialog.confirm returned true }
 
 view Page() {
   <div class="app" on.keydown={commands.press(event)}>

@@ -171,14 +171,19 @@ pub data NotCleared { reason: Text }
 pub fn clear_old_shifts(chosen: time.Date?) -> Bool {
   day = chosen else fail NotCleared { reason: "Choose a day." }
   if day > today_on_roster() {
-    fail NotCleared { reason: "Choose today or an earlier day. Only shifts that are over can be cleared." }
+    fail NotCleared {
+      reason: "Choose today or an earlier day. Only shifts that are over can be cleared.",
+    }
   }
 
   seen = copy @document
   (midnight, now) = (midnight_on(day, seen.zone), wall_clock.read_now())
   fates = old_shifts(seen.board, seen.cancelled, midnight, now).values()
   count = fates.count(fate => fate is :goes)
-  if count == 0 { fail NotCleared { reason: nothing_to_clear_text(day, fates) } }
+  if count == 0 {
+    fail NotCleared { reason: nothing_to_clear_text(day, fates) }
+  }
+
   is_sure = await dialog.confirm(
     "Clear {count.with_noun("shift", "shifts")}?",
     detail: clearing_text(day, fates),

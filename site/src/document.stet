@@ -54,6 +54,10 @@ pub fn Document.written_in(self) -> Document {
 }
 
 pub fn Document.without_old_shifts(self, midnight: Int, now: Int) -> Document {
+  claim result.board == cleared(@board, @cancelled, midnight, now)
+    and result.cancelled == @cancelled
+  claim result.board.accepted == @board.accepted
+
   Document { ..@with_board(cleared(@board, @cancelled, midnight, now)), cancelled: @cancelled }
 }
 

@@ -40,7 +40,9 @@ pub fn Entry.to_shift(self, zone: Str) -> Shift {
 }
 
 // The instant at which this day begins.
-pub fn midnight_on(date: time.Date, zone: Str) -> Int { time_at(date, on_the_hour(0), zone).instant() }
+pub fn midnight_on(date: time.Date, zone: Str) -> Int {
+  time_at(date, on_the_hour(0), zone).instant()
+}
 
 fn time_at(date: time.Date, of_day: time.TimeOfDay, zone: Str) -> Time {
   as_if_utc = date.at(of_day)

@@ -4,7 +4,7 @@ import ./checks {
   are_apart, are_sound, are_to_come, check_to_come, is_agreed, keeps_limits, keeps_rest,
   obstacle_to,
 }
-import ./keeping { is_all_that_works, still_sound }
+import ./keeping { fewer_shifts_spoil_nothing, is_all_that_works, still_sound }
 import ./limits { Limits }
 import ./revision {
   doctors_after, is_allowed, is_drawn_after, is_offered_after, limits_after, rest_hours_after,
@@ -159,11 +159,38 @@ pub fn Board.without_rings(self) -> Board { Board { ..self, accepted: [] } }
 // Takes shifts that are in no accepted ring off the roster and the canvas. That spoils no ring.
 pub fn Board.without_shifts(self, ids: Set<ShiftId>) -> Board {
   proved require every id in ids { not is_traded(@accepted, id) }
+  claim result.is_without(self, ids)
 
   var roster = @roster, wishes = @wishes
   roster.remove_shifts(ids)
   wishes.take_back_all(ids)
+  prove every ring in @accepted {
+    every at in 0..ring.shifts.size {
+      not ids.has(ring.arrow(at).from) and not ids.has(ring.arrow(at).to)
+    }
+  }
+
+  prove every ring in @accepted {
+    every at in 0..ring.shifts.size {
+      @wishes.arrows.has(ring.arrow(at)) and wishes.arrows.has(ring.arrow(at))
+    }
+  }
+
+  proof fewer_shifts_spoil_nothing(@roster, roster, @wishes, @accepted, ids)
   Board { roster, wishes, accepted: @accepted }
+}
+
+// This is `before` less those shifts, their offers and their arrows, with nothing else changed.
+pub spec fn Board.is_without(self, before: Board, ids: Set<ShiftId>) -> Bool {
+  @accepted == before.accepted
+    and @roster.is_without(before.roster, ids)
+    and (every id: ShiftId {
+      @wishes.offers.has(id) == (before.wishes.offers.has(id) and not ids.has(id))
+    })
+    and every arrow: Arrow {
+      @wishes.arrows.has(arrow)
+        == (before.wishes.arrows.has(arrow) and not ids.has(arrow.from) and not ids.has(arrow.to))
+    }
 }
 
 fn apply(change: Change, edit roster: Roster, edit wishes: Wishes) {

@@ -110,3 +110,35 @@ fn duties_text(shifts: Map<ShiftId, Shift>, id: ShiftId, told: Shift) -> Text {
 
   lines.join("\n")
 }
+
+// On both boards, the swap's doctor is told the same of each of its two shifts.
+pub spec fn is_told_alike(swap: Swap, before: Board, after: Board) -> Bool {
+  (was, now) = (schedule(before), schedule(after))
+  duties_for(now, swap.arrow.from, swap.given) == duties_for(was, swap.arrow.from, swap.given)
+    and duties_for(now, swap.arrow.to, swap.received)
+      == duties_for(was, swap.arrow.to, swap.received)
+}
+
+// Taking away shifts that a swap doesn't name changes nothing that's said of it.
+pub proof fn only_named_shifts_matter(swap: Swap, before: Board, after: Board) {
+  require every id, shift in schedule(after) { schedule(before).get(id) == shift }
+  require every id, _ in schedule(before) {
+    schedule(after).has(id) or not names_shift(swap, schedule(before), id)
+  }
+
+  claim is_told_alike(swap, before, after)
+
+  same_duties(schedule(before), schedule(after), swap.arrow.from, swap.given)
+  same_duties(schedule(before), schedule(after), swap.arrow.to, swap.received)
+}
+
+proof fn same_duties(
+  before: Map<ShiftId, Shift>,
+  after: Map<ShiftId, Shift>,
+  id: ShiftId,
+  told: Shift,
+) {
+  require every other, shift in after { before.get(other) == shift }
+  require every other, _ in before { after.has(other) or not is_read_for(before, id, told, other) }
+  claim duties_for(after, id, told) == duties_for(before, id, told)
+}

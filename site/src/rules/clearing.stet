@@ -1,24 +1,84 @@
 // Which old shifts are cleared off the roster, and which have to stay for now. Times are instants.
 import ./board { Board }
-import ./cancellation { names_shift }
+import ./cancellation { is_told_alike, names_shift, only_named_shifts_matter }
 import ./cancelled { Swap }
-import ./ring { doctor_after, is_traded }
+import ./holdings { Holdings, held_by, worked_by }
+import ./keeping { same_doctor_with_fewer }
+import ./limits { counts_against }
+import ./ring { is_traded }
 import ./roster { Roster, ShiftId }
-import ./run { start_of_run }
+import ./run { has_day_off_after, start_of_run }
 import ./schedule { schedule }
-import ./shift { Shift }
+import ./shift { Shift, are_rested }
 import ./week { minutes_a_week }
+
+pub fn cleared(board: Board, cancelled: [Swap], midnight: Int, now: Int) -> Board {
+  // Just the old shifts that nothing needs go, with their offers and arrows.
+  claim result.is_without(board, going(old_shifts(board, cancelled, midnight, now)))
+
+  // A shift that ends after midnight is neither removed nor changed, even in who ends up with it.
+  claim every id, shift in board.roster.shifts {
+    if shift.end.instant() > midnight {
+      result.roster.shifts.get(id) == shift and schedule(result).get(id) == schedule(board).get(id)
+    }
+  }
+
+  // No cancellation changes its story of who works what.
+  claim every swap in cancelled { is_told_alike(swap, board, result) }
+
+  // No shift that goes could have stood in the way of one that's still to come.
+  claim every id, shift in board.roster.shifts {
+    result.roster.shifts.has(id) or every next: Shift {
+      next.has_begun(now)
+        or (are_rested(shift, next, board.roster.rest_hours)
+          and not counts_against(board.roster.limits, shift, next))
+    }
+  }
+
+  ids = going(old_shifts(board, cancelled, midnight, now))
+  next = board.without_shifts(ids)
+  prove every id, shift in schedule(next) { schedule(board).get(id) == shift } by {
+    same_doctor_with_fewer(board.roster, next.roster, board.accepted, ids, id)
+  }
+
+  prove every swap in cancelled { is_told_alike(swap, board, next) } by {
+    only_named_shifts_matter(swap, board, next)
+  }
+
+  next
+}
 
 // An old shift goes, unless one of the page's other rules still needs it.
 pub type Fate = goes | in_accepted_ring | in_cancellation | still_counts
 
+fn going(fates: Map<ShiftId, Fate>) -> Set<ShiftId> {
+  claim every id: ShiftId { result.has(id) == (fates.get(id) is some(:goes)) }
+
+  Set.of(fates.keys().filter(id => fates[id] is :goes))
+}
+
 // The fate of each shift that had ended by `midnight`.
 pub fn old_shifts(board: Board, cancelled: [Swap], midnight: Int, now: Int) -> Map<ShiftId, Fate> {
+  claim every id: ShiftId {
+    result.has(id)
+      == (board.roster.shifts.get(id) is some(shift) and shift.end.instant() <= midnight)
+  }
+
+  claim every id, fate in result { is_fate_of(board, cancelled, id, now, fate) }
+
   (roster, shifts) = (board.roster, schedule(board))
-  run_starts =
-    Map.of(roster.doctors, doctor => (doctor, start_of_run(either_way(board, doctor), now)))
+  run_starts = starts_of_latest_runs(board, now)
   var fates = Map<ShiftId, Fate>()
   for id, shift in roster.shifts {
+    invariant every done: ShiftId {
+      fates.has(done)
+        == (not _rest.has(done)
+          and roster.shifts.get(done) is some(it)
+          and it.end.instant() <= midnight)
+    }
+
+    invariant every done, fate in fates { is_fate_of(board, cancelled, done, now, fate) }
+
     if shift.end.instant() > midnight { continue }
     is_in_open_run =
       roster.limits.in_a_row is not none and run_starts[shift.doctor] < shift.end.instant()
@@ -36,14 +96,64 @@ pub fn old_shifts(board: Board, cancelled: [Swap], midnight: Int, now: Int) -> M
   fates
 }
 
+// The reason that's given for a shift to stay is true, and one that goes has none of them.
+spec fn is_fate_of(board: Board, cancelled: [Swap], id: ShiftId, now: Int, fate: Fate) -> Bool {
+  shift = board.roster.shifts.get(id) else return false
+  is_named = any swap in cancelled { names_shift(swap, schedule(board), id) }
+  match fate {
+    :in_accepted_ring => is_traded(board.accepted, id)
+    :in_cancellation => is_named
+    :still_counts => counts_at(board, shift, now)
+    :goes => not (is_traded(board.accepted, id) or is_named or counts_at(board, shift, now))
+  }
+}
+
+spec fn counts_at(board: Board, shift: Shift, now: Int) -> Bool {
+  (limits, since) = (board.roster.limits, now - shift.end.instant())
+  since < board.roster.rest_hours * 60
+    or (limits.week_hours is not none and since < 168 * 60)
+    or (limits.long_shift is some(long)
+      and shift.end.instant() - shift.start.instant() >= long.hours * 60
+      and since < long.rest_hours * 60)
+    or (limits.in_a_row is not none
+      and not has_day_off_after(worked_either_way(board, shift.doctor), shift, now))
+}
+
 // The doctor's shifts both before and after the trades, since any ring may yet be withdrawn.
-fn either_way(board: Board, doctor: Str) -> List<Shift> {
-  board.roster.shifts
-    .filter(
-      (id, shift) => shift.doctor == doctor
-        or doctor_after(board.roster, board.accepted, id) == doctor
-    )
-    .values()
+spec fn worked_either_way(board: Board, doctor: Str) -> [Shift] {
+  worked_by(board.roster, [], doctor) + worked_by(board.roster, board.accepted, doctor)
+}
+
+// Where each doctor's latest run begins. It's `now` for one who has just had 24 hours off.
+fn starts_of_latest_runs(board: Board, now: Int) -> Map<Text, Int> {
+  claim every doctor in board.roster.doctors { result.has(doctor) }
+  claim every doctor, start in result { is_start_of_latest_run(board, doctor, now, start) }
+
+  (roster, rings) = (board.roster, board.accepted)
+  (before, after) = (Holdings(roster, []), Holdings(roster, rings))
+  var starts = Map<Text, Int>()
+  for done, doctor in roster.doctors {
+    invariant every other in roster.doctors[..done] { starts.has(other) }
+    invariant every other, start in starts { is_start_of_latest_run(board, other, now, start) }
+
+    worked = before.worked(roster, [], doctor) + after.worked(roster, rings, doctor)
+    prove identical(worked, worked_either_way(board, doctor))
+    prove every id, shift in roster.shifts {
+      if shift.doctor == doctor { held_by(roster, [], doctor).has(id) and worked.has(shift) }
+    }
+
+    starts[doctor] = start_of_run(worked, now)
+  }
+
+  starts
+}
+
+spec fn is_start_of_latest_run(board: Board, doctor: Str, now: Int, start: Int) -> Bool {
+  every _, shift in board.roster.shifts {
+    shift.doctor != doctor
+      or (shift.end.instant() <= start)
+        == has_day_off_after(worked_either_way(board, doctor), shift, now)
+  }
 }
 
 // For how many minutes after its end a shift counts for rest, or toward the hours in seven days.
@@ -56,9 +166,4 @@ fn reach_of(roster: Roster, shift: Shift) -> Int {
   }
 
   roster.rest_hours * 60
-}
-
-pub fn cleared(board: Board, cancelled: [Swap], midnight: Int, now: Int) -> Board {
-  fates = old_shifts(board, cancelled, midnight, now)
-  board.without_shifts(Set.of(fates.keys().filter(id => fates[id] is :goes)))
 }

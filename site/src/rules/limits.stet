@@ -3,7 +3,7 @@ import json { Json }
 import ./roster { ShiftId }
 import ./run { count_between, is_in_run_of_at_most, run_around, shorter_run }
 import ./shift { Shift }
-import ./week { busiest_week, is_in_weeks_of_at_most, minutes_worked }
+import ./week { busiest_week, is_in_weeks_of_at_most, minutes_worked, part_inside }
 
 part limits_lemmas
 
@@ -41,6 +41,15 @@ spec fn has_long_rests(rule: LongShift, worked: [Shift], shift: Shift) -> Bool {
 spec fn is_too_soon(rule: LongShift, long: Shift, next: Shift) -> Bool {
   long.end.instant() - long.start.instant() >= rule.hours * 60
     and long.end.instant() <= next.start.instant() < long.end.instant() + rule.rest_hours * 60
+}
+
+// If one doctor had both, the earlier would count against the later after a long shift, or in some
+// 168 hours.
+pub spec fn counts_against(limits: Limits, earlier: Shift, later: Shift) -> Bool {
+  (limits.long_shift is some(rule) and is_too_soon(rule, earlier, later))
+    or (limits.week_hours is not none and any start: Int {
+      part_inside(earlier, start) > 0 and part_inside(later, start) > 0
+    })
 }
 
 pub type Rule = week_hours(Limit) | long_shift(LongShift) | in_a_row(Limit)

@@ -119,4 +119,16 @@ pub fn Roster.replace_shift(edit self, id: ShiftId, shift: Shift) {
 
 pub fn Roster.remove_shift(edit self, id: ShiftId) { @shifts.swap_remove(id) }
 
-pub fn Roster.remove_shifts(edit self, ids: Set<ShiftId>) { @shifts.retain((id, _) => not ids.has(id)) }
+pub fn Roster.remove_shifts(edit self, ids: Set<ShiftId>) {
+  @shifts.retain((id, _) => not ids.has(id))
+}
+
+pub spec fn Roster.is_without(self, before: Roster, ids: Set<ShiftId>) -> Bool {
+  @doctors == before.doctors
+    and @rest_hours == before.rest_hours
+    and @limits == before.limits
+    and @shifts.keys() == before.shifts.keys().filter(id => not ids.has(id))
+    and every id: ShiftId {
+      @shifts.get(id) == if ids.has(id) { none } else { before.shifts.get(id) }
+    }
+}

@@ -55,13 +55,30 @@ pub fn run_around(worked: [Shift], shift: Shift) -> List<Shift> {
   run
 }
 
+// There are 24 free hours between the end of `shift` and `now`, so its run is over.
+pub spec fn has_day_off_after(worked: [Shift], shift: Shift, now: Int) -> Bool {
+  any start: Int {
+    shift.end.instant() <= start <= now - 24 * 60 and is_day_off(worked, start)
+  }
+}
+
 // Where the run begins that a shift starting at `now` would be in.
 pub fn start_of_run(worked: [Shift], now: Int) -> Int {
+  claim every shift in worked {
+    has_day_off_after(worked, shift, now) == (shift.end.instant() <= result)
+  }
+
   var from = now
   while worked.first_where(shift => runs_into(shift, from)) is some(earlier) {
+    invariant from <= now
+    invariant every start: Int {
+      if start + 24 * 60 <= now and is_day_off(worked, start) { start + 24 * 60 <= from }
+    }
+
     from = earlier.start.instant()
   }
 
+  prove is_day_off(worked, from - 24 * 60)
   from
 }
 

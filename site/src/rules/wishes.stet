@@ -23,6 +23,15 @@ pub fn Wishes.take_back(edit self, id: ShiftId) {
 }
 
 pub fn Wishes.take_back_all(edit self, ids: Set<ShiftId>) {
+  claim every id: ShiftId {
+    @offers.has(id) == ((old @offers).has(id) and not ids.has(id))
+  }
+
+  claim every arrow: Arrow {
+    @arrows.has(arrow)
+      == ((old @arrows).has(arrow) and not ids.has(arrow.from) and not ids.has(arrow.to))
+  }
+
   @arrows.retain(arrow => not ids.has(arrow.from) and not ids.has(arrow.to))
   @offers.retain(id => not ids.has(id))
 }

@@ -163,10 +163,10 @@ fn staying_lines(fates: [Fate]) -> List<Text> {
 }
 
 table why_it_stays(fate: Fate) -> Str? {
-  :goes => none
+  :goes             => none
   :in_accepted_ring => "for an accepted ring, until you write the trades into the roster"
-  :in_cancellation => "for a waiting cancellation, until you dismiss it"
-  :still_counts => "for now, to count toward rest or a limit in new trades"
+  :in_cancellation  => "for a waiting cancellation, until you dismiss it"
+  :still_counts     => "for now, to count toward rest or a limit in new trades"
 }
 
 pub fn refusal_text(refusal: Refusal) -> Text {
