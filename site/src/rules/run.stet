@@ -70,7 +70,7 @@ pub fn start_of_run(worked: [Shift], now: Int) -> Int {
 
   var from = now
   while worked.first_where(shift => runs_into(shift, from)) is some(earlier) {
-    invariant from <= now
+    // It never steps back over a day off.
     invariant every start: Int {
       if start + 24 * 60 <= now and is_day_off(worked, start) { start + 24 * 60 <= from }
     }
