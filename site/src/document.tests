@@ -50,6 +50,7 @@ type Step =
   | set_limits(u8)
   | rename(u8)
   | write_in
+  | clear(u8)
 
 fn after_step(document: Document, step: Step, count: Int) -> Document {
   var board = copy document.board
@@ -66,6 +67,12 @@ fn after_step(document: Document, step: Step, count: Int) -> Document {
       return document.with_board(board)
     }
     :write_in => return document.written_in()
+    :clear(day) => {
+      midnight = Int(day % 16) * 24 * 60
+      next = document.without_old_shifts(midnight, midnight)
+      expect cancellations(next.board, next.cancelled) == cancellations(board, document.cancelled)
+      return next
+    }
     :erase(pick) => :erase(rings[pick % rings.size].arrow(0))
     :move(pick) => {
       id = ids[pick % ids.size]

@@ -1,9 +1,10 @@
 import test_tabs { BrowserTab, css, open_tab, role, wait }
 import ../rules/board { Board, Change }
 import ../rules/fixtures {
-  arrow, board_of, in_february, in_march, long_ago, ring_of, three_offers, three_traded,
-  with_february,
+  arrow, board_of, days_in_march, limited, in_february, in_march, long_ago, ring_of, three_offers,
+  three_traded, with_february,
 }
+import ../rules/limits { Limits, LongShift }
 import ../rules/roster { ShiftId }
 import ../rules/shift { Shift, Time }
 import ../saved_boards { clock_at, open_board, saved_document }
@@ -212,4 +213,24 @@ test "nothing is cleared if another tab changes the board while the question is 
   expect tab.has_text(css(".toast"), "Another tab changed the board meanwhile")
   board = saved_document(tab).board
   expect board.roster.shifts.size == 7 and board.accepted.size == 1
+}
+
+test "a year of a large department is cleared, all but the week that the limits still count" {
+  set_time_limit(3m)
+  past = List.filled_by(1460, at => in_february("Doctor {at * 7 % 30}", 28 - at / 4))
+  limits = Limits {
+    week_hours: 60,
+    long_shift: LongShift { hours: 12, rest_hours: 24 },
+    in_a_row: 4,
+  }
+
+  arrows = List.filled_by(120, at => (1 + at, 2 + at))
+  tab = open_board(limited(board_of(past + days_in_march("Ann", [13]), arrows), limits))
+  open_form(tab)
+  tab.click("Continue")
+  expect question(tab)[0] == "Clear 1,432 shifts?"
+    and question(tab)[1].contains("28 old shifts stay")
+  tab.click("Clear")
+  board = saved_document(tab).board
+  expect board.roster.shifts.size == 29 and board.wishes.arrows.size == 27
 }
