@@ -50,3 +50,70 @@ These ran in Chromium, from tests that aren't committed.
 - The roster and the rest check at 1280 wide.
 
 Outside the browser, 186 generated departments of 5 to 30 doctors, with up to 120 offers, had their proposals accepted and then the seven-day limit made stricter. None panicked or took long.
+
+## 9 January 2027, again, at 8dbfa30
+
+This looked where the review above didn't. The code is the same, so that one's findings still stand. Everything here ran on the released site in Chromium, with mouse and keyboard events, on 9 January 2027.
+
+### Bugs
+
+**1. Ditto marks in pasted cells make the import drop rows, so a swap can double-book a doctor with no warning.**
+
+On a first visit, copy these cells and paste them into Import. They were copied from a table in Chromium, which puts tabs between them and leaves each `"` as it is. No spreadsheet program was at hand to try.
+
+| Date | Start | End | Shift | Doctor | Notes |
+|-|-|-|-|-|-|
+| 2027-03-13 | 08:00 | 20:00 | Day | Ann | bleep 4411 |
+| 2027-03-16 | 08:00 | 20:00 | Ward | Bo | " |
+| 2027-03-16 | 08:00 | 20:00 | Clinic | Ann | " |
+
+Offer Ann's Saturday and Bo's Tuesday, and draw an arrow each way.
+
+- **The right answer** is three shifts and no swap, or else a refusal of the sheet. README.md says that "an import reads every row whole or refuses the sheet", and that it ignores a column such as Notes.
+- **The page** says "Found 2 shifts" in green, and leaves out Ann's Clinic. It accepts the swap, and tells her "You now work: Ward, Tue 16 Mar 08:00 to 20:00" and "You have no other shift on this roster".
+
+Four ditto marks in a row lose two shifts. One or three are refused.
+
+**2. Letting go of an arrow outside the canvas can draw it to a card that's out of sight.**
+
+On the example, in a window of 1280 by 800, press Zoom in three times. Drag from the **+** of Farid Haddad's Wed 20 Jan, and let go over the side panel, at (1160, 330), as someone might who has thought better of it. The example's dates move with today's.
+
+- **The right answer** is no arrow, since it was dropped on no card. An arrow is a doctor's agreement, and SPEC.md says that everyone "receives one they agreed to".
+- **The page** saves "Farid Haddad would give Wed 20 Jan Night for Grace Kim's Mon 18 Jan Day", though none of her card is in view. All that shows on the canvas is a short line that runs off its edge. A ring through that arrow is then listed as "It works too". Accepting it tells Farid "You now work: Day, Mon 18 Jan".
+
+**3. Undo forgets a replaced roster or cleared shifts after 200 steps, though the page promised to keep them.**
+
+Import any roster, choose Load the example, and say yes. Click a card and hold an arrow key for 200 repeats, which is about seven seconds at a usual rate. Then press Undo until it stops.
+
+- **The right answer** is the imported roster. The question said "Undo brings them back until you leave the page", and README.md says "Changes can be undone until you leave the page". Neither gives a limit.
+- **The page** stops at the example, with Undo disabled, and the roster is gone for good.
+
+Clearing makes the same promise, and goes the same way. After 199 steps the shifts come back, and after 200 they don't.
+
+**4. A roster that's imported over the example keeps the example's time zone, so rest can be an hour too long.**
+
+With the device on London time, open the example and press Tidy. Put the device on New York time and reload. Import this, leaving "Replace the current roster" ticked:
+
+    Date,Start,End,Shift,Doctor
+    2027-03-10,08:00,20:00,Day,Ann
+    2027-03-13,08:00,20:00,Day,Ann
+    2027-03-14,07:00,19:00,Day,Bo
+
+Offer Ann's Wednesday and Bo's Sunday, and draw an arrow each way.
+
+- **The right answer** is no swap. README.md counts rest "in the time zone where the roster was begun", and New York's clocks go forward that night. If Start your own roster is pressed before the import, the page does say "only 10 h of rest".
+- **The page** keeps London time, which the import doesn't show. It accepts the swap, and tells Ann "Your shortest rest next to it is 11 h".
+
+### For the owner to decide
+
+- **After a rename, next month's import brings the old name back as a second doctor.** Rename Ann to Ann Lee, and import a Day for Ann on 1 April. Ann Lee can then swap into the Night of 31 March, with no rest between the two. The import doesn't say which doctors it adds.
+- **A doctor can be asked to take a night without being told that it's one.** A sheet with no Shift column calls every shift "On call". The tick boxes and the suggestions give no hours, so a day and a night both read as in "Ask Bo to take Sat 13 Mar On call". The cards and the confirmations do give them.
+- **Offer a shift lists only the 60 earliest matches, old ones too, and doesn't say that there are more.** With November to February imported, its list opens on November alone, and none of those can be traded.
+
+### What was tried, and held
+
+- 6,000 random clicks, drags, keys and reloads, with Undo and Delete in the middle of drags. There was no panic. After each step, the saved rings were checked separately for their arrows, shared shifts and rest.
+- Double clicks on They agree and Withdraw, Escape at a question over a form, Backspace in the top bar with a card selected, and a two-digit year in the shift's form.
+- Two tabs that write in and withdraw at once, or rename the same doctor. A save that's cut short is reported, and its text is kept.
+- Email links with `&`, `#`, `%`, Chinese and Arabic in the names, and the Swaps and Roster screens at 390 wide.
+- 116 departments of 4 to 8 doctors, with up to 120 offers. In 84 of them, 50 or 60 swaps were accepted before a limit was set, which README.md says can be slow. The slowest step took 5 s.
