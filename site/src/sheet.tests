@@ -42,6 +42,17 @@ test "a bad row is named" {
   }
 }
 
+test "a year with a digit missing is refused" {
+  expect read_rows("3/13/227,8,20,Ward,Ann", order: :month_first) fails Unreadable {
+    reason: "Row 2: “3/13/227” isn't a date such as 2027-03-13.",
+  }
+
+  for date in ["3/13/27", "3/13/2027"] {
+    expect "{read_rows("{date},8,20,Ward,Ann", order: :month_first)[0].start.date()}"
+      == "2027-03-13"
+  }
+}
+
 test "importing adds no shift twice, and knows a doctor however they're capitalized" {
   shifts = [shift_on("ANN", 0), shift_on("ann", 2), shift_on("Bo", 4), shift_on("bo", 4)]
   expect changes_to_add(board_of([shift_on("Ann", 0)], []), shifts)
