@@ -219,6 +219,41 @@ test "every cell of an untidy sheet counts, or the sheet is refused" (steps: Lis
   }
 }
 
+const rows_with_notes: List<List<Text>> = [
+  ["Date", "Start", "End", "Shift", "Doctor", "End date", "Notes", "Bleep"],
+  ["1970-01-01", "8", "20", "Ward", "Ann", "1970-01-02", "x", "4411"],
+  ["1970-01-03", "8", "20", "Ward", "Bo", "1970-01-04", "", "4412"],
+  ["1970-01-05", "8", "20", "Ward", "Cy", "1970-01-06", "z", "4413"],
+]
+
+fn who_and_when(shift: Shift) -> (Text, Int, Int) {
+  (shift.doctor, shift.start.wall, shift.end.wall)
+}
+
+test "wherever two ditto marks stand, each row keeps its doctor and hours, or the sheet is refused" {
+  (separator, line_end) = each((",", "\n"), ("\t", "\r\n"), (";", "\n"), ("|", "\n"))
+  (width, first_column) = (rows_with_notes[0].size, each(0..8))
+  meant = [("Ann", 0), ("Bo", 2), ("Cy", 4)].map(((name, day)) => shift_on(name, day, to: 44))
+  for second in 0..rows_with_notes.size * width {
+    for first in 0..second {
+      var rows = copy rows_with_notes
+      for at in [first, second] { rows[at / width][at % width] = "\"" }
+      lines = rows.map(row => (row[first_column..] + row[..first_column]).join(separator))
+      shifts = read_sheet(lines.join(line_end), :day_first, "UTC") catch _ { continue }
+      expect shifts.map(who_and_when) == meant.map(who_and_when)
+    }
+  }
+}
+
+test "a year is read only if it has two or four digits, in either date column" {
+  (mark, year) = (each("/", "."), "002027"[each(0..6)..])
+  date = "13{mark}3{mark}{year}"
+  for dates in ["{date},2027-03-13", "2027-03-13,{date}"] {
+    expect (reason_against_lines(["date,end date,start,end,doctor", "{dates},8,20,Ann"]) == "none")
+      == (year == "27" or year == "2027")
+  }
+}
+
 test "a stray space in a name doesn't hide a doctor's shift from the rest check" {
   var board = board_of([shift_on("Ann Lee", 0), shift_on("Bo", 5)], [(1, 2), (2, 1)])
   for change in changes_to_add(board, read_rows("1970-01-06,8,20,Clinic,Ann  Lee")) {
