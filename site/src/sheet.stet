@@ -24,11 +24,11 @@ pub fn read_sheet(text: Str, order: DateOrder, zone: Str) -> List<Shift> {
   // Only the header says what separates the cells, since a name can hold anything.
   separator = csv.guess_separator(text.lines().first_where(line => not line.is_blank()) else "")
   var rows = csv.reader(text, separator)
-  if not next_row(edit rows) { return [] }
+  if not next_row(edit rows, separator) { return [] }
   header = read_header(rows.row)
 
   var shifts = List<Shift>()
-  while next_row(edit rows) {
+  while next_row(edit rows, separator) {
     if rows.row.all(cell => cell.is_blank()) { continue }
     shift = read_row(cells_by_name(header, rows.row), order, zone) catch e {
       fail Unreadable { reason: "Row {rows.row_number}: {e.reason}" }
@@ -40,8 +40,21 @@ pub fn read_sheet(text: Str, order: DateOrder, zone: Str) -> List<Shift> {
   shifts
 }
 
-fn next_row(edit rows: csv.Reader) -> Bool {
-  rows.next() catch e { fail Unreadable { reason: "{e}" } }
+fn next_row(edit rows: csv.Reader, separator: csv.Separator) -> Bool {
+  has_row = rows.next() catch e { fail Unreadable { reason: "{e}" } }
+  if has_row and rows.row.find_where(cell => holds_rows(cell, separator)) is some(at) {
+    fail Unreadable {
+      reason: "Row {rows.row_number}: the quote mark (\") in column {at + 1} runs several rows into one cell. If it's a ditto mark, write out what it stands for.",
+    }
+  }
+
+  has_row
+}
+
+// Two ditto marks are read as quotes round all that lies between them. A row has at least four
+// cells, so if they're in one column, that takes in three separators.
+fn holds_rows(cell: Str, separator: csv.Separator) -> Bool {
+  (cell.has('\n') or cell.has('\r')) and cell.bytes.count(byte => byte == separator) >= 3
 }
 
 fn read_header(row: [Text]) -> List<Text> {
@@ -110,8 +123,10 @@ fn read_date(text: Str, order: DateOrder) -> time.Date {
 }
 
 fn local_date(text: Str, order: DateOrder) -> time.Date? {
-  parts = text.replace(".", "/").split('/').list().map(part => part.parse_digits(10))
-  [some(first), some(second), some(written_year)] = parts else return none
+  parts = text.replace(".", "/").split('/').list()
+  numbers = parts.map(part => part.parse_digits(10))
+  [some(first), some(second), some(written_year)] = numbers else return none
+  if parts[2].size != 2 and parts[2].size != 4 { return none }
   year = if written_year < 100 { 2000 + written_year } else { written_year }
   if order is :day_first {
     time.Date.of(year, second, first)

@@ -105,7 +105,7 @@ table Piece  | text: Str {
   new_line   | "\n"
 }
 
-test "an export reads back, whatever its doctors and shifts are called" (
+test "an export reads back whatever its names are, unless one could be several rows" (
   pieces: List<Piece>,
   text: Text,
 ) {
@@ -113,8 +113,22 @@ test "an export reads back, whatever its doctors and shifts are called" (
     name = unicode.trim(typed)
     if name.is_empty() { continue }
     shift = Shift { ..shift_on(name, 0), post: name }
-    expect read_sheet(write_sheet(board_of([copy shift], [])), :day_first, "UTC") == [shift]
+    exported = write_sheet(board_of([copy shift], []))
+    if (name.has('\n') or name.has('\r')) and name.split(',').list().size > 3 {
+      expect read_sheet(exported, :day_first, "UTC") fails Unreadable { .. }
+    } else {
+      expect read_sheet(exported, :day_first, "UTC") == [shift]
+    }
   }
+}
+
+test "a cell of several lines is refused just when it has three of the sheet's own separators" {
+  (separator, other) = each((",", ";"), (";", ","), ("\t", ","))
+  (line_break, count) = (each("\n", "\r\n", "\r"), each(0..5))
+  note = "\"a{separator.repeat(count)}{line_break}{other.repeat(3)}b\""
+  rows = ["date,start,end,doctor,notes", "1970-01-01,8,20,Ann,\"x\ny\"", "1970-01-02,8,20,Bo,"]
+  reason = reason_against_lines([rows.join("\n").replace(",", separator) + note])
+  expect if count < 3 { reason == "none" } else { reason.starts_with("Row 3: the quote mark") }
 }
 
 test "semicolons in names aren't taken for the separator" {
