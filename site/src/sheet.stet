@@ -28,7 +28,7 @@ pub fn read_sheet(text: Str, order: DateOrder, zone: Str) -> List<Shift> {
   header = read_header(rows.row)
 
   var shifts = List<Shift>()
-  while next_row(edit rows, separator) {
+  while next_row(edit rows, separator, header: header) {
     if rows.row.all(cell => cell.is_blank()) { continue }
     shift = read_row(cells_by_name(header, rows.row), order, zone) catch e {
       fail Unreadable { reason: "Row {rows.row_number}: {e.reason}" }
@@ -40,22 +40,37 @@ pub fn read_sheet(text: Str, order: DateOrder, zone: Str) -> List<Shift> {
   shifts
 }
 
-fn next_row(edit rows: csv.Reader, separator: csv.Separator) -> Bool {
-  has_row = rows.next() catch e { fail Unreadable { reason: "{e}" } }
-  if has_row and rows.row.find_where(cell => holds_rows(cell, separator)) is some(at) {
-    fail Unreadable {
-      reason: "Row {rows.row_number}: the quote mark (\") in column {at + 1} runs several rows into one cell. If it's a ditto mark, write out what it stands for.",
+// Two ditto marks are read as quotes, which make one cell of all that lies between them.
+fn next_row(edit rows: csv.Reader, separator: csv.Separator, header: [Text]? = none) -> Bool {
+  if not (rows.next() catch e { fail Unreadable { reason: "{e}" } }) { return false }
+  is_whole = header is some(names) and rows.row.size >= names.size
+  for at, cell in rows.row {
+    if holds_rows(cell, separator) or (not is_whole and holds_cells(cell, separator)) {
+      swallowed = if has_line_break(cell) { "rows" } else { "columns" }
+      fail Unreadable {
+        reason: "Row {rows.row_number}: the quote mark (\") in column {at + 1} runs several {swallowed} into one cell. If it's a ditto mark, write out what it stands for.",
+      }
     }
   }
 
-  has_row
+  true
 }
 
-// Two ditto marks are read as quotes round all that lies between them. A row has at least four
-// cells, so if they're in one column, that takes in three separators.
+// A row has at least four cells, so two marks in one column have three separators between them.
 fn holds_rows(cell: Str, separator: csv.Separator) -> Bool {
-  (cell.has('\n') or cell.has('\r')) and cell.bytes.count(byte => byte == separator) >= 3
+  has_line_break(cell) and cell.bytes.count(byte => byte == separator) >= 3
 }
+
+// Marks that are closer together leave a cell that begins and ends at the edges of others.
+fn holds_cells(cell: Str, separator: csv.Separator) -> Bool {
+  edges: List<u8> = [separator, '\r', '\n']
+  not cell.is_empty()
+    and edges.has(cell[0])
+    and edges.has(cell[cell.size - 1])
+    and cell.bytes.count(byte => byte == '\n') <= 1
+}
+
+fn has_line_break(cell: Str) -> Bool { cell.has('\n') or cell.has('\r') }
 
 fn read_header(row: [Text]) -> List<Text> {
   header = row.map(name => unicode.trim(name).lower_ascii())

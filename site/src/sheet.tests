@@ -248,14 +248,32 @@ test "wherever two ditto marks stand, each row keeps its doctor and hours, or th
   (separator, line_end) = each((",", "\n"), ("\t", "\r\n"), (";", "\n"), ("|", "\n"))
   (width, first_column) = (rows_with_notes[0].size, each(0..8))
   meant = [("Ann", 0), ("Bo", 2), ("Cy", 4)].map(((name, day)) => shift_on(name, day, to: 44))
+  var markings: List<List<Int>> = [[]]
   for second in 0..rows_with_notes.size * width {
-    for first in 0..second {
-      var rows = copy rows_with_notes
-      for at in [first, second] { rows[at / width][at % width] = "\"" }
-      lines = rows.map(row => (row[first_column..] + row[..first_column]).join(separator))
-      shifts = read_sheet(lines.join(line_end), :day_first, "UTC") catch _ { continue }
-      expect shifts.map(who_and_when) == meant.map(who_and_when)
+    for first in 0..second { markings.push([first, second]) }
+  }
+
+  for marks in markings {
+    var rows = copy rows_with_notes
+    for at in marks { rows[at / width][at % width] = "\"" }
+    lines = rows.map(row => (row[first_column..] + row[..first_column]).join(separator))
+    shifts = read_sheet(lines.join(line_end), :day_first, "UTC") catch _ {
+      expect not marks.is_empty()
+      continue
     }
+
+    expect shifts.map(who_and_when) == meant.map(who_and_when)
+  }
+}
+
+test "two ditto marks in one row don't give its shift to the next column" {
+  header = "date,start,end,shift,doctor,notes,bleep"
+  expect reason_against_lines([header, `1970-01-01,8,20,",Ann,",4411`])
+    .starts_with(`Row 2: the quote mark (") in column 4 runs several columns into one cell.`)
+
+  // A row may still leave off its last cells, and have quotes in those that it has.
+  for note in ["\"a, b\"", "\"a,\nb\"", "\"\na, b\n\""] {
+    expect reason_against_lines([header, "1970-01-01,8,20,Ward,Ann,{note}"]) == "none"
   }
 }
 
