@@ -4,7 +4,7 @@ import time
 import unicode
 import ./entry { Entry }
 import ./rules/board { Board, Change }
-import ./rules/roster { name_key }
+import ./rules/roster { name_key, strict_key }
 import ./rules/schedule { schedule }
 import ./rules/shift { Shift }
 import ./rules/wording { clock_text }
@@ -183,14 +183,17 @@ fn hour_and_minute(text: Str) -> (Int, Int)? {
 // accepted trades in it, so a shift is known by its new doctor as well as its old one.
 pub fn changes_to_add(board: Board, shifts: [Shift]) -> List<Change> {
   var spellings = Map.of(board.roster.doctors, name => (name_key(name), name))
+  strict_spellings = Map.of(board.roster.doctors, name => (strict_key(name), name))
   var known = Set.of(board.roster.shifts.values() + schedule(board).values())
   var changes = List<Change>()
   for shift in shifts {
-    // An older save may have two doctors with one key, so the exact name is tried first.
+    // An older save may have two doctors with one key, so the closer spellings are tried first.
     if known.has(shift) { continue }
     doctor_key = name_key(shift.doctor)
     if not spellings.has(doctor_key) { changes.push(:add_doctor(shift.doctor)) }
-    spelled = Shift { ..shift, doctor: spellings.get_or_insert(doctor_key, shift.doctor) }
+    doctor = strict_spellings.get(strict_key(shift.doctor))
+      else spellings.get_or_insert(doctor_key, shift.doctor)
+    spelled = Shift { ..shift, doctor }
     if known.add(spelled) { changes.push(:add_shift(spelled)) }
   }
 

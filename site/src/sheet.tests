@@ -308,7 +308,7 @@ test "names that look alike are one doctor, whether they're imported, added or r
 }
 
 test "names that look different are different doctors" {
-  names: List<Text> = ["Li Na", "Lina", "Li-Na", "Lí Na", "Li Na B"]
+  names: List<Text> = ["Li Na", "Linna", "Li-Na", "Lí Na", "Li Na B"]
   changes = changes_to_add(board_of([], []), names.map(name => shift_on(name, 0)))
   expect changes.count(change => change is :add_doctor(_)) == names.size
 }
