@@ -78,6 +78,43 @@ test "an arrow to one's own shift, or to nowhere, isn't drawn" {
   expect tab.count(css(".arrow")) == 13 and tab.is_disabled("Undo")
 }
 
+const farids_night = "Farid Haddad, Wed 17 Mar Night"
+
+fn open_zoomed_in() -> BrowserTab {
+  tab = open_tab("/")
+  tab.resize(1280, 800)
+  for _ in 0..3 { tab.click("Zoom in") }
+  tab
+}
+
+// Drags from the card's handle, and lets go at this point of the window.
+fn drag_arrow(tab: BrowserTab, card: Str, x: F64, y: F64, by_finger: Bool = false) {
+  if by_finger {
+    tab.finger_down(handle_of(card), 10.0, 10.0)
+    tab.finger_move(css("html"), x, y)
+    tab.finger_up()
+  } else {
+    tab.hover(handle_of(card))
+    tab.pointer_down()
+    tab.point_at(css("html"), x, y)
+    tab.pointer_up()
+  }
+}
+
+test "letting go over the side panel draws nothing, and on the part of a card that shows, an arrow" {
+  set_time_limit(2m)
+  (tab, by_finger) = (open_zoomed_in(), each(false, true))
+  drag_arrow(tab, farids_night, 1160.0, 330.0, by_finger: by_finger)
+  expect tab.count(css(".arrow")) == 13 and tab.is_disabled("Undo")
+
+  bens = tab.bounding_box("Ben Lindqvist, Tue 16 Mar Day")
+  drag_arrow(tab, farids_night, bens.x + 100.0, bens.y + 10.0, by_finger: by_finger)
+  expect tab.count(css(".arrow")) == 14
+  expect tab.is_visible(
+    role(:img, "Farid Haddad would give Wed 17 Mar Night for Ben Lindqvist's Tue 16 Mar Day")
+  )
+}
+
 test "Escape abandons an arrow or a move" {
   tab = open_tab("/")
   before = tab.bounding_box(farids)
