@@ -1,5 +1,5 @@
 import test_tabs { BoundingBox, BrowserTab, css, open_tab, role }
-import ../rules/fixtures { busy_month, three_offers, with_february }
+import ../rules/fixtures { board_of, busy_month, in_march, three_offers, with_february }
 import ../rules/roster { ShiftId }
 import ../saved_boards { open_board }
 
@@ -113,6 +113,89 @@ test "letting go over the side panel draws nothing, and on the part of a card th
   expect tab.is_visible(
     role(:img, "Farid Haddad would give Wed 17 Mar Night for Ben Lindqvist's Tue 16 Mar Day")
   )
+}
+
+const anns = "Ann, Sat 13 Mar Day"
+const bos = "Bo, Tue 16 Mar Day"
+
+// Bo's card is drawn over Ann's, where they meet.
+fn open_two_cards() -> BrowserTab {
+  tab = open_board(board_of([in_march("Ann", 13), in_march("Bo", 16)], [(1, 1), (2, 2)]))
+  tab.resize(1280, 800)
+  tab
+}
+
+fn middle_of(box: BoundingBox) -> (F64, F64) { (box.x + box.width / 2.0, box.y + box.height / 2.0) }
+
+fn put_card(tab: BrowserTab, card: Str, x: F64, y: F64) {
+  tab.hover(card)
+  tab.pointer_down()
+  tab.point_at(css("html"), x, y)
+  tab.pointer_up()
+}
+
+// Whether letting go there draws an arrow, which is then undone.
+fn draws(tab: BrowserTab, card: Str, x: F64, y: F64, by_finger: Bool = false) -> Bool {
+  drag_arrow(tab, card, x, y, by_finger: by_finger)
+  is_drawn = tab.count(css(".arrow")) > 0
+  if is_drawn { tab.press("ctrl+z") }
+  is_drawn
+}
+
+test "at each edge of the canvas, an arrow needs both the card and the pointer to be inside" {
+  set_time_limit(3m)
+  (across, down) = each((1.0, 0.0), (-1.0, 0.0), (0.0, 1.0), (0.0, -1.0))
+  tab = open_two_cards()
+  (frame, card) = (tab.bounding_box("Canvas"), tab.bounding_box(bos))
+  (x, y) = (
+    middle_of(frame).0 + across * frame.width / 2.0 + down * 300.0,
+    middle_of(frame).1 + down * frame.height / 2.0,
+  )
+
+  // Both distances are outward from the edge, to the card's near side and to the pointer.
+  for gap in [-20.0, 2.0] {
+    put_card(tab, bos, x + across * (gap + card.width / 2.0), y + down * (gap + card.height / 2.0))
+    for (beyond, by_finger) in [(-2.0, false), (-2.0, true), (2.0, false), (15.0, true)] {
+      expect draws(tab, anns, x + across * beyond, y + down * beyond, by_finger: by_finger)
+        == (gap < 0.0 and beyond < 0.0)
+    }
+
+    tab.press("ctrl+z")
+  }
+}
+
+test "an arrow goes to the card that's seen under the pointer, or else just beside it" {
+  set_time_limit(2m)
+  tab = open_two_cards()
+  card = tab.bounding_box(anns)
+  (x, y) = middle_of(card)
+  expect draws(tab, bos, card.x - 3.0, y) and not draws(tab, bos, card.x - 20.0, y)
+
+  // Bo's own card now covers all but the left end of Ann's.
+  put_card(tab, bos, x + 30.0, y)
+  expect draws(tab, bos, card.x + 27.0, y) and not draws(tab, bos, x, y)
+}
+
+test "a card that's scrolled under a phone's top bar gets no arrow" {
+  set_time_limit(2m)
+  tab = open_two_cards()
+  tab.resize(390, 500)
+  bar_end = tab.bounding_box(css("main")).y
+  tab.scroll_by(css(".legend"), 0.0, middle_of(tab.bounding_box(bos)).1 - bar_end)
+  x = middle_of(tab.bounding_box(bos)).0
+  expect draws(tab, anns, x, bar_end + 10.0, by_finger: true)
+  expect not draws(tab, anns, x, bar_end - 10.0, by_finger: true)
+}
+
+test "a card that's panned out of sight during a drag gets no arrow" {
+  set_time_limit(2m)
+  tab = open_two_cards()
+  start_drag(tab, handle_of(bos), anns)
+  expect tab.count(css(".offer.target")) == 1
+  for _ in 0..15 { tab.press_in("Canvas", "right") }
+  expect not tab.bounding_box(anns).overlaps(tab.bounding_box("Canvas"))
+  tab.pointer_up()
+  expect tab.count(css(".arrow")) == 0
 }
 
 test "Escape abandons an arrow or a move" {
