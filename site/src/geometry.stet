@@ -12,7 +12,7 @@ fn Point.toward(self, other: Point, share: F64) -> Point {
   Point { x: @x + (other.x - @x) * share, y: @y + (other.y - @y) * share }
 }
 
-pub fn is_on_card(point: Point, middle: Point, margin: F64 = 0.0) -> Bool {
+fn is_on_card(point: Point, middle: Point, margin: F64 = 0.0) -> Bool {
   (point.x - middle.x).abs() < F64(card_width) / 2.0 + margin
     and (point.y - middle.y).abs() < F64(card_height) / 2.0 + margin
 }

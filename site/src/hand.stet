@@ -1,11 +1,11 @@
 // What the pointer is doing on the canvas. Nothing is saved until it lets go, so a gesture that's
 // interrupted leaves no trace.
+import browser
 import extra/gestures { Motion, Pointers }
 import widgets/toasts
 import ./camera
 import ./desk
-import ./findings
-import ./geometry { Point, is_on_card }
+import ./geometry { Point }
 import ./layout { Place }
 import ./rules/roster { ShiftId }
 import ./rules/wishes { Arrow }
@@ -14,18 +14,11 @@ import ./selection
 pub type Grip =
   | canvas
   | card(ShiftId, middle: Point)
-  | new_arrow(from: ShiftId, tip: Point)
+  | new_arrow(from: ShiftId, tip: Point, to: ShiftId?)
   | arrow(Arrow)
 
 var pointers = Pointers.new()
 pub var grip = Grip.canvas
-
-// The card under the tip of the arrow that's being drawn.
-pub live target: ShiftId? = if @grip is :new_arrow(from, tip) {
-  findings.offers.last_where(id => id != from and is_on_card(tip, place_of(id), margin: 8.0))
-} else {
-  none
-}
 
 pub fn place_of(id: ShiftId) -> Point {
   if @grip is :card(held, middle) and held == id {
@@ -52,7 +45,8 @@ pub fn move(event: PointerEvent) {
   motion = @pointers.move(event) else return
   match @grip {
     :card(id, middle) => @grip = :card(id, dragged(middle, motion))
-    :new_arrow(from, _) => @grip = :new_arrow(from, camera.point_under(event.x, event.y))
+    :new_arrow(from, _, _) =>
+      @grip = :new_arrow(from, camera.point_under(event.x, event.y), target(from, event))
     else => camera.follow(motion)
   }
 }
@@ -62,8 +56,29 @@ fn dragged(middle: Point, motion: Motion) -> Point {
   Point { x: middle.x + motion.dx / scale, y: middle.y + motion.dy / scale }
 }
 
+// The card that shows under the pointer or just beside it, unless it's the arrow's own. Only the
+// browser knows what's cut off, scrolled away or covered.
+fn target(from: ShiftId, event: PointerEvent) -> ShiftId? {
+  (x, y) = (event.client_x, event.client_y)
+  if shown_at(x, y, "#canvas") is none { return none }
+  reach = 8.0 * camera.placement.scale
+  for down in [0.0, -reach, reach] {
+    for across in [0.0, -reach, reach] {
+      card = shown_at(x + across, y + down, ".offer") else continue
+      id = ShiftId(card.get_attribute("data-shift")?.to_int() else panic("a card names its shift"))
+      return if id == from { none } else { id }
+    }
+  }
+
+  none
+}
+
+fn shown_at(x: F64, y: F64, selector: Str) -> Element? {
+  (try document.element_from_point(x, y)).closest(selector)
+}
+
 pub fn lift(event: PointerEvent) {
-  if @pointers.lift(event) { tap() } else { finish_drag() }
+  if @pointers.lift(event) { tap() } else { finish_drag(event) }
   drop()
 }
 
@@ -80,15 +95,15 @@ pub fn start_over() { (@pointers, @grip) = (Pointers.new(), :canvas) }
 fn tap() {
   match @grip {
     :canvas => selection.select(:nothing)
-    :card(id, _) | :new_arrow(id, _) => selection.toggle(:offer(id))
+    :card(id, _) | :new_arrow(id, _, _) => selection.toggle(:offer(id))
     :arrow(arrow) => selection.toggle(:arrow(arrow))
   }
 }
 
-fn finish_drag() {
+fn finish_drag(event: PointerEvent) {
   match @grip {
     :card(id, middle) => move_card(id, middle.to_place())
-    :new_arrow(from, _) => if @target is some(to) { draw(Arrow { from, to }) }
+    :new_arrow(from, _, _) => if target(from, event) is some(to) { draw(Arrow { from, to }) }
     else => {}
   }
 }

@@ -16,9 +16,9 @@ pub view Arrows() {
     for miss in findings.suggestions if miss.ring == selection.lit_ring key miss.ring.label() {
       <g class="missing"><Stroke curve={curve_of(miss.missing)}/></g>
     }
-    if hand.grip is :new_arrow(from, tip) {
+    if hand.grip is :new_arrow(from, tip, target) {
       start = hand.place_of(from)
-      curve = if hand.target is some(to) {
+      curve = if target is some(to) {
         between_cards(start, hand.place_of(to))
       } else {
         from_card(start, tip)

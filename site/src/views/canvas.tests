@@ -142,9 +142,10 @@ fn draws(tab: BrowserTab, card: Str, x: F64, y: F64, by_finger: Bool = false) ->
   is_drawn
 }
 
+// The left edge is the window's, which a test's pointer can't cross.
 test "at each edge of the canvas, an arrow needs both the card and the pointer to be inside" {
   set_time_limit(3m)
-  (across, down) = each((1.0, 0.0), (-1.0, 0.0), (0.0, 1.0), (0.0, -1.0))
+  (across, down) = each((1.0, 0.0), (0.0, 1.0), (0.0, -1.0))
   tab = open_two_cards()
   (frame, card) = (tab.bounding_box("Canvas"), tab.bounding_box(bos))
   (x, y) = (

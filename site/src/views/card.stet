@@ -23,10 +23,11 @@ pub view Card(id: ShiftId) {
     class.distant={camera.is_distant}
     class.dimmed={selection.lit_ring is some(ring) and not ring.shifts.has(id)}
     class.target={
-      hand.target == id
-        and hand.grip is :new_arrow(from, _)
+      hand.grip is :new_arrow(from, _, to)
+        and to == id
         and desk.roster.owner(from) != shift.doctor
     }
+    data-shift={Int(id)}
     style.--hue={hue_of(shift.doctor)}
     style.left="{@middle.x}px"
     style.top="{@middle.y}px"
@@ -46,7 +47,7 @@ pub view Card(id: ShiftId) {
       <b>{day_text(shift.start.date())}</b>
       <small>"{shift.post} {hours_text(shift)}"</small>
     </button>
-    <span class="handle" on.pointerdown={hand.grab(event, :new_arrow(id, @middle))}>
+    <span class="handle" on.pointerdown={hand.grab(event, :new_arrow(id, @middle, none))}>
       <Icon name={icons.plus}/>
     </span>
     if @tone is :accepted { <span class="tick"><Icon name={icons.check}/></span> }
