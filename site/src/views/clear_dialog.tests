@@ -7,7 +7,7 @@ import ../rules/fixtures {
 import ../rules/limits { Limits, LongShift }
 import ../rules/roster { ShiftId }
 import ../rules/shift { Shift, Time }
-import ../saved_boards { clock_at, open_board, saved_document }
+import ../saved_boards { clock_at, open_board, saved_document, set_limits }
 
 with test_tabs
 with Clock = clock_at(1, 9, 0)
@@ -165,6 +165,77 @@ test "it says how many old shifts have to stay, and why" {
   open_form(tab)
   tab.click("Continue")
   expect tab.texts(role(:alert)) == ["There's nothing to clear. {reasons}"]
+}
+
+fn days_in_february(doctor: Str, first: Int, last: Int) -> List<Shift> {
+  List.filled_by(last - first + 1, at => in_february(doctor, first + at))
+}
+
+test "the last 168 hours stay with the limits off, and count for a limit that's set afterward" {
+  set_time_limit(2m)
+  cys = in_february("Cy", 22, from: 1, to: 9)
+  dis = Shift { ..cys, doctor: "Di", end: Time { wall: cys.end.wall + 1 } }
+  shifts = [in_march("Ann", 13), in_march("Bo", 2), cys, dis] + days_in_february("Ann", 25, 28)
+  tab = open_board(board_of(shifts, [(1, 2), (2, 1)]))
+  open_form(tab)
+  tab.click("Continue")
+  expect question(tab)[0] == "Clear 1 shift?" and question(tab)[1].contains(" 5 old shifts stay ")
+  tab.click("Clear")
+  expect saved_document(tab).board.roster.shifts.values() == shifts.filter(shift => shift != cys)
+
+  tab.click("Swaps")
+  expect tab.count(css(".ring.proposed")) == 1
+  set_limits(tab, [("Hours in seven days", "48")])
+  expect tab.count(css(".ring.proposed")) == 0
+  expect tab.has_text(css("aside"), "Ann would have 60 h in seven days")
+}
+
+test "a run that isn't over stays whole with the limits off, however long ago it began" {
+  set_time_limit(2m)
+  offered = [in_march("Ann", 13), in_march("Bo", 1, from: 12)]
+  tab = open_board(board_of(offered + days_in_february("Ann", 18, 28), [(1, 2), (2, 1)]))
+  open_form(tab)
+  tab.click("Continue")
+  expect tab.texts(role(:alert)) == [
+    "There's nothing to clear. 11 old shifts stay for now, to count toward rest or a limit in new trades.",
+  ]
+
+  tab.click("Cancel")
+  tab.click("Swaps")
+  for (most, proposed) in [("11", 0), ("12", 1)] {
+    set_limits(tab, [("Shifts in a row", most)])
+    expect tab.count(css(".ring.proposed")) == proposed
+  }
+}
+
+test "a confirmation keeps its figures, and their shifts go once the trades are written in" {
+  set_time_limit(2m)
+  shifts = [in_march("Ann", 13), in_february("Bo", 20), in_february("Ann", 1)]
+    + days_in_february("Ann", 17, 19)
+  var board = limited(board_of(shifts, [(1, 2), (2, 1)]), Limits { week_hours: 48 })
+  board.accept([ring_of([1, 2])], long_ago)
+  tab = open_board(board)
+  open_form(tab)
+  tab.click("Continue")
+  expect question(tab)[0] == "Clear 1 shift?"
+  expect question(tab)[1].ends_with(
+    "3 old shifts stay for the figures in a confirmation, until you write the trades into the roster."
+  )
+
+  tab.click("Clear")
+  expect exported(tab)[0] == "2027-02-17 Ann"
+  tab.click("Messages")
+  anns = tab.texts(css("article.confirmation"))[0]
+  expect anns.contains("Your shortest rest next to it is 12 h,")
+  expect anns.contains("Your busiest seven days with it come to 48 h,")
+
+  tab.click("Write into the roster")
+  tab.click("Write them in")
+  open_form(tab)
+  tab.click("Continue")
+  expect question(tab)[0] == "Clear 4 shifts?"
+  tab.click("Clear")
+  expect exported(tab) == ["2027-03-13 Bo"]
 }
 
 // At 09:00 UTC it's 23:00 on 28 February in Honolulu, and 22:00 on 1 March in Auckland.
