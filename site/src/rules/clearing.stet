@@ -4,12 +4,12 @@ import ./cancellation { is_told_alike, names_shift, only_named_shifts_matter }
 import ./cancelled { Swap }
 import ./holdings { Holdings, held_by, worked_by }
 import ./keeping { same_doctor_with_fewer }
-import ./limits { counts_against }
+import ./limits { Limits, counts_against }
 import ./ring { is_traded }
 import ./roster { Roster, ShiftId }
 import ./run { has_day_off_after, start_of_run }
 import ./schedule { schedule }
-import ./shift { Shift, are_rested }
+import ./shift { RestHours, Shift, are_rested }
 import ./week { minutes_a_week }
 
 pub fn cleared(board: Board, cancelled: [Swap], midnight: Int, now: Int) -> Board {
@@ -26,12 +26,20 @@ pub fn cleared(board: Board, cancelled: [Swap], midnight: Int, now: Int) -> Boar
   // No cancellation changes its story of who works what.
   claim every swap in cancelled { is_told_alike(swap, board, result) }
 
-  // No shift that goes could have stood in the way of one that's still to come.
+  // Whatever rest and limits are set afterward, no shift that goes could have stood in the way of
+  // one that's still to come, or been in its run.
   claim every id, shift in board.roster.shifts {
-    result.roster.shifts.has(id) or every next: Shift {
-      next.has_begun(now)
-        or (are_rested(shift, next, board.roster.rest_hours)
-          and not counts_against(board.roster.limits, shift, next))
+    result.roster.shifts.has(id)
+      or (has_day_off_after(worked_either_way(board, shift.doctor), shift, now)
+        and every next: Shift { next.has_begun(now) or are_unrelated(shift, next) })
+  }
+
+  // Nor could it have counted against one that its doctor gets in an accepted ring.
+  claim every id, shift in board.roster.shifts {
+    result.roster.shifts.has(id) or every other, received in schedule(board) {
+      if is_traded(board.accepted, other) and received.doctor == shift.doctor {
+        are_unrelated(shift, received)
+      }
     }
   }
 
@@ -46,6 +54,14 @@ pub fn cleared(board: Board, cancelled: [Swap], midnight: Int, now: Int) -> Boar
   }
 
   next
+}
+
+// One doctor could work both under any rest rule, and neither would count against the other after a
+// long shift or in seven days.
+spec fn are_unrelated(a: Shift, b: Shift) -> Bool {
+  (every hours: RestHours { are_rested(a, b, hours) }) and every limits: Limits {
+    not counts_against(limits, a, b) and not counts_against(limits, b, a)
+  }
 }
 
 // An old shift goes, unless one of the page's other rules still needs it.

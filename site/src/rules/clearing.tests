@@ -1,16 +1,19 @@
+import random
 import ./board { Change }
 import ./cancellation { cancellations }
 import ./cancelled { cancelled_after }
 import ./fixtures {
-  arrow, board_of, in_february, in_march, limited, long_ago, ring_of, three_offers, with_february,
+  arrow, board_of, in_february, in_march, limited, long_ago, ring_of, shift_on, three_offers,
+  with_february,
 }
 import ./limits { Limits, LongShift }
-import ./model_limits { model_runs }
+import ./model_limits { model_busiest, model_run_length, model_runs }
 import ./proposal { propose }
+import ./ring { Ring }
 import ./schedule { schedule, settled }
 import ./shift { Shift, Time }
 import ./small_world {
-  model_rest, model_rings_to_come, model_schedule, model_worked, small_limited_board,
+  model_rest, model_rings, model_rings_to_come, model_schedule, model_worked, small_limited_board,
 }
 
 const tenth_of_february = in_february("", 10, from: 0).start.instant()
@@ -146,5 +149,62 @@ test "clearing takes the shifts that the model does, and changes the verdict on 
     for rings in [board.accepted + [ring], [ring]] {
       expect (model_schedule(after, rings) is none) == (model_schedule(board, rings) is none)
     }
+  }
+}
+
+// Three doctors work thirty days, some of them in runs of well over a week. Each has their own
+// third of the day, so no trade overlaps. No rule is on, and a few swaps are accepted.
+fn month_of_runs(seed: Int) -> Board {
+  var rng = random.new(seed), shifts = List<Shift>()
+  for at, doctor in ["Ann", "Bo", "Cy"] {
+    between_days_off = 2 + rng.below(14)
+    for day in 0..30 {
+      if rng.below(between_days_off) == 0 { continue }
+      shifts.push(shift_on(doctor, day, from: at * 8, to: at * 8 + 4 + rng.below(5)))
+    }
+  }
+
+  pairs = List.filled_by(24, _ => (1 + rng.below(shifts.size), 1 + rng.below(shifts.size)))
+  var board = board_of(shifts, pairs + pairs.map(((a, b)) => (b, a)), rest_hours: 0)
+  for ring in model_rings(board).filter(_ => rng.below(12) == 0) {
+    board.accept([ring], long_ago) catch _ {}
+  }
+
+  board
+}
+
+// All that any rest rule or limit could go by, for a shift that changes hands.
+data Figures { rests: List<(Shift, Int)>, busiest_week: Int, run: Int }
+
+fn model_figures(board: Board, rings: [Ring], id: ShiftId) -> Figures? {
+  shifts = try model_schedule(board, rings)
+  (shift, worked) = (shifts[id], model_worked(shifts, shifts[id].doctor))
+  Figures {
+    rests: worked.map(other => (other, model_rest(other, shift))).filter(rest => rest.1 < 168 * 60),
+    busiest_week: model_busiest(worked, shift),
+    run: model_run_length(worked, shift),
+  }
+}
+
+test "clearing changes no figure of a trade that's to come, and no hours of one that's accepted" (
+  seed: Int,
+  hours: u8,
+) {
+  set_time_limit(2m)
+  board = month_of_runs(seed)
+  time = (12 * 24 + Int(hours)) * 60
+  after = cleared(board, [], time - time % (24 * 60), time)
+  for ring in model_rings_to_come(board, time) {
+    for rings in [board.accepted + [ring], board.accepted[..board.accepted.size / 2] + [ring]] {
+      for id in ring.shifts {
+        expect model_figures(after, rings, id) == model_figures(board, rings, id)
+      }
+    }
+  }
+
+  for id in board.accepted.flat_map(ring => ring.shifts) {
+    (was, is_now) =
+      (model_figures(board, board.accepted, id), model_figures(after, board.accepted, id))
+    expect is_now?.rests == was?.rests and is_now?.busiest_week == was?.busiest_week
   }
 }
