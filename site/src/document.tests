@@ -69,7 +69,7 @@ fn after_step(document: Document, step: Step, count: Int) -> Document {
     :write_in => return document.written_in()
     :clear(day) => {
       midnight = Int(day % 16) * 24 * 60
-      next = document.without_old_shifts(midnight, midnight)
+      next = document.without_old_shifts(midnight, midnight + 168 * 60)
       expect cancellations(next.board, next.cancelled) == cancellations(board, document.cancelled)
       return next
     }

@@ -6,7 +6,7 @@ import ./holdings { Holdings, held_by, worked_by }
 import ./keeping { same_doctor_with_fewer }
 import ./limits { Limits, counts_against }
 import ./ring { is_traded }
-import ./roster { Roster, ShiftId }
+import ./roster { ShiftId }
 import ./run { has_day_off_after, start_of_run }
 import ./schedule { schedule }
 import ./shift { RestHours, Shift, are_rested }
@@ -96,13 +96,12 @@ pub fn old_shifts(board: Board, cancelled: [Swap], midnight: Int, now: Int) -> M
     invariant every done, fate in fates { is_fate_of(board, cancelled, done, now, fate) }
 
     if shift.end.instant() > midnight { continue }
-    is_in_open_run =
-      roster.limits.in_a_row is not none and run_starts[shift.doctor] < shift.end.instant()
+    is_in_open_run = run_starts[shift.doctor] < shift.end.instant()
     fates[id] = if is_traded(board.accepted, id) {
       :in_accepted_ring
     } else if cancelled.any(swap => names_shift(swap, shifts, id)) {
       :in_cancellation
-    } else if is_in_open_run or now < shift.end.instant() + reach_of(roster, shift) {
+    } else if is_in_open_run or now < shift.end.instant() + minutes_a_week {
       :still_counts
     } else {
       :goes
@@ -124,15 +123,11 @@ spec fn is_fate_of(board: Board, cancelled: [Swap], id: ShiftId, now: Int, fate:
   }
 }
 
+// It doesn't go by the rules that are on, since any may be set later. None looks back further than
+// 168 hours or the last day off.
 spec fn counts_at(board: Board, shift: Shift, now: Int) -> Bool {
-  (limits, since) = (board.roster.limits, now - shift.end.instant())
-  since < board.roster.rest_hours * 60
-    or (limits.week_hours is not none and since < 168 * 60)
-    or (limits.long_shift is some(long)
-      and shift.end.instant() - shift.start.instant() >= long.hours * 60
-      and since < long.rest_hours * 60)
-    or (limits.in_a_row is not none
-      and not has_day_off_after(worked_either_way(board, shift.doctor), shift, now))
+  now - shift.end.instant() < 168 * 60
+    or not has_day_off_after(worked_either_way(board, shift.doctor), shift, now)
 }
 
 // The doctor's shifts both before and after the trades, since any ring may yet be withdrawn.
@@ -170,16 +165,4 @@ spec fn is_start_of_latest_run(board: Board, doctor: Str, now: Int, start: Int) 
       or (shift.end.instant() <= start)
         == has_day_off_after(worked_either_way(board, doctor), shift, now)
   }
-}
-
-// For how many minutes after its end a shift counts for rest, or toward the hours in seven days.
-fn reach_of(roster: Roster, shift: Shift) -> Int {
-  // No rest is longer than a week.
-  if roster.limits.week_hours is not none { return minutes_a_week }
-  if roster.limits.long_shift is some(long)
-      and shift.end.instant() - shift.start.instant() >= long.hours * 60 {
-    return max(long.rest_hours * 60, roster.rest_hours * 60)
-  }
-
-  roster.rest_hours * 60
 }

@@ -77,55 +77,58 @@ test "a cancellation keeps the old shifts that it speaks of, so that it stays tr
 }
 
 // In each case Ann's old shifts are all that keep her from taking Bo's, at 10:00 today.
-test "an old shift stays until it no longer counts for rest or a limit, and not a minute more" {
+test "an old shift stays for a rule that's set later, for 168 hours and not a minute more" {
   long = LongShift { hours: 24, rest_hours: 48 }
-  cases: List<(Limits, List<Shift>, Int)> = [
-    (Limits {}, [in_february("Ann", 28, from: 16, to: 24)], 11),
-    (Limits { long_shift: long }, [in_february("Ann", 27, to: 32)], 48),
-    (Limits { week_hours: 20 }, [in_february("Ann", 23)], 168),
-    (Limits { in_a_row: 3 }, [26, 27, 28].map(day => in_february("Ann", day)), 24),
+  cases: List<(Change, List<Shift>)> = [
+    (:set_rest(11), [in_february("Ann", 28, from: 16, to: 24)]),
+    (:set_rest(168), [in_february("Ann", 22)]),
+    (:set_limits(Limits { long_shift: long }), [in_february("Ann", 27, to: 32)]),
+    (:set_limits(Limits { week_hours: 20 }), [in_february("Ann", 23)]),
+    (:set_limits(Limits { in_a_row: 3 }), [26, 27, 28].map(day => in_february("Ann", day))),
   ]
 
-  for (limits, shifts, hours) in cases {
+  for (rule, shifts) in cases {
     offered = [in_march("Ann", 13), in_march("Bo", 1, from: 10, to: 22)]
-    board = limited(board_of(offered + shifts, [(1, 2), (2, 1)]), limits)
-    expect propose(cleared(board, [], first_of_march, now), now).rings == []
-    expect propose(limited(board_of(offered, [(1, 2), (2, 1)]), limits), now).rings.size == 1
+    board = board_of(offered + shifts, [(1, 2), (2, 1)], rest_hours: 0)
+    expect propose(cleared(board, [], first_of_march, now).revised([rule]), now).rings == []
+    expect propose(board_of(offered, [(1, 2), (2, 1)]).revised([rule]), now).rings.size == 1
 
-    over = shifts[shifts.size - 1].end.instant() + hours * 60
-    expect old_shifts(board, [], first_of_march, over - 1).values()
-      == shifts.map(_ => Fate.still_counts)
+    over = shifts[shifts.size - 1].end.instant() + 168 * 60
+    expect old_shifts(board, [], first_of_march, over - 1).values().last() == Fate.still_counts
     expect ids_left(cleared(board, [], first_of_march, over)) == [1, 2]
   }
 }
 
-test "a run stays whether it's a trade that carries it on, or the trade's withdrawal" {
-  doctor = each("Ann", "Bo")
-  shifts = [
-    in_february("Ann", 28),
-    in_march("Bo", 16),
-    in_february(doctor, 27),
-    in_february(doctor, 25),
-  ]
-  var board = limited(board_of(shifts, [(1, 2), (2, 1)]), Limits { in_a_row: 2 })
-  board.accept([ring_of([1, 2])], long_ago)
-  expect ids_left(cleared(board, [], first_of_march, now)) == [1, 2, 3]
+test "a long run stays whole until its doctor has had 24 hours off, and not a minute more" {
+  board = board_of(List.filled_by(11, at => in_february("Ann", 18 + at)), [])
+  over = in_february("Ann", 28).end.instant() + 24 * 60
+  expect cleared(board, [], first_of_march, over - 1) == board
+  expect ids_left(cleared(board, [], first_of_march, over)) == [6, 7, 8, 9, 10, 11]
 }
 
-// Whether a shift would count against one that its doctor began at `time`.
+test "a run stays whether it's a trade that carries it on, or the trade's withdrawal" {
+  doctor = each("Ann", "Bo")
+  kept = [in_february("Ann", 28), in_march("Bo", 16)]
+    + List.filled_by(10, at => in_february(doctor, 18 + at))
+  var board = board_of(kept + [in_february(doctor, 16)], [(1, 2), (2, 1)])
+  board.accept([ring_of([1, 2])], long_ago)
+  expect cleared(board, [], first_of_march, now).roster.shifts.values() == kept
+}
+
+// Whether a shift could count against one that its doctor began at `time`.
 fn model_counts(board: Board, id: ShiftId, time: Int) -> Bool {
-  (shift, limits) = (board.roster.shifts[id], board.roster.limits)
+  shift = board.roster.shifts[id]
   next = Shift { ..shift, post: "Next", start: Time { wall: time }, end: Time { wall: time + 1 } }
-  (rest, length) = (model_rest(shift, next), shift.end.instant() - shift.start.instant())
   traded = model_schedule(board, board.accepted) else panic("accepted rings are sound")
   worked = model_worked(board.roster.shifts, shift.doctor) + model_worked(traded, shift.doctor)
-  rest < board.roster.rest_hours * 60
-    or (limits.long_shift is some(long)
-      and length >= long.hours * 60
-      and rest < long.rest_hours * 60)
-    or (limits.week_hours is not none and rest < 168 * 60)
-    or (limits.in_a_row is not none
-      and model_runs(worked + [next]).any(run => run.has(shift) and run.has(next)))
+  model_rest(shift, next) < 168 * 60
+    or model_runs(worked + [next]).any(run => run.has(shift) and run.has(next))
+}
+
+fn model_left(board: Board, midnight: Int, time: Int) -> Map<ShiftId, Shift> {
+  board.roster.shifts.filter((id, shift) => {
+    shift.end.instant() > midnight or is_traded(board.accepted, id) or model_counts(board, id, time)
+  })
 }
 
 test "clearing takes the shifts that the model does, and changes the verdict on no ring" (
@@ -138,13 +141,10 @@ test "clearing takes the shifts that the model does, and changes the verdict on 
   var board = small_limited_board(seed)
   if is_traded_first { board.accept(propose(board, long_ago).rings, long_ago) }
   midnight = Int(day % 14) * 24 * 60
-  time = midnight + Int(hours_later % 72) * 60
+  time = midnight + Int(hours_later) * 60
   after = cleared(board, [], midnight, time)
   expect after.accepted == board.accepted
-  expect after.roster.shifts == board.roster.shifts.filter((id, shift) => {
-    shift.end.instant() > midnight or is_traded(board.accepted, id) or model_counts(board, id, time)
-  })
-
+  expect after.roster.shifts == model_left(board, midnight, time)
   for ring in model_rings_to_come(board, time) {
     for rings in [board.accepted + [ring], [ring]] {
       expect (model_schedule(after, rings) is none) == (model_schedule(board, rings) is none)
@@ -193,7 +193,9 @@ test "clearing changes no figure of a trade that's to come, and no hours of one 
   set_time_limit(2m)
   board = month_of_runs(seed)
   time = (12 * 24 + Int(hours)) * 60
-  after = cleared(board, [], time - time % (24 * 60), time)
+  midnight = time - time % (24 * 60)
+  after = cleared(board, [], midnight, time)
+  expect after.roster.shifts == model_left(board, midnight, time)
   for ring in model_rings_to_come(board, time) {
     for rings in [board.accepted + [ring], board.accepted[..board.accepted.size / 2] + [ring]] {
       for id in ring.shifts {

@@ -265,7 +265,7 @@ test "today and 00:00 are by the roster's time zone, and not the device's" {
 test "on a page that's left open, today moves on, and the last shift can go"
     with Clock = clock_at(1, 23, 59) {
   set_time_limit(2m)
-  tab = open_board(board_of([in_march("Ann", 1, from: 4, to: 12)], []))
+  tab = open_board(board_of([in_february("Ann", 22, from: 16, to: 24)], []))
   wait(1m)
   open_form(tab)
   expect tab.value(day_field) == "2027-03-02"
