@@ -9,7 +9,7 @@ import ./ring { is_traded }
 import ./roster { ShiftId }
 import ./run { has_day_off_after, start_of_run }
 import ./schedule { schedule }
-import ./shift { RestHours, Shift, are_rested }
+import ./shift { RestHours, Shift, are_rested, rest_between }
 import ./week { minutes_a_week }
 
 pub fn cleared(board: Board, cancelled: [Swap], midnight: Int, now: Int) -> Board {
@@ -53,6 +53,14 @@ pub fn cleared(board: Board, cancelled: [Swap], midnight: Int, now: Int) -> Boar
     only_named_shifts_matter(swap, board, next)
   }
 
+  prove every id, shift in board.roster.shifts {
+    next.roster.shifts.has(id) or every other, received in schedule(board) {
+      if is_traded(board.accepted, other) and received.doctor == shift.doctor {
+        rest_between(shift, received) >= 168 * 60
+      }
+    }
+  }
+
   next
 }
 
@@ -65,7 +73,7 @@ spec fn are_unrelated(a: Shift, b: Shift) -> Bool {
 }
 
 // An old shift goes, unless one of the page's other rules still needs it.
-pub type Fate = goes | in_accepted_ring | in_cancellation | still_counts
+pub type Fate = goes | in_accepted_ring | in_cancellation | still_counts | in_confirmation
 
 fn going(fates: Map<ShiftId, Fate>) -> Set<ShiftId> {
   claim every id: ShiftId { result.has(id) == (fates.get(id) is some(:goes)) }
@@ -84,6 +92,7 @@ pub fn old_shifts(board: Board, cancelled: [Swap], midnight: Int, now: Int) -> M
 
   (roster, shifts) = (board.roster, schedule(board))
   run_starts = starts_of_latest_runs(board, now)
+  received = shifts.filter((id, _) => is_traded(board.accepted, id))
   var fates = Map<ShiftId, Fate>()
   for id, shift in roster.shifts {
     invariant every done: ShiftId {
@@ -103,6 +112,8 @@ pub fn old_shifts(board: Board, cancelled: [Swap], midnight: Int, now: Int) -> M
       :in_cancellation
     } else if is_in_open_run or now < shift.end.instant() + minutes_a_week {
       :still_counts
+    } else if received.any((_, other) => share_a_doctors_week(shift, other)) {
+      :in_confirmation
     } else {
       :goes
     }
@@ -111,15 +122,27 @@ pub fn old_shifts(board: Board, cancelled: [Swap], midnight: Int, now: Int) -> M
   fates
 }
 
+fn share_a_doctors_week(a: Shift, b: Shift) -> Bool {
+  a.doctor == b.doctor and rest_between(a, b) < minutes_a_week
+}
+
 // The reason that's given for a shift to stay is true, and one that goes has none of them.
 spec fn is_fate_of(board: Board, cancelled: [Swap], id: ShiftId, now: Int, fate: Fate) -> Bool {
   shift = board.roster.shifts.get(id) else return false
   is_named = any swap in cancelled { names_shift(swap, schedule(board), id) }
+  is_near = any other, received in schedule(board) {
+    is_traded(board.accepted, other)
+      and received.doctor == shift.doctor
+      and rest_between(shift, received) < 168 * 60
+  }
+
   match fate {
     :in_accepted_ring => is_traded(board.accepted, id)
     :in_cancellation => is_named
     :still_counts => counts_at(board, shift, now)
-    :goes => not (is_traded(board.accepted, id) or is_named or counts_at(board, shift, now))
+    :in_confirmation => is_near
+    :goes =>
+      not (is_traded(board.accepted, id) or is_named or counts_at(board, shift, now) or is_near)
   }
 }
 

@@ -115,6 +115,22 @@ test "a run stays whether it's a trade that carries it on, or the trade's withdr
   expect cleared(board, [], first_of_march, now).roster.shifts.values() == kept
 }
 
+test "a shift stays while it's less than 168 hours from one that its doctor gets, on either side" {
+  (before, after) =
+    (in_february("Ann", 3, from: 0, to: 8), in_february("Ann", 17, from: 20, to: 24))
+  going = [before, after, in_february("Bo", 9)]
+  kept = [
+    in_march("Ann", 16),
+    in_february("Bo", 10),
+    Shift { ..before, end: Time { wall: before.end.wall + 1 } },
+    Shift { ..after, start: Time { wall: after.start.wall - 1 } },
+  ]
+
+  var board = board_of(kept[..] + going, [(1, 2), (2, 1)])
+  board.accept([ring_of([1, 2])], long_ago)
+  expect cleared(board, [], first_of_march, now).roster.shifts.values() == kept
+}
+
 // Whether a shift could count against one that its doctor began at `time`.
 fn model_counts(board: Board, id: ShiftId, time: Int) -> Bool {
   shift = board.roster.shifts[id]
@@ -126,8 +142,14 @@ fn model_counts(board: Board, id: ShiftId, time: Int) -> Bool {
 }
 
 fn model_left(board: Board, midnight: Int, time: Int) -> Map<ShiftId, Shift> {
+  trades = board.accepted
+    .flat_map(ring => ring.arrows())
+    .map(trade => (board.roster.shifts[trade.from].doctor, board.roster.shifts[trade.to]))
   board.roster.shifts.filter((id, shift) => {
-    shift.end.instant() > midnight or is_traded(board.accepted, id) or model_counts(board, id, time)
+    shift.end.instant() > midnight
+      or is_traded(board.accepted, id)
+      or model_counts(board, id, time)
+      or trades.any(((doctor, got)) => doctor == shift.doctor and model_rest(shift, got) < 168 * 60)
   })
 }
 

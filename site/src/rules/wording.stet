@@ -167,6 +167,7 @@ table why_it_stays(fate: Fate) -> Str? {
   :in_accepted_ring => "for an accepted ring, until you write the trades into the roster"
   :in_cancellation  => "for a waiting cancellation, until you dismiss it"
   :still_counts     => "for now, to count toward rest or a limit in new trades"
+  :in_confirmation  => "for the figures in a confirmation, until you write the trades into the roster"
 }
 
 pub fn refusal_text(refusal: Refusal) -> Text {
