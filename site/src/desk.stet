@@ -2,11 +2,10 @@
 import locale
 import storage
 import time
-import extra/undo
 import widgets/dialog
 import widgets/toasts
 import ./consent { Consent, Reason, ask, by_withdrawing }
-import ./document { Document }
+import ./document { Document, empty_history }
 import ./entry { midnight_on }
 import ./example { example }
 import ./layout { Place }
@@ -23,7 +22,7 @@ import ./sheet { changes_to_add }
 import ./wall_clock
 
 var first_document = example(today(), local_zone())
-var history = undo.History<Document>.new(max_steps: 200)
+var history = empty_history()
 
 // Undo would erase another tab's work, so its steps are forgotten when that tab saves.
 live store =

@@ -1,5 +1,6 @@
 // Everything that's saved, and that Undo brings back.
 import json { Json }
+import extra/undo
 import ./layout { Place, free_place, in_ovals }
 import ./rules/board { Board, Change }
 import ./rules/cancelled { Swap, cancelled_after, has_every_swap }
@@ -75,3 +76,10 @@ pub fn Document.arranged(self, rings: [Ring]) -> Document {
 }
 
 pub fn Document.place_of(self, id: ShiftId) -> Place { @places.get(id) else Place { x: 0, y: 0 } }
+
+pub fn empty_history() -> undo.History<Document> {
+  // The page promises Undo until it's left, so there's room for as many steps as a list can hold.
+  claim result.max_steps >= Size.max_items()
+
+  undo.History<Document>.new(max_steps: 200)
+}

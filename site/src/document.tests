@@ -152,3 +152,20 @@ test "after any steps, each swap that's off is cancelled, in words that agree wi
 
   expect json.decode<Document>(json.encode(document)) == document
 }
+
+test "Undo goes back through every step of a very long session, and Redo forward again" {
+  empty = Document.empty("UTC")
+  var history = empty_history(), document = copy empty
+  for step in 0..20_000 {
+    history.record(document)
+    document.places[ShiftId(1)] = Place { x: step, y: 0 }
+  }
+
+  for step in reverse 0..20_000 {
+    expect document.place_of(ShiftId(1)).x == step and history.undo(edit document)
+  }
+
+  expect document == empty
+  while history.redo(edit document) {}
+  expect document.place_of(ShiftId(1)).x == 19_999
+}
