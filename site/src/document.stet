@@ -81,5 +81,5 @@ pub fn empty_history() -> undo.History<Document> {
   // The page promises Undo until it's left, so there's room for as many steps as a list can hold.
   claim result.max_steps >= Size.max_items()
 
-  undo.History<Document>.new(max_steps: 200)
+  undo.History<Document>.new(max_steps: Size.largest())
 }

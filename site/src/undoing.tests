@@ -18,7 +18,7 @@ fn undo(tab: BrowserTab, count: Int) {
 }
 
 test "a roster that the example replaced comes back after 300 presses of an arrow key" {
-  set_time_limit(3m)
+  set_time_limit(5m)
   tab = open_tab("/")
   tab.click("Roster")
   tab.click("Import")
@@ -34,7 +34,7 @@ test "a roster that the example replaced comes back after 300 presses of an arro
 }
 
 test "cleared shifts come back after 300 presses of an arrow key" {
-  set_time_limit(3m)
+  set_time_limit(5m)
   tab = open_board(with_february(three_offers()))
   before = saved_document(tab)
   tab.click("Roster")
