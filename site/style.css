@@ -51,6 +51,9 @@
 footer .away { margin-inline-end: auto; }
 
 dialog.confirm p { max-height: 55dvh; overflow-y: auto; white-space: pre-line; }
+
+/* A form waits out of sight behind its question, round which its edges would show. */
+.app:has(dialog.confirm[open]) dialog:not(.confirm) { visibility: hidden; }
 dialog.roomy { width: min(38rem, 100vw - 2rem); }
 
 textarea.cells {

@@ -64,6 +64,17 @@ test "it says how many shifts will go, and they only go after a yes" {
   expect tab.is_visible("Cy, Tue 9 Feb Night") and tab.count(css(".chart .mark")) == 1
 }
 
+test "the form is out of sight behind the question, and comes back as it was after a no" {
+  set_time_limit(2m)
+  tab = open_board(with_february(three_offers()))
+  open_form(tab)
+  choose(tab, "2027-02-10")
+  expect tab.is_visible(css("dialog.confirm")) and not tab.is_visible(css("#clear-title"))
+  tab.click("Keep things as they are")
+  expect tab.is_visible(css("#clear-title")) and tab.value(day_field) == "2027-02-10"
+  expect tab.is_focused("Continue")
+}
+
 test "the day is today at first, the doctors and the proposal stay, and it's saved" {
   set_time_limit(2m)
   tab = open_board(with_february(three_offers()))
