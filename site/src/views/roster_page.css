@@ -108,4 +108,9 @@ td:hover .add { opacity: 1; }
   tr > :first-child { width: 6.5rem; padding-inline: 0.5rem; font-size: 0.8rem; }
 }
 
+@media (width < 36rem) {
+  .actions { display: grid; grid-template-columns: 1fr 1fr; width: 100%; }
+  .actions .ghost { background: var(--card); }
+}
+
 .empty { margin-top: 15vh; }

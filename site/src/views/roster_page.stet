@@ -93,16 +93,20 @@ view Toolbar() {
     <button class="icon ghost" aria-label="Later week" on.click={turn_page(7)}>
       <Icon name={icons.chevron_right}/>
     </button>
-    <button class="end ghost" on.click={start_import()}>
-      <Icon name={icons.clipboard_paste}/>"Import"
-    </button>
-    <button class="ghost" on.click={download_sheet()}><Icon name={icons.download}/>"Export"</button>
-    <button class="ghost" on.click={@is_clearing = true}>
-      <Icon name={icons.eraser}/>"Clear old shifts"
-    </button>
-    <button class="primary" on.click={@doctor_form = :adding}>
-      <Icon name={icons.user_plus}/>"Add doctors"
-    </button>
+    <div class="row end actions">
+      <button class="ghost" on.click={start_import()}>
+        <Icon name={icons.clipboard_paste}/>"Import"
+      </button>
+      <button class="ghost" on.click={download_sheet()}>
+        <Icon name={icons.download}/>"Export"
+      </button>
+      <button class="ghost" on.click={@is_clearing = true}>
+        <Icon name={icons.eraser}/>"Clear old shifts"
+      </button>
+      <button class="primary" on.click={@doctor_form = :adding}>
+        <Icon name={icons.user_plus}/>"Add doctors"
+      </button>
+    </div>
   </header>
 }
 

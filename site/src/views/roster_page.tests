@@ -289,3 +289,14 @@ test "a long shift name is shown whole in a window 1280 wide" {
   expect not tab.overflows_horizontally(css(".chart, .mark, .mark b"))
   expect name.width <= mark.width and name.y + name.height <= mark.y + mark.height
 }
+
+test "at any width, Add doctors is to the right of Clear old shifts, and not alone on a line" {
+  set_time_limit(2m)
+  tab = open_roster()
+  for width in [320, 390, 500, 576, 700, 800, 1280] {
+    tab.resize(width, 800)
+    (clear, add) = (tab.bounding_box("Clear old shifts"), tab.bounding_box("Add doctors"))
+    expect add.y == clear.y and clear.x + clear.width <= add.x
+    expect not tab.overflows_horizontally(css("html, .screen"))
+  }
+}
