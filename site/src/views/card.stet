@@ -23,9 +23,7 @@ pub view Card(id: ShiftId) {
     class.distant={camera.is_distant}
     class.dimmed={selection.lit_ring is some(ring) and not ring.shifts.has(id)}
     class.target={
-      hand.grip is :new_arrow(from, _, to)
-        and to == id
-        and desk.roster.owner(from) != shift.doctor
+      hand.grip is :new_arrow(from, _, to) and to == id and desk.roster.owner(from) != shift.doctor
     }
     data-shift={Int(id)}
     style.--hue={hue_of(shift.doctor)}
