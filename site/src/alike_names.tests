@@ -1,20 +1,12 @@
 // What the page does with two spellings of one name.
-import test_tabs { BrowserTab, css, open_blank_tab, role }
+import test_tabs { BrowserTab, css, role }
+import ./page_steps { add_doctors, import_sheet, offer, open_board, open_save, saved_document }
 import ./rules/fixtures { board_of, ring_of }
-import ./saved_boards { open_board, saved_document }
 
 with test_tabs
 
 fn import_rows(tab: BrowserTab, rows: [Text]) {
-  tab.click("Roster")
-  tab.click("Import")
-  tab.type("Rows", "Date,Start,End,Shift,Doctor\n{rows.join("\n")}")
-  tab.click("Import shifts")
-}
-
-fn offer(tab: BrowserTab, words: Str) {
-  tab.type("Offer a shift", words)
-  tab.press("enter")
+  import_sheet(tab, "Date,Start,End,Shift,Doctor\n{rows.join("\n")}")
 }
 
 // The first would swap her Day for Bo's Ward, at whose hours the second has a Clinic.
@@ -51,9 +43,7 @@ test "two spellings are one doctor, who can't swap into the hours of her own Cli
   expect tab.count(css(".ring.proposed")) == 0
   tab.click("Roster")
   expect tab.texts(css("tbody th")) == [first, "Bo"]
-  tab.click("Add doctors")
-  tab.type("Names, one on each line", second)
-  tab.click("Save")
+  add_doctors(tab, second)
   expect tab.texts(role(:alert)) == ["{first} is already on the roster."]
 }
 
@@ -69,9 +59,7 @@ const two_smiths: [u8] = embed "golden/two_smiths.json"
 
 test "an older save keeps both of its Smiths, and each still gets the rows that were theirs" {
   set_time_limit(2m)
-  tab = open_blank_tab()
-  tab.store(:local, "call-shift-swap-rings", two_smiths.utf8_lossy())
-  tab.visit("/")
+  tab = open_save(two_smiths.utf8_lossy())
   expect tab.texts(css(".ring.accepted .doctor")) == ["E. Smith", "Bo"]
   names = ["E. Smith", "E.Smith", "e.  smith", "E.SMITH"]
   import_rows(tab, List.filled_by(4, at => "2027-04-0{at + 1},8,20,Day,{names[at]}"))

@@ -1,28 +1,20 @@
 import random
-import test_tabs { BrowserTab, css, open_blank_tab, open_tab, role, wait }
+import test_tabs { BrowserTab, css, open_tab, role, wait }
+import ./page_steps {
+  add_doctors, add_shift, export_sheet, offer, open_board, open_in_zone, open_roster, open_save,
+  paste_sheet, replace_box, saved_document, set_limits, set_rest, upload_sheet,
+}
+import ./rules/board { Board }
 import ./rules/fixtures { board_of, limited, shift_on }
 import ./rules/limits { Limits, LongShift }
-import ./saved_boards { open_board, saved_document, set_limits }
 
 with test_tabs
-
-fn add_shift(tab: BrowserTab, doctor: Str, day: Str) {
-  tab.click("Add a shift for {doctor} on {day}")
-  tab.click("Save")
-}
-
-fn offer(tab: BrowserTab, words: Str) {
-  tab.type("Offer a shift", words)
-  tab.press("enter")
-}
 
 test "a chief resident goes from an empty roster to three messages" {
   set_time_limit(2m)
   tab = open_tab("/")
   tab.click("Start your own roster")
-  tab.click("Add doctors")
-  tab.type("Names, one on each line", "Ann\nBo\nCy")
-  tab.click("Save")
+  add_doctors(tab, "Ann\nBo\nCy")
   add_shift(tab, "Ann", "Sat 6 Mar")
   add_shift(tab, "Bo", "Tue 9 Mar")
   add_shift(tab, "Cy", "Thu 11 Mar")
@@ -58,13 +50,8 @@ test "a clock change counts in the rest check and the message, but not in the ex
     "2027-03-14,08:00,20:00,Late,Bo,2027-03-14",
   ]
 
-  tab = open_blank_tab()
-  tab.set_time_zone("America/New_York")
-  tab.visit("/")
-  tab.add_file("roster.csv", "text/csv", rows.join("\n"))
-  tab.click("Roster")
-  tab.click("Import")
-  tab.type(css("input[type=file]"), "roster.csv")
+  tab = open_in_zone("America/New_York")
+  upload_sheet(tab, rows.join("\n"))
   tab.click("Import shifts")
   tab.click("Swaps")
   offer(tab, "wed")
@@ -74,14 +61,11 @@ test "a clock change counts in the rest check and the message, but not in the ex
   tab.click("Ann agrees")
   tab.click("Accept Ann and Bo")
 
-  tab.type("Hours of rest between shifts", "12")
-  tab.press("enter")
+  set_rest(tab, 12)
   tab.click("Keep things as they are")
   tab.click("Messages")
   expect tab.is_visible("Your shortest rest next to it is 11 h, and the rule is at least 11 h.")
-  tab.click("Roster")
-  tab.click("Export")
-  expect tab.downloads()[0].text().lines()[1..] == [
+  expect export_sheet(tab).utf8_lossy().lines()[1..] == [
     "2027-03-10,08:00,20:00,Day,Bo,2027-03-10",
     "2027-03-13,08:00,20:00,Day,Ann,2027-03-13",
     "2027-03-14,08:00,20:00,Late,Ann,2027-03-14",
@@ -89,11 +73,8 @@ test "a clock change counts in the rest check and the message, but not in the ex
 }
 
 test "the example doesn't replace someone's own roster without asking" {
-  tab = open_tab("/")
-  tab.click("Roster")
-  tab.click("Add doctors")
-  tab.type("Names, one on each line", "Ann")
-  tab.click("Save")
+  tab = open_roster()
+  add_doctors(tab, "Ann")
   expect tab.count(css(".notice")) == 0
   tab.click("More")
   tab.click("Load the example")
@@ -106,17 +87,14 @@ test "the example doesn't replace someone's own roster without asking" {
 }
 
 test "a save that can't be read is reported" {
-  tab = open_blank_tab()
-  tab.store(:local, "call-shift-swap-rings", "\{ not a roster")
-  tab.visit("/")
+  tab = open_save("\{ not a roster")
   expect tab.has_text(role(:alert), "couldn't be read")
 }
 
 test "a change isn't made if another tab changes the board while it's being confirmed" {
   (tab, other) = (open_tab("/"), open_tab("/"))
   tab.click("Accept all 2")
-  tab.type("Hours of rest between shifts", "25")
-  tab.press("enter")
+  set_rest(tab, 25)
   other.click("Farid Haddad agrees")
   tab.click("Change and withdraw")
   expect tab.has_text(css(".toast"), "Another tab changed the board meanwhile")
@@ -177,12 +155,17 @@ test "every screen fits a phone" {
   }
 }
 
-test "half a year of a large department, with sixty offers, still works" {
-  set_time_limit(3m)
+// Thirty doctors share four shifts a day, and offer the first sixty.
+fn half_a_year() -> Board {
   var rng = random.new(1)
   shifts = List.filled_by(720, at => shift_on("Doctor {at * 7 % 30}", 20_880 + at / 4))
   arrows = List.filled_by(360, at => (1 + at / 6, 1 + rng.below(60)))
-  tab = open_board(board_of(shifts, arrows))
+  board_of(shifts, arrows)
+}
+
+test "half a year of a large department, with sixty offers, still works" {
+  set_time_limit(3m)
+  tab = open_board(half_a_year())
   expect tab.count(css(".offer")) == 60
   proposed = tab.count(css(".offer.proposed"))
   expect proposed >= 55
@@ -192,8 +175,7 @@ test "half a year of a large department, with sixty offers, still works" {
   expect tab.count(css("article")) == 30
 
   // Few trades leave a week between shifts, so this withdraws most of the rings at once.
-  tab.type("Hours of rest between shifts", "168")
-  tab.press("enter")
+  set_rest(tab, 168)
   tab.click("Change and withdraw")
   document = saved_document(tab)
   expect document.cancelled.size == proposed - document.board.accepted.sum(ring => ring.size())
@@ -202,16 +184,13 @@ test "half a year of a large department, with sixty offers, still works" {
 
 test "a large department works with every limit on, and as one gets stricter" {
   set_time_limit(3m)
-  var rng = random.new(1)
-  shifts = List.filled_by(720, at => shift_on("Doctor {at * 7 % 30}", 20_880 + at / 4))
-  arrows = List.filled_by(360, at => (1 + at / 6, 1 + rng.below(60)))
   limits = Limits {
     week_hours: 36,
     long_shift: LongShift { hours: 12, rest_hours: 24 },
     in_a_row: 2,
   }
 
-  tab = open_board(limited(board_of(shifts, arrows), limits))
+  tab = open_board(limited(half_a_year(), limits))
   proposed = tab.count(css(".offer.proposed"))
   expect proposed >= 50
   tab.click(css("button", showing: "Accept all"))
@@ -230,21 +209,16 @@ test "nothing panics under random use" {
 
 test "an empty roster keeps the department's rest rule" {
   tab = open_tab("/")
-  tab.type("Hours of rest between shifts", "14")
-  tab.press("enter")
+  set_rest(tab, 14)
   tab.click("Start your own roster")
   expect tab.value("Hours of rest between shifts") == "14"
 }
 
 test "an import doesn't wipe out a roster that another tab has begun, unasked" {
   (tab, other) = (open_tab("/"), open_tab("/"))
-  tab.click("Roster")
-  tab.click("Import")
-  tab.type("Rows", "date,start,end,doctor\n2027-04-13,8,20,Cy")
+  paste_sheet(tab, "date,start,end,doctor\n2027-04-13,8,20,Cy")
   other.click("Start your own roster")
-  other.click("Add doctors")
-  other.type("Names, one on each line", "Ann\nBo")
-  other.click("Save")
+  add_doctors(other, "Ann\nBo")
   tab.click("Import shifts")
   expect other.texts(css("tbody th")) == ["Ann", "Bo"]
 }
@@ -253,11 +227,8 @@ type Replacement = empty | imported | example
 
 fn ask_to_replace(tab: BrowserTab, replacement: Replacement) {
   if replacement is :imported {
-    tab.click("Roster")
-    tab.click("Import")
-    tab.type("Rows", "date,start,end,doctor\n2027-04-13,8,20,Cy")
-    replaces = "Replace the current roster, offers and rings"
-    if not tab.is_checked(replaces) { tab.click(replaces) }
+    paste_sheet(tab, "date,start,end,doctor\n2027-04-13,8,20,Cy")
+    if not tab.is_checked(replace_box) { tab.click(replace_box) }
     tab.click("Import shifts")
   } else {
     tab.click("More")

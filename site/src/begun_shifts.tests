@@ -1,11 +1,11 @@
 // What the page does with shifts that have begun.
 import clock { FakeClock }
 import test_tabs { css, wait }
+import ./page_steps { clock_at, open_board, saved_document, set_rest, write_in }
 import ./rules/fixtures { board_of, in_march, three_offers, three_traded, with_di }
 import ./rules/small_world {
   early_start, model_has_begun, model_most, model_rings_to_come, small_board,
 }
-import ./saved_boards { clock_at, open_board, saved_document }
 
 with test_tabs
 
@@ -63,11 +63,9 @@ test "a ring that was accepted in time stays, with its messages, and can be writ
     with Clock = clock_at(14, 9, 0) {
   tab = open_board(three_traded())
   expect tab.count(css(".ring.accepted")) == 1 and tab.count(css(".begun")) == 1
-  tab.type("Hours of rest between shifts", "12")
-  tab.press("enter")
+  set_rest(tab, 12)
   tab.click("See the messages")
   expect tab.texts(css("article h3")) == ["Ann", "Bo", "Cy"]
-  tab.click("Write into the roster")
-  tab.click("Write them in")
+  write_in(tab)
   expect saved_document(tab).board.roster.shifts.values().has(in_march("Cy", 13))
 }

@@ -2,8 +2,8 @@
 import json
 import test_tabs { BrowserTab, css, open_tab }
 import ./document { Document }
+import ./page_steps { clock_at, open_board, rename_doctor, saved_document, write_in }
 import ./rules/fixtures { three_traded, with_di }
-import ./saved_boards { clock_at, open_board, saved_document }
 
 with test_tabs
 
@@ -41,8 +41,7 @@ test "accepting the ring again takes its cancellations away for good" {
   tab.click("Accept Ann, Bo and Cy")
   tab.click("Messages")
   expect cancelled_for(tab) == [] and confirmed_for(tab) == ["Ann", "Bo", "Cy"]
-  tab.click("Write into the roster")
-  tab.click("Write them in")
+  write_in(tab)
   expect saved_document(tab).cancelled == []
 }
 
@@ -81,8 +80,7 @@ test "a cancellation comes first, allows for a later swap, and stays when that's
   sent = tab.downloads()[0].text().lines().filter(line => line.starts_with("Your shift swap is"))
   expect sent.map(line => line.ends_with("cancelled.")) == [true, true, true, false, false]
 
-  tab.click("Write into the roster")
-  tab.click("Write them in")
+  write_in(tab)
   tab.click("Messages")
   expect cancelled_for(tab) == ["Ann", "Bo", "Cy"] and confirmed_for(tab) == []
   expect duties_of(tab, "Ann") == neither
@@ -93,8 +91,7 @@ test "a withdrawal that's declined cancels nothing" with Clock = clock_at(14, 9,
   tab.click("Keep things as they are")
   tab.click("Messages")
   expect confirmed_for(tab) == ["Ann", "Bo", "Cy"]
-  tab.click("Write into the roster")
-  tab.click("Write them in")
+  write_in(tab)
   tab.click("Earlier week")
   expect tab.is_visible("Cy, Sat 13 Mar Day") and saved_document(tab).cancelled == []
 }
@@ -109,9 +106,7 @@ test "a cancellation follows a rename" {
   set_time_limit(2m)
   tab = open_withdrawn()
   tab.click("Roster")
-  tab.click("Edit Ann")
-  tab.type("Name", " Anna ")
-  tab.click("Save")
+  rename_doctor(tab, "Ann", " Anna ")
   tab.click("Messages")
   expect cancelled_for(tab) == ["Anna", "Bo", "Cy"] and tab.is_visible("Hi Anna,")
   expect duties_of(tab, "Anna") == ["You work: {saturday}.", "You don't work: {tuesday}."]

@@ -1,12 +1,12 @@
 // Which rings the page proposes once limits are on, and what it says of the others.
-import test_tabs { BrowserTab, css, open_blank_tab }
+import test_tabs { BrowserTab, css }
+import ./page_steps { import_sheet, offer, open_board, open_in_zone, saved_document, set_limits }
 import ./rules/board { Board }
 import ./rules/fixtures {
   board_of, days_in_march, in_march, leaning_on_di, limited, three_offers_and,
 }
 import ./rules/limits { Limit, Limits, LongShift }
 import ./rules/shift { Shift, Time }
-import ./saved_boards { open_board, saved_document, set_limits }
 
 with test_tabs
 
@@ -96,23 +96,14 @@ test "a breach blocks a ring just if a traded shift has a part in it, even if it
 test "the night when the clocks go forward counts for an hour less" {
   set_time_limit(2m)
   zone = each("America/New_York", "UTC")
-  tab = open_blank_tab()
-  tab.set_time_zone(zone)
-  tab.visit("/")
+  tab = open_in_zone(zone)
   set_limits(tab, [("Hours in seven days", "23")])
-  tab.click("Roster")
-  tab.click("Import")
-  tab.type(
-    "Rows",
+  import_sheet(
+    tab,
     "date,start,end,doctor\n2027-03-13,8,20,Ann\n2027-03-16,8,20,Bo\n2027-03-18,8,20,Cy\n2027-03-13,20,8,Bo",
   )
-  tab.click("Import shifts")
   tab.click("Swaps")
-  for words in ["ann", "cy", "bo tue"] {
-    tab.type("Offer a shift", words)
-    tab.press("enter")
-  }
-
+  for words in ["ann", "cy", "bo tue"] { offer(tab, words) }
   tab.click("Would take Cy, Thu 18 Mar On call")
   tab.click("Cy, Thu 18 Mar On call")
   tab.click("Would take Ann, Sat 13 Mar On call")

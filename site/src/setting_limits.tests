@@ -1,9 +1,9 @@
 // Setting the duty-hour limits, and how long they last.
 import test_tabs { BrowserTab, css, open_tab, role }
+import ./page_steps { add_shift, import_sheet, open_board, saved_document, set_limits }
 import ./rules/board { Board }
 import ./rules/fixtures { days_in_march, long_ago, ring_of, three_offers_and }
 import ./rules/limits { Limits, LongShift }
-import ./saved_boards { open_board, saved_document, set_limits }
 
 with test_tabs
 
@@ -82,17 +82,13 @@ test "a stricter limit, or a shift that breaks one, asks before it withdraws a r
   expect saved_document(tab) == before and shown(tab) == ["60 h in seven days"]
 
   tab.click("Roster")
-  tab.click("Add a shift for Ann on Sat 20 Mar")
-  tab.click("Save")
+  add_shift(tab, "Ann", "Sat 20 Mar")
   expect tab.has_text(css("dialog.confirm"), "Withdraw 1 accepted ring?")
 }
 
 test "an import that would put a traded shift in a breach asks first" {
   tab = open_board(accepted_at_60())
-  tab.click("Roster")
-  tab.click("Import")
-  tab.type("Rows", "date,start,end,doctor\n2027-03-20,8,20,Ann")
-  tab.click("Import shifts")
+  import_sheet(tab, "date,start,end,doctor\n2027-03-20,8,20,Ann")
   tab.click("Keep things as they are")
   expect saved_document(tab).board == accepted_at_60()
 }

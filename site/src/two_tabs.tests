@@ -1,11 +1,10 @@
 // What happens when two tabs work on the one saved document.
-import json
-import test_tabs { BrowserTab, open_tab, role }
+import test_tabs { open_tab, role }
 import ./document { Document }
+import ./page_steps { open_board, save_elsewhere, saved_document, set_rest, write_in }
 import ./rules/board { Board, Change }
 import ./rules/fixtures { board_of, long_ago, ring_of, shift_on }
 import ./rules/roster { ShiftId }
-import ./saved_boards { open_board, saved_document }
 
 with test_tabs
 
@@ -15,9 +14,7 @@ test "a shift's form that was left open doesn't undo half of a trade" {
   tab.click("Accept all 2")
   tab.click("Roster")
   tab.click("Ben Lindqvist, Sat 13 Mar Day, received")
-  other.click("Messages")
-  other.click("Write into the roster")
-  other.click("Write them in")
+  write_in(other)
   tab.click("Save")
   expect other.is_visible("Ben Lindqvist, Sat 13 Mar Day")
 }
@@ -31,11 +28,6 @@ fn ours() -> Board {
 
   board.accept([ring_of([1, 2])], long_ago)
   board
-}
-
-// Saves the document as another tab would.
-fn save_elsewhere(tab: BrowserTab, document: Document) {
-  tab.store(:local, "call-shift-swap-rings", json.encode(document))
 }
 
 fn revised(document: Document, change: Change) -> Document {
@@ -81,8 +73,7 @@ test "a form still saves if another tab has changed something else" {
 test "a yes never saves over anything that another tab did while it was being asked for" {
   set_time_limit(2m)
   tab = open_board(ours())
-  tab.type("Hours of rest between shifts", "100")
-  tab.press("enter")
+  set_rest(tab, 100)
   before = saved_document(tab)
   theirs = each(revised(before, :add_doctor("Di")), before.arranged([]))
   save_elsewhere(tab, theirs)

@@ -1,7 +1,7 @@
 // How far back Undo reaches.
 import test_tabs { BrowserTab, open_tab }
+import ./page_steps { import_sheet, open_board, open_clearing, saved_document }
 import ./rules/fixtures { three_offers, with_february }
-import ./saved_boards { open_board, saved_document }
 
 with test_tabs
 
@@ -20,10 +20,7 @@ fn undo(tab: BrowserTab, count: Int) {
 test "a roster that the example replaced comes back after 300 presses of an arrow key" {
   set_time_limit(5m)
   tab = open_tab("/")
-  tab.click("Roster")
-  tab.click("Import")
-  tab.type("Rows", "date,start,end,doctor\n2027-03-13,8,20,Ann\n2027-03-16,8,20,Bo")
-  tab.click("Import shifts")
+  import_sheet(tab, "date,start,end,doctor\n2027-03-13,8,20,Ann\n2027-03-16,8,20,Bo")
   mine = saved_document(tab)
   tab.click("More")
   tab.click("Load the example")
@@ -37,8 +34,7 @@ test "cleared shifts come back after 300 presses of an arrow key" {
   set_time_limit(5m)
   tab = open_board(with_february(three_offers()))
   before = saved_document(tab)
-  tab.click("Roster")
-  tab.click("Clear old shifts")
+  open_clearing(tab)
   tab.click("Continue")
   tab.click("Clear")
   nudge(tab, "Ann, Sat 13 Mar Day", 300)

@@ -1,10 +1,12 @@
 // What the page asks before a ring is withdrawn.
 import test_tabs { BrowserTab, css, role }
+import ./page_steps { add_shift, clock_at, on_day_0, open_board, saved_document }
 import ./rules/board { Board }
-import ./rules/fixtures { board_of, in_march, limited, long_ago, ring_of, shift_on, three_traded }
+import ./rules/fixtures {
+  in_march, leaning_on_cy, limited, long_ago, ring_of, shift_on, three_traded,
+}
 import ./rules/limits { Limits }
 import ./rules/shift { Shift, Time }
-import ./saved_boards { clock_at, on_day_0, open_board, saved_document }
 
 with test_tabs
 
@@ -71,15 +73,9 @@ test "a withdrawal asks first if one of the ring's shifts has begun"
   expect saved_document(tab).board == three_traded()
 }
 
-// Ann can only take Bo's day 5 because she trades away the night after it.
 test "one question covers a ring that goes with another, and what it hands back"
     with Clock = on_day_0() {
-  night = shift_on("Ann", 5, from: 20, to: 32)
-  var board = board_of(
-    [shift_on("Ann", 0), shift_on("Bo", 5), night, shift_on("Cy", 9)],
-    [(1, 2), (2, 1), (3, 4), (4, 3)],
-  )
-
+  var board = leaning_on_cy()
   board.accept([ring_of([1, 2]), ring_of([3, 4])], long_ago)
   board.revise(:add_shift(shift_on("Bo", 4, from: 20, to: 32)))
   tab = open_board(board)
@@ -98,8 +94,7 @@ test "a withdrawal asks first if it would hand a shift back into a breach" {
   tab = open_board(limited(three_traded(), Limits { week_hours: 36 }))
   tab.click("Roster")
   for day in ["Mon 8 Mar", "Wed 10 Mar", "Thu 11 Mar"] {
-    tab.click("Add a shift for Ann on {day}")
-    tab.click("Save")
+    add_shift(tab, "Ann", day)
     expect tab.count(css("dialog")) == 0
   }
 

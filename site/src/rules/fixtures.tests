@@ -152,3 +152,12 @@ pub fn busy_month(seed: Int, arrows_each: Int) -> Board {
     List.filled_by(24 * arrows_each, at => (1 + at / arrows_each, 1 + rng.below(24))),
   )
 }
+
+// Ann can only take Bo's day 5 because she trades away the night after it, for Cy's day 9.
+pub fn leaning_on_cy() -> Board {
+  night = shift_on("Ann", 5, from: 20, to: 32)
+  board_of(
+    [shift_on("Ann", 0), shift_on("Bo", 5), night, shift_on("Cy", 9)],
+    [(1, 2), (2, 1), (3, 4), (4, 3)],
+  )
+}

@@ -1,7 +1,7 @@
 import test_tabs { BoundingBox, BrowserTab, css, open_tab, role }
+import ../page_steps { open_board }
 import ../rules/fixtures { board_of, busy_month, in_march, three_offers, with_february }
 import ../rules/roster { ShiftId }
-import ../saved_boards { open_board }
 
 with test_tabs
 

@@ -1,23 +1,20 @@
 import test_tabs { BrowserTab, css, open_tab, role, wait }
-import ../rules/board { Board, Change }
+import ../page_steps {
+  clock_at, export_sheet, open_board, open_clearing, question, saved_document, set_limits, write_in,
+}
+import ../rules/board { Change }
 import ../rules/fixtures {
-  arrow, board_of, days_in_march, limited, in_february, in_march, long_ago, ring_of, three_offers,
+  arrow, board_of, days_in_march, in_february, in_march, limited, long_ago, ring_of, three_offers,
   three_traded, with_february,
 }
 import ../rules/limits { Limits, LongShift }
 import ../rules/roster { ShiftId }
 import ../rules/shift { Shift, Time }
-import ../saved_boards { clock_at, open_board, saved_document, set_limits }
 
 with test_tabs
 with Clock = clock_at(1, 9, 0)
 
 const day_field = "Shifts that had ended by 00:00 on"
-
-fn open_form(tab: BrowserTab) {
-  tab.click("Roster")
-  tab.click("Clear old shifts")
-}
 
 fn choose(tab: BrowserTab, day: Str) {
   tab.type(day_field, day)
@@ -25,19 +22,14 @@ fn choose(tab: BrowserTab, day: Str) {
 }
 
 fn clear_at(tab: BrowserTab, day: Str) {
-  open_form(tab)
+  open_clearing(tab)
   choose(tab, day)
   tab.click("Clear")
 }
 
-fn question(tab: BrowserTab) -> List<Text> { tab.texts(css("dialog.confirm :is(h2, p)")) }
-
 // The date and the doctor of each row.
 fn exported(tab: BrowserTab) -> List<Text> {
-  tab.click("Roster")
-  tab.click("Export")
-  file = tab.downloads().last() else panic("Export downloads a file")
-  file.text().lines()[1..].map(line => {
+  export_sheet(tab).utf8_lossy().lines()[1..].map(line => {
     cells = line.split(',').list()
     "{cells[0]} {cells[4]}"
   })
@@ -48,7 +40,7 @@ const march_rows: List<Text> = ["2027-03-13 Ann", "2027-03-16 Bo", "2027-03-18 C
 test "it says how many shifts will go, and they only go after a yes" {
   set_time_limit(2m)
   tab = open_board(with_february(three_offers()))
-  open_form(tab)
+  open_clearing(tab)
   choose(tab, "2027-02-10")
   expect question(tab) == [
     "Clear 3 shifts?",
@@ -67,7 +59,7 @@ test "it says how many shifts will go, and they only go after a yes" {
 test "the form is out of sight behind the question, and comes back as it was after a no" {
   set_time_limit(2m)
   tab = open_board(with_february(three_offers()))
-  open_form(tab)
+  open_clearing(tab)
   choose(tab, "2027-02-10")
   expect tab.is_visible(css("dialog.confirm")) and not tab.is_visible(css("#clear-title"))
   tab.click("Keep things as they are")
@@ -78,7 +70,7 @@ test "the form is out of sight behind the question, and comes back as it was aft
 test "the day is today at first, the doctors and the proposal stay, and it's saved" {
   set_time_limit(2m)
   tab = open_board(with_february(three_offers()))
-  open_form(tab)
+  open_clearing(tab)
   expect tab.value(day_field) == "2027-03-01"
   tab.click("Continue")
   expect question(tab)[0] == "Clear 4 shifts?"
@@ -132,7 +124,7 @@ test "a later day, no day and a day with nothing to clear each get a reason, and
   set_time_limit(2m)
   board = with_february(three_offers())
   tab = open_board(board)
-  open_form(tab)
+  open_clearing(tab)
   for (day, reason) in [
     ("2027-03-02", "Choose today or an earlier day. Only shifts that are over can be cleared."),
     ("", "Choose a day."),
@@ -167,13 +159,13 @@ test "it says how many old shifts have to stay, and why" {
     "1 old shift stays for now, to count toward rest or a limit in new trades.",
   ].join(" ")
 
-  open_form(tab)
+  open_clearing(tab)
   tab.click("Continue")
   expect question(tab)[0] == "Clear 1 shift?" and question(tab)[1].ends_with(reasons)
   tab.click("Clear")
   expect exported(tab)
     == ["2027-02-01 Bo", "2027-02-03 Cy", "2027-02-05 Di", "2027-02-28 Di", "2027-03-16 Ann"]
-  open_form(tab)
+  open_clearing(tab)
   tab.click("Continue")
   expect tab.texts(role(:alert)) == ["There's nothing to clear. {reasons}"]
 }
@@ -188,7 +180,7 @@ test "the last 168 hours stay with the limits off, and count for a limit that's 
   dis = Shift { ..cys, doctor: "Di", end: Time { wall: cys.end.wall + 1 } }
   shifts = [in_march("Ann", 13), in_march("Bo", 2), cys, dis] + days_in_february("Ann", 25, 28)
   tab = open_board(board_of(shifts, [(1, 2), (2, 1)]))
-  open_form(tab)
+  open_clearing(tab)
   tab.click("Continue")
   expect question(tab)[0] == "Clear 1 shift?" and question(tab)[1].contains(" 5 old shifts stay ")
   tab.click("Clear")
@@ -205,7 +197,7 @@ test "a run that isn't over stays whole with the limits off, however long ago it
   set_time_limit(2m)
   offered = [in_march("Ann", 13), in_march("Bo", 1, from: 12)]
   tab = open_board(board_of(offered + days_in_february("Ann", 18, 28), [(1, 2), (2, 1)]))
-  open_form(tab)
+  open_clearing(tab)
   tab.click("Continue")
   expect tab.texts(role(:alert)) == [
     "There's nothing to clear. 11 old shifts stay for now, to count toward rest or a limit in new trades.",
@@ -226,7 +218,7 @@ test "a confirmation keeps its figures, and their shifts go once the trades are 
   var board = limited(board_of(shifts, [(1, 2), (2, 1)]), Limits { week_hours: 48 })
   board.accept([ring_of([1, 2])], long_ago)
   tab = open_board(board)
-  open_form(tab)
+  open_clearing(tab)
   tab.click("Continue")
   expect question(tab)[0] == "Clear 1 shift?"
   expect question(tab)[1].ends_with(
@@ -240,9 +232,8 @@ test "a confirmation keeps its figures, and their shifts go once the trades are 
   expect anns.contains("Your shortest rest next to it is 12 h,")
   expect anns.contains("Your busiest seven days with it come to 48 h,")
 
-  tab.click("Write into the roster")
-  tab.click("Write them in")
-  open_form(tab)
+  write_in(tab)
+  open_clearing(tab)
   tab.click("Continue")
   expect question(tab)[0] == "Clear 4 shifts?"
   tab.click("Clear")
@@ -264,7 +255,7 @@ test "today and 00:00 are by the roster's time zone, and not the device's" {
   })
 
   tab = open_board(board_of(shifts, []), zone: zone)
-  open_form(tab)
+  open_clearing(tab)
   expect tab.value(day_field) == today
   choose(tab, tomorrow)
   expect tab.has_text(role(:alert), "Choose today or an earlier day.")
@@ -278,7 +269,7 @@ test "on a page that's left open, today moves on, and the last shift can go"
   set_time_limit(2m)
   tab = open_board(board_of([in_february("Ann", 22, from: 16, to: 24)], []))
   wait(1m)
-  open_form(tab)
+  open_clearing(tab)
   expect tab.value(day_field) == "2027-03-02"
   tab.click("Continue")
   tab.click("Clear")
@@ -288,7 +279,7 @@ test "on a page that's left open, today moves on, and the last shift can go"
 test "nothing is cleared if another tab changes the board while the question is open" {
   set_time_limit(2m)
   (tab, other) = (open_board(with_february(three_offers())), open_tab("/"))
-  open_form(tab)
+  open_clearing(tab)
   tab.click("Continue")
   other.click("Accept Ann, Bo and Cy")
   tab.click("Clear")
@@ -308,7 +299,7 @@ test "a year of a large department is cleared, all but the week that the limits 
 
   arrows = List.filled_by(120, at => (1 + at, 2 + at))
   tab = open_board(limited(board_of(past + days_in_march("Ann", [13]), arrows), limits))
-  open_form(tab)
+  open_clearing(tab)
   tab.click("Continue")
   expect question(tab)[0] == "Clear 1,432 shifts?"
     and question(tab)[1].contains("28 old shifts stay")

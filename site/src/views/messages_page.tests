@@ -1,4 +1,5 @@
 import test_tabs { BrowserTab, css, open_tab }
+import ../page_steps { write_in }
 
 with test_tabs
 
@@ -48,8 +49,7 @@ test "the changes are listed by date, and can be written into the roster" {
     "Tue 16 Mar 08:00 to 20:00 Day Ben Lindqvist Chloe Tran",
   ]
 
-  tab.click("Write into the roster")
-  tab.click("Write them in")
+  write_in(tab)
   expect tab.is_visible("Ben Lindqvist, Sat 13 Mar Day") and tab.count(css(".chart .mark")) == 28
   tab.click("Swaps")
   expect tab.texts(css("aside h2")) == ["4 of 7 offers can be traded"]

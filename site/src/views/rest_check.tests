@@ -1,7 +1,7 @@
 import test_tabs { css, open_tab }
+import ../page_steps { open_board }
 import ../rules/fixtures { days_in_march, in_march, leaning_on_di, three_offers_and }
 import ../rules/limits { Limits, LongShift }
-import ../saved_boards { open_board }
 
 with test_tabs
 

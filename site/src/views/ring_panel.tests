@@ -1,8 +1,8 @@
 import test_tabs { css, open_tab, role }
+import ../page_steps { on_day_0, open_board, set_rest }
 import ../rules/board { Board }
-import ../rules/fixtures { board_of, shift_on }
+import ../rules/fixtures { board_of, leaning_on_cy, shift_on }
 import ../rules/roster { ShiftId }
-import ../saved_boards { on_day_0, open_board }
 
 with test_tabs
 
@@ -56,15 +56,13 @@ test "a stricter rest rule asks before it withdraws a ring" {
   tab.click("Accept all 2")
 
   // Each ring leaves someone just 24 hours, such as Chloe from Monday morning to Tuesday's day.
-  tab.type("Hours of rest between shifts", "25")
-  tab.press("enter")
+  set_rest(tab, 25)
   expect tab.has_text(role(:dialog), "Dev Patel, Farid Haddad, Elena Rossi and Grace Kim")
   tab.click("Keep things as they are")
   expect tab.value("Hours of rest between shifts") == "11"
   expect tab.count(css(".ring.accepted")) == 2
 
-  tab.type("Hours of rest between shifts", "25")
-  tab.press("enter")
+  set_rest(tab, 25)
   tab.click("Change and withdraw")
   expect tab.count(css(".ring.accepted")) == 0
   expect tab.texts(css("aside h2")) == ["No ring works yet"]
@@ -101,14 +99,7 @@ test "a suggested ring is only proposed once its last doctor agrees" {
 
 test "a ring that leans on another is accepted with it, and withdrawn with it"
     with Clock = on_day_0() {
-  night = shift_on("Ann", 5, from: 20, to: 32)
-  tab = open_board(
-    board_of(
-      [shift_on("Ann", 0), shift_on("Bo", 5), night, shift_on("Cy", 9)],
-      [(1, 2), (2, 1), (3, 4), (4, 3)],
-    )
-  )
-
+  tab = open_board(leaning_on_cy())
   expect tab.texts(css(".ring .note"))
     == ["To keep the rest rule, it's accepted together with the trade between Ann and Cy."]
   tab.click("Accept Ann and Bo")

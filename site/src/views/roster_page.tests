@@ -1,18 +1,15 @@
-import test_tabs { BrowserTab, css, open_blank_tab, open_tab, role }
+import test_tabs { BrowserTab, css, open_tab, role }
+import ../page_steps {
+  add_doctors, export_sheet, import_sheet, open_board, open_in_zone, open_roster, paste_sheet,
+  replace_box, saved_document, set_rest, upload_sheet, write_in,
+}
 import ../rules/fixtures { days_in_march, in_march, long_ago, three_offers_and }
 import ../rules/limits { Limits, LongShift }
 import ../rules/proposal { propose }
 import ../rules/schedule { settled }
 import ../rules/small_world { small_board }
-import ../saved_boards { open_board, saved_document }
 
 with test_tabs
-
-fn open_roster() -> BrowserTab {
-  tab = open_tab("/")
-  tab.click("Roster")
-  tab
-}
 
 test "the example's roster begins next Monday, and can be paged through" {
   tab = open_roster()
@@ -26,9 +23,7 @@ test "the example's roster begins next Monday, and can be paged through" {
 
 test "doctors are added a line at a time, and a repeated name adds none" {
   tab = open_roster()
-  tab.click("Add doctors")
-  tab.type("Names, one on each line", "Ines Costa\n\nchloe tran")
-  tab.click("Save")
+  add_doctors(tab, "Ines Costa\n\nchloe tran")
   expect tab.texts(role(:alert)) == ["Chloe Tran is already on the roster."]
   expect tab.count(css("tbody tr")) == 8
   tab.type("Names, one on each line", "Ines Costa\n\n Jo Park ")
@@ -61,8 +56,7 @@ test "a shift is added, survives a reload, and is flagged if it breaks the rest 
   tab.click("The roster as entered breaks the 11 h rest rule in 1 place")
   expect tab.texts(css(".short-rests li"))
     == ["Ben Lindqvist has only 10 h 30 min of rest between Tue 9 Mar Day and Wed 10 Mar Early."]
-  tab.type("Hours of rest between shifts", "10")
-  tab.press("enter")
+  set_rest(tab, 10)
   expect tab.count(css(".short-rests")) == 0
 }
 
@@ -100,9 +94,7 @@ test "Undo never erases what another tab did" {
 }
 
 test "the night when the clocks go forward is an hour shorter" {
-  tab = open_blank_tab()
-  tab.set_time_zone("America/New_York")
-  tab.visit("/")
+  tab = open_in_zone("America/New_York")
   tab.click("Roster")
   tab.click("Dev Patel, Sat 13 Mar Night, offered")
   expect tab.is_visible("Sat 13 Mar 20:00 to Sun 14 Mar 08:00, 11 h.")
@@ -110,8 +102,7 @@ test "the night when the clocks go forward is an hour shorter" {
 
 test "a pasted roster replaces the example, once its mistake is mended" {
   tab = open_roster()
-  tab.click("Import")
-  tab.type("Rows", "date,start,end,doctor\n13/4/2027,8:00,8:00,Ann")
+  paste_sheet(tab, "date,start,end,doctor\n13/4/2027,8:00,8:00,Ann")
   expect tab.texts(role(:alert)) == ["Row 2: “13/4/2027” isn't a date such as 2027-03-13."]
   expect tab.is_disabled("Import shifts")
   tab.type("Order of dates", "3/4/2027 is 3 April")
@@ -124,10 +115,7 @@ test "an import that replaces the roster asks before it drops accepted rings" {
   set_time_limit(2m)
   tab = open_tab("/")
   tab.click("Accept Chloe Tran, Ben Lindqvist and Amara Okafor")
-  tab.click("Roster")
-  tab.click("Import")
-  tab.type("Rows", "date,start,end,doctor\n2027-04-13,8,20,Ann")
-  tab.click("Import shifts")
+  import_sheet(tab, "date,start,end,doctor\n2027-04-13,8,20,Ann")
   expect tab.count(
     role(:dialog),
     showing: "1 accepted ring: Chloe Tran, Ben Lindqvist and Amara Okafor",
@@ -141,12 +129,9 @@ test "an import that replaces the roster asks before it drops accepted rings" {
 
 test "an exported file can be imported again without doubling anything" {
   tab = open_roster()
-  tab.click("Export")
-  tab.add_file("roster.csv", "text/csv", tab.downloads()[0].body)
-  tab.click("Import")
-  tab.type(css("input[type=file]"), "roster.csv")
+  upload_sheet(tab, export_sheet(tab))
   expect tab.is_visible("Found 28 shifts, from Mon 8 Mar 2027 to Sun 21 Mar 2027.")
-  tab.click("Replace the current roster, offers and rings")
+  tab.click(replace_box)
   tab.click("Import shifts")
   expect tab.count(css(".chart .mark")) == 28 and tab.is_disabled("Undo")
 }
@@ -154,13 +139,10 @@ test "an exported file can be imported again without doubling anything" {
 test "an export that has accepted trades in it can be imported again too" {
   tab = open_tab("/")
   tab.click("Accept all 2")
-  tab.click("Roster")
-  tab.click("Export")
-  expect tab.downloads()[0].text().contains("2027-03-13,08:00,20:00,Day,Ben Lindqvist,2027-03-13")
-  tab.add_file("roster.csv", "text/csv", tab.downloads()[0].body)
-  tab.click("Import")
-  tab.type(css("input[type=file]"), "roster.csv")
-  tab.click("Replace the current roster, offers and rings")
+  exported = export_sheet(tab)
+  expect exported.contains("2027-03-13,08:00,20:00,Day,Ben Lindqvist,2027-03-13")
+  upload_sheet(tab, exported)
+  tab.click(replace_box)
   tab.click("Import shifts")
   expect tab.count(role(:dialog)) == 0
   expect tab.count(css(".chart .mark")) == 28 + 7 and tab.count(css(".chart .received")) == 7
@@ -193,22 +175,17 @@ test "a shift is offered from the roster" {
 }
 
 test "an export begins with the mark that tells Excel how its accents are written" {
-  tab = open_roster()
-  tab.click("Export")
-  expect tab.downloads()[0].body.starts_with("\u{feff}Date,")
+  expect export_sheet(open_roster()).starts_with("\u{feff}Date,")
 }
 
 test "importing a sheet from before a trade warns that the shifts would have two doctors" {
   set_time_limit(2m)
   tab = open_tab("/")
   tab.click("Accept Chloe Tran, Ben Lindqvist and Amara Okafor")
-  tab.click("Messages")
-  tab.click("Write into the roster")
-  tab.click("Write them in")
-  tab.click("Import")
-  tab.type("Rows", "date,start,end,shift,doctor\n2027-03-13,8,20,Day,Amara Okafor")
+  write_in(tab)
+  paste_sheet(tab, "date,start,end,shift,doctor\n2027-03-13,8,20,Day,Amara Okafor")
   expect tab.count(css("dialog .warning")) == 0
-  tab.click("Replace the current roster, offers and rings")
+  tab.click(replace_box)
   expect tab.texts(css("dialog .warning li"))
     == ["Amara Okafor would work Sat 13 Mar Day as well as Ben Lindqvist."]
 }
@@ -226,10 +203,7 @@ test "whatever has happened since an export, each shift that it would double is 
   }
 
   tab = open_board(board)
-  tab.add_file("roster.csv", "text/csv", sheet)
-  tab.click("Roster")
-  tab.click("Import")
-  tab.type(css("input[type=file]"), "roster.csv")
+  upload_sheet(tab, sheet)
   warned = tab.count(css("dialog .warning li"))
   tab.click("Import shifts")
   if tab.is_visible("Change and withdraw") { tab.click("Change and withdraw") }
