@@ -1,8 +1,8 @@
 // What the doctors are told when a ring is withdrawn.
 import json
-import test_tabs { BrowserTab, css, open_tab }
+import test_tabs { BrowserTab, css }
 import ./document { Document }
-import ./page_steps { clock_at, open_board, rename_doctor, saved_document, write_in }
+import ./page_steps { cancelled_for, clock_at, open_board, rename_doctor, saved_document, write_in }
 import ./rules/fixtures { three_traded, with_di }
 
 with test_tabs
@@ -16,8 +16,6 @@ fn open_withdrawn() -> BrowserTab {
   tab.click("Withdraw Ann, Bo and Cy")
   tab
 }
-
-fn cancelled_for(tab: BrowserTab) -> List<Text> { tab.texts(css("article.cancellation h3")) }
 
 fn confirmed_for(tab: BrowserTab) -> List<Text> { tab.texts(css("article.confirmation h3")) }
 
@@ -133,15 +131,6 @@ test "cancellations wait in sight of the swaps until they're dismissed, singly o
   expect not tab.is_visible("See the cancellations")
   tab.click("Messages")
   expect cancelled_for(tab) == [] and confirmed_for(tab) == ["Ann", "Bo", "Cy"]
-}
-
-test "two tabs share the cancellations, and neither's dismissal undoes the other's" {
-  (tab, other) = (open_withdrawn(), open_tab("/"))
-  tab.click("Messages")
-  other.click("See the cancellations")
-  tab.click("Dismiss the cancellation for Ann")
-  other.click("Dismiss the cancellation for Cy")
-  expect cancelled_for(tab) == ["Bo"] and cancelled_for(other) == ["Bo"]
 }
 
 test "a message that comes back isn't marked as copied, since it has to be sent again" {

@@ -133,3 +133,9 @@ pub fn write_in(tab: BrowserTab) {
   tab.click("Write into the roster")
   tab.click("Write them in")
 }
+
+// The doctors who have a cancellation on the messages screen.
+pub fn cancelled_for(tab: BrowserTab) -> List<Text> { tab.texts(css("article.cancellation h3")) }
+
+// The limits that are listed under the top bar.
+pub fn limits_shown(tab: BrowserTab) -> List<Text> { tab.texts(css(".limits li")) }

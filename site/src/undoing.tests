@@ -1,9 +1,20 @@
-// How far back Undo reaches.
-import test_tabs { BrowserTab, open_tab }
-import ./page_steps { import_sheet, open_board, open_clearing, saved_document }
+// Undo and Redo, and how far back they reach.
+import test_tabs { BrowserTab, css, open_tab }
+import ./page_steps { import_sheet, open_board, open_clearing, open_roster, saved_document }
 import ./rules/fixtures { three_offers, with_february }
 
 with test_tabs
+
+test "a deleted shift comes back with Undo, and goes again with Redo" {
+  tab = open_roster()
+  tab.click("Amara Okafor, Sat 13 Mar Day, offered")
+  tab.click("Delete")
+  expect tab.count(css(".chart .mark")) == 27
+  tab.click("Undo")
+  expect tab.is_visible("Amara Okafor, Sat 13 Mar Day, offered")
+  tab.click("Redo")
+  expect tab.count(css(".chart .mark")) == 27
+}
 
 fn nudge(tab: BrowserTab, card: Str, count: Int) {
   tab.click("Swaps")

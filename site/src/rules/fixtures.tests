@@ -161,3 +161,10 @@ pub fn leaning_on_cy() -> Board {
     [(1, 2), (2, 1), (3, 4), (4, 3)],
   )
 }
+
+// The ring of three is accepted, and gives Ann just the 60 hours in seven days that are allowed.
+pub fn accepted_at_60() -> Board {
+  var board = three_offers_and(days_in_march("Ann", [17, 19, 21, 22]), Limits { week_hours: 60 })
+  board.accept([ring_of([1, 2, 3])], long_ago)
+  board
+}

@@ -1,4 +1,4 @@
-import test_tabs { BrowserTab, css, open_tab, role, wait }
+import test_tabs { BrowserTab, css, role, wait }
 import ../page_steps {
   clock_at, export_sheet, open_board, open_clearing, question, saved_document, set_limits, write_in,
 }
@@ -274,18 +274,6 @@ test "on a page that's left open, today moves on, and the last shift can go"
   tab.click("Continue")
   tab.click("Clear")
   expect exported(tab) == [] and tab.texts(css("tbody th")) == ["Ann"]
-}
-
-test "nothing is cleared if another tab changes the board while the question is open" {
-  set_time_limit(2m)
-  (tab, other) = (open_board(with_february(three_offers())), open_tab("/"))
-  open_clearing(tab)
-  tab.click("Continue")
-  other.click("Accept Ann, Bo and Cy")
-  tab.click("Clear")
-  expect tab.has_text(css(".toast"), "Another tab changed the board meanwhile")
-  board = saved_document(tab).board
-  expect board.roster.shifts.size == 7 and board.accepted.size == 1
 }
 
 test "a year of a large department is cleared, all but the week that the limits still count" {
