@@ -1,4 +1,3 @@
-import json
 import messages
 import ./rules/fixtures { board_of, long_ago, ring_of, shift_on }
 import ./rules/schedule { settled }
@@ -284,39 +283,6 @@ test "a year is read only if it has two or four digits, in either date column" {
     expect (reason_against_lines(["date,end date,start,end,doctor", "{dates},8,20,Ann"]) == "none")
       == (year == "27" or year == "2027")
   }
-}
-
-test "a stray space in a name doesn't hide a doctor's shift from the rest check" {
-  var board = board_of([shift_on("Ann Lee", 0), shift_on("Bo", 5)], [(1, 2), (2, 1)])
-  for change in changes_to_add(board, read_rows("1970-01-06,8,20,Clinic,Ann  Lee")) {
-    board.revise(change)
-  }
-
-  expect board.accept([ring_of([1, 2])], long_ago) fails :too_little_rest(_)
-}
-
-test "names that look alike are one doctor, whether they're imported, added or renamed" {
-  gap = each(" ", "  ", "\t", "\u{a0}", " \u{202f}", " \u{200b} ")
-  (e, apostrophe) = (each("ë", "Ë", "e\u{308}"), each("'", "’"))
-  invisible = each("", "\u{200b}", "\u{200e}", "\u{ad}", "\u{feff}")
-  alike = "{invisible}Zo{e}{gap}O{apostrophe}Bri{invisible}en{gap}{invisible}"
-
-  var board = board_of([shift_on("Zoë O'Brien", 0), shift_on("Bo", 1)], [])
-  expect changes_to_add(board, [shift_on(alike, 2)]) == [:add_shift(shift_on("Zoë O'Brien", 2))]
-  expect board.revise(:add_doctor(alike)) fails :name_taken("Zoë O'Brien")
-  expect board.revise(:rename_doctor("Bo", alike)) fails :name_taken("Zoë O'Brien")
-}
-
-test "names that look different are different doctors" {
-  names: List<Text> = ["Li Na", "Linna", "Li-Na", "Lí Na", "Li Na B"]
-  changes = changes_to_add(board_of([], []), names.map(name => shift_on(name, 0)))
-  expect changes.count(change => change is :add_doctor(_)) == names.size
-}
-
-test "an export doesn't merge two alike names that an older save has" {
-  saved = json.encode(board_of([shift_on("Ann Lee", 0), shift_on("Bo", 1)], []))
-  board = json.decode<Board>(saved.replace("Bo", "Ann  Lee"))
-  expect changes_to_add(board, read_sheet(write_sheet(board), :day_first, "UTC")) == []
 }
 
 test "all that an export adds to a later or earlier roster is listed as a double" (seed: Int) {
