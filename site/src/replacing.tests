@@ -1,12 +1,26 @@
 // What the page asks and keeps when a roster is replaced.
 import test_tabs { BrowserTab, css, open_tab, role, wait }
 import ./page_steps {
-  add_doctors, open_board, open_roster, paste_sheet, replace_box, saved_document, set_rest,
+  add_doctors, open_board, open_roster, paste_sheet, question, replace_box, saved_document,
+  set_rest,
 }
-import ./rules/fixtures { board_of, limited, shift_on }
+import ./rules/fixtures { board_of, limited, shift_on, two_traded }
 import ./rules/limits { Limits }
 
 with test_tabs
+
+type Replacement = empty | imported | example
+
+fn ask_to_replace(tab: BrowserTab, replacement: Replacement) {
+  if replacement is :imported {
+    paste_sheet(tab, "date,start,end,doctor\n2027-04-13,8,20,Cy")
+    if not tab.is_checked(replace_box) { tab.click(replace_box) }
+    tab.click("Import shifts")
+  } else {
+    tab.click("More")
+    tab.click(if replacement is :empty { "Start an empty roster" } else { "Load the example" })
+  }
+}
 
 test "the example doesn't replace someone's own roster without asking" {
   tab = open_roster()
@@ -31,24 +45,23 @@ test "the example's accepted rings aren't replaced without asking" {
   expect tab.count(css(".ring.accepted")) == 2
 }
 
+test "the question before an empty roster names the accepted ring, which stays after Cancel" {
+  tab = open_board(two_traded())
+  ask_to_replace(tab, :empty)
+  expect question(tab) == [
+    "Replace your roster?",
+    "Its offers and arrows go too, with 1 accepted ring: Ann and Bo. Undo brings them back until you leave the page.",
+  ]
+
+  tab.click("Cancel")
+  expect question(tab) == [] and saved_document(tab).board == two_traded()
+}
+
 test "an empty roster keeps the department's rest rule" {
   tab = open_tab("/")
   set_rest(tab, 14)
   tab.click("Start your own roster")
   expect tab.value("Hours of rest between shifts") == "14"
-}
-
-type Replacement = empty | imported | example
-
-fn ask_to_replace(tab: BrowserTab, replacement: Replacement) {
-  if replacement is :imported {
-    paste_sheet(tab, "date,start,end,doctor\n2027-04-13,8,20,Cy")
-    if not tab.is_checked(replace_box) { tab.click(replace_box) }
-    tab.click("Import shifts")
-  } else {
-    tab.click("More")
-    tab.click(if replacement is :empty { "Start an empty roster" } else { "Load the example" })
-  }
 }
 
 test "each way to replace one's own roster asks first, and only the example has its own rules" {

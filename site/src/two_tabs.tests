@@ -3,11 +3,11 @@ import test_tabs { css, open_tab, role }
 import ./document { Document }
 import ./page_steps {
   add_doctors, cancelled_for, clock_at, limits_shown, open_board, open_clearing, open_roster,
-  paste_sheet, save_elsewhere, saved_document, set_limits, set_rest, write_in,
+  paste_sheet, rename_doctor, save_elsewhere, saved_document, set_limits, set_rest, write_in,
 }
 import ./rules/board { Board, Change }
 import ./rules/fixtures {
-  board_of, long_ago, ring_of, shift_on, three_offers, three_traded, with_february,
+  board_of, in_march, long_ago, ring_of, shift_on, three_offers, three_traded, with_february,
 }
 import ./rules/roster { ShiftId }
 
@@ -73,6 +73,18 @@ test "a form still saves if another tab has changed something else" {
   tab.click("Save")
   expect saved_document(tab)
     == revised(theirs, :replace_shift(ShiftId(3), shift_on("Cy", 1, to: 21)))
+}
+
+test "a shift isn't added for a doctor whom another tab has renamed" {
+  set_time_limit(2m)
+  tab = open_board(board_of([in_march("Ann", 13), in_march("Bo", 16)], []))
+  other = open_roster()
+  tab.click("Roster")
+  tab.click("Add a shift for Bo on Thu 18 Mar")
+  rename_doctor(other, "Bo", "Bob")
+  tab.click("Save")
+  expect tab.texts(role(:alert)) == ["That doctor is no longer on the roster."]
+  expect saved_document(tab).board.roster.shifts.size == 2
 }
 
 test "a form doesn't save over the limits that another tab has set" {

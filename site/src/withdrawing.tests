@@ -1,6 +1,6 @@
 // What the page asks before a ring is withdrawn.
 import test_tabs { BrowserTab, css, role }
-import ./page_steps { add_shift, clock_at, on_day_0, open_board, saved_document }
+import ./page_steps { add_shift, clock_at, on_day_0, open_board, question, saved_document }
 import ./rules/board { Board }
 import ./rules/fixtures {
   in_march, leaning_on_cy, limited, long_ago, ring_of, shift_on, three_traded,
@@ -26,7 +26,7 @@ test "a withdrawal that would double-book a doctor asks first, by the button or 
   tab = open_board(traded_and_given(in_march("Ann", 13, post: "Clinic", from: 9, to: 17)))
   before = saved_document(tab)
   tab.click(withdraw)
-  expect tab.has_text(role(:dialog), double_booked)
+  expect question(tab) == ["Withdraw this ring?", double_booked]
   tab.click("Keep things as they are")
   expect saved_document(tab) == before and tab.is_disabled("Undo")
 

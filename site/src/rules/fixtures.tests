@@ -64,6 +64,17 @@ pub fn in_march(doctor: Str, day: Int, post: Str = "Day", from: Int = 8, to: Int
   Shift { ..shift_on(doctor, 20_877 + day, from: from, to: to), post }
 }
 
+// Ann and Bo would swap her Saturday 13 March and his Tuesday 16.
+pub fn two_offers() -> Board {
+  board_of([in_march("Ann", 13), in_march("Bo", 16)], [(1, 2), (2, 1)])
+}
+
+pub fn two_traded() -> Board {
+  var board = two_offers()
+  board.accept([ring_of([1, 2])], long_ago)
+  board
+}
+
 // Its ring gives Ann Tuesday 16 March, Bo Thursday 18 and Cy Saturday 13.
 pub fn three_offers() -> Board {
   board_of([in_march("Ann", 13), in_march("Bo", 16), in_march("Cy", 18)], [(1, 2), (2, 3), (3, 1)])

@@ -1,5 +1,6 @@
 import test_tabs { BrowserTab, css, open_tab }
-import ../page_steps { write_in }
+import ../page_steps { open_board, question, saved_document, write_in }
+import ../rules/fixtures { two_traded }
 
 with test_tabs
 
@@ -53,4 +54,17 @@ test "the changes are listed by date, and can be written into the roster" {
   expect tab.is_visible("Ben Lindqvist, Sat 13 Mar Day") and tab.count(css(".chart .mark")) == 28
   tab.click("Swaps")
   expect tab.texts(css("aside h2")) == ["4 of 7 offers can be traded"]
+}
+
+test "writing the trades in asks first, and the ring stays after Cancel" {
+  tab = open_board(two_traded())
+  tab.click("Messages")
+  tab.click("Write into the roster")
+  expect question(tab) == [
+    "Write these trades into the roster?",
+    "The shifts change hands and leave the canvas. Their messages go too, so send those first.",
+  ]
+
+  tab.click("Cancel")
+  expect question(tab) == [] and saved_document(tab).board == two_traded()
 }

@@ -1,4 +1,7 @@
 import test_tabs { css, open_tab, role }
+import ../page_steps { open_board }
+import ../rules/board { Change }
+import ../rules/fixtures { in_march, two_traded }
 
 with test_tabs
 
@@ -42,4 +45,18 @@ test "a box stays ticked if its accepted ring is kept" {
   tab.click("Would take Chloe Tran, Wed 10 Mar Day")
   tab.click("Keep things as they are")
   expect tab.is_checked("Would take Chloe Tran, Wed 10 Mar Day")
+}
+
+test "an offer that comes too late for an accepted swap is told so, and can leave the canvas" {
+  set_time_limit(2m)
+  changes = [Change.add_doctor("Cy"), :add_shift(in_march("Cy", 18)), :offer(ShiftId(3))]
+  tab = open_board(two_traded().revised(changes))
+  expect tab.texts(css("aside hgroup")) == ["2 of 3 offers are traded No further ring was found."]
+  tab.click("Cy, Thu 18 Mar Day")
+  expect tab.count(css("aside label")) == 2
+  expect tab.count(css("aside label"), showing: "It's already in an accepted ring.") == 2
+  tab.click("Take off the canvas")
+  expect tab.texts(css("aside h2")) == ["2 of 2 offers are traded"]
+  tab.click("Roster")
+  expect tab.is_visible("Cy, Thu 18 Mar Day")
 }

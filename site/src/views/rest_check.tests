@@ -1,6 +1,6 @@
 import test_tabs { css, open_tab }
 import ../page_steps { open_board }
-import ../rules/fixtures { days_in_march, in_march, leaning_on_di, three_offers_and }
+import ../rules/fixtures { days_in_march, in_march, leaning_on_di, three_offers_and, two_offers }
 import ../rules/limits { Limits, LongShift }
 
 with test_tabs
@@ -20,6 +20,12 @@ test "the rest check gives each doctor's shortest rest round their new shift" {
   expect tab.texts(css(".lane.short")) == ["Hugo Moreau 0 h"]
   expect tab.attribute(css(".track .too_close"), "data-tip")
     == "Night, Fri 12 Mar 20:00 to Sat 13 Mar 08:00"
+}
+
+test "an overlap, and a doctor with no other shift, get words in place of a figure" {
+  clinic = in_march("Ann", 16, post: "Clinic", from: 13, to: 17)
+  tab = open_board(two_offers().revised([:add_shift(clinic)]))
+  expect tab.texts(css(".lane:not(.days)")) == ["Ann Overlap", "Bo Only shift"]
 }
 
 test "a bar is drawn at its shift's time" {

@@ -1,7 +1,7 @@
 import test_tabs { css, open_tab, role }
 import ../page_steps { on_day_0, open_board, set_rest }
 import ../rules/board { Board }
-import ../rules/fixtures { board_of, leaning_on_cy, shift_on }
+import ../rules/fixtures { board_of, in_march, leaning_on_cy, shift_on }
 import ../rules/roster { ShiftId }
 
 with test_tabs
@@ -27,6 +27,17 @@ test "the example's proposal is a ring of three and a ring of four" {
     "It works too, in place of some of the proposal.",
     "Hugo Moreau would have no rest between Fri 12 Mar Night and Sat 13 Mar Day.",
   ]
+}
+
+test "five other rings are listed, and the rest on request" {
+  shifts = [in_march("Ann", 10), in_march("Bo", 12), in_march("Cy", 14), in_march("Di", 16)]
+  tab = open_board(board_of(shifts, List.filled_by(16, at => (1 + at / 4, 1 + at % 4))))
+  expect tab.count(css(".arrow")) == 12 and tab.count(css(".ring.proposed")) == 2
+  expect tab.texts(css("aside h2")) == ["4 of 4 offers can be traded"]
+  others = css("[aria-label='Other rings'] .ring")
+  expect tab.count(others) == 5
+  tab.click("Show 13 more")
+  expect tab.count(others) == 18
 }
 
 test "accepting the ring of five rules out the others, until it's withdrawn" {
