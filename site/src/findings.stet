@@ -1,6 +1,6 @@
 // What the page has worked out from the board. It's all derived, so none of it can go stale.
 import ./desk
-import ./rules/advice { in_the_way, over_limits }
+import ./rules/advice { too_close_shift, over_limits }
 import ./rules/holdings { Holdings }
 import ./rules/limits { Load }
 import ./rules/near_misses { near_misses }
@@ -63,7 +63,7 @@ pub fn tone_of_arrow(arrow: Arrow) -> Tone {
   if @accepted_arrows.has(arrow) { return :accepted }
   if @proposed_arrows.has(arrow) { return :proposed }
   if is_spent(arrow) { return :spent }
-  if in_the_way_of(arrow) is none and breaches_by(arrow).is_empty() { :open } else { :blocked }
+  if too_close_by(arrow) is none and breaches_by(arrow).is_empty() { :open } else { :blocked }
 }
 
 // No new ring can use an arrow that has an accepted or begun shift at either end.
@@ -71,9 +71,9 @@ fn is_spent(arrow: Arrow) -> Bool {
   not @open_offers.has(arrow.from) or not @open_offers.has(arrow.to)
 }
 
-pub fn in_the_way_of(arrow: Arrow) -> Shift? {
+pub fn too_close_by(arrow: Arrow) -> Shift? {
   if is_spent(arrow) { return none }
-  in_the_way(@shifts_now, try desk.roster.owner(arrow.from), arrow, desk.roster.rest_hours)
+  too_close_shift(@shifts_now, try desk.roster.owner(arrow.from), arrow, desk.roster.rest_hours)
 }
 
 pub fn breaches_by(arrow: Arrow) -> List<Load> {

@@ -7,7 +7,7 @@ import ./wishes { Arrow }
 
 // One of the doctor's other shifts that's too close to the one they'd take. `shifts` is the
 // schedule with the accepted rings applied.
-pub fn in_the_way(
+pub fn too_close_shift(
   shifts: Map<ShiftId, Shift>,
   doctor: Str,
   arrow: Arrow,
@@ -25,7 +25,7 @@ pub fn in_the_way(
 // The breaches that the shift they'd take would have a part in. `holdings` has the accepted rings
 // applied, and neither of the arrow's shifts is in one.
 pub fn over_limits(roster: Roster, holdings: Holdings, arrow: Arrow) -> List<Load> {
-  if roster.limits.are_off() { return [] }
+  if roster.limits.are_off() { return [] }  // This only saves time.
   doctor = roster.owner(arrow.from) else return []
   wanted = roster.shifts.get(arrow.to) else return []
   kept = roster.look_up(holdings.of(doctor).filter(id => id != arrow.from))

@@ -18,7 +18,7 @@ test "an arrow gets a warning just when the model finds a shift too close" (seed
         and model_rest(shift, after[arrow.to]) < hours * 60
     })
 
-    match in_the_way(after, doctor, arrow, hours) {
+    match too_close_shift(after, doctor, arrow, hours) {
       some(shift) => expect too_close.values().has(shift)
       none => expect too_close.is_empty()
     }

@@ -3,10 +3,10 @@
 import ./board { Board }
 import ./checks { are_sound, are_to_come, check_to_come, obstacle_to }
 import ./headroom { Headroom }
+import ./holdings { Holdings }
 import ./keeping { completed }
 import ./ring { Ring }
-import ./roster { ShiftId }
-import ./schedule { schedule }
+import ./roster { Roster, ShiftId }
 import ./search { find_rings }
 import ./shift { are_rested }
 import ./wishes { Arrow }
@@ -17,11 +17,26 @@ const usual_work_limit = 150_000
 // `is_best` is false if the search stopped before it had tried everything.
 pub data Proposal { rings: List<Ring>, is_best: Bool }
 
-// `needs` has the shifts that other rings have to trade away before this one's doctors are rested.
-data Candidate { ring: Ring, needs: List<ShiftId> }
+// A ring, and the shifts that are too close to those that its doctors would get. Other rings have
+// to trade all of those away.
+data Candidate { ring: Ring, too_close: List<ShiftId> }
 
+// What some candidates come to together, and what other rings would have to do for them to work.
+data Choice {
+  traded: Map<ShiftId, Int>,
+  // The shifts that each doctor would receive.
+  gains: Map<Text, List<ShiftId>>,
+  // For rest, every one of these still has to be traded away.
+  too_close: List<ShiftId>,
+  // For the limits, each of these doctors still has to trade away at least one of theirs.
+  ways_out: Map<Text, List<ShiftId>>,
+}
+
+fn Choice.works(self) -> Bool { @too_close.is_empty() and @ways_out.is_empty() }
+
+// Its methods know a candidate by its position in `candidates`.
 type Chooser {
-  board: read Board,
+  roster: read Roster,
   candidates: List<Candidate>,
   headroom: Headroom,
   work_left: Int,
@@ -32,7 +47,7 @@ pub fn propose(board: Board, now: Int, work_limit: Int = usual_work_limit) -> Pr
   claim are_sound(board.roster, board.wishes, board.accepted + result.rings)
   claim are_to_come(board.roster, result.rings, now)
 
-  first = choose(board, blockers_by_arrow(board, now, relies_on_others: true), now, work_limit)
+  first = choose(board, now, work_limit, may_rely_on_others: true)
   rings = if first.is_best { first.rings } else { filled_out(board, first.rings, now) }
   if obstacle_to(board.roster, board.wishes, board.accepted + rings) is not none {
     panic("the proposed rings don't work together")
@@ -42,143 +57,147 @@ pub fn propose(board: Board, now: Int, work_limit: Int = usual_work_limit) -> Pr
   Proposal { rings, is_best: first.is_best }
 }
 
-// The best choice that's found among the rings that these arrows make.
-fn choose(
-  board: Board,
-  blockers: Map<Arrow, List<ShiftId>>,
-  now: Int,
-  work_limit: Int,
-) -> Proposal {
-  found = find_rings(board.roster, blockers.keys())
-  candidates = found.rings.map(ring => Candidate {
-    ring,
-    needs: ring.arrows().flat_map(arrow => blockers[arrow]),
-  })
-
-  headroom = Headroom(board, board.open_offers(now))
-  var chooser = Chooser { board, candidates, headroom, work_left: work_limit }
-  chooser.explore([], List.filled_by(found.rings.size, at => at))
-  Proposal { rings: chooser.best, is_best: found.is_complete and chooser.work_left > 0 }
-}
-
-// Adds to a choice that was cut short, until no ring is found that works beside it. It only follows
-// arrows with nothing in their way, so it spends no work on rings that rely on others.
+// Adds to a choice that was cut short, until no ring is found that works beside it. It spends no
+// work on rings that rely on others.
 fn filled_out(board: Board, chosen: [Ring], now: Int) -> List<Ring> {
   var planned = copy board, more: List<Ring> = copy chosen
   loop {
     planned.accept(more, now) catch _ { panic("the chosen rings don't work together") }
-    clear = blockers_by_arrow(planned, now, relies_on_others: false)
-    more = choose(planned, clear, now, usual_work_limit).rings
+    more = choose(planned, now, usual_work_limit, may_rely_on_others: false).rings
     if more.is_empty() { return copy planned.accepted[board.accepted.size..] }
   }
 }
 
-// The arrows that a new ring could use, each with the other shifts that its doctor would have to be
-// rid of to be rested. An arrow is left out if no other trades could make it rested and within the
-// limits, or if it needs any and mayn't rely on them.
-fn blockers_by_arrow(board: Board, now: Int, relies_on_others: Bool) -> Map<Arrow, List<ShiftId>> {
-  shifts = schedule(board)
-  open = board.open_offers(now)
-  var held = Map<Text, List<ShiftId>>()
-  for id, shift in shifts { held.get_or_insert(shift.doctor, []).push(id) }
+// The best choice that's found among the rings that the usable arrows make.
+fn choose(board: Board, now: Int, work_limit: Int, may_rely_on_others: Bool) -> Proposal {
+  (roster, open) = (board.roster, board.open_offers(now))
+  holdings = Holdings(roster, board.accepted)
+  var headroom = Headroom(roster, holdings, open)
+  usable = usable_arrows(board, open, holdings, edit headroom, may_rely_on_others)
+  found = find_rings(roster, usable.keys())
+  candidates = found.rings.map(ring => Candidate {
+    ring,
+    too_close: ring.arrows().flat_map(arrow => usable[arrow]),
+  })
 
-  var blockers = Map<Arrow, List<ShiftId>>(), headroom = Headroom(board, open)
+  var chooser = Chooser { roster, candidates, headroom, work_left: work_limit }
+  chooser.explore([], List.filled_by(found.rings.size, at => at))
+  Proposal { rings: chooser.best, is_best: found.is_complete and chooser.work_left > 0 }
+}
+
+// The arrows that a new ring could use, each with its shifts that are too close. One that leaves
+// its doctor short of rest or over a limit is only usable if it may rely on others to mend that,
+// and if trading away open offers would do.
+fn usable_arrows(
+  board: Board,
+  open: Set<ShiftId>,
+  holdings: Holdings,
+  edit headroom: Headroom,
+  may_rely_on_others: Bool,
+) -> Map<Arrow, List<ShiftId>> {
+  var usable = Map<Arrow, List<ShiftId>>()
   for arrow in board.wishes.arrows {
     if not open.has(arrow.from) or not open.has(arrow.to) { continue }
-    doctor = shifts[arrow.from].doctor
-    in_the_way = held[doctor].filter(id => {
-      id != arrow.from and not are_rested(shifts[id], shifts[arrow.to], board.roster.rest_hours)
-    })
-
-    if not in_the_way.all(id => relies_on_others and open.has(id)) { continue }
-    if headroom.has_room(doctor, [], arrow.to, id => relies_on_others or id == arrow.from) {
-      blockers[arrow] = in_the_way
+    too_close = all_too_close(board.roster, holdings, arrow)
+    if not too_close.all(id => may_rely_on_others and open.has(id)) { continue }
+    doctor = board.roster.shifts[arrow.from].doctor
+    if headroom.has_room(doctor, [], arrow.to, id => may_rely_on_others or id == arrow.from) {
+      usable[arrow] = too_close
     }
   }
 
-  blockers
+  usable
 }
 
-// Tries the ways to add to `chosen` from `open`, all of which fit with what's chosen. Both hold
-// positions in `candidates`.
+// The shifts that the arrow's doctor would keep, and that are too close to the one they'd take.
+fn all_too_close(roster: Roster, holdings: Holdings, arrow: Arrow) -> List<ShiftId> {
+  wanted = roster.shifts[arrow.to]
+  holdings.of(roster.shifts[arrow.from].doctor)
+    .filter(id => id != arrow.from and not are_rested(roster.shifts[id], wanted, roster.rest_hours))
+}
+
+// Tries the ways to add to `chosen` from `open`, all of which fit with what's chosen.
 fn Chooser.explore(edit self, chosen: [Int], open: [Int]) {
-  traded = @shifts_in(chosen)
-  missing = chosen.flat_map(at => @candidates[at].needs).filter(id => not traded.has(id))
-  gains = @gains_in(chosen)
-  strained = @strained(gains, traded)
-  if missing.is_empty() and strained.is_empty() and traded.size > shift_count(@best) {
+  choice = @assess(chosen)
+  if choice.works() and choice.traded.size > shift_count(@best) {
     @best = chosen.map(at => @candidates[at].ring)
   }
 
-  var left = @with_room(open, gains, traded)
+  var left = @with_room(choice, open)
   while @work_left > 0 and not left.is_empty() {
     @work_left -= left.size
     reachable = @shifts_in(left)
-    if traded.size + reachable.size <= shift_count(@best) { return }
-    if not missing.all(id => reachable.has(id)) { return }
-    for doctor, _ in strained {
-      stuck = @headroom.in_the_way(doctor, gains[doctor], id => traded.has(id) or reachable.has(id))
-      if stuck is not none { return }
-    }
-
-    // A shift that's needed, or else one that few rings can help, leads soonest to an answer.
-    urgent = copy missing.first()
-      else strained.values().flat_map(ids => ids).first_where(id => reachable.has(id))
-      else reachable.keys().min_by(id => reachable[id])
-      else return
+    if not @could_beat_best(choice, reachable) { return }
+    urgent = most_urgent(choice, reachable)
     position = left.find_where(at => @candidates[at].ring.shifts.has(urgent))
     next = left.remove(position else panic("a shift that's reachable is in a ring"))
     @explore(chosen + [next], left.filter(other => @fit_together(next, other)))
   }
 }
 
-// The shifts that each doctor would receive from these rings. Only the limits need them.
-fn Chooser.gains_in(self, positions: [Int]) -> Map<Text, List<ShiftId>> {
-  var gains = Map<Text, List<ShiftId>>()
-  if @board.roster.limits.are_off() { return gains }
-  for at in positions {
-    for arrow in @candidates[at].ring.arrows() {
-      gains.get_or_insert(@board.roster.shifts[arrow.from].doctor, []).push(arrow.to)
+fn Chooser.assess(edit self, chosen: [Int]) -> Choice {
+  (traded, gains) = (@shifts_in(chosen), @gains_in(chosen))
+  too_close = chosen.flat_map(at => @candidates[at].too_close).filter(id => not traded.has(id))
+  var ways_out = Map<Text, List<ShiftId>>()
+  for doctor, gained in gains {
+    if @headroom.verdict(doctor, gained, id => traded.has(id)) is :over_limit(offers) {
+      ways_out[doctor] = offers
     }
   }
 
-  gains
+  Choice { traded, gains, too_close, ways_out }
 }
 
-// The doctors who would be over a limit, each with the offers of which at least one has to go too.
-fn Chooser.strained(
-  edit self,
-  gains: Map<Text, List<ShiftId>>,
-  traded: Map<ShiftId, Int>,
-) -> Map<Text, List<ShiftId>> {
-  var strained = Map<Text, List<ShiftId>>()
-  for doctor, gained in gains {
-    strained[doctor] = @headroom.in_the_way(doctor, gained, id => traded.has(id)) else continue
+// The choice might yet work and trade the most, if every `reachable` shift were traded too.
+fn Chooser.could_beat_best(edit self, choice: Choice, reachable: Map<ShiftId, Int>) -> Bool {
+  Choice { traded, gains, too_close, ways_out } = choice
+  if traded.size + reachable.size <= shift_count(@best) { return false }
+  if not too_close.all(id => reachable.has(id)) { return false }
+  for doctor, _ in ways_out {
+    verdict = @headroom.verdict(doctor, gains[doctor], id => traded.has(id) or reachable.has(id))
+    if verdict is :over_limit(_) { return false }
   }
 
-  strained
+  true
+}
+
+// The shift to trade next. One that has to go, or else one that few rings can help, leads soonest
+// to an answer.
+fn most_urgent(choice: Choice, reachable: Map<ShiftId, Int>) -> ShiftId {
+  copy choice.too_close.first()
+    else choice.ways_out.values().flat_map(ids => ids).first_where(id => reachable.has(id))
+    else reachable.keys().min_by(id => reachable[id])
+    else panic("some ring is left to try")
 }
 
 // Leaves out the rings that would put a doctor over a limit, whichever of the others came with
 // them.
-fn Chooser.with_room(
-  edit self,
-  open: [Int],
-  gains: Map<Text, List<ShiftId>>,
-  traded: Map<ShiftId, Int>,
-) -> List<Int> {
-  if @board.roster.limits.are_off() { return copy open }
-  reachable = @shifts_in(open)
+fn Chooser.with_room(edit self, choice: Choice, open: [Int]) -> List<Int> {
+  if @roster.limits.are_off() { return copy open }  // This only saves time.
+  (traded, reachable) = (choice.traded, @shifts_in(open))
   var too_much = Set<Arrow>()
   for arrow in Set.of(open.flat_map(at => @candidates[at].ring.arrows())) {
-    doctor = @board.roster.shifts[arrow.from].doctor
-    gained = gains.get(doctor) else []
+    doctor = @roster.shifts[arrow.from].doctor
+    gained = choice.gains.get(doctor) else []
     if not @headroom.has_room(doctor, gained, arrow.to, id => traded.has(id) or reachable.has(id)) {
       too_much.add(arrow)
     }
   }
 
   open.filter(at => not @candidates[at].ring.arrows().any(arrow => too_much.has(arrow)))
+}
+
+// The shifts that each doctor would receive from these rings. Only the limits need them.
+fn Chooser.gains_in(self, positions: [Int]) -> Map<Text, List<ShiftId>> {
+  var gains = Map<Text, List<ShiftId>>()
+  if @roster.limits.are_off() { return gains }  // This only saves time.
+  for at in positions {
+    for arrow in @candidates[at].ring.arrows() {
+      gains.get_or_insert(@roster.shifts[arrow.from].doctor, []).push(arrow.to)
+    }
+  }
+
+  gains
 }
 
 // How many of these rings each shift is in.
@@ -193,7 +212,7 @@ fn Chooser.shifts_in(self, positions: [Int]) -> Map<ShiftId, Int> {
 
 // They share no shift, and no doctor receives one from each with too little rest between.
 fn Chooser.fit_together(self, first: Int, second: Int) -> Bool {
-  (a, b, roster) = (@candidates[first].ring, @candidates[second].ring, @board.roster)
+  (a, b, roster) = (@candidates[first].ring, @candidates[second].ring, @roster)
   if a.shares_a_shift(b) { return false }
   for i in 0..a.size() {
     for j in 0..b.size() {
@@ -216,10 +235,13 @@ pub fn supports_of(board: Board, proposed: [Ring], ring: Ring) -> List<Ring> {
   (roster, wishes, needed) = (board.roster, board.wishes, board.accepted + [ring])
   var together = completed(roster, wishes, needed, proposed) else return []
 
+  // This only saves time. Just one ring can take away a shift that's too close, so each is needed.
+  if roster.limits.are_off() { return copy together[needed.size..] }
+
   // A limit can be met in several ways, so the first that's found may have more rings than it
   // needs.
   for support in copy together[needed.size..] {
-    if roster.limits.are_off() or not together.has(support) { continue }
+    if not together.has(support) { continue }
     together =
       completed(roster, wishes, needed, together.filter(other => other != support)) else continue
   }

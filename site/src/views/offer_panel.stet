@@ -51,7 +51,7 @@ view Choice(arrow: Arrow) {
       } else if findings.tone_of_offer(arrow.to) is :accepted
           and findings.tone_of_arrow(arrow) is not :accepted {
         <small>"It's already in an accepted ring."</small>
-      } else if findings.in_the_way_of(arrow) is some(other) {
+      } else if findings.too_close_by(arrow) is some(other) {
         <small class="problem">"That would mean {shortfall_text(wanted, other)}."</small>
       }
       for at, breach in findings.breaches_by(arrow) key at {
