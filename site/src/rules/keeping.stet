@@ -48,7 +48,7 @@ pub fn still_sound(roster: Roster, wishes: Wishes, rings: [Ring]) -> List<Ring> 
   // A ring may have been dropped for clashing with one that then had to go too, so each is tried
   // again in its turn. `kept` has the rings that are sure to stay, and for now some that they rely
   // on.
-  var kept = without_spoiled(roster, wishes, rings)
+  var kept = sure_to_stay(roster, wishes, rings)
   var sure = copy kept
   proof apart_rings_differ(sure)
   for at, ring in rings {
@@ -74,9 +74,11 @@ pub fn still_sound(roster: Roster, wishes: Wishes, rings: [Ring]) -> List<Ring> 
   rings.filter(ring => kept.has(ring))
 }
 
-// Drops rings until the rest pass every check. Dropping one gives its doctors their old shifts
-// back, which may spoil another.
-fn without_spoiled(roster: Roster, wishes: Wishes, rings: [Ring]) -> List<Ring> {
+// Some rings that pass every check together, and that stay whatever becomes of the others. It drops
+// rings one at a time, each of which may spoil another by handing its shifts back. But with a limit
+// on, it's sure of none as soon as rest or a limit is broken, and leaves every ring to be tried in
+// its turn.
+fn sure_to_stay(roster: Roster, wishes: Wishes, rings: [Ring]) -> List<Ring> {
   claim are_sound(roster, wishes, result)
   claim are_among(result, rings)
   claim if are_sound(roster, wishes, rings) { result == rings }
@@ -85,9 +87,11 @@ fn without_spoiled(roster: Roster, wishes: Wishes, rings: [Ring]) -> List<Ring> 
   while obstacle_to(roster, wishes, kept) is some(obstacle) {
     spoiled = match obstacle {
       :not_agreed => kept.find_where(ring => not check_agreed(roster, wishes, ring))
+      :shift_used_twice => some(kept.size - 1)
+      // This changes the answer. With the limits off, the later ring of a clash goes, even if an
+      // earlier one than either relies on it.
       :too_little_rest(clash) if roster.limits.are_off() =>
         kept.find_where(ring => ring.shifts.has(clash.received))
-      :shift_used_twice => some(kept.size - 1)
       // Whether two rings fit within a limit depends on the others, so any that were left here
       // might keep out an earlier one.
       :too_little_rest(_) | :over_limit(_) => return []

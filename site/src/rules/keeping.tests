@@ -92,6 +92,23 @@ test "as the rest rule tightens, the model finds no withdrawn rings that could h
   }
 }
 
+// The first ring needs the last to take away Ann's night. At 13 hours, she can't have both the last
+// ring's day 9 and the second's day 10.
+test "a later ring only outlasts a clash for the sake of an earlier one if a limit is on" {
+  board = board_of(
+    [
+      shift_on("Ann", 0), shift_on("Bo", 5), shift_on("Ann", 20), shift_on("Di", 10),
+      shift_on("Ann", 5, from: 20, to: 32), shift_on("Cy", 9),
+    ],
+    [(1, 2), (2, 1), (3, 4), (4, 3), (5, 6), (6, 5)],
+  )
+
+  (first, second, last) = (ring_of([1, 2]), ring_of([3, 4]), ring_of([5, 6]))
+  expect left_at_13_hours(board, [first, second, last]) == [second]
+  expect left_at_13_hours(limited(board, Limits { week_hours: 168 }), [first, second, last])
+    == [first, last]
+}
+
 fn left_within(limits: Limits, take board: Board, rings: [Ring]) -> List<Ring> {
   board.accept(rings, long_ago)
   limited(board, limits).accepted
