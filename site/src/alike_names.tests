@@ -8,7 +8,9 @@ import ./page_steps { add_doctors, import_sheet, offer, open_board, open_save, s
 import ./rules/board { Board }
 import ./rules/fixtures { board_of, long_ago, ring_of, roster_of, shift_on }
 import ./rules/roster { Roster }
-import ./sheet { changes_to_add, read_sheet, write_sheet }
+import ./sheets/exporting { write_sheet }
+import ./sheets/merging { changes_to_add }
+import ./sheets/reading { read_sheet }
 
 fn are_one_doctor(first: Str, second: Str) -> Bool {
   var roster = Roster()

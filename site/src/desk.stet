@@ -18,7 +18,7 @@ import ./rules/shift { Shift }
 import ./rules/withdrawal { Warnings, has_every_breach, has_every_clash, warnings_of, withdrawn }
 import ./rules/wording { clearing_text, nothing_to_clear_text, refusal_text }
 import ./screen { Screen }
-import ./sheet { changes_to_add }
+import ./sheets/merging { changes_to_add }
 import ./wall_clock
 
 var first_document = example(today(), local_zone())

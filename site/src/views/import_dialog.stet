@@ -5,7 +5,9 @@ import widgets/dialog
 import ../desk
 import ../rules/shift { Shift }
 import ../rules/wording { day_text, refusal_text, short_text }
-import ../sheet { DateOrder, doubles, read_sheet }
+import ../sheets/dates_and_times { DateOrder }
+import ../sheets/merging { doubles }
+import ../sheets/reading { read_sheet }
 
 const sample = "Date,Start,End,Shift,Doctor\n2027-03-13,08:00,20:00,Day,Amara Okafor\n2027-03-13,20:00,08:00,Night,Dev Patel"
 

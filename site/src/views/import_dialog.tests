@@ -7,7 +7,7 @@ import ../rules/fixtures { accepted_at_60, long_ago, three_offers }
 import ../rules/proposal { propose }
 import ../rules/schedule { settled }
 import ../rules/small_world { small_board }
-import ../sheet { write_sheet }
+import ../sheets/exporting { write_sheet }
 
 with test_tabs
 

@@ -7,7 +7,7 @@ import ../desk
 import ../rules/breaches { all_breaches }
 import ../rules/chart { Mark, marks_by_cell, short_rests }
 import ../rules/wording { day_text, hours_text, listed_breach_text, offer_text, shortfall_text }
-import ../sheet { write_sheet }
+import ../sheets/exporting { write_sheet }
 import ./clear_dialog { ClearDialog }
 import ./doctor { DoctorName, hue_of }
 import ./doctor_dialog { DoctorDialog, DoctorForm }

@@ -1,33 +1,30 @@
 import messages
-import ./rules/fixtures { board_of, long_ago, ring_of, shift_on }
-import ./rules/schedule { settled }
-import ./rules/small_world { model_clock, model_date, model_schedule, small_traded_board }
+import ../rules/fixtures { board_of, shift_on }
+import ./exporting { write_sheet }
 
 with Intl = messages.English {}
 
-fn read_rows(rows: Str, order: DateOrder = :day_first) -> List<Shift> {
-  read_sheet("date,start,end,shift,doctor\n{rows}", order, "UTC")
+const header_row = "date,start,end,shift,doctor"
+
+pub fn read_rows(rows: Str, order: DateOrder = :day_first) -> List<Shift> {
+  read_sheet("{header_row}\n{rows}", order, "UTC")
 }
+
+pub fn reason_against_lines(lines: [Text]) -> Text {
+  _ = read_sheet(lines.join("\n"), :day_first, "UTC") catch e { return e.reason }
+  "none"
+}
+
+fn reason_against(rows: Str) -> Text { reason_against_lines([header_row, rows]) }
 
 test "columns are found by name, in cells that were pasted from a spreadsheet" {
   pasted = "Doctor\tShift\t DATE \tStart\tEnd\nAnn\tWard\t1970-01-03\t8 PM\t8:00 am\n\t\t\t\t\n"
   expect read_sheet(pasted, :day_first, "UTC") == [shift_on("Ann", 2, from: 20, to: 32)]
 }
 
-test "a date with slashes is read in the chosen order" {
-  expect read_rows("2/1/1970,8:00,20:00:00,Ward,Ann") == [shift_on("Ann", 1)]
-  expect read_rows("2/1/1970,12 am,12 pm,Ward,Ann", order: :month_first)
-    == [shift_on("Ann", 31, from: 0, to: 12)]
-}
-
 test "a shift may last until midnight, or a whole day" {
   expect read_rows("1970-01-01,16:00,24:00,Ward,Ann") == [shift_on("Ann", 0, from: 16, to: 24)]
   expect read_rows("1970-01-01,08:00,08:00,Ward,Ann") == [shift_on("Ann", 0, to: 32)]
-}
-
-fn reason_against(rows: Str) -> Text {
-  _ = read_rows(rows) catch e { return e.reason }
-  "none"
 }
 
 test "a bad row is named" {
@@ -41,33 +38,6 @@ test "a bad row is named" {
   }
 }
 
-test "a year with a digit missing is refused" {
-  expect read_rows("3/13/227,8,20,Ward,Ann", order: :month_first) fails Unreadable {
-    reason: "Row 2: “3/13/227” isn't a date such as 2027-03-13.",
-  }
-
-  for date in ["3/13/27", "3/13/2027"] {
-    expect "{read_rows("{date},8,20,Ward,Ann", order: :month_first)[0].start.date()}"
-      == "2027-03-13"
-  }
-}
-
-test "importing adds no shift twice, and knows a doctor however they're capitalized" {
-  shifts = [shift_on("ANN", 0), shift_on("ann", 2), shift_on("Bo", 4), shift_on("bo", 4)]
-  expect changes_to_add(board_of([shift_on("Ann", 0)], []), shifts)
-    == [:add_shift(shift_on("Ann", 2)), :add_doctor("Bo"), :add_shift(shift_on("Bo", 4))]
-}
-
-test "an exported roster has the trades, and reads back the same" {
-  var board = board_of(
-    [shift_on("=Ann, MD", 0, to: 80), shift_on("Bo", 5, from: 20, to: 32)],
-    [(1, 2), (2, 1)],
-  )
-  board.accept([ring_of([1, 2])], long_ago)
-  expect read_sheet(write_sheet(board), :day_first, "UTC")
-    == [shift_on("Bo", 0, to: 80), shift_on("=Ann, MD", 5, from: 20, to: 32)]
-}
-
 test "no text makes the reader panic" (text: Text, date: Text, start: Text) {
   _ = reason_against(text)
   _ = reason_against("{date},{start},9:00,Ward,Ann")
@@ -76,49 +46,6 @@ test "no text makes the reader panic" (text: Text, date: Text, start: Text) {
 test "24:00 on an end date is the end of that day" {
   text = "date,start,end,shift,doctor,end date\n1970-01-01,8:00,24:00,Ward,Ann,1970-01-02"
   expect read_sheet(text, :day_first, "UTC") == [shift_on("Ann", 0, to: 48)]
-}
-
-test "an export is the model's schedule, earliest first" (seed: Int) {
-  board = small_traded_board(seed)
-  after = model_schedule(board, board.accepted) else panic("accepted rings are sound")
-  rows = after.values().sorted_by(shift => shift.start.wall - shift.start.utc_offset).map(shift => {
-    Shift { doctor, post, start, end } = shift
-    "{model_date(start)},{model_clock(start)},{model_clock(end)},{post},{doctor},{model_date(end)}"
-  })
-
-  expect write_sheet(board).lines()[1..].map(line => Text(line)) == rows
-}
-
-// Pieces of a name that mean something to a spreadsheet, or to the reader.
-table Piece  | text: Str {
-  letter     | "é"
-  comma      | ","
-  semicolon  | ";"
-  tab        | "\t"
-  quote      | "\""
-  apostrophe | "'"
-  equals     | "="
-  dash       | "-"
-  digit      | "1"
-  space      | " "
-  new_line   | "\n"
-}
-
-test "an export reads back whatever its names are, unless one could be several rows" (
-  pieces: List<Piece>,
-  text: Text,
-) {
-  for typed in [pieces.map(piece => Text(piece.text)).join(""), text] {
-    name = unicode.trim(typed)
-    if name.is_empty() { continue }
-    shift = Shift { ..shift_on(name, 0), post: name }
-    exported = write_sheet(board_of([copy shift], []))
-    if (name.has('\n') or name.has('\r')) and name.split(',').list().size > 3 {
-      expect read_sheet(exported, :day_first, "UTC") fails Unreadable { .. }
-    } else {
-      expect read_sheet(exported, :day_first, "UTC") == [shift]
-    }
-  }
 }
 
 test "a cell of several lines is refused just when it has three of the sheet's own separators" {
@@ -138,43 +65,6 @@ test "semicolons in names aren't taken for the separator" {
     :day_first,
     "UTC",
   ) == [shift_on("Lee, Ann", 0)]
-}
-
-test "an evening with seconds and dots in it isn't read as the morning" {
-  expect read_rows("1970-01-01,8:00:00 p.m.,8:00:00 a.m.,Ward,Ann")
-    == [shift_on("Ann", 0, from: 20, to: 32)]
-}
-
-// The minutes after midnight at which a shift with this start begins, or none if it's refused.
-fn start_of(cell: Str) -> Int? {
-  shifts = read_rows("1970-01-01,{cell},9:00,Ward,Ann") catch _ { return none }
-  shifts[0].start.wall
-}
-
-test "every usual spelling of a time is read as that time" {
-  (seconds, gap) = (each("", ":00", ":00.000"), each("", " ", "\u{a0}", "\u{202f}"))
-  (am, pm) = each(("am", "pm"), ("AM", "PM"), ("a.m.", "p.m."), ("a. m.", "p. m."))
-  for hour in 0..24 {
-    for minute in [0, 5, 59] {
-      (rest, expected) = (":{minute.zero_pad(2)}{seconds}{gap}", hour * 60 + minute)
-      expect start_of("{hour}{rest}") == expected
-      expect start_of("{hour.zero_pad(2)}{rest}") == expected
-      expect start_of("{(hour + 11) % 12 + 1}{rest}{if hour < 12 { am } else { pm }}") == expected
-    }
-  }
-}
-
-test "a time that has more in it than the page understands is refused" {
-  clock = each("8", "8:00", "8:00:00", "8:00:00.0", "8:00 pm")
-  more = each(" evening", " nachm.", "p", " PM EST", "Z", "+01", "-20:00", ":00:00:00", " (+1)")
-  expect start_of("{clock}{more}") is none
-}
-
-test "a time with no colon is a whole hour, or is refused" {
-  for number in 0..2400 {
-    expect start_of("{number}") == if number < 24 { some(number * 60) } else { none }
-    expect start_of(number.zero_pad(4)) is none
-  }
 }
 
 test "a second doctor, or the rest of a name, isn't dropped from a row" {
@@ -212,11 +102,6 @@ const long_shift: List<(Text, Text)> = [
   ("Date", "1970-01-01"), ("Start", "8"), ("End", "20"),
   ("Shift", "Ward"), ("Doctor", "Ann"), ("End date", "1970-01-03"),
 ]
-
-fn reason_against_lines(lines: [Text]) -> Text {
-  _ = read_sheet(lines.join("\n"), :day_first, "UTC") catch e { return e.reason }
-  "none"
-}
 
 test "every cell of an untidy sheet counts, or the sheet is refused" (steps: List<Untidy>) {
   lines = untidy_sheet(steps, long_shift)
@@ -274,37 +159,4 @@ test "two ditto marks in one row don't give its shift to the next column" {
   for note in ["\"a, b\"", "\"a,\nb\"", "\"\na, b\n\""] {
     expect reason_against_lines([header, "1970-01-01,8,20,Ward,Ann,{note}"]) == "none"
   }
-}
-
-test "a year is read only if it has two or four digits, in either date column" {
-  (mark, year) = (each("/", "."), "002027"[each(0..6)..])
-  date = "13{mark}3{mark}{year}"
-  for dates in ["{date},2027-03-13", "2027-03-13,{date}"] {
-    expect (reason_against_lines(["date,end date,start,end,doctor", "{dates},8,20,Ann"]) == "none")
-      == (year == "27" or year == "2027")
-  }
-}
-
-test "all that an export adds to a later or earlier roster is listed as a double" (seed: Int) {
-  traded = small_traded_board(seed)
-  var withdrawn = copy traded, renamed = copy traded
-  for ring in traded.accepted { withdrawn.withdraw(ring) }
-  renamed.revise(:rename_doctor("Doctor 0", "Ann"))
-  boards = [settled(traded), traded, withdrawn, renamed]
-  for exported in boards {
-    shifts = read_sheet(write_sheet(exported), :day_first, "UTC")
-    for board in boards {
-      expect doubles(board, shifts).map(double => Change.add_shift(double.added))
-        == changes_to_add(board, shifts).filter(change => change is :add_shift(_))
-    }
-  }
-}
-
-test "another post, or other hours, isn't a double" {
-  others = [
-    Shift { ..shift_on("Bo", 0), post: "Clinic" },
-    shift_on("Bo", 0, to: 19),
-    shift_on("Bo", 1),
-  ]
-  expect doubles(board_of([shift_on("Ann", 0)], []), others) == []
 }
