@@ -2,8 +2,9 @@
 import json { Json }
 import unicode
 import ./board { Board, Change }
+import ./names { name_key }
 import ./ring { Ring }
-import ./roster { Roster, name_key }
+import ./roster { Roster }
 import ./shift { Shift }
 import ./wishes { Arrow }
 import ./withdrawal { withdrawn }

@@ -2,7 +2,8 @@
 import unicode
 import ./board { Board, Change }
 import ./limits { Limits }
-import ./roster { Roster, ShiftId, name_key }
+import ./names { name_key }
+import ./roster { Roster, ShiftId }
 import ./shift { Shift }
 import ./wishes { Arrow }
 

@@ -2,6 +2,7 @@
 import json { Json }
 import unicode
 import ./limits { Limits }
+import ./names { name_key }
 import ./shift { RestHours, Shift }
 
 pub type ShiftId = distinct Int
@@ -28,39 +29,6 @@ pub type Roster {
 pub Roster is Json
 
 pub fn Roster.new() -> Roster { Roster {} }
-
-const dot_above = '\u{307}'
-
-// Names that differ only in capitals, spaces, invisible marks, the apostrophe's shape or the dot on
-// an i have the same key. If they were two doctors, each one's rest would be checked without the
-// other's shifts.
-pub fn name_key(name: Str) -> Text {
-  var key = "", letter = ' '
-  for c in unicode.nfd(strict_key(name).replace(" ", "")).chars {
-    plain: Char = match c {
-      '‘' | 'ʼ' | '´' | '`' => '\''
-      'ı' => 'i'
-      else => c
-    }
-
-    if unicode.mark_category(plain) is none { letter = plain }
-    if not (letter == 'i' and plain == dot_above) { key.push_char(plain) }
-  }
-
-  key
-}
-
-// This tells apart some names that `name_key` doesn't, such as E. Smith and E.Smith. An older save
-// may have both as doctors.
-pub fn strict_key(name: Str) -> Text {
-  var plain = ""
-  for c in name.chars {
-    if unicode.is_default_ignorable(c) { continue }
-    plain.push_char(if c.is_space() { ' ' } else if c == '’' { '\'' } else { c })
-  }
-
-  unicode.name_key(plain.words().list().join(" "))
-}
 
 fn find_name(doctors: [Text], name: Str) -> Text? {
   key = name_key(name)

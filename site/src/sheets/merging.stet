@@ -1,25 +1,26 @@
 // What an import's shifts would add to a board.
 import ../rules/board { Board, Change }
-import ../rules/roster { name_key, strict_key }
+import ../rules/names { Directory }
 import ../rules/schedule { schedule }
 import ../rules/shift { Shift }
 
 // Adds each doctor who's new, and each shift that the roster doesn't have yet. An export has the
 // accepted trades in it, so a shift is known by its new doctor as well as its old one.
 pub fn changes_to_add(board: Board, shifts: [Shift]) -> List<Change> {
-  var spellings = Map.of(board.roster.doctors, name => (name_key(name), name))
-  strict_spellings = Map.of(board.roster.doctors, name => (strict_key(name), name))
+  var doctors = Directory(board.roster.doctors)
   var known = Set.of(board.roster.shifts.values() + schedule(board).values())
   var changes = List<Change>()
   for shift in shifts {
-    // An older save may have two doctors with one key, so the closer spellings are tried first.
+    // A row that's there to the letter stays with its doctor, even if another's name is alike.
     if known.has(shift) { continue }
-    doctor_key = name_key(shift.doctor)
-    if not spellings.has(doctor_key) { changes.push(:add_doctor(shift.doctor)) }
-    doctor = strict_spellings.get(strict_key(shift.doctor))
-      else spellings.get_or_insert(doctor_key, shift.doctor)
-    spelled = Shift { ..shift, doctor }
-    if known.add(spelled) { changes.push(:add_shift(spelled)) }
+    listed = doctors.find(shift.doctor)
+    if listed is none {
+      doctors.add(shift.doctor)
+      changes.push(:add_doctor(shift.doctor))
+    }
+
+    respelled = Shift { ..shift, doctor: listed else shift.doctor }
+    if known.add(respelled) { changes.push(:add_shift(respelled)) }
   }
 
   changes
