@@ -17,7 +17,7 @@ import ./views/top_bar { TopBar }
 // No handler drops an accepted ring unasked. Apart from Undo and Redo, everything is saved by
 // `desk.save`, which needs consent, and only withdrawing a ring gives that without a question.
 claim never uses Storage.set except [desk.save, desk.step_back, desk.step_forward]
-claim never uses consent.by_withdrawing except [desk.withdraw]
+claim never uses consent.to_withdraw except [desk.withdraw]
 
 // No old shift is cleared unasked.
 claim before Document.without_old_shifts(_, _, _) { dialog.confirm returned true }

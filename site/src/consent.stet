@@ -1,16 +1,22 @@
-// The accepted rings that the person has agreed to lose, and the questions that ask them.
+// The page's questions. Each kind of step has a function here, which asks if it has to, and gives
+// the consent that `desk.save` needs. It gives none if the person says no.
+import time
 import widgets/dialog
-import ./rules/limits { Limits, Load }
+import ./document { Document }
+import ./rules/board { Board }
+import ./rules/clearing { Fate }
+import ./rules/limits { Load }
 import ./rules/ring { Ring }
 import ./rules/roster { Roster }
 import ./rules/shift { Shift }
-import ./rules/withdrawal { Warnings }
-import ./rules/wording { ring_members, rules_text, warning_lines }
+import ./rules/withdrawal { Warnings, warnings_of, withdrawn }
+import ./rules/wording { clearing_text, ring_members, rules_text, warning_lines }
 
 // Other files can't build one, so they only get it from the functions here.
 pub type Consent {
+  // The accepted rings that the person has agreed to lose.
   pub readonly rings: List<Ring>,
-  // The pairs of shifts that the person was warned of.
+  // The pairs of shifts that they were warned of.
   pub readonly clashes: List<(Shift, Shift)> = [],
   // And the breaches of a limit.
   pub readonly breaches: List<Load> = [],
@@ -18,95 +24,141 @@ pub type Consent {
   pub readonly ends_round: Bool = false,
 }
 
+// This is enough for a step that drops no ring.
 pub fn Consent.new() -> Consent {
   claim result.rings.is_empty()
 
   Consent { rings: [] }
 }
 
-// Someone who withdraws a ring needn't be asked about that one.
-pub fn by_withdrawing(ring: Ring) -> Consent {
-  claim result.rings == [ring]
+// An edit asks if it spoils any rings.
+pub fn to_edit(before: Board, after: Board, now: Int) -> Consent? {
+  claim if result is some(consent) { consent.is_for_withdrawal(before, after, now) }
+  claim if result is some(consent) { dialog.confirm returned true or consent == Consent() }
 
-  Consent { rings: [ring] }
+  (spoiled, warnings) = (withdrawn(before, after), warnings_of(before, after, now))
+  if not spoiled.is_empty() and not await agrees_to_spoil(spoiled, warnings, before, after) {
+    return none
+  }
+
+  Consent { rings: spoiled, clashes: warnings.clashes, breaches: warnings.breaches }
 }
 
-pub type Reason = spoiled | replaced(cancellations: Int) | settled
+// Whoever presses a ring's Withdraw needn't be asked about that ring. So it only asks if others go
+// too, or if there's something to warn of.
+pub fn to_withdraw(ring: Ring, before: Board, after: Board, now: Int) -> Consent? {
+  claim if result is some(consent) { consent.is_for_withdrawal(before, after, now) }
+  claim if result is some(consent) { dialog.confirm returned true or consent.is_just_for(ring) }
 
-// Adds `rings` and the warnings to the consent so far, if the person says yes. `limits` are those
-// that would then be on.
-pub fn ask(
-  so_far: Consent,
-  rings: [Ring],
-  roster: Roster,
-  limits: Limits,
-  reason: Reason,
-  warnings: Warnings,
-) -> Consent? {
+  (rings, warnings) = (withdrawn(before, after), warnings_of(before, after, now))
+  spoiled = rings.filter(other => other != ring)
+  is_sure = if spoiled.is_empty() {
+    warnings.is_empty() or await agrees_despite(warnings)
+  } else {
+    await agrees_to_spoil(spoiled, warnings, before, after)
+  }
+
+  if not is_sure { return none }
+  Consent { rings, clashes: warnings.clashes, breaches: warnings.breaches }
+}
+
+// It covers the rings that go and the warnings about them, and nothing more.
+spec fn Consent.is_for_withdrawal(self, before: Board, after: Board, now: Int) -> Bool {
+  @rings == withdrawn(before, after)
+    and @clashes == warnings_of(before, after, now).clashes
+    and @breaches == warnings_of(before, after, now).breaches
+    and not @ends_round
+}
+
+spec fn Consent.is_just_for(self, ring: Ring) -> Bool {
+  (every other in @rings { other == ring }) and @clashes.is_empty() and @breaches.is_empty()
+}
+
+fn agrees_to_spoil(spoiled: [Ring], warnings: Warnings, before: Board, after: Board) -> Bool {
+  why = "After this change, these trades would no longer be agreed or keep {rules_text(after.roster.limits)}: {members_of(before.roster, spoiled)}."
+  await confirm_loss(
+    "Withdraw {count_of(spoiled)}?",
+    ([why] + warning_lines(warnings)).join("\n\n"),
+    "Change and withdraw",
+  )
+}
+
+fn agrees_despite(warnings: Warnings) -> Bool {
+  await confirm_loss("Withdraw this ring?", warning_lines(warnings).join("\n\n"), "Withdraw anyway")
+}
+
+// It asks unless the roster is empty or the example, and has no accepted ring or cancellation.
+pub fn to_replace(document: Document) -> Consent? {
   claim if result is some(consent) {
-    dialog.confirm returned true
-      and consent.rings == so_far.rings + rings
-      and consent.clashes == warnings.clashes
-      and consent.breaches == warnings.breaches
-      and consent.ends_round == (reason is not :spoiled)
+    consent == Consent()
+      or (dialog.confirm returned true
+        and consent == Consent { rings: document.board.accepted, ends_round: true })
   }
 
-  if not await says_yes(rings, roster, limits, reason, warning_lines(warnings)) { return none }
-  Consent {
-    rings: so_far.rings + rings,
-    clashes: warnings.clashes,
-    breaches: warnings.breaches,
-    ends_round: reason is not :spoiled,
+  (roster, rings) = (document.board.roster, document.board.accepted)
+  cancellations = document.cancellation_count()
+  is_their_own = not document.is_example and not roster.doctors.is_empty()
+  if not is_their_own and rings.is_empty() and cancellations == 0 { return Consent() }
+  with_rings = if rings.is_empty() {
+    ""
+  } else {
+    ", with {count_of(rings)}: {members_of(roster, rings)}"
+  }
+
+  waiting = if cancellations == 0 {
+    ""
+  } else {
+    " It also clears {cancellations.with_noun("waiting cancellation", "waiting cancellations")}."
+  }
+
+  is_sure = await dialog.confirm(
+    "Replace your roster?",
+    detail: "Its offers and arrows go too{with_rings}.{waiting} Undo brings them back until you leave the page.",
+    accept: "Replace it",
+    is_destructive: true,
+  )
+
+  if is_sure { Consent { rings, ends_round: true } } else { none }
+}
+
+pub fn to_write_in(rings: [Ring]) -> Consent? {
+  claim if result is some(consent) {
+    dialog.confirm returned true and consent == Consent { rings, ends_round: true }
+  }
+
+  is_sure = await dialog.confirm(
+    "Write these trades into the roster?",
+    detail: "The shifts change hands and leave the canvas. Their messages go too, so send those first.",
+    accept: "Write them in",
+  )
+
+  if is_sure { Consent { rings, ends_round: true } } else { none }
+}
+
+// `fates` has one for each shift that had ended by 00:00 on `day`. Clearing drops no ring.
+pub fn to_clear(day: time.Date, fates: [Fate]) -> Consent? {
+  claim if result is some(consent) { dialog.confirm returned true and consent == Consent() }
+
+  going = fates.count(fate => fate is :goes).with_noun("shift", "shifts")
+  if await confirm_loss("Clear {going}?", clearing_text(day, fates), "Clear") {
+    Consent()
+  } else {
+    none
   }
 }
 
-fn says_yes(
-  rings: [Ring],
-  roster: Roster,
-  limits: Limits,
-  reason: Reason,
-  warnings: [Text],
-) -> Bool {
-  count = rings.size.with_noun("accepted ring", "accepted rings")
-  names = rings.map(ring => ring_members(roster, ring)).join("; ")
-  match reason {
-    // The only ring to go is the one whose button was pressed.
-    :spoiled if rings.is_empty() => await dialog.confirm(
-      "Withdraw this ring?",
-      detail: warnings.join("\n\n"),
-      accept: "Withdraw anyway",
-      decline: "Keep things as they are",
-      is_destructive: true,
-    )
-    :spoiled => {
-      why = "After this change, these trades would no longer be agreed or keep {rules_text(limits)}: {names}."
-      await dialog.confirm(
-        "Withdraw {count}?",
-        detail: ([why] + warnings).join("\n\n"),
-        accept: "Change and withdraw",
-        decline: "Keep things as they are",
-        is_destructive: true,
-      )
-    }
-    :replaced(cancellations) => {
-      with_rings = if rings.is_empty() { "" } else { ", with {count}: {names}" }
-      waiting = if cancellations == 0 {
-        ""
-      } else {
-        " It also clears {cancellations.with_noun("waiting cancellation", "waiting cancellations")}."
-      }
+fn confirm_loss(title: Str, detail: Str, accept: Str) -> Bool {
+  await dialog.confirm(
+    title,
+    detail: detail,
+    accept: accept,
+    decline: "Keep things as they are",
+    is_destructive: true,
+  )
+}
 
-      await dialog.confirm(
-        "Replace your roster?",
-        detail: "Its offers and arrows go too{with_rings}.{waiting} Undo brings them back until you leave the page.",
-        accept: "Replace it",
-        is_destructive: true,
-      )
-    }
-    :settled => await dialog.confirm(
-      "Write these trades into the roster?",
-      detail: "The shifts change hands and leave the canvas. Their messages go too, so send those first.",
-      accept: "Write them in",
-    )
-  }
+fn count_of(rings: [Ring]) -> Text { rings.size.with_noun("accepted ring", "accepted rings") }
+
+fn members_of(roster: Roster, rings: [Ring]) -> Text {
+  rings.map(ring => ring_members(roster, ring)).join("; ")
 }

@@ -2,9 +2,8 @@
 import locale
 import storage
 import time
-import widgets/dialog
 import widgets/toasts
-import ./consent { Consent, Reason, ask, by_withdrawing }
+import ./consent { Consent }
 import ./document { Document, empty_history }
 import ./entry { midnight_on }
 import ./example { example }
@@ -15,8 +14,8 @@ import ./rules/clearing { old_shifts }
 import ./rules/ring { Ring }
 import ./rules/roster { ShiftId }
 import ./rules/shift { Shift }
-import ./rules/withdrawal { Warnings, has_every_breach, has_every_clash, warnings_of, withdrawn }
-import ./rules/wording { clearing_text, nothing_to_clear_text, refusal_text }
+import ./rules/withdrawal { has_every_breach, has_every_clash }
+import ./rules/wording { nothing_to_clear_text, refusal_text }
 import ./screen { Screen }
 import ./sheets/merging { changes_to_add }
 import ./wall_clock
@@ -31,7 +30,7 @@ live store =
 pub live document = @store.value
 pub live board = @document.board
 pub live roster = @board.roster
-pub live cancellation_count = Set.of(@document.cancelled.map(swap => swap.given.doctor)).size
+pub live cancellation_count = @document.cancellation_count()
 pub live is_unreadable = @store.is_unreadable
 pub live can_undo = @history.can_undo()
 pub live can_redo = @history.can_redo()
@@ -46,20 +45,20 @@ pub fn today_on_roster() -> time.Date {
 fn local_zone() -> Text { locale.zone_name() else "UTC" }
 
 // `seen` is the document that `next` was worked out from, and that any question was about.
-fn save(seen: Document, next: Document, consent: Consent = Consent()) -> ignorable Bool {
+fn save(seen: Document, next: Document, given: Consent = Consent()) -> ignorable Bool {
   // The doctors in an accepted ring may have been told already, so none is dropped without consent.
   proved require every ring in seen.board.accepted {
-    next.board.accepted.has(ring) or consent.rings.has(ring)
+    next.board.accepted.has(ring) or given.rings.has(ring)
   }
 
   // No withdrawal leaves a doctor short of rest, unless the person was warned and said yes.
-  proved require consent.ends_round or has_every_clash(seen.board, next.board, consent.clashes)
+  proved require given.ends_round or has_every_clash(seen.board, next.board, given.clashes)
 
   // Nor does one hand a shift back into a breach of a limit.
-  proved require consent.ends_round or has_every_breach(seen.board, next.board, consent.breaches)
+  proved require given.ends_round or has_every_breach(seen.board, next.board, given.breaches)
 
   // Every doctor whose swap is withdrawn gets a cancellation.
-  proved require consent.ends_round or has_every_swap(seen.board, next.board, next.cancelled)
+  proved require given.ends_round or has_every_swap(seen.board, next.board, next.cancelled)
 
   if @document != seen {
     toasts.show("Another tab changed the board meanwhile, so nothing was done.", kind: :warning)
@@ -70,37 +69,6 @@ fn save(seen: Document, next: Document, consent: Consent = Consent()) -> ignorab
   @history.record(@document)
   @store.set(next)
   true
-}
-
-// Asks about each accepted ring that `next` lacks, unless there's consent to drop it already, and
-// about any harm that withdrawing them would do.
-fn ask_and_save(
-  take seen: Document,
-  take next: Document,
-  reason: Reason,
-  take so_far: Consent = Consent(),
-  always_asks: Bool = false,
-) -> Bool {
-  proved require if reason is :spoiled {
-    has_every_swap(seen.board, next.board, next.cancelled)
-  } else {
-    so_far.rings.is_empty()
-  }
-
-  lost = withdrawn(seen.board, next.board).filter(ring => not so_far.rings.has(ring))
-  warnings = if reason is :spoiled {
-    warnings_of(seen.board, next.board, wall_clock.read_now())
-  } else {
-    Warnings {}
-  }
-
-  if lost.is_empty() and warnings.is_empty() and not always_asks {
-    return save(seen, next, consent: so_far)
-  }
-
-  consent = await ask(so_far, lost, seen.board.roster, next.board.roster.limits, reason, warnings)
-    else return false
-  save(seen, next, consent: consent)
 }
 
 pub fn step_back() {
@@ -117,7 +85,9 @@ pub fn step_forward() {
 // spoil an accepted ring and the person would rather keep that.
 pub fn revise(changes: [Change]) -> Bool {
   seen = copy @document
-  await ask_and_save(seen, seen.revised(changes), :spoiled)
+  next = seen.revised(changes)
+  given = await consent.to_edit(seen.board, next.board, wall_clock.read_now()) else return false
+  save(seen, next, given: given)
 }
 
 // For a change that has no form in which to show a refusal.
@@ -138,13 +108,9 @@ action replace_with(next: Document, first_screen: Screen) {
 }
 
 fn ask_and_replace(next: Document) -> Bool {
-  has_work = not @document.is_example and not @roster.doctors.is_empty()
-  await ask_and_save(
-    @document,
-    next,
-    :replaced(@cancellation_count),
-    always_asks: has_work or @cancellation_count > 0,
-  )
+  seen = copy @document
+  given = await consent.to_replace(seen) else return false
+  save(seen, next, given: given)
 }
 
 // The rest rule and the limits are the department's, so they outlast a roster.
@@ -166,32 +132,17 @@ pub fn import_shifts(shifts: [Shift], replaces: Bool) -> Bool {
 
 pub data NotCleared { reason: Text }
 
-// Returns false if the person backs out.
-pub fn clear_old_shifts(chosen: time.Date?) -> Bool {
-  day = chosen else fail NotCleared { reason: "Choose a day." }
-  if day > today_on_roster() {
-    fail NotCleared {
-      reason: "Choose today or an earlier day. Only shifts that are over can be cleared.",
-    }
-  }
-
+// Clears the shifts that had ended by 00:00 on `day`. It returns false if the person backs out.
+pub fn clear_old_shifts(day: time.Date) -> Bool {
   seen = copy @document
   (midnight, now) = (midnight_on(day, seen.zone), wall_clock.read_now())
   fates = old_shifts(seen.board, seen.cancelled, midnight, now).values()
-  count = fates.count(fate => fate is :goes)
-  if count == 0 {
+  if not fates.has(:goes) {
     fail NotCleared { reason: nothing_to_clear_text(day, fates) }
   }
 
-  is_sure = await dialog.confirm(
-    "Clear {count.with_noun("shift", "shifts")}?",
-    detail: clearing_text(day, fates),
-    accept: "Clear",
-    decline: "Keep things as they are",
-    is_destructive: true,
-  )
-
-  is_sure and save(seen, seen.without_old_shifts(midnight, now))
+  given = await consent.to_clear(day, fates) else return false
+  save(seen, seen.without_old_shifts(midnight, now), given: given)
 }
 
 pub fn move_card(id: ShiftId, place: Place) {
@@ -232,7 +183,8 @@ pub action withdraw(ring: Ring) {
   seen = copy @document
   var next = copy seen.board
   next.withdraw(ring)
-  _ = await ask_and_save(seen, seen.with_board(next), :spoiled, so_far: by_withdrawing(ring))
+  given = await consent.to_withdraw(ring, seen.board, next, wall_clock.read_now()) else return
+  save(seen, seen.with_board(next), given: given)
 }
 
 // Forgets these doctors' cancellations.
@@ -247,5 +199,7 @@ pub fn dismiss(doctors: [Text]) {
 pub action settle() {
   skip if running
 
-  if await ask_and_save(@document, @document.written_in(), :settled) { screen.show(:roster) }
+  seen = copy @document
+  given = await consent.to_write_in(seen.board.accepted) else return
+  if save(seen, seen.written_in(), given: given) { screen.show(:roster) }
 }

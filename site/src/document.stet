@@ -75,6 +75,11 @@ pub fn Document.arranged(self, rings: [Ring]) -> Document {
   next
 }
 
+// A doctor has one cancellation, for all of their cancelled swaps.
+pub fn Document.cancellation_count(self) -> Int {
+  Set.of(@cancelled.map(swap => swap.given.doctor)).size
+}
+
 pub fn Document.place_of(self, id: ShiftId) -> Place { @places.get(id) else Place { x: 0, y: 0 } }
 
 pub fn empty_history() -> undo.History<Document> {

@@ -1,7 +1,18 @@
 // The dialog that asks up to which day old shifts are cleared.
 import time
 import widgets/dialog
-import ../desk
+import ../desk { NotCleared }
+
+fn checked_day(chosen: time.Date?) -> time.Date {
+  day = chosen else fail NotCleared { reason: "Choose a day." }
+  if day > desk.today_on_roster() {
+    fail NotCleared {
+      reason: "Choose today or an earlier day. Only shifts that are over can be cleared.",
+    }
+  }
+
+  day
+}
 
 pub view ClearDialog(on.close) {
   var day: time.Date? = desk.today_on_roster()
@@ -9,7 +20,7 @@ pub view ClearDialog(on.close) {
 
   fn submit() {
     @problem = ""
-    is_done = await desk.clear_old_shifts(@day) catch refusal {
+    is_done = await desk.clear_old_shifts(checked_day(@day)) catch refusal {
       @problem = refusal.reason
       return
     }
