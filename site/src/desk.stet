@@ -12,7 +12,7 @@ import ./rules/board { AlreadyBegun, Board, Change }
 import ./rules/cancelled { has_every_swap }
 import ./rules/clearing { old_shifts }
 import ./rules/ring { Ring }
-import ./rules/roster { ShiftId }
+import ./rules/roster { Refusal, ShiftId }
 import ./rules/shift { Shift }
 import ./rules/withdrawal { has_every_breach, has_every_clash }
 import ./rules/wording { nothing_to_clear_text, refusal_text }
@@ -81,11 +81,16 @@ pub fn step_forward() {
   if @history.redo(edit later) { @store.set(later) }
 }
 
+// Why a step can't be taken, in words for the person.
+pub data Refused { reason: Text }
+
+fn refused(refusal: Refusal) -> Refused { Refused { reason: refusal_text(refusal) } }
+
 // Makes the changes as one step, and fails if the roster refuses one. It returns false if they'd
 // spoil an accepted ring and the person would rather keep that.
 pub fn revise(changes: [Change]) -> Bool {
   seen = copy @document
-  next = seen.revised(changes)
+  next = seen.revised(changes) catch refusal { fail refused(refusal) }
   given = await consent.to_edit(seen.board, next.board, wall_clock.read_now()) else return false
   save(seen, next, given: given)
 }
@@ -94,7 +99,7 @@ pub fn revise(changes: [Change]) -> Bool {
 pub action make(change: Change) {
   queue if running
 
-  _ = await revise([change]) catch refusal { toasts.show(refusal_text(refusal), kind: :error) }
+  _ = await revise([change]) catch problem { toasts.show(problem.reason, kind: :error) }
 }
 
 pub fn start_empty() { replace_with(emptied(local_zone()), :roster) }
@@ -126,20 +131,19 @@ fn emptied(zone: Str) -> Document {
 pub fn import_shifts(shifts: [Shift], replaces: Bool) -> Bool {
   if not replaces { return await revise(changes_to_add(@board, shifts)) }
   var next = emptied(@document.zone)
-  for change in changes_to_add(next.board, shifts) { next.board.revise(change) }
+  for change in changes_to_add(next.board, shifts) {
+    next.board.revise(change) catch refusal { fail refused(refusal) }
+  }
+
   await ask_and_replace(next)
 }
-
-pub data NotCleared { reason: Text }
 
 // Clears the shifts that had ended by 00:00 on `day`. It returns false if the person backs out.
 pub fn clear_old_shifts(day: time.Date) -> Bool {
   seen = copy @document
   (midnight, now) = (midnight_on(day, seen.zone), wall_clock.read_now())
   fates = old_shifts(seen.board, seen.cancelled, midnight, now).values()
-  if not fates.has(:goes) {
-    fail NotCleared { reason: nothing_to_clear_text(day, fates) }
-  }
+  if not fates.has(:goes) { fail Refused { reason: nothing_to_clear_text(day, fates) } }
 
   given = await consent.to_clear(day, fates) else return false
   save(seen, seen.without_old_shifts(midnight, now), given: given)

@@ -1,48 +1,43 @@
 // The dialog that asks up to which day old shifts are cleared.
 import time
-import widgets/dialog
-import ../desk { NotCleared }
+import ../desk { Refused }
+import ./form_dialog { FormDialog }
+
+pub view ClearDialog(on.close) {
+  var day: time.Date? = desk.today_on_roster()
+  var refusal = ""  // It goes when the day is changed, or Continue is pressed.
+
+  fn submit() -> Bool {
+    @refusal = ""
+    await desk.clear_old_shifts(checked_day(@day))
+  }
+
+  <FormDialog
+    name="clear"
+    title="Clear old shifts"
+    refusal={edit @refusal}
+    refusal_is_mild
+    submit={() => await submit()}
+    submit_label="Continue"
+    on.close={on.close()}
+  >
+    <p class="muted">
+      "Times are in {desk.document.zone}. You'll see how many shifts will go before any does."
+    </p>
+    <label>
+      "Shifts that had ended by 00:00 on"
+      <input type="date" autofocus value={edit @day} on.input={@refusal = ""}/>
+    </label>
+  </FormDialog>
+}
 
 fn checked_day(chosen: time.Date?) -> time.Date {
-  day = chosen else fail NotCleared { reason: "Choose a day." }
+  day = chosen else fail Refused { reason: "Choose a day." }
   if day > desk.today_on_roster() {
-    fail NotCleared {
+    fail Refused {
       reason: "Choose today or an earlier day. Only shifts that are over can be cleared.",
     }
   }
 
   day
-}
-
-pub view ClearDialog(on.close) {
-  var day: time.Date? = desk.today_on_roster()
-  var problem = ""
-
-  fn submit() {
-    @problem = ""
-    is_done = await desk.clear_old_shifts(checked_day(@day)) catch refusal {
-      @problem = refusal.reason
-      return
-    }
-
-    if is_done { await on.close() }
-  }
-
-  <dialog.AlertDialog role="dialog" aria-labelledby="clear-title" on.close={on.close()}>
-    <form on.submit={await submit()}>
-      <h2 id="clear-title">"Clear old shifts"</h2>
-      <p class="muted">
-        "Times are in {desk.document.zone}. You'll see how many shifts will go before any does."
-      </p>
-      <label>
-        "Shifts that had ended by 00:00 on"
-        <input type="date" autofocus value={edit @day} on.input={@problem = ""}/>
-      </label>
-      if not @problem.is_empty() { <p class="alert warning" role="alert">{@problem}</p> }
-      <footer>
-        <button type="button" on.click={on.close()}>"Cancel"</button>
-        <button class="primary">"Continue"</button>
-      </footer>
-    </form>
-  </dialog.AlertDialog>
 }

@@ -1,52 +1,33 @@
 // The dialog that adds doctors, or renames or removes one.
-import widgets/dialog
 import ../desk
 import ../rules/board { Change }
-import ../rules/wording { refusal_text }
+import ./form_dialog { FormDialog }
 
 pub type DoctorForm = adding | editing(Text)
 
 pub view DoctorDialog(form: DoctorForm, on.close) {
   var typed: Text = if form is :editing(name) { name } else { "" }
-  var problem = ""
-  live title = if form is :editing(name) { "Edit {name}" } else { "Add doctors" }
+  var refusal = ""  // It stays until the form closes.
 
-  fn submit(changes: [Change]) {
-    is_done = await desk.revise(changes) catch refusal {
-      @problem = refusal_text(refusal)
-      return
+  <FormDialog
+    name="doctor"
+    title={if form is :editing(name) { "Edit {name}" } else { "Add doctors" }}
+    refusal={edit @refusal}
+    submit={() => await desk.revise(changes_for(form, @typed))}
+    can_submit={not @typed.is_blank()}
+    remove_label={if form is :editing(_) { some("Remove") } else { none }}
+    remove={() => form is :editing(name) and await desk.revise([:remove_doctor(name)])}
+    on.close={on.close()}
+  >
+    if form is :adding {
+      <label>
+        "Names, one on each line"
+        <textarea autofocus rows="4" value={edit @typed}></textarea>
+      </label>
+    } else {
+      <label>"Name" <input autofocus value={edit @typed}/></label>
     }
-
-    if is_done { await on.close() }
-  }
-
-  <dialog.AlertDialog role="dialog" aria-labelledby="doctor-title" on.close={on.close()}>
-    <form on.submit={await submit(changes_for(form, @typed))}>
-      <h2 id="doctor-title">{@title}</h2>
-      if form is :adding {
-        <label>
-          "Names, one on each line"
-          <textarea autofocus rows="4" value={edit @typed}></textarea>
-        </label>
-      } else {
-        <label>"Name" <input autofocus value={edit @typed}/></label>
-      }
-      if not @problem.is_empty() { <p class="alert danger" role="alert">{@problem}</p> }
-      <footer>
-        if form is :editing(name) {
-          <button
-            type="button"
-            class="ghost danger away"
-            on.click={await submit([:remove_doctor(name)])}
-          >
-            "Remove"
-          </button>
-        }
-        <button type="button" on.click={on.close()}>"Cancel"</button>
-        <button class="primary" disabled={@typed.is_blank()}>"Save"</button>
-      </footer>
-    </form>
-  </dialog.AlertDialog>
+  </FormDialog>
 }
 
 fn changes_for(form: DoctorForm, typed: Str) -> List<Change> {

@@ -1,13 +1,13 @@
 // The dialog that reads a roster from a spreadsheet.
 import locale
 import uploads
-import widgets/dialog
 import ../desk
 import ../rules/shift { Shift }
-import ../rules/wording { day_text, refusal_text, short_text }
+import ../rules/wording { day_text, short_text }
 import ../sheets/dates_and_times { DateOrder }
 import ../sheets/merging { doubles }
 import ../sheets/reading { read_sheet }
+import ./form_dialog { FormDialog }
 
 const sample = "Date,Start,End,Shift,Doctor\n2027-03-13,08:00,20:00,Day,Amara Okafor\n2027-03-13,20:00,08:00,Night,Dev Patel"
 
@@ -21,7 +21,7 @@ pub view ImportDialog(on.close) {
   var text = ""
   var order = if locale.is_month_first() { DateOrder.month_first } else { DateOrder.day_first }
   var replaces = desk.document.is_example
-  var problem = ""
+  var refusal = ""  // It goes when the rows are changed, or a file is read.
   live reading = try_reading(@text, @order)
   live shifts: List<Shift> = if @reading is :shifts(found) { found } else { [] }
 
@@ -29,7 +29,7 @@ pub view ImportDialog(on.close) {
     restart if running
 
     contents = await Files.read_text(file)
-    @problem = if contents is none {
+    @refusal = if contents is none {
       "That file isn't UTF-8 text. Copy its cells and paste them here."
     } else {
       ""
@@ -38,65 +38,53 @@ pub view ImportDialog(on.close) {
     @text = contents else ""
   }
 
-  fn submit() {
-    is_done = await desk.import_shifts(@shifts, replaces: @replaces) catch refusal {
-      @problem = refusal_text(refusal)
-      return
-    }
-
-    if is_done { await on.close() }
-  }
-
-  <dialog.AlertDialog
-    role="dialog"
+  <FormDialog
     class="roomy"
-    aria-labelledby="import-title"
+    name="import"
+    title="Import a roster"
+    refusal={edit @refusal}
+    submit={() => await desk.import_shifts(@shifts, replaces: @replaces)}
+    submit_label="Import shifts"
+    can_submit={not @shifts.is_empty()}
     on.close={on.close()}
   >
-    <form on.submit={await submit()}>
-      <h2 id="import-title">"Import a roster"</h2>
-      <p class="muted">
-        "Paste cells from a spreadsheet, or open a CSV file. The first row names the columns: Date, Start, End and Doctor, and if you like Shift and End date."
-      </p>
-      <textarea
-        class="cells"
-        aria-label="Rows"
-        autofocus
-        placeholder={sample}
-        value={edit @text}
-        on.input={@problem = ""}
-      ></textarea>
-      <div class="row">
-        <uploads.FileButton
-          accept=".csv,.tsv,.txt"
-          multiple={false}
-          on.files={for file in value { open_file(file) }}
-        >
-          "Open a file"
-        </uploads.FileButton>
-        <select class="end" aria-label="Order of dates" value={edit @order}>
-          <option value="day_first">"3/4/2027 is 3 April"</option>
-          <option value="month_first">"3/4/2027 is March 4"</option>
-        </select>
-      </div>
-      <label>
-        <input type="checkbox" checked={edit @replaces}/>
-        "Replace the current roster, offers and rings"
-      </label>
-      if not @problem.is_empty() {
-        <p class="alert danger" role="alert">{@problem}</p>
-      } else if @reading is :problem(reason) {
+    <p class="muted">
+      "Paste cells from a spreadsheet, or open a CSV file. The first row names the columns: Date, Start, End and Doctor, and if you like Shift and End date."
+    </p>
+    <textarea
+      class="cells"
+      aria-label="Rows"
+      autofocus
+      placeholder={sample}
+      value={edit @text}
+      on.input={@refusal = ""}
+    ></textarea>
+    <div class="row">
+      <uploads.FileButton
+        accept=".csv,.tsv,.txt"
+        multiple={false}
+        on.files={for file in value { open_file(file) }}
+      >
+        "Open a file"
+      </uploads.FileButton>
+      <select class="end" aria-label="Order of dates" value={edit @order}>
+        <option value="day_first">"3/4/2027 is 3 April"</option>
+        <option value="month_first">"3/4/2027 is March 4"</option>
+      </select>
+    </div>
+    <label>
+      <input type="checkbox" checked={edit @replaces}/>
+      "Replace the current roster, offers and rings"
+    </label>
+    if @refusal.is_empty() {
+      if @reading is :problem(reason) {
         <p class="alert danger" role="alert">{reason}</p>
       } else {
         <Preview shifts={@shifts}/>
         if not @replaces { <Doubles shifts={@shifts}/> }
       }
-      <footer>
-        <button type="button" on.click={on.close()}>"Cancel"</button>
-        <button class="primary" disabled={@shifts.is_empty()}>"Import shifts"</button>
-      </footer>
-    </form>
-  </dialog.AlertDialog>
+    }
+  </FormDialog>
 }
 
 view Preview(shifts: [Shift]) {

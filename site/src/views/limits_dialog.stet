@@ -1,56 +1,50 @@
 // The dialog that sets the duty-hour limits, or turns them off.
-import widgets/dialog
-import ../desk
+import ../desk { Refused }
 import ../limits_entry { LimitsEntry }
+import ./form_dialog { FormDialog }
 
 pub view LimitsDialog(on.close) {
   var seen = desk.roster.limits
   var entry = LimitsEntry.of(desk.roster.limits)
-  var problem = ""
+  var refusal = ""  // It goes when Save is pressed with nothing left to refuse.
 
-  fn submit() {
+  fn submit() -> Bool {
     if desk.roster.limits != @seen {
-      @problem = "Another tab changed the limits meanwhile. Cancel, and open them again."
-      return
+      fail Refused {
+        reason: "Another tab changed the limits meanwhile. Cancel, and open them again.",
+      }
     }
 
-    limits = @entry.to_limits() catch refusal {
-      @problem = refusal.reason
-      return
-    }
-
-    @problem = ""
-    is_done = await desk.revise([:set_limits(limits)]) catch _ { panic("any limits are allowed") }
-    if is_done { await on.close() }
+    limits = @entry.to_limits() catch bad { fail Refused { reason: bad.reason } }
+    @refusal = ""
+    await desk.revise([:set_limits(limits)])
   }
 
-  <dialog.AlertDialog role="dialog" aria-labelledby="limits-title" on.close={on.close()}>
-    <form on.submit={await submit()}>
-      <h2 id="limits-title">"Duty-hour limits"</h2>
-      <p class="muted">
-        "No trade may have a part in breaking one. Leave a limit empty to turn it off."
-      </p>
-      <Field label="Hours in seven days" text={edit @entry.week_hours} autofocus>
-        "The most in any 168 hours, starting at any minute."
+  <FormDialog
+    name="limits"
+    title="Duty-hour limits"
+    refusal={edit @refusal}
+    submit={() => await submit()}
+    on.close={on.close()}
+  >
+    <p class="muted">
+      "No trade may have a part in breaking one. Leave a limit empty to turn it off."
+    </p>
+    <Field label="Hours in seven days" text={edit @entry.week_hours} autofocus>
+      "The most in any 168 hours, starting at any minute."
+    </Field>
+    <div class="fields">
+      <Field label="Hours of a long shift" text={edit @entry.long_hours}>
+        "This many or more."
       </Field>
-      <div class="fields">
-        <Field label="Hours of a long shift" text={edit @entry.long_hours}>
-          "This many or more."
-        </Field>
-        <Field label="Hours of rest after it" text={edit @entry.long_rest}>
-          "Before any other starts."
-        </Field>
-      </div>
-      <Field label="Shifts in a row" text={edit @entry.in_a_row}>
-        "The most in a run. Only 24 hours free of work ends one."
+      <Field label="Hours of rest after it" text={edit @entry.long_rest}>
+        "Before any other starts."
       </Field>
-      if not @problem.is_empty() { <p class="alert danger" role="alert">{@problem}</p> }
-      <footer>
-        <button type="button" on.click={on.close()}>"Cancel"</button>
-        <button class="primary">"Save"</button>
-      </footer>
-    </form>
-  </dialog.AlertDialog>
+    </div>
+    <Field label="Shifts in a row" text={edit @entry.in_a_row}>
+      "The most in a run. Only 24 hours free of work ends one."
+    </Field>
+  </FormDialog>
 }
 
 view Field(label: Str, edit text: Text, children: view(), ...input) {

@@ -1,13 +1,13 @@
 // The dialog that adds a shift, or changes, offers or deletes one.
 import time
-import widgets/dialog
-import ../desk
+import ../desk { Refused }
 import ../entry { Entry, on_the_hour }
 import ../rules/board { Change }
 import ../rules/ring { doctor_after, is_traded }
 import ../rules/roster { ShiftId }
 import ../rules/shift { Shift }
-import ../rules/wording { duration_text, refusal_text, span_text }
+import ../rules/wording { duration_text, span_text }
+import ./form_dialog { FormDialog }
 
 pub type ShiftForm = adding(doctor: Text, date: time.Date) | editing(ShiftId)
 
@@ -34,13 +34,11 @@ pub view ShiftDialog(form: ShiftForm, on.close) {
 
   entry = @first else return
 
-  <dialog.AlertDialog role="dialog" aria-labelledby="shift-title" on.close={on.close()}>
-    <ShiftFields
-      id={if form is :editing(id) { some(id) } else { none }}
-      first={entry}
-      on.close={on.close()}
-    />
-  </dialog.AlertDialog>
+  <ShiftFields
+    id={if form is :editing(id) { some(id) } else { none }}
+    first={entry}
+    on.close={on.close()}
+  />
 }
 
 // What the form shows of a shift: the shift itself, and whether it's on offer.
@@ -57,7 +55,7 @@ view ShiftFields(id: ShiftId?, first: Entry, on.close) {
   var to: time.TimeOfDay? = first.to
   var end_date = first.end_date
   var is_offered = id is some(known) and desk.board.wishes.offers.has(known)
-  var problem = ""
+  var refusal = ""  // It stays until the form closes.
   var seen = as_saved(id)
 
   fn entered() -> Shift? {
@@ -75,24 +73,26 @@ view ShiftFields(id: ShiftId?, first: Entry, on.close) {
 
   live shift = entered()
 
-  fn submit(changes: [Change]) {
+  fn save(changes: [Change]) -> Bool {
     if as_saved(id) != @seen {
-      @problem = "Another tab changed this shift meanwhile. Cancel, and open it again."
-      return
+      fail Refused {
+        reason: "Another tab changed this shift meanwhile. Cancel, and open it again.",
+      }
     }
 
-    is_done = await desk.revise(changes) catch refusal {
-      @problem = refusal_text(refusal)
-      return
-    }
-
-    if is_done { await on.close() }
+    await desk.revise(changes)
   }
 
-  <form on.submit={if @shift is some(shift) { await submit(changes_for(id, shift, @is_offered)) }}>
-    <h2 id="shift-title">
-      if id is none { "Add a shift" } else { "Edit shift" }
-    </h2>
+  <FormDialog
+    name="shift"
+    title={if id is none { "Add a shift" } else { "Edit shift" }}
+    refusal={edit @refusal}
+    submit={() => @shift is some(shift) and await save(changes_for(id, shift, @is_offered))}
+    can_submit={@shift is not none}
+    remove_label={if id is none { none } else { some("Delete") }}
+    remove={() => id is some(known) and await save([:remove_shift(known)])}
+    on.close={on.close()}
+  >
     <div class="fields">
       <label>
         "Doctor"
@@ -113,21 +113,7 @@ view ShiftFields(id: ShiftId?, first: Entry, on.close) {
         "Offer this shift on the canvas"
       </label>
     }
-    if not @problem.is_empty() { <p class="alert danger" role="alert">{@problem}</p> }
-    <footer>
-      if id is some(known) {
-        <button
-          type="button"
-          class="ghost danger away"
-          on.click={await submit([:remove_shift(known)])}
-        >
-          "Delete"
-        </button>
-      }
-      <button type="button" on.click={on.close()}>"Cancel"</button>
-      <button class="primary" disabled={@shift is none}>"Save"</button>
-    </footer>
-  </form>
+  </FormDialog>
 }
 
 view Summary(id: ShiftId?, entered: Shift?) {
