@@ -5,11 +5,11 @@ import widgets/dialog
 import ./document { Document }
 import ./rules/board { Board }
 import ./rules/clearing { Fate }
-import ./rules/limits { Load }
+import ./rules/limits { Breach }
 import ./rules/ring { Ring }
 import ./rules/roster { Roster }
 import ./rules/shift { Shift }
-import ./rules/withdrawal { Warnings, warnings_of, withdrawn }
+import ./rules/withdrawal { Warnings, has_every_breach, has_every_clash, warnings_of, withdrawn }
 import ./rules/wording { clearing_text, ring_members, rules_text, warning_lines }
 
 // Other files can't build one, so they only get it from the functions here.
@@ -19,7 +19,7 @@ pub type Consent {
   // The pairs of shifts that they were warned of.
   pub readonly clashes: List<(Shift, Shift)> = [],
   // And the breaches of a limit.
-  pub readonly breaches: List<Load> = [],
+  pub readonly breaches: List<Breach> = [],
   // The rings are written into the roster or replaced with it, so they aren't withdrawn.
   pub readonly ends_round: Bool = false,
 }
@@ -62,11 +62,13 @@ pub fn to_withdraw(ring: Ring, before: Board, after: Board, now: Int) -> Consent
   Consent { rings, clashes: warnings.clashes, breaches: warnings.breaches }
 }
 
-// It covers the rings that go and the warnings about them, and nothing more.
+// It covers the rings that go and all of the warnings about them, and nothing more.
 spec fn Consent.is_for_withdrawal(self, before: Board, after: Board, now: Int) -> Bool {
   @rings == withdrawn(before, after)
     and @clashes == warnings_of(before, after, now).clashes
     and @breaches == warnings_of(before, after, now).breaches
+    and has_every_clash(before, after, @clashes)
+    and has_every_breach(before, after, @breaches)
     and not @ends_round
 }
 

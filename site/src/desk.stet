@@ -9,7 +9,7 @@ import ./entry { midnight_on }
 import ./example { example }
 import ./layout { Place }
 import ./rules/board { AlreadyBegun, Board, Change }
-import ./rules/cancelled { has_every_swap }
+import ./rules/cancelled_swaps { has_every_swap }
 import ./rules/clearing { old_shifts }
 import ./rules/ring { Ring }
 import ./rules/roster { Refusal, ShiftId }

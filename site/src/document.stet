@@ -3,7 +3,7 @@ import json { Json }
 import extra/undo
 import ./layout { Place, free_place, in_ovals }
 import ./rules/board { Board, Change }
-import ./rules/cancelled { Swap, cancelled_after, has_every_swap }
+import ./rules/cancelled_swaps { Swap, cancelled_after, has_every_swap }
 import ./rules/clearing { cleared }
 import ./rules/ring { Ring, is_traded, largest_ring }
 import ./rules/roster { Roster, ShiftId }

@@ -1,8 +1,8 @@
-import ./rules/cancellation { cancellations }
+import ./rules/cancellation_message { cancellations }
 import ./rules/fixtures {
-  board_of, in_march, limited, long_ago, ring_of, shift_on, three_traded, with_di,
+  board_of, in_march, leaning_on_di, limited, long_ago, ring_of, shift_on, three_traded, with_di,
 }
-import ./rules/limits { Limits }
+import ./rules/limits { Limits, LongShift }
 import ./rules/model_limits { some_limits }
 import ./rules/shift { Shift }
 import ./rules/small_world { model_rings, model_schedule, small_traded_board }
@@ -26,6 +26,17 @@ test "a save from before there were limits opens with them off, and nothing lost
   board.accept([ring_of([1, 4])], long_ago)
   opened = json.decode<Document>(before_limits.utf8_lossy())
   expect opened == traded.with_board(board) and opened.board.roster.limits.are_off()
+}
+
+const with_limits: [u8] = embed "golden/with_limits.json"
+
+test "a save that was made with every limit on opens with them, and nothing lost" {
+  long_shift = LongShift { hours: 12, rest_hours: 12 }
+  var board = limited(leaning_on_di(), Limits { week_hours: 48, long_shift, in_a_row: 3 })
+  board.accept([ring_of([1, 2, 3]), ring_of([4, 5])], long_ago)
+  traded = Document.empty("UTC").with_board(board)
+  board.withdraw(ring_of([1, 2, 3]))
+  expect json.decode<Document>(with_limits.utf8_lossy()) == traded.with_board(board)
 }
 
 // The first row leaves Ann room for only one of her two new shifts, and the second spoils Bo's.

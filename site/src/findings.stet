@@ -2,7 +2,7 @@
 import ./desk
 import ./rules/advice { too_close_shift, over_limits }
 import ./rules/holdings { Holdings }
-import ./rules/limits { Load }
+import ./rules/limits { Breach }
 import ./rules/near_misses { near_misses }
 import ./rules/proposal { propose }
 import ./rules/ring { Ring, is_traded }
@@ -76,6 +76,6 @@ pub fn too_close_by(arrow: Arrow) -> Shift? {
   too_close_shift(@shifts_now, try desk.roster.owner(arrow.from), arrow, desk.roster.rest_hours)
 }
 
-pub fn breaches_by(arrow: Arrow) -> List<Load> {
+pub fn breaches_by(arrow: Arrow) -> List<Breach> {
   if is_spent(arrow) { [] } else { over_limits(desk.roster, @holdings, arrow) }
 }

@@ -1,6 +1,6 @@
 // The limits as someone types them. A field that's left empty turns its limit off.
 import unicode
-import ./rules/limits { Limit, Limits, LongShift }
+import ./rules/limits { LimitNumber, Limits, LongShift }
 
 pub data LimitsEntry { week_hours: Text, long_hours: Text, long_rest: Text, in_a_row: Text }
 
@@ -15,14 +15,14 @@ pub fn LimitsEntry.of(limits: Limits) -> LimitsEntry {
   }
 }
 
-fn field_text(limit: Limit?) -> Text {
-  if limit is some(number) { "{number}" } else { "" }
+fn field_text(field: LimitNumber?) -> Text {
+  if field is some(number) { "{number}" } else { "" }
 }
 
 pub fn LimitsEntry.to_limits(self) -> Limits {
-  week_hours = read_limit(@week_hours, "the hours in seven days")
-  hours = read_limit(@long_hours, "the hours of a long shift")
-  long_shift: LongShift? = match (hours, read_limit(@long_rest, "the hours of rest after it")) {
+  week_hours = read_number(@week_hours, "the hours in seven days")
+  hours = read_number(@long_hours, "the hours of a long shift")
+  long_shift: LongShift? = match (hours, read_number(@long_rest, "the hours of rest after it")) {
     (some(long), some(rest_hours)) => LongShift { hours: long, rest_hours }
     (none, none) => none
     else => fail BadLimit {
@@ -30,13 +30,16 @@ pub fn LimitsEntry.to_limits(self) -> Limits {
     }
   }
 
-  Limits { week_hours, long_shift, in_a_row: read_limit(@in_a_row, "the shifts in a row") }
+  Limits { week_hours, long_shift, in_a_row: read_number(@in_a_row, "the shifts in a row") }
 }
 
-fn read_limit(typed: Str, name: Str) -> Limit? {
+fn read_number(typed: Str, name: Str) -> LimitNumber? {
   text = unicode.trim(typed)
   if text.is_empty() { return none }
-  if text.parse_digits(10) is some(number) and Limit.of(number) is some(limit) { return limit }
+  if text.parse_digits(10) is some(number) and LimitNumber.of(number) is some(limit) {
+    return limit
+  }
+
   fail BadLimit { reason: "Enter a whole number from 1 to 168 for {name}, or leave it empty." }
 }
 

@@ -5,7 +5,7 @@ import ./rules/board { Board }
 import ./rules/fixtures {
   board_of, days_in_march, in_march, leaning_on_di, limited, three_offers_and,
 }
-import ./rules/limits { Limit, Limits, LongShift }
+import ./rules/limits { LimitNumber, Limits, LongShift }
 import ./rules/shift { Shift, Time }
 
 with test_tabs
@@ -30,7 +30,7 @@ fn verdict_with(shifts: [Shift], limits: Limits) -> Text {
   verdict_on(three_offers_and(shifts, limits))
 }
 
-fn after_long(hours: Limit, rest_hours: Limit) -> Limits {
+fn after_long(hours: LimitNumber, rest_hours: LimitNumber) -> Limits {
   Limits { long_shift: LongShift { hours, rest_hours } }
 }
 

@@ -1,6 +1,6 @@
 // Warnings about a single arrow, before any ring has closed.
 import ./holdings { Holdings }
-import ./limits { Load, breaches_of }
+import ./limits { Breach, breaches_of }
 import ./roster { Roster, ShiftId }
 import ./shift { RestHours, Shift, are_rested }
 import ./wishes { Arrow }
@@ -24,7 +24,7 @@ pub fn too_close_shift(
 
 // The breaches that the shift they'd take would have a part in. `holdings` has the accepted rings
 // applied, and neither of the arrow's shifts is in one.
-pub fn over_limits(roster: Roster, holdings: Holdings, arrow: Arrow) -> List<Load> {
+pub fn over_limits(roster: Roster, holdings: Holdings, arrow: Arrow) -> List<Breach> {
   if roster.limits.are_off() { return [] }  // This only saves time.
   doctor = roster.owner(arrow.from) else return []
   wanted = roster.shifts.get(arrow.to) else return []

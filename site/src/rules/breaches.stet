@@ -1,17 +1,17 @@
 // Every breach of a limit in the schedule. Trades never have a part in one, so these came in with
 // the roster, or came back when a ring was withdrawn.
 import ./board { Board }
-import ./limits { Limit, Limits, Load, breaches_of }
+import ./limits { Breach, LimitNumber, Limits, Load, breaches_of }
 import ./schedule { schedule }
 import ./shift { Shift }
 import ./week { busiest_between, busiest_week, minutes_a_week }
 
 // They're in the order of the doctors. Each pair, run or overfull stretch is listed once.
-pub fn all_breaches(board: Board) -> List<Load> {
+pub fn all_breaches(board: Board) -> List<Breach> {
   limits = board.roster.limits
   if limits.are_off() { return [] }
   shifts = schedule(board).values().sorted_by(shift => shift.start.instant())
-  var breaches = List<Load>()
+  var breaches = List<Breach>()
   for doctor in board.roster.doctors {
     worked = shifts.filter(shift => shift.doctor == doctor)
     if limits.week_hours is some(hours) { breaches += overfull_stretches(hours, doctor, worked) }
@@ -25,8 +25,8 @@ pub fn all_breaches(board: Board) -> List<Load> {
 
 // Overfull weeks that share a shift are one stretch, whose figure is that of the fullest. `worked`
 // is earliest first.
-fn overfull_stretches(hours: Limit, doctor: Str, worked: [Shift]) -> List<Load> {
-  var stretches = List<Load>()
+fn overfull_stretches(hours: LimitNumber, doctor: Str, worked: [Shift]) -> List<Breach> {
+  var stretches = List<Breach>()
   for shift in worked {
     minutes = busiest_week(worked, shift).minutes
     if minutes <= hours * 60 { continue }
@@ -36,14 +36,19 @@ fn overfull_stretches(hours: Limit, doctor: Str, worked: [Shift]) -> List<Load> 
       stretch.figure = max(stretch.figure, minutes)
       stretch.shifts.push(shift)
     } else {
-      stretches.push(Load { doctor, rule: :week_hours(hours), figure: minutes, shifts: [shift] })
+      stretches.push(Load { doctor, limit: :week_hours(hours), figure: minutes, shifts: [shift] })
     }
   }
 
   stretches
 }
 
-fn shares_an_overfull_week(hours: Limit, worked: [Shift], earlier: [Shift], next: Shift) -> Bool {
+fn shares_an_overfull_week(
+  hours: LimitNumber,
+  worked: [Shift],
+  earlier: [Shift],
+  next: Shift,
+) -> Bool {
   end = earlier.map(shift => shift.end.instant()).max() else return false
   first = next.start.instant() - minutes_a_week + 1
   first < end and busiest_between(worked, first, end - 1).minutes > hours * 60

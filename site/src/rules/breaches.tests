@@ -1,5 +1,5 @@
 import ./fixtures { board_of, busy_month, days_in_march, limited }
-import ./limits { Rule }
+import ./limits { Limit }
 import ./model_limits { model_runs, model_short_rests, model_stretches, some_limits }
 import ./small_world { model_worked, small_limited_board }
 
@@ -24,20 +24,20 @@ test "every breach that the model finds is listed once, and nothing else is" (se
   set_time_limit(2m)
   board = each(small_limited_board(seed), limited(busy_month(seed, 0), some_limits(seed)))
   limits = board.roster.limits
-  var expected = List<(Rule, Set<Shift>)>()
+  var expected = List<(Limit, Set<Shift>)>()
   for doctor in board.roster.doctors {
     worked = model_worked(board.roster.shifts, doctor)
-    for rule in limits.rules() {
-      groups = match rule {
+    for limit in limits.that_are_on() {
+      groups = match limit {
         :week_hours(hours) => model_stretches(hours, worked)
         :long_shift(long) => model_short_rests(long, worked)
         :in_a_row(most) => model_runs(worked).filter(run => run.size > most)
       }
 
-      expected += groups.map(group => (rule, Set.of(group)))
+      expected += groups.map(group => (limit, Set.of(group)))
     }
   }
 
-  listed = all_breaches(board).map(breach => (breach.rule, Set.of(breach.shifts)))
+  listed = all_breaches(board).map(breach => (breach.limit, Set.of(breach.shifts)))
   expect listed.size == expected.size and expected.all(breach => listed.has(breach))
 }

@@ -1,7 +1,7 @@
 // The checks that a set of rings has to pass. Each spec function states a rule, and the code that
 // follows it is proved to give exactly that answer.
 import ./holdings { Holdings, held_by, worked_by }
-import ./limits { Load, breaches_of, is_within }
+import ./limits { Breach, breaches_of, is_within }
 import ./ring { Ring, doctor_after, is_traded }
 import ./roster { Roster, ShiftId }
 import ./shift { are_rested }
@@ -134,7 +134,7 @@ pub proof fn limits_that_are_off_block_nothing(roster: Roster, rings: [Ring]) {
 }
 
 // The breach has this shift in it, and names whoever works it after these rings.
-pub spec fn is_breach_with(roster: Roster, rings: [Ring], id: ShiftId, breach: Load) -> Bool {
+pub spec fn is_breach_with(roster: Roster, rings: [Ring], id: ShiftId, breach: Breach) -> Bool {
   opaque
   doctor_after(roster, rings, id) == breach.doctor
     and roster.shifts.get(id) is some(shift)
@@ -142,7 +142,12 @@ pub spec fn is_breach_with(roster: Roster, rings: [Ring], id: ShiftId, breach: L
 }
 
 // The breaches that a shift has a part in, for whoever works it after these rings.
-pub fn breaches_for(roster: Roster, rings: [Ring], holdings: Holdings, id: ShiftId) -> List<Load> {
+pub fn breaches_for(
+  roster: Roster,
+  rings: [Ring],
+  holdings: Holdings,
+  id: ShiftId,
+) -> List<Breach> {
   proved require holdings.is_of(roster, rings)
   claim result.is_empty() == is_within_for(roster, rings, id)
   claim every breach in result { is_breach_with(roster, rings, id, breach) }
@@ -155,7 +160,7 @@ pub fn breaches_for(roster: Roster, rings: [Ring], holdings: Holdings, id: Shift
 }
 
 // A shift that a doctor would receive, and a breach that it would have a part in.
-pub data Overwork { received: ShiftId, breach: Load }
+pub data Overwork { received: ShiftId, breach: Breach }
 
 pub spec fn is_overwork(roster: Roster, rings: [Ring], overwork: Overwork) -> Bool {
   is_traded(rings, overwork.received)

@@ -1,7 +1,7 @@
 // Which old shifts are cleared off the roster, and which have to stay for now. Times are instants.
 import ./board { Board }
-import ./cancellation { is_told_alike, names_shift, only_named_shifts_matter }
-import ./cancelled { Swap }
+import ./cancellation_message { is_told_alike, names_shift, only_named_shifts_matter }
+import ./cancelled_swaps { Swap }
 import ./holdings { Holdings, held_by, worked_by }
 import ./keeping { same_doctor_with_fewer }
 import ./limits { Limits, counts_against }

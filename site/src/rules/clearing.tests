@@ -1,7 +1,7 @@
 import random
 import ./board { Change }
-import ./cancellation { cancellations }
-import ./cancelled { cancelled_after }
+import ./cancellation_message { cancellations }
+import ./cancelled_swaps { cancelled_after }
 import ./fixtures {
   arrow, board_of, in_february, in_march, limited, long_ago, ring_of, shift_on, three_offers,
   with_february,

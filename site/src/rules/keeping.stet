@@ -4,7 +4,7 @@ import ./checks {
   is_obstacle, is_overwork, is_rested_for, is_within_for, obstacle_to,
 }
 import ./holdings { Holdings, held_by, worked_by }
-import ./limits { Load, breaches_of, fewer_are_within, is_within }
+import ./limits { Breach, breaches_of, fewer_are_within, is_within }
 import ./ring { Ring, doctor_after, given_for, is_traded }
 import ./roster { Roster, ShiftId }
 import ./shift { Shift }
@@ -261,7 +261,7 @@ fn most_needed(roster: Roster, together: [Ring], spare: [Ring]) -> Ring? {
 }
 
 // The ring takes one of the breach's shifts from its doctor.
-fn eases(roster: Roster, ring: Ring, breach: Load) -> Bool {
+fn eases(roster: Roster, ring: Ring, breach: Breach) -> Bool {
   ring.shifts.any(id => {
     roster.shifts.get(id) is some(shift)
       and shift.doctor == breach.doctor

@@ -54,8 +54,8 @@ fn lane_of(roster: Roster, applied: [Ring], trade: Arrow) -> Lane {
     bars,
     shortest_rest: shortest_rest(roster, applied, trade),
     // Only rests come several to a limit, and of those the shortest is the worst.
-    loads: roster.limits.rules()
-      .map(rule => loads.filter(load => load.rule == rule).min_by(load => load.figure)),
+    loads: roster.limits.that_are_on()
+      .map(limit => loads.filter(load => load.limit == limit).min_by(load => load.figure)),
   }
 }
 

@@ -2,7 +2,7 @@
 import ./board { Board }
 import ./checks { breaches_for, is_breach_with, is_within_for }
 import ./holdings { Holdings }
-import ./limits { Load }
+import ./limits { Breach }
 import ./ring { Ring, is_traded }
 import ./roster { ShiftId }
 import ./schedule { schedule }
@@ -16,7 +16,7 @@ pub fn withdrawn(before: Board, after: Board) -> List<Ring> {
 // another of its doctor's. Each breach has a shift that's handed back in it.
 pub data Warnings {
   clashes: List<(Shift, Shift)> = [],
-  breaches: List<Load> = [],
+  breaches: List<Breach> = [],
   begun: List<Shift> = [],
 }
 
@@ -66,13 +66,13 @@ fn clashes_of(board: Board, rings: [Ring]) -> List<(Shift, Shift)> {
   clashes
 }
 
-fn breaches_among(board: Board, rings: [Ring]) -> List<Load> {
+fn breaches_among(board: Board, rings: [Ring]) -> List<Breach> {
   claim every id, _ in board.roster.shifts {
     not is_traded(rings, id) or is_within_or_told(board, id, result)
   }
 
   (roster, holdings) = (board.roster, Holdings(board.roster, board.accepted))
-  var breaches = List<Load>()
+  var breaches = List<Breach>()
   for id, _ in roster.shifts {
     if not is_traded(rings, id) { continue }
     found = breaches_for(roster, board.accepted, holdings, id)
@@ -106,13 +106,13 @@ spec fn are_clashing(board: Board, a: Shift, b: Shift) -> Bool {
 }
 
 // Each shift that's handed back either has no part in a breach, or is in one of `breaches`.
-pub spec fn has_every_breach(before: Board, after: Board, breaches: [Load]) -> Bool {
+pub spec fn has_every_breach(before: Board, after: Board, breaches: [Breach]) -> Bool {
   every id, _ in after.roster.shifts {
     not is_handed_back(before, after, id) or is_within_or_told(after, id, breaches)
   }
 }
 
-spec fn is_within_or_told(board: Board, id: ShiftId, breaches: [Load]) -> Bool {
+spec fn is_within_or_told(board: Board, id: ShiftId, breaches: [Breach]) -> Bool {
   is_within_for(board.roster, board.accepted, id)
     or any breach in breaches { is_breach_with(board.roster, board.accepted, id, breach) }
 }

@@ -3,7 +3,7 @@ import time
 import zone
 import ./checks { Clash }
 import ./clearing { Fate }
-import ./limits { Limits, Load, Rule }
+import ./limits { Breach, Limit, Limits }
 import ./ring { Ring, doctor_after }
 import ./roster { Refusal, Roster }
 import ./shift { Shift, Time, rest_between }
@@ -79,8 +79,8 @@ pub fn clash_text(roster: Roster, rings: [Ring], clash: Clash) -> Text {
   "{doctor} would have {shortfall_text(roster.shifts[clash.received], roster.shifts[clash.other])}."
 }
 
-pub fn limit_text(rule: Rule) -> Text {
-  match rule {
+pub fn limit_text(limit: Limit) -> Text {
+  match limit {
     :week_hours(hours) => "{hours} h in seven days"
     :long_shift(long) => "{long.rest_hours} h of rest after a shift of {long.hours} h or more"
     :in_a_row(count) => "{count.with_noun("shift", "shifts")} in a row"
@@ -88,7 +88,7 @@ pub fn limit_text(rule: Rule) -> Text {
 }
 
 // What's wrong, as in "60 h in seven days, from this to that, and the limit is 48 h".
-pub fn breach_text(breach: Load) -> Text {
+pub fn breach_text(breach: Breach) -> Text {
   shifts = breach.shifts.sorted_by(shift => shift.start.instant())
   (first, last) = (shifts[0], shifts[shifts.size - 1])
   dates = if shifts.size == 1 {
@@ -97,20 +97,20 @@ pub fn breach_text(breach: Load) -> Text {
     "from {short_text(first)} to {short_text(last)}"
   }
 
-  match breach.rule {
+  match breach.limit {
     :week_hours(hours) =>
       "{duration_text(breach.figure)} in seven days, {dates}, and the limit is {hours} h"
-    :long_shift(_) => "{shortfall_text(first, last)}, and the limit is {limit_text(breach.rule)}"
+    :long_shift(_) => "{shortfall_text(first, last)}, and the limit is {limit_text(breach.limit)}"
     :in_a_row(_) =>
-      "a run of {breach.figure} shifts, {dates}, and the limit is {limit_text(breach.rule)}"
+      "a run of {breach.figure} shifts, {dates}, and the limit is {limit_text(breach.limit)}"
   }
 }
 
-pub fn overwork_text(breach: Load) -> Text { "{breach.doctor} would have {breach_text(breach)}." }
+pub fn overwork_text(breach: Breach) -> Text { "{breach.doctor} would have {breach_text(breach)}." }
 
 // A stretch on the roster may last many weeks, of which the figure is the fullest.
-pub fn listed_breach_text(breach: Load) -> Text {
-  "{breach.doctor} has {if breach.rule is :week_hours(_) { "up to " } else { "" }}{breach_text(breach)}."
+pub fn listed_breach_text(breach: Breach) -> Text {
+  "{breach.doctor} has {if breach.limit is :week_hours(_) { "up to " } else { "" }}{breach_text(breach)}."
 }
 
 // What a ring has to keep.

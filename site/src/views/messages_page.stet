@@ -3,7 +3,7 @@ import browser
 import icons { Icon }
 import widgets/toasts
 import ../desk
-import ../rules/cancellation { cancellations }
+import ../rules/cancellation_message { cancellations }
 import ../rules/confirmation { confirmations }
 import ../screen
 import ./changes_table { ChangesTable }

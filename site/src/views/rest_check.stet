@@ -4,7 +4,7 @@ import icons { Icon }
 import zone
 import ../desk
 import ../findings
-import ../rules/limits { Load, Rule }
+import ../rules/limits { Load, Limit }
 import ../rules/ring { Ring }
 import ../rules/shift { minutes_a_day }
 import ../rules/timeline { Lane, Timeline, timeline_of }
@@ -70,13 +70,13 @@ view Days(timeline: Timeline) {
     <span class="verdict">"Shortest rest"</span>
     if not desk.roster.limits.are_off() {
       <span class="figures">
-        for at, rule in desk.roster.limits.rules() key at {
+        for at, limit in desk.roster.limits.that_are_on() key at {
           <span
             class="figure"
-            class.run={rule is :in_a_row(_)}
-            data-tip="The limit is {limit_text(rule)}"
+            class.run={limit is :in_a_row(_)}
+            data-tip="The limit is {limit_text(limit)}"
           >
-            {heading_for(rule)}
+            {heading_for(limit)}
           </span>
         }
       </span>
@@ -84,7 +84,7 @@ view Days(timeline: Timeline) {
   </div>
 }
 
-table heading_for(rule: Rule) -> Str {
+table heading_for(limit: Limit) -> Str {
   :week_hours(_) => "In seven days"
   :long_shift(_) => "After long shift"
   :in_a_row(_)   => "In a row"
@@ -132,11 +132,11 @@ view DoctorLane(timeline: Timeline, lane: Lane) {
 view Figure(load: Load?) {
   is_over = load is some(known) and known.is_breach()
 
-  <span class="figure" class.run={load?.rule is some(:in_a_row(_))} class.over={is_over}>
+  <span class="figure" class.run={load?.limit is some(:in_a_row(_))} class.over={is_over}>
     <Icon name={if is_over { icons.triangle_alert } else { icons.check }}/>
     match load {
       none => "Doesn't apply"
-      some(run) if run.rule is :in_a_row(_) => "{run.figure.with_noun("shift", "shifts")}"
+      some(run) if run.limit is :in_a_row(_) => "{run.figure.with_noun("shift", "shifts")}"
       some(other) => "{duration_text(other.figure)}"
     }
   </span>

@@ -100,6 +100,8 @@ view LimitsButton() {
 view LimitsThatAreOn() {
   if desk.roster.limits.are_off() { return }
   <ul class="limits" aria-label="Limits that are on">
-    for at, rule in desk.roster.limits.rules() key at { <li class="badge">{limit_text(rule)}</li> }
+    for at, limit in desk.roster.limits.that_are_on() key at {
+      <li class="badge">{limit_text(limit)}</li>
+    }
   </ul>
 }

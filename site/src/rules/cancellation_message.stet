@@ -1,7 +1,7 @@
 // The message that tells a doctor which of their swaps are off. It's written afresh from the
 // schedule, so that it can't fall behind.
 import ./board { Board }
-import ./cancelled { Swap }
+import ./cancelled_swaps { Swap }
 import ./roster { ShiftId }
 import ./schedule { schedule }
 import ./shift { Shift }

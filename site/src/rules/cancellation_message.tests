@@ -1,5 +1,5 @@
 import ./board { Change }
-import ./cancelled { cancelled_after }
+import ./cancelled_swaps { cancelled_after }
 import ./fixtures { arrow, board_of, in_march, long_ago, ring_of, three_offers, three_traded }
 
 const saturday = "Day, Sat 13 Mar 08:00 to 20:00"
