@@ -36,8 +36,8 @@ pub fn LimitsEntry.to_limits(self) -> Limits {
 fn read_number(typed: Str, name: Str) -> LimitNumber? {
   text = unicode.trim(typed)
   if text.is_empty() { return none }
-  if text.parse_digits(10) is some(number) and LimitNumber.of(number) is some(limit) {
-    return limit
+  if text.parse_digits(10) is some(number) and LimitNumber.of(number) is some(valid) {
+    return valid
   }
 
   fail BadLimit { reason: "Enter a whole number from 1 to 168 for {name}, or leave it empty." }

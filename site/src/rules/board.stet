@@ -4,7 +4,8 @@ import ./checks {
   are_apart, are_sound, are_to_come, check_to_come, is_agreed, keeps_limits, keeps_rest,
   obstacle_to,
 }
-import ./keeping { fewer_shifts_spoil_nothing, is_all_that_works, still_sound }
+import ./clearing_lemmas { fewer_shifts_spoil_nothing }
+import ./keeping { is_all_that_works, still_sound }
 import ./limits { Limits }
 import ./revision {
   doctors_after, is_allowed, is_drawn_after, is_offered_after, limits_after, rest_hours_after,

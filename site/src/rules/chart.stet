@@ -38,7 +38,7 @@ fn marks_for(board: Board, id: ShiftId, shift: Shift) -> List<Mark> {
 }
 
 // The pairs of one doctor's shifts that break the rest rule. Trades never add one, so these came in
-// with the roster.
+// with the roster, or came back when a ring was withdrawn.
 pub fn short_rests(board: Board) -> List<(Shift, Shift)> {
   shifts = schedule(board).values().sorted_by(shift => shift.start.instant())
   var pairs = List<(Shift, Shift)>()

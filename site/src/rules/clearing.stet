@@ -2,8 +2,8 @@
 import ./board { Board }
 import ./cancellation_message { is_told_alike, names_shift, only_named_shifts_matter }
 import ./cancelled_swaps { Swap }
+import ./clearing_lemmas { same_doctor_with_fewer }
 import ./holdings { Holdings, held_by, worked_by }
-import ./keeping { same_doctor_with_fewer }
 import ./limits { Limits, counts_against }
 import ./ring { is_traded }
 import ./roster { ShiftId }

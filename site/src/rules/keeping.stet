@@ -3,8 +3,8 @@ import ./checks {
   Clash, Obstacle, Overwork, are_apart, are_sound, breaches_for, check_agreed, is_clash,
   is_obstacle, is_overwork, is_rested_for, is_within_for, obstacle_to,
 }
-import ./holdings { Holdings, held_by, worked_by }
-import ./limits { Breach, breaches_of, fewer_are_within, is_within }
+import ./holdings { Holdings, held_by }
+import ./limits { Breach, breaches_of, fewer_are_within, filter_twice, is_within }
 import ./ring { Ring, doctor_after, given_for, is_traded }
 import ./roster { Roster, ShiftId }
 import ./shift { Shift }

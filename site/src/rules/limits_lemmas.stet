@@ -1,4 +1,4 @@
-// The steps that let the search for rings that can stay give up early.
+// The steps behind the claim that less work breaks no limit, which keeping and clearing rely on.
 part of limits
 
 // Working fewer shifts never breaks a limit.
@@ -38,4 +38,11 @@ proof fn fewer_minutes(
   if ids.size > 0 {
     fewer_minutes(shifts, ids[..ids.size - 1], is_in_few, is_in_more, start)
   }
+}
+
+// It lets `fewer_are_within` be used on shifts that are picked out in two steps.
+pub proof fn filter_twice(ids: [ShiftId], first: fn(ShiftId) -> Bool, second: fn(ShiftId) -> Bool) {
+  claim ids.filter(first).filter(second) == ids.filter(id => first(id) and second(id))
+
+  if ids.size > 0 { filter_twice(ids[..ids.size - 1], first, second) }
 }
