@@ -71,8 +71,9 @@ fn Headroom.work_out(self, doctor: Str, question: Question) -> Verdict {
   for id in checked {
     breaches = breaches_of(@roster.limits, doctor, worked, @roster.shifts[id])
     breach = breaches.first() else continue
-    kept = @offers[doctor].filter(own => not gone.has(own))
-    return :over_limit(kept.filter(own => breach.shifts.has(@roster.shifts[own])))
+    return :over_limit(
+      @offers[doctor].filter(own => not gone.has(own) and breach.shifts.has(@roster.shifts[own]))
+    )
   }
 
   :within_limits

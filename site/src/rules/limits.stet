@@ -87,7 +87,8 @@ pub fn breaches_of(limits: Limits, doctor: Str, worked: [Shift], shift: Shift) -
     if worked.has(shift) { breach.shifts.has(shift) }
   }
 
-  loads_of(limits, doctor, worked, shift).filter_map(load => Breach.of(load))
+  // The search calls this very often, and `filter_map` with `Breach.of` is slower.
+  loads_of(limits, doctor, worked, shift).filter(load => load.is_breach()).map(load => Breach(load))
 }
 
 // The shift's busiest week, its rests after long shifts and its run, for the limits that are on.
